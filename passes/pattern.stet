@@ -1,0 +1,14 @@
+// A pattern is how a target spells a native type, as in "Vec<$1>".
+
+// The number of arguments that a pattern takes, which is its highest placeholder.
+pub fn arity(pattern: Str) -> Int {
+  pattern.split('$').list()[1..].filter_map(piece => placeholder(piece)).max() else 0
+}
+
+// Reads the digit that follows a dollar sign. Without one, the sign stands for itself.
+fn placeholder(piece: Str) -> Int? {
+  digit = try piece.get(0)
+  if digit is '1'..='9' { Int(digit - '0') } else { none }
+}
+
+expect arity("int") == 0 and arity("Map<$2, $1>") == 2 and arity("$ref$0$") == 0

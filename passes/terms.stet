@@ -1,0 +1,22 @@
+// The form of a model that the passes work on. A declaration's id is its position in their list.
+
+import ../target { Storage }
+
+pub data Declaration { origin: Origin, parameters: List<Text>, body: Term }
+
+// Where in the model a declaration comes from.
+pub type Origin = definition(Text) | builtin(Text)
+
+// Every type has the same form, so that a pass only has to mention the heads that it changes.
+pub data Term { head: Head, parts: List<Term> = [] }
+
+pub type Head =
+  | declared(Int)   // The parts are the arguments of the declaration that has this id.
+  | native(Native)  // The parts are its arguments.
+  | shape(Shape)    // There's a part for each member.
+  | parameter(Int)
+  | nothing  // This is what a case holds if it has no payload.
+
+pub data Native { name: Text, pattern: Text, storage: Storage }
+pub data Shape { kind: ShapeKind, members: List<Text> }
+pub type ShapeKind = record | variant

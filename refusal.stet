@@ -1,0 +1,27 @@
+// Says why a model can't be rendered, and in which of its definitions.
+pub data Refusal { definition: Text, reason: Reason }
+
+pub type Reason =
+  | invalid_name(Text)
+  | duplicate_name(Text)
+  | unknown_type(Text)
+  | unknown_parameter(Text)
+  | unknown_builtin(Text)
+  | wrong_argument_count(Text)
+  | empty_variant
+
+pub Refusal is Shown {
+  fn text(self) -> Text {
+    explanation: Text = match @reason {
+      :invalid_name(name) => "\"{name}\" isn't a valid name"
+      :duplicate_name(name) => "the name {name} is given twice"
+      :unknown_type(name) => "no type is named {name}"
+      :unknown_parameter(name) => "no parameter is named {name}"
+      :unknown_builtin(name) => "the target has no builtin named {name}"
+      :wrong_argument_count(name) => "{name} is given the wrong number of arguments"
+      :empty_variant => "a variant has no cases"
+    }
+
+    "in {@definition}: {explanation}"
+  }
+}
