@@ -18,3 +18,14 @@ pub type Builtin =
 
 // A native type that takes no arguments.
 pub fn scalar(spelling: Str) -> Builtin { :native(spelling, :by_value) }
+
+// A name that's reserved once it's in this casing gets an underscore after it.
+pub data Naming { casing: Casing = :as_written, reserved: Set<Text> = Set() }
+pub type Casing = as_written | pascal | camel | snake
+
+// The reserved words are separated by whitespace.
+pub fn naming(casing: Casing, reserved: Str = "") -> Naming {
+  var words = Set<Text>()
+  for word in reserved.words() { words.add(word) }
+  Naming { casing, reserved: words }
+}

@@ -1,0 +1,79 @@
+// Turns the names that are wanted in one scope into identifiers that the target accepts.
+
+import ../target { Casing, Naming }
+
+// Returns an identifier for each wanted name. Where two want the same one, the later gets a number.
+// `outer` has the identifiers of the enclosing scope, which these mustn't hide.
+pub fn assign(wanted: [Text], naming: Naming, outer: Set<Text> = Set()) -> List<Text> {
+  claim result.size == wanted.size
+  claim every i in 0..result.size {
+    every j in 0..i { result[i] != result[j] }
+  }
+
+  claim every name in result { not naming.reserved.has(name) and not outer.has(name) }
+
+  first_choices = wanted.map(name => first_choice(name, naming))
+  is_first_choice = Set.of(first_choices)
+  var given = Set<Text>(), last_numbers = Map<Text, Int>(), names = List<Text>()
+  for choice in first_choices {
+    invariant every earlier in names { given.has(earlier) }
+    invariant every i in 0..names.size {
+      every j in 0..i { names[i] != names[j] }
+    }
+
+    var name = copy choice
+
+    // A numbered name mustn't be one that a later name would have had as it is.
+    while given.has(name)
+        or naming.reserved.has(name)
+        or outer.has(name)
+        or (name != choice and is_first_choice.has(name)) {
+      edit number = last_numbers.get_or_insert(choice, 1)
+      number += 1
+      name = "{choice}{number}"
+    }
+
+    given.add(name)
+    names.push(name)
+  }
+
+  names
+}
+
+fn first_choice(name: Str, naming: Naming) -> Text {
+  cased = in_casing(name, naming.casing)
+  if naming.reserved.has(cased) { "{cased}_" } else { cased }
+}
+
+fn in_casing(name: Str, casing: Casing) -> Text {
+  words = split_words(name)
+  match casing {
+    :as_written => name
+    :pascal => words.map(capitalized).join("")
+    :camel => words[0].lower_ascii() + words[1..].map(capitalized).join("")
+    :snake => words.join("_").lower_ascii()
+  }
+}
+
+fn capitalized(word: Str) -> Text { word[..1].upper_ascii() + word[1..] }
+
+fn split_words(name: Str) -> List<Str> {
+  var words = List<Str>()
+  for piece in name.split('_') {
+    var start = 0
+    for end in 1..=piece.size {
+      if end == piece.size or starts_word(piece, end) {
+        words.push(piece[start..end])
+        start = end
+      }
+    }
+  }
+
+  words
+}
+
+// A capital starts a word, unless it's inside an acronym: "HTTPServer" is "HTTP" and "Server".
+fn starts_word(piece: Str, at: Int) -> Bool {
+  piece[at] is 'A'..='Z'
+    and (piece[at - 1] is not 'A'..='Z' or piece.get(at + 1) is some('a'..='z'))
+}
