@@ -8,7 +8,32 @@ import ./model { Definition }
 // pointer or a growable list does, only has to know its name.
 pub type Storage = by_value | indirect
 
-pub data Target { builtins: Map<Text, Builtin> }
+// A target has an ability if it says how to write it, and lacks it if that's none. Its functions
+// are given names and types that are already spelled in the language.
+pub data Target {
+  // This goes before the declarations, and holds such things as imports.
+  preamble: Text = "",
+  builtins: Map<Text, Builtin>,
+  records: Form<WrittenField>,
+  variants: Form<WrittenCase>,
+  // Writes an alias of a type.
+  aliases: fn(Heading, Str) -> Text,
+  // Writes a generic type's name with its arguments.
+  generics: fn(Str, [Text]) -> Text,
+  type_naming: Naming = Naming {},
+}
+
+// How a target treats records, or variants.
+pub data Form<Member> {
+  declare: fn(Heading, [Member]) -> Text,
+  // Writes one inside another type, with no name.
+  nest: fn([Member]) -> Text,
+  member_naming: Naming = Naming {},
+}
+
+pub data Heading { name: Text, parameters: List<Text> }
+pub data WrittenField { name: Text, holds: Text }
+pub data WrittenCase { name: Text, holds: Text? }
 
 pub type Builtin =
   // The language has this type. In its pattern, $1 to $9 stand for its arguments.

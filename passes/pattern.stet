@@ -5,6 +5,16 @@ pub fn arity(pattern: Str) -> Int {
   pattern.split('$').list()[1..].filter_map(piece => placeholder(piece)).max() else 0
 }
 
+pub fn fill(pattern: Str, arguments: [Text]) -> Text {
+  pieces = pattern.split('$').list()
+  var filled: Text = pieces[0]
+  for piece in pieces[1..] {
+    filled += if placeholder(piece) is some(n) { arguments[n - 1] + piece[1..] } else { "${piece}" }
+  }
+
+  filled
+}
+
 // Reads the digit that follows a dollar sign. Without one, the sign stands for itself.
 fn placeholder(piece: Str) -> Int? {
   digit = try piece.get(0)
@@ -12,3 +22,4 @@ fn placeholder(piece: Str) -> Int? {
 }
 
 expect arity("int") == 0 and arity("Map<$2, $1>") == 2 and arity("$ref$0$") == 0
+expect fill("$ref<$2, $1, $2>$", ["$2", "b"]) == "$ref<b, $2, b>$"

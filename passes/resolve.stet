@@ -1,10 +1,11 @@
 // Checks a model, and replaces its names with ids.
 
+import ../links { Origin }
 import ../model { Definition, Type }
 import ../refusal { Reason, Refusal }
 import ../target { Builtin }
 import ./pattern
-import ./terms { Declaration, Head, Native, Origin, Shape, ShapeKind, Term }
+import ./terms { Declaration, Head, Native, Shape, ShapeKind, Term }
 
 // What each name refers to. An origin's position in `arities` is its declaration's id.
 pub type Scope { builtins: Map<Text, Builtin>, arities: Map<Origin, Int> = Map() }

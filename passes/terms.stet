@@ -1,11 +1,9 @@
 // The form of a model that the passes work on. A declaration's id is its position in their list.
 
+import ../links { Origin }
 import ../target { Storage }
 
 pub data Declaration { origin: Origin, parameters: List<Text>, body: Term }
-
-// Where in the model a declaration comes from.
-pub type Origin = definition(Text) | builtin(Text)
 
 // Every type has the same form, so that a pass only has to mention the heads that it changes.
 pub data Term { head: Head, parts: List<Term> = [] }

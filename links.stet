@@ -1,0 +1,22 @@
+// The rows of the table that links model types to emitted names.
+
+// `members` has the emitted name of each field or case, by its name in the model.
+pub data Link { source: Source, name: Text, members: Map<Text, Text> }
+
+// The model type that a declaration stands for. Only a specialization has arguments.
+pub data Source { origin: Origin, arguments: List<Source> = [] }
+
+pub type Origin = definition(Text) | builtin(Text)
+
+pub Source is Shown {
+  fn text(self) -> Text {
+    arguments = @arguments.map(argument => argument.text()).join(", ")
+    if @arguments.is_empty() { path(@origin) } else { "{path(@origin)}<{arguments}>" }
+  }
+}
+
+fn path(origin: Origin) -> Text {
+  match origin {
+    :definition(name) | :builtin(name) => name
+  }
+}

@@ -1,0 +1,90 @@
+// Chooses each declaration's name, and writes it in the target's syntax.
+
+import ../links { Link, Origin, Source }
+import ../target { Heading, Target, WrittenCase, WrittenField }
+import ./identifiers
+import ./pattern
+import ./terms { Declaration, Shape, Term }
+
+// A name's position in `names` is its declaration's id.
+pub type Printer { target: Target, names: Set<Text> }
+
+pub fn Printer.new(declarations: [Declaration], take target: Target) -> Printer {
+  wanted = declarations.map(declaration => base_name(declaration.origin))
+  Printer { names: Set.of(identifiers.assign(wanted, target.type_naming)), target }
+}
+
+fn base_name(origin: Origin) -> Text {
+  match origin {
+    :definition(name) | :builtin(name) => name
+  }
+}
+
+pub fn Printer.definition(self, id: Int, declaration: Declaration) -> Text {
+  heading = @heading(id, declaration)
+  body = declaration.body
+  :shape(shape) = body.head else return @target.aliases(heading, @spell(body, heading.parameters))
+  match shape.kind {
+    :record => @target.records.declare(heading, @fields(shape, body.parts, heading.parameters))
+    :variant => @target.variants.declare(heading, @cases(shape, body.parts, heading.parameters))
+  }
+}
+
+pub fn Printer.link(self, id: Int, declaration: Declaration) -> Link {
+  var members = Map<Text, Text>()
+  if declaration.body.head is :shape(shape) {
+    for at, name in @member_names(shape) { members[shape.members[at]] = name }
+  }
+
+  Link { source: Source { origin: declaration.origin }, name: @names.key_at(id), members }
+}
+
+fn Printer.heading(self, id: Int, declaration: Declaration) -> Heading {
+  parameters = identifiers.assign(declaration.parameters, @target.type_naming, outer: @names)
+  Heading { name: @names.key_at(id), parameters }
+}
+
+pub fn Printer.spell(self, term: Term, parameters: [Text]) -> Text {
+  match term.head {
+    :declared(id) if term.parts.is_empty() => @names.key_at(id)
+    :declared(id) => @target.generics(@names.key_at(id), @spell_parts(term, parameters))
+    :native(native) => pattern.fill(native.pattern, @spell_parts(term, parameters))
+    :shape(shape) => @nested(shape, term.parts, parameters)
+    :parameter(at) => parameters[at]
+    :nothing => panic("only a case holds nothing")
+  }
+}
+
+fn Printer.spell_parts(self, term: Term, parameters: [Text]) -> List<Text> {
+  term.parts.map(part => @spell(part, parameters))
+}
+
+fn Printer.nested(self, shape: Shape, parts: [Term], parameters: [Text]) -> Text {
+  match shape.kind {
+    :record => @target.records.nest(@fields(shape, parts, parameters))
+    :variant => @target.variants.nest(@cases(shape, parts, parameters))
+  }
+}
+
+fn Printer.fields(self, shape: Shape, parts: [Term], parameters: [Text]) -> List<WrittenField> {
+  names = @member_names(shape)
+  List.filled_by(parts.size, at => WrittenField {
+    name: names[at],
+    holds: @spell(parts[at], parameters),
+  })
+}
+
+fn Printer.cases(self, shape: Shape, parts: [Term], parameters: [Text]) -> List<WrittenCase> {
+  names = @member_names(shape)
+  List.filled_by(parts.size, at => WrittenCase {
+    name: names[at],
+    holds: if parts[at].head is :nothing { none } else { @spell(parts[at], parameters) },
+  })
+}
+
+fn Printer.member_names(self, shape: Shape) -> List<Text> {
+  match shape.kind {
+    :record => identifiers.assign(shape.members, @target.records.member_naming)
+    :variant => identifiers.assign(shape.members, @target.variants.member_naming)
+  }
+}
