@@ -6,7 +6,12 @@ pub data Link { source: Source, name: Text, members: Map<Text, Text> }
 // The model type that a declaration stands for. Only a specialization has arguments.
 pub data Source { origin: Origin, arguments: List<Source> = [] }
 
-pub type Origin = definition(Text) | builtin(Text)
+pub type Origin =
+  | definition(Text)
+  | builtin(Text)
+  // An inline shape has its owner, the member that it's in, and its number among that member's
+  // shapes, from 1. The shapes in an alias count as being in a member named "item".
+  | inline(Origin, Text, Int)
 
 pub Source is Shown {
   fn text(self) -> Text {
@@ -18,5 +23,7 @@ pub Source is Shown {
 fn path(origin: Origin) -> Text {
   match origin {
     :definition(name) | :builtin(name) => name
+    :inline(owner, member, 1) => "{path(owner)}.{member}"
+    :inline(owner, member, number) => "{path(owner)}.{member}#{number}"
   }
 }

@@ -26,8 +26,8 @@ pub data Target {
 // How a target treats records, or variants.
 pub data Form<Member> {
   declare: fn(Heading, [Member]) -> Text,
-  // Writes one inside another type, with no name.
-  nest: fn([Member]) -> Text,
+  // Writes one inside another type, with no name. Without this, each is declared by itself.
+  nest: (fn([Member]) -> Text)? = none,
   member_naming: Naming = Naming {},
 }
 

@@ -4,6 +4,7 @@ pub module
 
 import ./links
 import ./model { Definition }
+import ./passes/lift { lift_shapes }
 import ./passes/printer { Printer }
 import ./passes/resolve { resolve }
 import ./refusal
@@ -22,7 +23,8 @@ pub type Rendering {
 }
 
 pub fn render(model: [Definition], target: Target) -> Rendering fails Refusal {
-  (_, declarations) = resolve(model, target.builtins)
+  (_, resolved) = resolve(model, target.builtins)
+  declarations = lift_shapes(resolved, target)
   printer = Printer.new(declarations, target)
   var blocks = List<Text>(), table = List<Link>()
   if not target.preamble.is_empty() { blocks.push(target.preamble) }

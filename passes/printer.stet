@@ -17,6 +17,7 @@ pub fn Printer.new(declarations: [Declaration], take target: Target) -> Printer 
 fn base_name(origin: Origin) -> Text {
   match origin {
     :definition(name) | :builtin(name) => name
+    :inline(owner, member, _) => "{base_name(owner)}_{member}"
   }
 }
 
@@ -61,8 +62,9 @@ fn Printer.spell_parts(self, term: Term, parameters: [Text]) -> List<Text> {
 
 fn Printer.nested(self, shape: Shape, parts: [Term], parameters: [Text]) -> Text {
   match shape.kind {
-    :record => @target.records.nest(@fields(shape, parts, parameters))
-    :variant => @target.variants.nest(@cases(shape, parts, parameters))
+    :record if @target.records.nest is some(nest) => nest(@fields(shape, parts, parameters))
+    :variant if @target.variants.nest is some(nest) => nest(@cases(shape, parts, parameters))
+    else => panic("a shape that can't be nested was given a declaration")
   }
 }
 

@@ -18,3 +18,14 @@ pub type Head =
 pub data Native { name: Text, pattern: Text, storage: Storage }
 pub data Shape { kind: ShapeKind, members: List<Text> }
 pub type ShapeKind = record | variant
+
+// The positions of the parameters that a term mentions, with repeats.
+pub fn Term.parameters(self) -> List<Int> {
+  if @head is :parameter(at) { [at] } else { @parts.flat_map(part => part.parameters()) }
+}
+
+// Replaces each parameter with the argument at its position.
+pub fn Term.applied_to(self, arguments: [Term]) -> Term {
+  if @head is :parameter(at) { return arguments[at] }
+  Term { head: @head, parts: @parts.map(part => part.applied_to(arguments)) }
+}

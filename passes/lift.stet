@@ -1,0 +1,70 @@
+// Gives a declaration of its own to each inline shape that the target can't write in place.
+
+import ../links { Origin }
+import ../target { Target }
+import ./terms { Declaration, Shape, Term }
+
+// The new declarations go after the others, which keep their ids.
+pub fn lift_shapes(declarations: [Declaration], target: Target) -> List<Declaration> {
+  var lifter = Lifter { target, declarations }
+  for id, declaration in declarations {
+    lifter.parameters = declaration.parameters
+    body = if declaration.body.head is :shape(shape) {
+      lifter.lift_members(shape, declaration.body.parts, declaration.origin)
+    } else {
+      var place = Place { owner: declaration.origin, member: "item" }
+      lifter.lift(declaration.body, edit place)
+    }
+
+    lifter.declarations[id].body = body
+  }
+
+  lifter.declarations
+}
+
+// `parameters` are those of the definition that's being worked on.
+type Lifter { target: read Target, declarations: List<Declaration>, parameters: List<Text> = [] }
+
+type Place { owner: Origin, member: Text, shapes_seen: Int = 0 }
+
+fn Lifter.lift_members(edit self, shape: Shape, parts: [Term], owner: Origin) -> Term {
+  var lifted = List<Term>()
+  for at, part in parts {
+    var place = Place { owner, member: shape.members[at] }
+    lifted.push(@lift(part, edit place))
+  }
+
+  Term { head: :shape(shape), parts: lifted }
+}
+
+fn Lifter.lift(edit self, term: Term, edit place: Place) -> Term {
+  :shape(shape) = term.head
+    else return Term { head: term.head, parts: term.parts.map(part => @lift(part, edit place)) }
+
+  place.shapes_seen += 1
+  origin = Origin.inline(place.owner, place.member, place.shapes_seen)
+  body = @lift_members(shape, term.parts, origin)
+  can_nest = match shape.kind {
+    :record => @target.records.nest is not none
+    :variant => @target.variants.nest is not none
+  }
+
+  if can_nest { body } else { @declare(origin, body) }
+}
+
+// Declares a shape, and returns a reference to it. It only takes the parameters that it mentions,
+// so that it isn't specialized for arguments that make no difference to it.
+fn Lifter.declare(edit self, take origin: Origin, body: Term) -> Term {
+  mentioned = body.parameters()
+  var parameters = List<Text>(), arguments = List<Term>(), renumbered = List<Term>()
+  for at, name in @parameters {
+    renumbered.push(Term { head: :parameter(parameters.size) })
+    if mentioned.has(at) {
+      parameters.push(name)
+      arguments.push(Term { head: :parameter(at) })
+    }
+  }
+
+  @declarations.push(Declaration { origin, parameters, body: body.applied_to(renumbered) })
+  Term { head: :declared(@declarations.size - 1), parts: arguments }
+}

@@ -1,0 +1,43 @@
+import ../model { Type, alias, case, field, int64, list, named, parameter, record, string }
+import ../typedecl { render }
+import ./plain { emitted, plain }
+
+const point: Type = :record([field("x", int64)])
+
+test "a shape is named after its field, unless the target can nest its kind" {
+  model = [record("Order", [field("ship_to", :variant([case("door", point), case("shop")]))])]
+  expect emitted(model) == ["Order = (ship_to: [door: (x: int64), shop: nothing])"]
+  expect emitted(model, without: [:nested_variants]).sorted()
+    == ["Order = (ship_to: OrderShipTo)", "OrderShipTo = [door: (x: int64), shop: nothing]"]
+
+  expect emitted(model, without: [:nested_records]).sorted()
+    == ["Order = (ship_to: [door: OrderShipToDoor, shop: nothing])", "OrderShipToDoor = (x: int64)"]
+}
+
+test "a shape in an alias is named as its item" {
+  expect emitted([alias("Path", list(point))], without: [:nested_records]).sorted()
+    == ["Path = list<PathItem>", "PathItem = (x: int64)"]
+}
+
+test "a named shape takes only the parameters that it mentions" {
+  model = [record("A", [field("b", :record([field("v", parameter("V"))]))], ["K", "V"])]
+  expect emitted(model, without: [:nested_records]).sorted()
+    == ["A<K, V> = (b: AB<V>)", "AB<V> = (v: V)"]
+}
+
+test "a shape's name gives way to the model's, and the table tells them all apart" {
+  model = [
+    record("Line", [field("ends", named("Pair", [point, :record([field("y", string)])]))]),
+    record("Pair", [field("a", parameter("A")), field("b", parameter("B"))], ["A", "B"]),
+    record("LineEnds", []),
+  ]
+
+  table = render(model, plain(without: [:nested_records])).table
+  expect table.map(link => "{link.name}: {link.source}").sorted() == [
+    "Line: Line",
+    "LineEnds2: Line.ends",
+    "LineEnds3: Line.ends#2",
+    "LineEnds: LineEnds",
+    "Pair: Pair",
+  ]
+}

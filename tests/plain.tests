@@ -1,0 +1,64 @@
+// A target for tests. It writes each declaration on one short line, and can lack any ability.
+
+import ../model { Definition }
+import ../target { Form, Heading, Naming, Target, WrittenCase, WrittenField, scalar }
+import ../typedecl { render }
+
+pub type Ability = nested_records | nested_variants
+
+pub fn plain(without: [Ability] = []) -> Target {
+  var target = Target {
+    builtins: Map.of_pairs([
+      ("int64", scalar("int64")),
+      ("string", scalar("string")),
+      ("list", :native("list<$1>", :indirect)),
+      ("optional", :native("optional<$1>", :by_value)),
+    ]),
+    records: Form { declare: declare_record, nest: write_record },
+    variants: Form { declare: declare_variant, nest: write_variant },
+    aliases: declare,
+    generics: applied,
+    type_naming: Naming { casing: :pascal },
+  }
+
+  for ability in without {
+    match ability {
+      :nested_records => target.records.nest = none
+      :nested_variants => target.variants.nest = none
+    }
+  }
+
+  target
+}
+
+// The declarations that are emitted for a model.
+pub fn emitted(model: [Definition], without: [Ability] = []) -> List<Text> {
+  render(model, plain(without)).text
+    .lines()
+    .filter(line => not line.is_empty())
+    .map(line => copy line)
+}
+
+fn applied(name: Str, arguments: [Text]) -> Text {
+  if arguments.is_empty() { name } else { "{name}<{arguments.join(", ")}>" }
+}
+
+fn declare(heading: Heading, body: Str) -> Text {
+  "{applied(heading.name, heading.parameters)} = {body}"
+}
+
+fn declare_record(heading: Heading, fields: [WrittenField]) -> Text {
+  declare(heading, write_record(fields))
+}
+
+fn declare_variant(heading: Heading, cases: [WrittenCase]) -> Text {
+  declare(heading, write_variant(cases))
+}
+
+fn write_record(fields: [WrittenField]) -> Text {
+  "({fields.map(field => "{field.name}: {field.holds}").join(", ")})"
+}
+
+fn write_variant(cases: [WrittenCase]) -> Text {
+  "[{cases.map(case => "{case.name}: {case.holds else "nothing"}").join(", ")}]"
+}
