@@ -9,6 +9,7 @@ pub type Reason =
   | unknown_builtin(Text)
   | wrong_argument_count(Text)
   | empty_variant
+  | alias_of_itself
 
 pub Refusal is Shown {
   fn text(self) -> Text {
@@ -20,6 +21,7 @@ pub Refusal is Shown {
       :unknown_builtin(name) => "the target has no builtin named {name}"
       :wrong_argument_count(name) => "{name} is given the wrong number of arguments"
       :empty_variant => "a variant has no cases"
+      :alias_of_itself => "the alias is only another name for itself"
     }
 
     "in {@definition}: {explanation}"

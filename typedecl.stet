@@ -4,6 +4,7 @@ pub module
 
 import ./links
 import ./model { Definition }
+import ./passes/aliases { wrap_recursive_aliases }
 import ./passes/lift { lift_shapes }
 import ./passes/printer { Printer }
 import ./passes/resolve { resolve }
@@ -24,7 +25,8 @@ pub type Rendering {
 
 pub fn render(model: [Definition], target: Target) -> Rendering fails Refusal {
   (_, resolved) = resolve(model, target.builtins)
-  declarations = lift_shapes(resolved, target)
+  var declarations = lift_shapes(resolved, target)
+  wrap_recursive_aliases(edit declarations)
   printer = Printer.new(declarations, target)
   var blocks = List<Text>(), table = List<Link>()
   if not target.preamble.is_empty() { blocks.push(target.preamble) }

@@ -1,6 +1,7 @@
 // The form of a model that the passes work on. A declaration's id is its position in their list.
 
 import ../links { Origin }
+import ../refusal { Reason, Refusal }
 import ../target { Storage }
 
 pub data Declaration { origin: Origin, parameters: List<Text>, body: Term }
@@ -18,6 +19,26 @@ pub type Head =
 pub data Native { name: Text, pattern: Text, storage: Storage }
 pub data Shape { kind: ShapeKind, members: List<Text> }
 pub type ShapeKind = record | variant
+
+pub fn Declaration.is_alias(self) -> Bool { @body.head is not :shape(_) }
+
+pub fn Declaration.refusal(self, take reason: Reason) -> Refusal {
+  Refusal { definition: definition_of(@origin), reason }
+}
+
+fn definition_of(origin: Origin) -> Text {
+  match origin {
+    :definition(name) | :builtin(name) => name
+    :inline(owner, _, _) => definition_of(owner)
+  }
+}
+
+// The ids of the declarations that a term mentions, with repeats.
+pub fn Term.mentions(self) -> List<Int> {
+  var ids = @parts.flat_map(part => part.mentions())
+  if @head is :declared(id) { ids.push(id) }
+  ids
+}
 
 // The positions of the parameters that a term mentions, with repeats.
 pub fn Term.parameters(self) -> List<Int> {

@@ -1,0 +1,40 @@
+// An alias is only another spelling of its body, so languages don't let one lead back to itself.
+
+import graph { Graph }
+import ../refusal { Refusal }
+import ./graphs { finishing_positions }
+import ./terms { Declaration, Shape, Term }
+
+// Turns an alias on each cycle of aliases into a record of one field.
+pub fn wrap_recursive_aliases(edit declarations: List<Declaration>) fails Refusal {
+  check_aliases_have_meaning(declarations)
+  mentions = alias_graph(declarations)
+  positions = finishing_positions(mentions)
+  for id in 0..declarations.size {
+    for mentioned in mentions.successors(id) {
+      edit declaration = declarations[mentioned]
+      if positions[mentioned] >= positions[id] and declaration.is_alias() {
+        wrapper = Shape { kind: :record, members: ["value"] }
+        declaration.body = Term { head: :shape(wrapper), parts: [declaration.body] }
+      }
+    }
+  }
+}
+
+// Refuses aliases that are only names for each other, as in A = B and B = A.
+fn check_aliases_have_meaning(declarations: [Declaration]) fails Refusal {
+  synonyms = Graph.of(declarations, (edges, declaration) => {
+    if declaration.body.head is :declared(id) { edges.add(id) }
+  })
+
+  _ = synonyms.reverse_toposort() catch cycle {
+    fail declarations[cycle.nodes[0]].refusal(:alias_of_itself)
+  }
+}
+
+// Has an edge from each alias to each declaration that it mentions.
+pub fn alias_graph(declarations: [Declaration]) -> Graph {
+  Graph.of(declarations, (edges, declaration) => {
+    if declaration.is_alias() { edges.add_all(declaration.body.mentions()) }
+  })
+}

@@ -1,0 +1,37 @@
+import ../model { alias, field, list, named, parameter, record }
+import ../typedecl { Refusal }
+import ./plain { emitted }
+
+test "an alias that mentions itself becomes a record" {
+  expect emitted([alias("Forest", list(named("Forest")))]) == ["Forest = (value: list<Forest>)"]
+}
+
+test "only one alias of a cycle becomes a record" {
+  expect emitted([alias("A", list(named("B"))), alias("B", named("A"))]).sorted()
+    == ["A = (value: list<B>)", "B = A"]
+}
+
+test "an alias that is its own argument becomes a record" {
+  model = [
+    record("Page", [field("items", list(parameter("T")))], ["T"]),
+    alias("A", named("Page", [named("A")])),
+  ]
+  expect emitted(model).has("A = (value: Page<A>)")
+}
+
+test "an alias stays one if its cycle goes through a record" {
+  model = [alias("Kids", list(named("Node"))), record("Node", [field("kids", named("Kids"))])]
+  expect emitted(model).has("Kids = list<Node>")
+}
+
+test "aliases that only name each other are refused" {
+  expect emitted([alias("A", named("A"))]) fails Refusal {
+    definition: "A",
+    reason: :alias_of_itself,
+  }
+
+  expect emitted([alias("A", named("B")), alias("B", named("A"))]) fails Refusal {
+    reason: :alias_of_itself,
+    ..,
+  }
+}
