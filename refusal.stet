@@ -10,6 +10,7 @@ pub type Reason =
   | wrong_argument_count(Text)
   | empty_variant
   | alias_of_itself
+  | grows_endlessly
 
 pub Refusal is Shown {
   fn text(self) -> Text {
@@ -22,6 +23,7 @@ pub Refusal is Shown {
       :wrong_argument_count(name) => "{name} is given the wrong number of arguments"
       :empty_variant => "a variant has no cases"
       :alias_of_itself => "the alias is only another name for itself"
+      :grows_endlessly => "the type uses itself with ever larger arguments"
     }
 
     "in {@definition}: {explanation}"
