@@ -18,8 +18,8 @@ pub data Target {
   variants: Form<WrittenCase>,
   // Writes an alias of a type.
   aliases: fn(Heading, Str) -> Text,
-  // Writes a generic type's name with its arguments.
-  generics: fn(Str, [Text]) -> Text,
+  // Writes a generic type's name with its arguments. Without this, generic types are specialized.
+  generics: (fn(Str, [Text]) -> Text)? = none,
   type_naming: Naming = Naming {},
 }
 

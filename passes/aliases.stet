@@ -2,7 +2,7 @@
 
 import graph { Graph }
 import ../refusal { Refusal }
-import ./graphs { finishing_positions }
+import ./graphs { finishing_order, finishing_positions }
 import ./terms { Declaration, Shape, Term }
 
 // Turns an alias on each cycle of aliases into a record of one field.
@@ -33,8 +33,33 @@ fn check_aliases_have_meaning(declarations: [Declaration]) fails Refusal {
 }
 
 // Has an edge from each alias to each declaration that it mentions.
-pub fn alias_graph(declarations: [Declaration]) -> Graph {
+fn alias_graph(declarations: [Declaration]) -> Graph {
   Graph.of(declarations, (edges, declaration) => {
     if declaration.is_alias() { edges.add_all(declaration.body.mentions()) }
   })
+}
+
+// The aliases that are to be written out wherever they're used, with their bodies by id.
+pub type Expansions { bodies: Map<Int, Term> = Map() }
+
+// Chooses among aliases that have no cycles left. `should_expand` is given each one with the
+// aliases that were chosen before it already written out.
+pub fn Expansions.of(
+  declarations: [Declaration],
+  should_expand: fn(Declaration) -> Bool,
+) -> Expansions {
+  var expansions = Expansions {}
+  for id in finishing_order(alias_graph(declarations)) {
+    if not declarations[id].is_alias() { continue }
+    alias = Declaration { ..declarations[id], body: expansions.expand(declarations[id].body) }
+    if should_expand(alias) { expansions.bodies[id] = alias.body }
+  }
+
+  expansions
+}
+
+pub fn Expansions.expand(self, term: Term) -> Term {
+  parts = term.parts.map(part => @expand(part))
+  if term.head is :declared(id) and @bodies.get(id) is some(body) { return body.applied_to(parts) }
+  Term { head: term.head, parts }
 }

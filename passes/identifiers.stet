@@ -30,7 +30,7 @@ pub fn assign(wanted: [Text], naming: Naming, outer: Set<Text> = Set()) -> List<
         or (name != choice and is_first_choice.has(name)) {
       edit number = last_numbers.get_or_insert(choice, 1)
       number += 1
-      name = "{choice}{number}"
+      name = numbered(choice, number)
     }
 
     given.add(name)
@@ -38,6 +38,11 @@ pub fn assign(wanted: [Text], naming: Naming, outer: Set<Text> = Set()) -> List<
   }
 
   names
+}
+
+// The second "Int64" is "Int64_2", since "Int642" would mislead.
+fn numbered(name: Str, number: Int) -> Text {
+  if name.bytes.last() is some('0'..='9') { "{name}_{number}" } else { "{name}{number}" }
 }
 
 fn first_choice(name: Str, naming: Naming) -> Text {

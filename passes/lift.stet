@@ -13,7 +13,7 @@ pub fn lift_shapes(declarations: [Declaration], target: Target) -> List<Declarat
       lifter.lift_members(shape, declaration.body.parts, declaration.origin)
     } else {
       var place = Place { owner: declaration.origin, member: "item" }
-      lifter.lift(declaration.body, edit place)
+      lifter.lift(declaration.body, edit place, may_be_argument: true)
     }
 
     lifter.declarations[id].body = body
@@ -31,15 +31,18 @@ fn Lifter.lift_members(edit self, shape: Shape, parts: [Term], owner: Origin) ->
   var lifted = List<Term>()
   for at, part in parts {
     var place = Place { owner, member: shape.members[at] }
-    lifted.push(@lift(part, edit place))
+    lifted.push(@lift(part, edit place, may_be_argument: false))
   }
 
   Term { head: :shape(shape), parts: lifted }
 }
 
-fn Lifter.lift(edit self, term: Term, edit place: Place) -> Term {
-  :shape(shape) = term.head
-    else return Term { head: term.head, parts: term.parts.map(part => @lift(part, edit place)) }
+fn Lifter.lift(edit self, term: Term, edit place: Place, may_be_argument: Bool) -> Term {
+  :shape(shape) = term.head else {
+    in_argument = may_be_argument or term.head is :declared(_)
+    parts = term.parts.map(part => @lift(part, edit place, in_argument))
+    return Term { head: term.head, parts }
+  }
 
   place.shapes_seen += 1
   origin = Origin.inline(place.owner, place.member, place.shapes_seen)
@@ -49,7 +52,9 @@ fn Lifter.lift(edit self, term: Term, edit place: Place) -> Term {
     :variant => @target.variants.nest is not none
   }
 
-  if can_nest { body } else { @declare(origin, body) }
+  // A specialization is named after its arguments, and each use of one has to be the same type.
+  needs_name = may_be_argument and @target.generics is none
+  if can_nest and not needs_name { body } else { @declare(origin, body) }
 }
 
 // Declares a shape, and returns a reference to it. It only takes the parameters that it mentions,

@@ -10,8 +10,14 @@ import ./terms { Declaration, Shape, Term }
 pub type Printer { target: Target, names: Set<Text> }
 
 pub fn Printer.new(declarations: [Declaration], take target: Target) -> Printer {
-  wanted = declarations.map(declaration => base_name(declaration.origin))
+  wanted = declarations.map(declaration => wanted_name(declaration.origin, declaration.arguments))
   Printer { names: Set.of(identifiers.assign(wanted, target.type_naming)), target }
+}
+
+fn wanted_name(origin: Origin, arguments: [Source]) -> Text {
+  if arguments.is_empty() { return base_name(origin) }
+  names = arguments.map(argument => wanted_name(argument.origin, argument.arguments))
+  "{base_name(origin)}_of_{names.join("_and_")}"
 }
 
 fn base_name(origin: Origin) -> Text {
@@ -37,7 +43,8 @@ pub fn Printer.link(self, id: Int, declaration: Declaration) -> Link {
     for at, name in @member_names(shape) { members[shape.members[at]] = name }
   }
 
-  Link { source: Source { origin: declaration.origin }, name: @names.key_at(id), members }
+  source = Source { origin: declaration.origin, arguments: declaration.arguments }
+  Link { source, name: @names.key_at(id), members }
 }
 
 fn Printer.heading(self, id: Int, declaration: Declaration) -> Heading {
@@ -48,7 +55,10 @@ fn Printer.heading(self, id: Int, declaration: Declaration) -> Heading {
 pub fn Printer.spell(self, term: Term, parameters: [Text]) -> Text {
   match term.head {
     :declared(id) if term.parts.is_empty() => @names.key_at(id)
-    :declared(id) => @target.generics(@names.key_at(id), @spell_parts(term, parameters))
+    :declared(id) => {
+      apply = @target.generics else panic("without generics, each type was specialized")
+      apply(@names.key_at(id), @spell_parts(term, parameters))
+    }
     :native(native) => pattern.fill(native.pattern, @spell_parts(term, parameters))
     :shape(shape) => @nested(shape, term.parts, parameters)
     :parameter(at) => parameters[at]

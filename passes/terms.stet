@@ -1,10 +1,16 @@
 // The form of a model that the passes work on. A declaration's id is its position in their list.
 
-import ../links { Origin }
+import ../links { Origin, Source }
 import ../refusal { Reason, Refusal }
 import ../target { Storage }
 
-pub data Declaration { origin: Origin, parameters: List<Text>, body: Term }
+// `arguments` are those that it was specialized for.
+pub data Declaration {
+  origin: Origin,
+  arguments: List<Source> = [],
+  parameters: List<Text>,
+  body: Term,
+}
 
 // Every type has the same form, so that a pass only has to mention the heads that it changes.
 pub data Term { head: Head, parts: List<Term> = [] }
