@@ -16,8 +16,8 @@ pub data Target {
   builtins: Map<Text, Builtin>,
   records: Form<WrittenField>,
   variants: Form<WrittenCase>,
-  // Writes an alias of a type.
-  aliases: fn(Heading, Str) -> Text,
+  // Writes an alias of a type. Without this, an alias is written out wherever it's used.
+  aliases: (fn(Heading, Str) -> Text)? = none,
   // Writes a generic type's name with its arguments. Without this, generic types are specialized.
   generics: (fn(Str, [Text]) -> Text)? = none,
   type_naming: Naming = Naming {},

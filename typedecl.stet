@@ -4,7 +4,7 @@ pub module
 
 import ./links
 import ./model { Definition }
-import ./passes/aliases { wrap_recursive_aliases }
+import ./passes/aliases { wrap_recursive_aliases, write_out_aliases }
 import ./passes/instances { Instances }
 import ./passes/lift { lift_shapes }
 import ./passes/printer { Printer }
@@ -28,7 +28,8 @@ pub fn render(model: [Definition], target: Target) -> Rendering fails Refusal {
   (_, resolved) = resolve(model, target.builtins)
   var declarations = lift_shapes(resolved, target)
   wrap_recursive_aliases(edit declarations)
-  declarations = Instances.find(declarations, target).declare_all()
+  written_out = write_out_aliases(edit declarations, target)
+  declarations = Instances.find(declarations, written_out, target).declare_all()
   printer = Printer.new(declarations, target)
   var blocks = List<Text>(), table = List<Link>()
   if not target.preamble.is_empty() { blocks.push(target.preamble) }

@@ -2,6 +2,7 @@
 
 import graph { Graph }
 import ../refusal { Refusal }
+import ../target { Target }
 import ./graphs { finishing_order, finishing_positions }
 import ./terms { Declaration, Shape, Term }
 
@@ -39,6 +40,19 @@ fn alias_graph(declarations: [Declaration]) -> Graph {
   })
 }
 
+// Writes out each alias that won't be declared, wherever it's used, and returns those aliases.
+pub fn write_out_aliases(edit declarations: List<Declaration>, target: Target) -> Expansions {
+  written_out = Expansions.of(declarations, alias => target.aliases is none or is_projection(alias))
+  for edit declaration in declarations { declaration.body = written_out.expand(declaration.body) }
+  written_out
+}
+
+// Whether an alias is just one of its parameters, which Go refuses, or ignores one, which Rust
+// refuses. Either would also make an argument seem to grow when it doesn't.
+fn is_projection(alias: Declaration) -> Bool {
+  alias.body.head is :parameter(_) or Set.of(alias.body.parameters()).size < alias.parameters.size
+}
+
 // The aliases that are to be written out wherever they're used, with their bodies by id.
 pub type Expansions { bodies: Map<Int, Term> = Map() }
 
@@ -57,6 +71,8 @@ pub fn Expansions.of(
 
   expansions
 }
+
+pub fn Expansions.has(self, id: Int) -> Bool { @bodies.has(id) }
 
 pub fn Expansions.expand(self, term: Term) -> Term {
   parts = term.parts.map(part => @expand(part))

@@ -21,7 +21,11 @@ pub type Instances {
 }
 
 // Finds all that the model's definitions need, with those definitions first.
-pub fn Instances.find(take declarations: List<Declaration>, target: Target) -> Instances {
+pub fn Instances.find(
+  take declarations: List<Declaration>,
+  written_out: Expansions,
+  target: Target,
+) -> Instances {
   check_growth(declarations)  // Otherwise the search below might never end.
 
   specializes = target.generics is none
@@ -29,7 +33,7 @@ pub fn Instances.find(take declarations: List<Declaration>, target: Target) -> I
   var found = Set<Instance>()
   for id, declaration in declarations {
     needs_arguments = specializes and not declaration.parameters.is_empty()
-    if declaration.origin is :definition(_) and not needs_arguments {
+    if declaration.origin is :definition(_) and not needs_arguments and not written_out.has(id) {
       found.put(Instance { declaration: id })
     }
   }

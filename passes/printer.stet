@@ -30,7 +30,11 @@ fn base_name(origin: Origin) -> Text {
 pub fn Printer.definition(self, id: Int, declaration: Declaration) -> Text {
   heading = @heading(id, declaration)
   body = declaration.body
-  :shape(shape) = body.head else return @target.aliases(heading, @spell(body, heading.parameters))
+  :shape(shape) = body.head else {
+    declare = @target.aliases else panic("without aliases, each one was written out")
+    return declare(heading, @spell(body, heading.parameters))
+  }
+
   match shape.kind {
     :record => @target.records.declare(heading, @fields(shape, body.parts, heading.parameters))
     :variant => @target.variants.declare(heading, @cases(shape, body.parts, heading.parameters))

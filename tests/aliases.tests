@@ -1,4 +1,4 @@
-import ../model { alias, field, list, named, parameter, record }
+import ../model { alias, field, int64, list, named, parameter, record }
 import ../typedecl { Refusal }
 import ./plain { emitted }
 
@@ -34,4 +34,23 @@ test "aliases that only name each other are refused" {
     reason: :alias_of_itself,
     ..,
   }
+}
+
+test "a target without aliases has them written out" {
+  model = [
+    record("A", [field("ids", named("Many", [named("Id")]))]),
+    alias("Many", list(parameter("T")), ["T"]),
+    alias("Id", named("Number")),
+    alias("Number", int64),
+  ]
+
+  expect emitted(model, without: [:aliases]) == ["A = (ids: list<int64>)"]
+  expect emitted(model, without: [:aliases, :generics]) == ["A = (ids: list<int64>)"]
+}
+
+test "an alias that is just its parameter, or ignores it, is written out and isn't growth" {
+  (body, written) = each((parameter("T"), "T"), (int64, "int64"))
+  next = named("A", [named("Pick", [parameter("T")])])
+  model = [alias("Pick", body, ["T"]), record("A", [field("next", list(next))], ["T"])]
+  expect emitted(model) == ["A<T> = (next: list<A<{written}>>)"]
 }

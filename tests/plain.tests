@@ -4,7 +4,7 @@ import ../model { Definition }
 import ../target { Form, Heading, Naming, Target, WrittenCase, WrittenField, scalar }
 import ../typedecl { render }
 
-pub type Ability = generics | nested_records | nested_variants
+pub type Ability = generics | aliases | nested_records | nested_variants
 
 pub fn plain(without: [Ability] = []) -> Target {
   var target = Target {
@@ -24,6 +24,7 @@ pub fn plain(without: [Ability] = []) -> Target {
   for ability in without {
     match ability {
       :generics => target.generics = none
+      :aliases => target.aliases = none
       :nested_records => target.records.nest = none
       :nested_variants => target.variants.nest = none
     }
