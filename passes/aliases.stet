@@ -34,7 +34,7 @@ fn check_aliases_have_meaning(declarations: [Declaration]) fails Refusal {
 }
 
 // Has an edge from each alias to each declaration that it mentions.
-fn alias_graph(declarations: [Declaration]) -> Graph {
+pub fn alias_graph(declarations: [Declaration]) -> Graph {
   Graph.of(declarations, (edges, declaration) => {
     if declaration.is_alias() { edges.add_all(declaration.body.mentions()) }
   })

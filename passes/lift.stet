@@ -2,18 +2,23 @@
 
 import ../links { Origin }
 import ../target { Target }
+import ./aliases { alias_graph }
 import ./terms { Declaration, Shape, Term }
 
 // The new declarations go after the others, which keep their ids.
 pub fn lift_shapes(declarations: [Declaration], target: Target) -> List<Declaration> {
+  alias_cycles = alias_graph(declarations).cycles()
   var lifter = Lifter { target, declarations }
   for id, declaration in declarations {
     lifter.parameters = declaration.parameters
     body = if declaration.body.head is :shape(shape) {
       lifter.lift_members(shape, declaration.body.parts, declaration.origin)
     } else {
+      // An alias may be written out in a specialization's arguments. And if it's recursive, naming
+      // its shapes may save it from being turned into a record.
+      needs_name = target.generics is none or alias_cycles[id] is not none
       var place = Place { owner: declaration.origin, member: "item" }
-      lifter.lift(declaration.body, edit place, may_be_argument: true)
+      lifter.lift(declaration.body, edit place, needs_name)
     }
 
     lifter.declarations[id].body = body
@@ -31,16 +36,17 @@ fn Lifter.lift_members(edit self, shape: Shape, parts: [Term], owner: Origin) ->
   var lifted = List<Term>()
   for at, part in parts {
     var place = Place { owner, member: shape.members[at] }
-    lifted.push(@lift(part, edit place, may_be_argument: false))
+    lifted.push(@lift(part, edit place, needs_name: false))
   }
 
   Term { head: :shape(shape), parts: lifted }
 }
 
-fn Lifter.lift(edit self, term: Term, edit place: Place, may_be_argument: Bool) -> Term {
+fn Lifter.lift(edit self, term: Term, edit place: Place, needs_name: Bool) -> Term {
   :shape(shape) = term.head else {
-    in_argument = may_be_argument or term.head is :declared(_)
-    parts = term.parts.map(part => @lift(part, edit place, in_argument))
+    // A specialization is named after its arguments, and each use of one has to be the same type.
+    is_specialized = term.head is :declared(_) and @target.generics is none
+    parts = term.parts.map(part => @lift(part, edit place, needs_name or is_specialized))
     return Term { head: term.head, parts }
   }
 
@@ -52,8 +58,6 @@ fn Lifter.lift(edit self, term: Term, edit place: Place, may_be_argument: Bool) 
     :variant => @target.variants.nest is not none
   }
 
-  // A specialization is named after its arguments, and each use of one has to be the same type.
-  needs_name = may_be_argument and @target.generics is none
   if can_nest and not needs_name { body } else { @declare(origin, body) }
 }
 

@@ -54,3 +54,8 @@ test "an alias that is just its parameter, or ignores it, is written out and isn
   model = [alias("Pick", body, ["T"]), record("A", [field("next", list(next))], ["T"])]
   expect emitted(model) == ["A<T> = (next: list<A<{written}>>)"]
 }
+
+test "an alias stays one if naming a shape breaks its cycle" {
+  model = [alias("Menu", list(:record([field("submenu", named("Menu"))])))]
+  expect emitted(model).sorted() == ["Menu = list<MenuItem>", "MenuItem = (submenu: Menu)"]
+}
