@@ -11,6 +11,7 @@ pub type Reason =
   | empty_variant
   | alias_of_itself
   | grows_endlessly
+  | needs_pointer
 
 pub Refusal is Shown {
   fn text(self) -> Text {
@@ -24,6 +25,7 @@ pub Refusal is Shown {
       :empty_variant => "a variant has no cases"
       :alias_of_itself => "the alias is only another name for itself"
       :grows_endlessly => "the type uses itself with ever larger arguments"
+      :needs_pointer => "the type would contain itself, and the target has no pointers"
     }
 
     "in {@definition}: {explanation}"

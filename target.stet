@@ -20,6 +20,8 @@ pub data Target {
   aliases: (fn(Heading, Str) -> Text)? = none,
   // Writes a generic type's name with its arguments. Without this, generic types are specialized.
   generics: (fn(Str, [Text]) -> Text)? = none,
+  // The pattern of a pointer to $1. Without this, a type that would contain itself is refused.
+  pointer: Text? = none,
   type_naming: Naming = Naming {},
 }
 
@@ -28,6 +30,8 @@ pub data Form<Member> {
   declare: fn(Heading, [Member]) -> Text,
   // Writes one inside another type, with no name. Without this, each is declared by itself.
   nest: (fn([Member]) -> Text)? = none,
+  // How one holds its members. That's indirectly in a language whose values are all references.
+  storage: Storage = :by_value,
   member_naming: Naming = Naming {},
 }
 

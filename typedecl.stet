@@ -5,6 +5,7 @@ pub module
 import ./links
 import ./model { Definition }
 import ./passes/aliases { wrap_recursive_aliases, write_out_aliases }
+import ./passes/indirection { break_cycles }
 import ./passes/instances { Instances }
 import ./passes/lift { lift_shapes }
 import ./passes/printer { Printer }
@@ -30,6 +31,7 @@ pub fn render(model: [Definition], target: Target) -> Rendering fails Refusal {
   wrap_recursive_aliases(edit declarations)
   written_out = write_out_aliases(edit declarations, target)
   declarations = Instances.find(declarations, written_out, target).declare_all()
+  break_cycles(edit declarations, target)
   printer = Printer.new(declarations, target)
   var blocks = List<Text>(), table = List<Link>()
   if not target.preamble.is_empty() { blocks.push(target.preamble) }

@@ -23,8 +23,8 @@ pub fn describe() -> Target {
       ("optional", :native("$1 | null", :indirect)),
       ("map", :native(`{ [key: string]: $1 }`, :indirect)),
     ]),
-    records: Form { declare: interface, nest: nested_object },
-    variants: Form { declare: union, nest: nested_union },
+    records: Form { declare: interface, nest: nested_object, storage: :indirect },
+    variants: Form { declare: union, nest: nested_union, storage: :indirect },
     aliases: alias,
     generics: angled,
     type_naming: naming(:as_written, reserved),

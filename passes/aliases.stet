@@ -3,7 +3,7 @@
 import graph { Graph }
 import ../refusal { Refusal }
 import ../target { Target }
-import ./graphs { finishing_order, finishing_positions }
+import ./graphs { alias_graph, finishing_order, finishing_positions }
 import ./terms { Declaration, Shape, Term }
 
 // Turns an alias on each cycle of aliases into a record of one field.
@@ -31,13 +31,6 @@ fn check_aliases_have_meaning(declarations: [Declaration]) fails Refusal {
   _ = synonyms.reverse_toposort() catch cycle {
     fail declarations[cycle.nodes[0]].refusal(:alias_of_itself)
   }
-}
-
-// Has an edge from each alias to each declaration that it mentions.
-pub fn alias_graph(declarations: [Declaration]) -> Graph {
-  Graph.of(declarations, (edges, declaration) => {
-    if declaration.is_alias() { edges.add_all(declaration.body.mentions()) }
-  })
 }
 
 // Writes out each alias that won't be declared, wherever it's used, and returns those aliases.

@@ -1,6 +1,19 @@
-// Depth-first orders of a graph that may have cycles.
+// Graphs whose nodes are declarations, and depth-first orders that allow for their cycles.
 
 import graph { Graph }
+import ./terms { Declaration }
+
+// Has an edge from each declaration to each one that it mentions.
+pub fn mention_graph(declarations: [Declaration]) -> Graph {
+  Graph.of(declarations, (edges, declaration) => edges.add_all(declaration.body.mentions()))
+}
+
+// Has an edge from each alias to each declaration that it mentions.
+pub fn alias_graph(declarations: [Declaration]) -> Graph {
+  Graph.of(declarations, (edges, declaration) => {
+    if declaration.is_alias() { edges.add_all(declaration.body.mentions()) }
+  })
+}
 
 // Every node, each after its successors unless a cycle prevents that.
 pub fn finishing_order(edges: Graph) -> List<Int> {

@@ -2,7 +2,7 @@
 
 import ../links { Origin }
 import ../target { Target }
-import ./aliases { alias_graph }
+import ./graphs { alias_graph }
 import ./terms { Declaration, Shape, Term }
 
 // The new declarations go after the others, which keep their ids.

@@ -65,6 +65,10 @@ pub fn Printer.spell(self, term: Term, parameters: [Text]) -> Text {
     }
     :native(native) => pattern.fill(native.pattern, @spell_parts(term, parameters))
     :shape(shape) => @nested(shape, term.parts, parameters)
+    :pointer => {
+      pointer = @target.pointer else panic("without pointers, a cycle was refused")
+      pattern.fill(pointer, @spell_parts(term, parameters))
+    }
     :parameter(at) => parameters[at]
     :nothing => panic("only a case holds nothing")
   }

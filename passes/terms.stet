@@ -19,6 +19,7 @@ pub type Head =
   | declared(Int)   // The parts are the arguments of the declaration that has this id.
   | native(Native)  // The parts are its arguments.
   | shape(Shape)    // There's a part for each member.
+  | pointer         // The one part is what it points to.
   | parameter(Int)
   | nothing  // This is what a case holds if it has no payload.
 

@@ -4,7 +4,7 @@ import ../model { Definition }
 import ../target { Form, Heading, Naming, Target, WrittenCase, WrittenField, scalar }
 import ../typedecl { render }
 
-pub type Ability = generics | aliases | nested_records | nested_variants
+pub type Ability = generics | aliases | pointers | nested_records | nested_variants
 
 pub fn plain(without: [Ability] = []) -> Target {
   var target = Target {
@@ -18,6 +18,7 @@ pub fn plain(without: [Ability] = []) -> Target {
     variants: Form { declare: declare_variant, nest: write_variant },
     aliases: declare,
     generics: applied,
+    pointer: "*$1",
     type_naming: Naming { casing: :pascal },
   }
 
@@ -25,6 +26,7 @@ pub fn plain(without: [Ability] = []) -> Target {
     match ability {
       :generics => target.generics = none
       :aliases => target.aliases = none
+      :pointers => target.pointer = none
       :nested_records => target.records.nest = none
       :nested_variants => target.variants.nest = none
     }
