@@ -12,6 +12,7 @@ pub type Reason =
   | alias_of_itself
   | grows_endlessly
   | needs_pointer
+  | needs_forward_declaration
 
 pub Refusal is Shown {
   fn text(self) -> Text {
@@ -26,6 +27,7 @@ pub Refusal is Shown {
       :alias_of_itself => "the alias is only another name for itself"
       :grows_endlessly => "the type uses itself with ever larger arguments"
       :needs_pointer => "the type would contain itself, and the target has no pointers"
+      :needs_forward_declaration => "the type needs a forward declaration, and the target has none"
     }
 
     "in {@definition}: {explanation}"

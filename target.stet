@@ -22,20 +22,26 @@ pub data Target {
   generics: (fn(Str, [Text]) -> Text)? = none,
   // The pattern of a pointer to $1. Without this, a type that would contain itself is refused.
   pointer: Text? = none,
+  visibility: Visibility = :after_its_end,
   type_naming: Naming = Naming {},
 }
+
+// Where a definition's name can be used without a forward declaration.
+pub type Visibility = everywhere | from_its_start | after_its_end
 
 // How a target treats records, or variants.
 pub data Form<Member> {
   declare: fn(Heading, [Member]) -> Text,
   // Writes one inside another type, with no name. Without this, each is declared by itself.
   nest: (fn([Member]) -> Text)? = none,
+  // Writes a forward declaration. Without this, a cycle that needs one is refused.
+  forward: (fn(Heading) -> Text)? = none,
   // How one holds its members. That's indirectly in a language whose values are all references.
   storage: Storage = :by_value,
   member_naming: Naming = Naming {},
 }
 
-pub data Heading { name: Text, parameters: List<Text> }
+pub data Heading { name: Text, parameters: List<Text>, was_forward_declared: Bool = false }
 pub data WrittenField { name: Text, holds: Text }
 pub data WrittenCase { name: Text, holds: Text? }
 

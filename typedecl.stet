@@ -8,6 +8,7 @@ import ./passes/aliases { wrap_recursive_aliases, write_out_aliases }
 import ./passes/indirection { break_cycles }
 import ./passes/instances { Instances }
 import ./passes/lift { lift_shapes }
+import ./passes/ordering { arrange }
 import ./passes/printer { Printer }
 import ./passes/resolve { resolve }
 import ./refusal
@@ -33,11 +34,17 @@ pub fn render(model: [Definition], target: Target) -> Rendering fails Refusal {
   declarations = Instances.find(declarations, written_out, target).declare_all()
   break_cycles(edit declarations, target)
   printer = Printer.new(declarations, target)
-  var blocks = List<Text>(), table = List<Link>()
+  var blocks = List<Text>(), table = List<Link>(), forward_declared = Set<Int>()
   if not target.preamble.is_empty() { blocks.push(target.preamble) }
-  for id, declaration in declarations {
-    blocks.push(printer.definition(id, declaration))
-    table.push(printer.link(id, declaration))
+  for step in arrange(declarations, target) {
+    declaration = declarations[step.id]
+    if step.is_forward {
+      blocks.push(printer.forward_declaration(step.id, declaration))
+      forward_declared.add(step.id)
+    } else {
+      blocks.push(printer.definition(step.id, declaration, forward_declared.has(step.id)))
+      table.push(printer.link(step.id, declaration))
+    }
   }
 
   Rendering { text: blocks.map(block => "{block}\n").join("\n"), table }

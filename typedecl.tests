@@ -20,11 +20,11 @@ test "records, variants and aliases are written in the target's syntax" {
       more: \{ at: bigint };
     }
 
+    export type Name = \{ kind: "given"; value: string } | \{ kind: "hidden" } | null;
+
     export type Reply =
       | \{ kind: "found"; value: Page<Name> }
       | \{ kind: "missing" };
-
-    export type Name = \{ kind: "given"; value: string } | \{ kind: "hidden" } | null;
 
     """
 }

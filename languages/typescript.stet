@@ -27,6 +27,7 @@ pub fn describe() -> Target {
     variants: Form { declare: union, nest: nested_union, storage: :indirect },
     aliases: alias,
     generics: angled,
+    visibility: :everywhere,
     type_naming: naming(:as_written, reserved),
   }
 }

@@ -1,7 +1,7 @@
 // Gives a declaration of its own to each inline shape that the target can't write in place.
 
 import ../links { Origin }
-import ../target { Target }
+import ../target { Storage, Target }
 import ./graphs { alias_graph }
 import ./terms { Declaration, Shape, Term }
 
@@ -18,7 +18,7 @@ pub fn lift_shapes(declarations: [Declaration], target: Target) -> List<Declarat
       // its shapes may save it from being turned into a record.
       needs_name = target.generics is none or alias_cycles[id] is not none
       var place = Place { owner: declaration.origin, member: "item" }
-      lifter.lift(declaration.body, edit place, needs_name)
+      lifter.lift(declaration.body, edit place, needs_name, is_held: false)
     }
 
     lifter.declarations[id].body = body
@@ -36,29 +36,47 @@ fn Lifter.lift_members(edit self, shape: Shape, parts: [Term], owner: Origin) ->
   var lifted = List<Term>()
   for at, part in parts {
     var place = Place { owner, member: shape.members[at] }
-    lifted.push(@lift(part, edit place, needs_name: false))
+    lifted.push(@lift(part, edit place, needs_name: false, is_held: @storage(shape) == :by_value))
   }
 
   Term { head: :shape(shape), parts: lifted }
 }
 
-fn Lifter.lift(edit self, term: Term, edit place: Place, needs_name: Bool) -> Term {
+// `is_held` is whether the record or variant that's being declared surely holds the term by value.
+fn Lifter.lift(edit self, term: Term, edit place: Place, needs_name: Bool, is_held: Bool) -> Term {
   :shape(shape) = term.head else {
     // A specialization is named after its arguments, and each use of one has to be the same type.
     is_specialized = term.head is :declared(_) and @target.generics is none
-    parts = term.parts.map(part => @lift(part, edit place, needs_name or is_specialized))
+    holds_parts = is_held and term.head is :native(native) and native.storage == :by_value
+    parts =
+      term.parts.map(part => @lift(part, edit place, needs_name or is_specialized, holds_parts))
     return Term { head: term.head, parts }
   }
 
   place.shapes_seen += 1
   origin = Origin.inline(place.owner, place.member, place.shapes_seen)
   body = @lift_members(shape, term.parts, origin)
-  can_nest = match shape.kind {
+  if @can_nest(shape, is_held) and not needs_name { body } else { @declare(origin, body) }
+}
+
+fn Lifter.can_nest(self, shape: Shape, is_held: Bool) -> Bool {
+  // A target that reads in order lays a shape out where it's written, even behind a pointer. That's
+  // too early if the shape holds the type that it's in.
+  if @target.visibility != :everywhere and @storage(shape) == :by_value and not is_held {
+    return false
+  }
+
+  match shape.kind {
     :record => @target.records.nest is not none
     :variant => @target.variants.nest is not none
   }
+}
 
-  if can_nest and not needs_name { body } else { @declare(origin, body) }
+fn Lifter.storage(self, shape: Shape) -> Storage {
+  match shape.kind {
+    :record => @target.records.storage
+    :variant => @target.variants.storage
+  }
 }
 
 // Declares a shape, and returns a reference to it. It only takes the parameters that it mentions,

@@ -27,8 +27,18 @@ fn base_name(origin: Origin) -> Text {
   }
 }
 
-pub fn Printer.definition(self, id: Int, declaration: Declaration) -> Text {
-  heading = @heading(id, declaration)
+pub fn Printer.forward_declaration(self, id: Int, declaration: Declaration) -> Text {
+  write = declaration.forward_syntax(@target) else panic("otherwise its definition comes first")
+  write(@heading(id, declaration))
+}
+
+pub fn Printer.definition(
+  self,
+  id: Int,
+  declaration: Declaration,
+  was_forward_declared: Bool,
+) -> Text {
+  heading = Heading { ..@heading(id, declaration), was_forward_declared }
   body = declaration.body
   :shape(shape) = body.head else {
     declare = @target.aliases else panic("without aliases, each one was written out")

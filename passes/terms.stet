@@ -2,7 +2,7 @@
 
 import ../links { Origin, Source }
 import ../refusal { Reason, Refusal }
-import ../target { Storage }
+import ../target { Heading, Storage, Target }
 
 // `arguments` are those that it was specialized for.
 pub data Declaration {
@@ -28,6 +28,15 @@ pub data Shape { kind: ShapeKind, members: List<Text> }
 pub type ShapeKind = record | variant
 
 pub fn Declaration.is_alias(self) -> Bool { @body.head is not :shape(_) }
+
+// How the target declares this ahead of its definition, if it can. No target can for an alias.
+pub fn Declaration.forward_syntax(self, target: Target) -> (fn(Heading) -> Text)? {
+  :shape(shape) = @body.head else return none
+  match shape.kind {
+    :record => target.records.forward
+    :variant => target.variants.forward
+  }
+}
 
 pub fn Declaration.refusal(self, take reason: Reason) -> Refusal {
   Refusal { definition: definition_of(@origin), reason }

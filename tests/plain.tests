@@ -4,7 +4,15 @@ import ../model { Definition }
 import ../target { Form, Heading, Naming, Target, WrittenCase, WrittenField, scalar }
 import ../typedecl { render }
 
-pub type Ability = generics | aliases | pointers | nested_records | nested_variants
+pub type Ability =
+  | generics
+  | aliases
+  | pointers
+  | use_before_definition
+  | own_name
+  | forward_declarations
+  | nested_records
+  | nested_variants
 
 pub fn plain(without: [Ability] = []) -> Target {
   var target = Target {
@@ -14,11 +22,12 @@ pub fn plain(without: [Ability] = []) -> Target {
       ("list", :native("list<$1>", :indirect)),
       ("optional", :native("optional<$1>", :by_value)),
     ]),
-    records: Form { declare: declare_record, nest: write_record },
-    variants: Form { declare: declare_variant, nest: write_variant },
+    records: Form { declare: declare_record, nest: write_record, forward },
+    variants: Form { declare: declare_variant, nest: write_variant, forward },
     aliases: declare,
     generics: applied,
     pointer: "*$1",
+    visibility: :everywhere,
     type_naming: Naming { casing: :pascal },
   }
 
@@ -27,6 +36,12 @@ pub fn plain(without: [Ability] = []) -> Target {
       :generics => target.generics = none
       :aliases => target.aliases = none
       :pointers => target.pointer = none
+      :use_before_definition => target.visibility = :from_its_start
+      :own_name => target.visibility = :after_its_end
+      :forward_declarations => {
+        target.records.forward = none
+        target.variants.forward = none
+      }
       :nested_records => target.records.nest = none
       :nested_variants => target.variants.nest = none
     }
@@ -46,6 +61,8 @@ pub fn emitted(model: [Definition], without: [Ability] = []) -> List<Text> {
 fn applied(name: Str, arguments: [Text]) -> Text {
   if arguments.is_empty() { name } else { "{name}<{arguments.join(", ")}>" }
 }
+
+fn forward(heading: Heading) -> Text { "forward {heading.name}" }
 
 fn declare(heading: Heading, body: Str) -> Text {
   "{applied(heading.name, heading.parameters)} = {body}"

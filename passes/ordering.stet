@@ -1,0 +1,71 @@
+// Sorts declarations so that each comes after those it mentions, as far as cycles allow, and adds
+// forward declarations for the rest.
+
+import graph { Graph }
+import ../refusal { Refusal }
+import ../target { Target }
+import ./containment { Containment }
+import ./graphs { mention_graph }
+import ./terms { Declaration }
+
+// A definition, or a forward declaration, of the declaration that has this id.
+pub data Step { id: Int, is_forward: Bool = false }
+
+// No declaration may contain itself by value.
+pub fn arrange(declarations: [Declaration], target: Target) -> List<Step> fails Refusal {
+  preferred = mention_graph(declarations).strongly_connected_components().order.map(id => Int(id))
+  if target.visibility == :everywhere { return preferred.map(id => Step { id }) }
+  order = definition_order(declarations, preferred, target)
+  with_forward_declarations(declarations, order, target.visibility == :from_its_start)
+}
+
+// Departs from the preferred order where a forward declaration wouldn't do.
+fn definition_order(declarations: [Declaration], preferred: [Int], target: Target) -> List<Int>
+    fails Refusal {
+  needs = needs_graph(declarations, target)
+  _ = needs.reverse_toposort() catch cycle {
+    fail declarations[Int(cycle.nodes[0]) % declarations.size].refusal(:needs_forward_declaration)
+  }
+
+  needs.postorder(preferred).map(node => Int(node)).filter(node => node < declarations.size)
+}
+
+// Has two nodes for each declaration. Node `id` is that it's defined, and node `count + id` is that
+// its size is known. Those differ for an alias, which can be defined while its body is incomplete.
+fn needs_graph(declarations: [Declaration], target: Target) -> Graph {
+  count = declarations.size
+  containment = Containment.of(declarations, target)
+  Graph.filled_by(2 * count, (edges, node) => {
+    id = node % count
+    declaration = declarations[id]
+    if node >= count or not declaration.is_alias() {
+      for held in containment.held_by(declaration.body) { edges.add(count + held) }
+    }
+
+    if node >= count { return edges.add(id) }
+    for mentioned in declaration.body.mentions() {
+      is_own_name = mentioned == id and target.visibility == :from_its_start
+      can_forward = declarations[mentioned].forward_syntax(target) is not none
+      if not is_own_name and not can_forward { edges.add(mentioned) }
+    }
+  })
+}
+
+fn with_forward_declarations(
+  declarations: [Declaration],
+  order: [Int],
+  sees_own_name: Bool,
+) -> List<Step> {
+  var steps = List<Step>(), declared = Set<Int>()
+  for id in order {
+    if sees_own_name { declared.add(id) }
+    for mentioned in declarations[id].body.mentions() {
+      if declared.add(mentioned) { steps.push(Step { id: mentioned, is_forward: true }) }
+    }
+
+    declared.add(id)
+    steps.push(Step { id })
+  }
+
+  steps
+}
