@@ -3,14 +3,14 @@
 pub module
 
 import ./links
-import ./model { Definition }
-import ./passes/aliases { wrap_recursive_aliases, write_out_aliases }
+import ./model { Definition, Type }
+import ./passes/aliases { Expansions, wrap_recursive_aliases, write_out_aliases }
 import ./passes/indirection { break_cycles }
 import ./passes/instances { Instances }
 import ./passes/lift { lift_shapes }
 import ./passes/ordering { arrange }
 import ./passes/printer { Printer }
-import ./passes/resolve { resolve }
+import ./passes/resolve { Scope, resolve }
 import ./refusal
 import ./target { Target }
 
@@ -24,28 +24,36 @@ pub type Rendering {
   pub readonly text: Text,
   // There's a row for each declaration, in the order of the text.
   pub readonly table: List<Link>,
+  scope: Scope,
+  written_out: Expansions,
+  instances: Instances,
+  printer: Printer,
 }
 
 pub fn render(model: [Definition], target: Target) -> Rendering fails Refusal {
-  (_, resolved) = resolve(model, target.builtins)
-  var declarations = lift_shapes(resolved, target)
-  wrap_recursive_aliases(edit declarations)
-  written_out = write_out_aliases(edit declarations, target)
-  declarations = Instances.find(declarations, written_out, target).declare_all()
-  break_cycles(edit declarations, target)
-  printer = Printer.new(declarations, target)
-  var blocks = List<Text>(), table = List<Link>(), forward_declared = Set<Int>()
-  if not target.preamble.is_empty() { blocks.push(target.preamble) }
-  for step in arrange(declarations, target) {
-    declaration = declarations[step.id]
-    if step.is_forward {
-      blocks.push(printer.forward_declaration(step.id, declaration))
-      forward_declared.add(step.id)
-    } else {
-      blocks.push(printer.definition(step.id, declaration, forward_declared.has(step.id)))
-      table.push(printer.link(step.id, declaration))
-    }
-  }
+  (scope, resolved) = resolve(model, target.builtins)
+  var generic = lift_shapes(resolved, target)
+  wrap_recursive_aliases(edit generic)
+  written_out = write_out_aliases(edit generic, target)
 
-  Rendering { text: blocks.map(block => "{block}\n").join("\n"), table }
+  instances = Instances.find(generic, written_out, target)
+  var emitted = instances.declare_all()
+  break_cycles(edit emitted, target)
+  steps = arrange(emitted, target)
+
+  printer = Printer.new(emitted, target)
+  text = printer.text(steps, emitted)
+  table =
+    steps.filter(step => not step.is_forward).map(step => printer.link(step.id, emitted[step.id]))
+  Rendering { text, table, scope, written_out, instances, printer }
+}
+
+// How code that uses the declarations writes a model type, as in "Vec<Page<User>>" or
+// "ListOfPageOfUser". Returns none for a type that the declarations can't express, such as a
+// specialization that the model never uses. An inline shape is known by its place and not by its
+// members, so look for one in the table.
+pub fn Rendering.spelling_of(self, written: Type) -> Text? {
+  term = @scope.term_of(written, parameters: []) catch _ { return none }
+  if term.has_shape() { return none }
+  @printer.spell(try @instances.translate(@written_out.expand(term)), parameters: [])
 }

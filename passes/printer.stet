@@ -3,6 +3,7 @@
 import ../links { Link, Origin, Source }
 import ../target { Heading, Target, WrittenCase, WrittenField }
 import ./identifiers
+import ./ordering { Step }
 import ./pattern
 import ./terms { Declaration, Shape, Term }
 
@@ -27,17 +28,27 @@ fn base_name(origin: Origin) -> Text {
   }
 }
 
-pub fn Printer.forward_declaration(self, id: Int, declaration: Declaration) -> Text {
+pub fn Printer.text(self, steps: [Step], declarations: [Declaration]) -> Text {
+  var blocks = List<Text>(), forward_declared = Set<Int>()
+  if not @target.preamble.is_empty() { blocks.push(@target.preamble) }
+  for step in steps {
+    if step.is_forward {
+      blocks.push(@forward_declaration(step.id, declarations[step.id]))
+      forward_declared.add(step.id)
+    } else {
+      blocks.push(@definition(step.id, declarations[step.id], forward_declared.has(step.id)))
+    }
+  }
+
+  blocks.map(block => "{block}\n").join("\n")
+}
+
+fn Printer.forward_declaration(self, id: Int, declaration: Declaration) -> Text {
   write = declaration.forward_syntax(@target) else panic("otherwise its definition comes first")
   write(@heading(id, declaration))
 }
 
-pub fn Printer.definition(
-  self,
-  id: Int,
-  declaration: Declaration,
-  was_forward_declared: Bool,
-) -> Text {
+fn Printer.definition(self, id: Int, declaration: Declaration, was_forward_declared: Bool) -> Text {
   heading = Heading { ..@heading(id, declaration), was_forward_declared }
   body = declaration.body
   :shape(shape) = body.head else {

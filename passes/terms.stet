@@ -61,6 +61,8 @@ pub fn Term.parameters(self) -> List<Int> {
   if @head is :parameter(at) { [at] } else { @parts.flat_map(part => part.parameters()) }
 }
 
+pub fn Term.has_shape(self) -> Bool { @head is :shape(_) or @parts.any(part => part.has_shape()) }
+
 // Replaces each parameter with the argument at its position.
 pub fn Term.applied_to(self, arguments: [Term]) -> Term {
   if @head is :parameter(at) { return arguments[at] }
