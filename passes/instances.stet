@@ -30,15 +30,20 @@ pub fn Instances.find(
 
   specializes = target.generics is none
   in_arguments = Expansions.of(declarations, _ => specializes)
-  var found = Set<Instance>()
-  for id, declaration in declarations {
-    needs_arguments = specializes and not declaration.parameters.is_empty()
-    if declaration.origin is :definition(_) and not needs_arguments and not written_out.has(id) {
-      found.put(Instance { declaration: id })
-    }
+  roots = List.filled_by(declarations.size, id => Instance { declaration: id }).filter(root => {
+    declaration = declarations[root.declaration]
+    declaration.origin is :definition(_) and (not specializes or declaration.parameters.is_empty())
+  })
+
+  found = Set.of(roots.filter(root => not written_out.has(root.declaration)))
+  var instances = Instances { declarations, specializes, in_arguments, found }
+
+  // An alias that's written out isn't emitted, but what it stands for has to be.
+  for root in roots {
+    if written_out.has(root.declaration) { instances.add_used_by(instances.body_of(root)) }
   }
 
-  var instances = Instances { declarations, specializes, in_arguments, found }, done = 0
+  var done = 0
   while done < instances.found.size {
     instances.add_used_by(instances.body_of(instances.found.key_at(done)))
     done += 1

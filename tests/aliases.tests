@@ -59,3 +59,8 @@ test "an alias stays one if naming a shape breaks its cycle" {
   model = [alias("Menu", list(:record([field("submenu", named("Menu"))])))]
   expect emitted(model).sorted() == ["Menu = list<MenuItem>", "MenuItem = (submenu: Menu)"]
 }
+
+test "what an alias stands for is emitted, even if the alias isn't" {
+  model = [record("Cell", [field("x", parameter("T"))], ["T"]), alias("A", named("Cell", [int64]))]
+  expect emitted(model, without: [:aliases, :generics]) == ["CellOfInt64 = (x: int64)"]
+}
