@@ -1,6 +1,8 @@
 import ../model { Definition, Type, alias, field, int64, list, named, parameter, record }
 import ../typedecl { Refusal }
 import ./plain { Ability, emitted }
+import ./random_model { random_model }
+import ./reader { Line, Tree, read_model, unfold }
 
 const t: Type = parameter("T")
 const u: Type = parameter("U")
@@ -33,4 +35,34 @@ test "arguments may change around a cycle, if they stop growing" {
 
 test "an argument may grow on its way into a cycle" {
   expect emitted([using("A", "B", [list(t), list(u)]), using("B", "B", [t, u])]).size == 2
+}
+
+test "a random model is refused exactly when unfolding it goes on and on" {
+  set_time_limit(120s)
+  var verdicts = Map<Bool, Int>()
+  for seed in 0..500 {
+    // Aliases become records, since the search below would take Same<T> = T for a larger type.
+    definitions =
+      random_model(seed).map(each => record(each.name, [field("x", each.body)], each.parameters))
+    var is_refused = false
+    _ = emitted(definitions) catch Refusal { reason: :grows_endlessly, .. } { is_refused = true }
+    expect is_refused == keeps_growing(read_model(definitions))
+    verdicts.increment(is_refused)
+  }
+
+  expect verdicts[true] > 50 and verdicts[false] > 50
+}
+
+// Follows every type that's mentioned, until there are no more or one is implausibly large.
+fn keeps_growing(lines: [Line]) -> Bool {
+  var waiting = lines.filter_map(line => line.body), seen = Set<Tree>()
+  while waiting.pop() is some(body) {
+    mentioned = body.subtrees()
+    if mentioned.size > 150 { return true }
+    for tree in mentioned {
+      if seen.add(tree) and unfold(tree, lines) is some(next) { waiting.push(next) }
+    }
+  }
+
+  false
 }

@@ -1,0 +1,177 @@
+// Checks the rules in NOTES.md on the text that's emitted for random models and random targets.
+
+import random
+import ../model { Definition, named }
+import ../target { Target }
+import ../typedecl { Rendering, render }
+import ./plain { Ability, plain }
+import ./random_model { random_model }
+import ./reader { Line, Tree, read_model, read_text, read_type, unfold }
+
+const builtins: List<Text> = ["int64", "string", "list", "optional", "nothing"]
+
+test "the rules hold for random models and targets" {
+  set_time_limit(120s)
+  var accepted = 0, with_pointers = 0, with_forwards = 0, with_specializations = 0
+  for seed in 0..10_000 {
+    (model, target) = (random_model(seed), random_target(seed))
+    rendering = render(model, target) catch refusal {
+      expect match refusal.reason {
+        :needs_pointer => target.pointer is none
+        :needs_forward_declaration => target.records.forward is none
+        :grows_endlessly | :alias_of_itself => true
+        else => false
+      }
+
+      continue
+    }
+
+    lines = read_text(rendering.text)
+    check_sizes_are_finite(lines, target)
+    check_pointers_are_on_cycles(lines, target)
+    check_order(lines, target)
+    check_table(rendering, lines)
+    check_same_data(model, rendering, lines)
+
+    accepted += 1
+    if rendering.text.contains("*") { with_pointers += 1 }
+    if rendering.text.contains("forward") { with_forwards += 1 }
+    if rendering.text.contains("Of") { with_specializations += 1 }
+  }
+
+  expect accepted > 5000 and [with_pointers, with_forwards, with_specializations].all(n => n > 500)
+}
+
+fn random_target(seed: Int) -> Target {
+  var rng = random.stream(seed, 1)
+
+  // Most models are refused without these two, so they're seldom left out.
+  var target = plain(without: Ability.all.filter(ability => {
+    rng.chance(if ability is :pointers | :forward_declarations { 0.1 } else { 0.4 })
+  }))
+
+  if rng.chance(0.1) { target.records.storage = :indirect }
+  if rng.chance(0.2) { target.variants.storage = :indirect }
+  target
+}
+
+// Adds every type whose bytes are in a value of this one, by unfolding each name that it meets.
+fn add_held(edit held: Set<Tree>, tree: Tree, lines: [Line], target: Target) {
+  if not held.add(tree) { return }
+  if unfold(tree, lines) is some(body) { return add_held(edit held, body, lines, target) }
+  holds_parts = match tree.label {
+    "*" | "list" => false
+    "(" => target.records.storage == :by_value
+    "[" => target.variants.storage == :by_value
+    else => true
+  }
+
+  if holds_parts {
+    for part in tree.parts { add_held(edit held, part, lines, target) }
+  }
+}
+
+fn held_by(tree: Tree, lines: [Line], target: Target) -> Set<Tree> {
+  var held = Set<Tree>()
+  add_held(edit held, tree, lines, target)
+  held
+}
+
+fn check_sizes_are_finite(lines: [Line], target: Target) {
+  for line in lines {
+    body = line.body else continue
+    expect held_by(body, lines, target).all(held => held.label != line.name)
+  }
+}
+
+// Without any of the pointers, each one's owner would hold what it points to, and be held by it.
+fn check_pointers_are_on_cycles(lines: [Line], target: Target) {
+  bare_lines = lines.map(line => Line { ..line, body: line.body.map(without_pointers) })
+  for line in lines {
+    body = line.body else continue
+    for pointer in body.subtrees().filter(tree => tree.label == "*") {
+      pointee = without_pointers(pointer)
+      expect body.is_shape()
+      expect held_by(without_pointers(body), bare_lines, target).has(pointee)
+      expect held_by(pointee, bare_lines, target).any(held => held.label == line.name)
+    }
+  }
+}
+
+fn without_pointers(tree: Tree) -> Tree {
+  if tree.label == "*" { return without_pointers(tree.parts[0]) }
+  Tree { label: tree.label, parts: tree.parts.map(without_pointers) }
+}
+
+fn check_order(lines: [Line], target: Target) {
+  for at, line in lines {
+    body = line.body else {
+      expect target.visibility != :everywhere and lines[..at].all(other => other.name != line.name)
+      expect lines[at..].any(
+        other => other.name == line.name and other.body is some(tree) and tree.is_shape()
+      )
+      continue
+    }
+
+    visible = match target.visibility {
+      :everywhere => lines
+      :from_its_start => lines[..at + 1]
+      :after_its_end => lines[..at]
+    }
+
+    known = visible.map(other => other.name) + line.parameters + builtins
+    for tree in body.subtrees() {
+      is_name = tree.label[0].is_letter() and not tree.label.ends_with(":")
+      if is_name { expect known.has(tree.label) }
+    }
+
+    if target.visibility == :everywhere { continue }
+
+    // A shape is laid out where it's written, even behind a pointer. An alias isn't laid out.
+    for shape in body.subtrees().filter(tree => tree.is_shape()) {
+      for held in held_by(shape, lines, target) {
+        expect unfold(held, lines[..at]) == unfold(held, lines)
+      }
+    }
+  }
+}
+
+fn check_table(rendering: Rendering, lines: [Line]) {
+  names = lines.filter(line => line.body is not none).map(line => line.name)
+  expect rendering.table.map(link => link.name) == names
+  expect Set.of(names).size == names.size
+  expect Set.of(rendering.table.map(link => link.source)).size == names.size
+}
+
+fn check_same_data(definitions: [Definition], rendering: Rendering, lines: [Line]) {
+  model_lines = read_model(definitions)
+  var pairs = List<(Tree, Tree)>(), seen = Set<(Tree, Tree)>()
+  for definition in definitions.filter(each => each.parameters.is_empty()) {
+    spelling = rendering.spelling_of(named(definition.name)) else panic("it has no spelling")
+    pairs.push((Tree { label: definition.name }, read_type(spelling)))
+  }
+
+  // An alias such as Same<T> = T gives one type endlessly many spellings, so the depth is limited.
+  for _ in 0..16 {
+    var deeper = List<(Tree, Tree)>()
+    for pair in pairs {
+      if not seen.add(pair) { continue }
+      (wanted, got) = (outermost_data(pair.0, model_lines), outermost_data(pair.1, lines))
+      expect wanted.label == got.label and wanted.parts.size == got.parts.size
+      for at, part in wanted.parts { deeper.push((part, got.parts[at])) }
+    }
+
+    pairs = deeper
+  }
+}
+
+// Looks through names, pointers, and the records that recursive aliases become.
+fn outermost_data(start: Tree, lines: [Line]) -> Tree {
+  var tree = copy start
+  for _ in 0..200 {
+    is_wrapper = tree.label is "*" | "value:" or (tree.parts is [only] and only.label == "value:")
+    tree = if is_wrapper { tree.parts[0] } else { unfold(tree, lines) else return tree }
+  }
+
+  Tree { label: "no data" }
+}
