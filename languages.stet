@@ -2,7 +2,13 @@
 
 pub module
 
+import ./languages/go as go_syntax
+import ./languages/rust as rust_syntax
 import ./languages/typescript as typescript_syntax
 import ./target { Target }
 
+// Generic aliases need Go 1.24.
+pub fn go(package_name: Str) -> Target { go_syntax.describe(package_name) }
+
+pub fn rust() -> Target { rust_syntax.describe() }
 pub fn typescript() -> Target { typescript_syntax.describe() }

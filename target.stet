@@ -41,7 +41,15 @@ pub data Form<Member> {
   member_naming: Naming = Naming {},
 }
 
-pub data Heading { name: Text, parameters: List<Text>, was_forward_declared: Bool = false }
+// What a target is told about a declaration, apart from its body.
+pub data Heading {
+  name: Text,
+  parameters: List<Text>,
+  // The parameters that the body ignores, or only passes around a cycle.
+  unused_parameters: List<Text>,
+  was_forward_declared: Bool = false,
+}
+
 pub data WrittenField { name: Text, holds: Text }
 pub data WrittenCase { name: Text, holds: Text? }
 

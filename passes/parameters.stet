@@ -47,3 +47,14 @@ fn search(
     if passage(id, term.head, at).is_open(reached) { search(edit reached, id, part, passage) }
   }
 }
+
+// The parameters that are used for more than being passed around their own declaration's cycle.
+pub fn used_parameters(declarations: [Declaration]) -> Set<Parameter> {
+  cycles = mention_graph(declarations).strongly_connected_components()
+  reached_parameters(declarations, (owner, head, position) => match head {
+    :declared(declaration) if cycles.labels[declaration] == cycles.labels[owner] => {
+      :through(Parameter { declaration, position })
+    }
+    else => :open
+  })
+}

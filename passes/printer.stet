@@ -4,15 +4,17 @@ import ../links { Link, Origin, Source }
 import ../target { Heading, Target, WrittenCase, WrittenField }
 import ./identifiers
 import ./ordering { Step }
+import ./parameters { Parameter, used_parameters }
 import ./pattern
 import ./terms { Declaration, Shape, Term }
 
 // A name's position in `names` is its declaration's id.
-pub type Printer { target: Target, names: Set<Text> }
+pub type Printer { target: Target, names: Set<Text>, used: Set<Parameter> }
 
 pub fn Printer.new(declarations: [Declaration], take target: Target) -> Printer {
   wanted = declarations.map(declaration => wanted_name(declaration.origin, declaration.arguments))
-  Printer { names: Set.of(identifiers.assign(wanted, target.type_naming)), target }
+  names = Set.of(identifiers.assign(wanted, target.type_naming))
+  Printer { target, names, used: used_parameters(declarations) }
 }
 
 fn wanted_name(origin: Origin, arguments: [Source]) -> Text {
@@ -74,7 +76,12 @@ pub fn Printer.link(self, id: Int, declaration: Declaration) -> Link {
 
 fn Printer.heading(self, id: Int, declaration: Declaration) -> Heading {
   parameters = identifiers.assign(declaration.parameters, @target.type_naming, outer: @names)
-  Heading { name: @names.key_at(id), parameters }
+  var unused_parameters = List<Text>()
+  for position, name in parameters {
+    if not @used.has(Parameter { declaration: id, position }) { unused_parameters.push(name) }
+  }
+
+  Heading { name: @names.key_at(id), parameters, unused_parameters }
 }
 
 pub fn Printer.spell(self, term: Term, parameters: [Text]) -> Text {

@@ -1,0 +1,54 @@
+// A record is a struct. So is a variant, with a pointer for each case, of which one is to be set.
+
+import ../target { Form, Heading, Target, WrittenCase, WrittenField, naming, scalar }
+import ./layout { block }
+
+pub fn describe(package_name: Str) -> Target {
+  // Exported names begin with a capital, and no reserved word does.
+  exported = naming(:pascal)
+  Target {
+    preamble: "package {package_name}",
+    builtins: Map.of_pairs([
+      ("boolean", scalar("bool")),
+      ("int32", scalar("int32")),
+      ("int64", scalar("int64")),
+      ("float64", scalar("float64")),
+      ("string", scalar("string")),
+      ("list", :native("[]$1", :indirect)),
+      ("optional", :native("*$1", :indirect)),
+      ("map", :native("map[string]$1", :indirect)),
+    ]),
+    records: Form { declare: declare_record, nest: record_struct, member_naming: exported },
+    variants: Form { declare: declare_variant, storage: :indirect, member_naming: exported },
+    aliases: declare_alias,
+    generics: bracketed,
+    pointer: "*$1",
+    visibility: :everywhere,
+    type_naming: exported,
+  }
+}
+
+fn declare_record(heading: Heading, fields: [WrittenField]) -> Text {
+  "{introduction(heading)} {record_struct(fields)}"
+}
+
+fn declare_variant(heading: Heading, cases: [WrittenCase]) -> Text {
+  declare_record(heading, cases.map(case => {
+    WrittenField { name: case.name, holds: "*{case.holds else record_struct([])}" }
+  }))
+}
+
+fn record_struct(fields: [WrittenField]) -> Text {
+  if fields.is_empty() { return "struct\{}" }
+  "struct {block(fields.map(field => "{field.name} {field.holds}"), indent: "\t")}"
+}
+
+fn declare_alias(heading: Heading, body: Str) -> Text { "{introduction(heading)} = {body}" }
+
+fn introduction(heading: Heading) -> Text {
+  "type {bracketed(heading.name, heading.parameters.map(name => "{name} any"))}"
+}
+
+fn bracketed(name: Str, arguments: [Text]) -> Text {
+  if arguments.is_empty() { name } else { "{name}[{arguments.join(", ")}]" }
+}
