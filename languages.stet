@@ -2,10 +2,18 @@
 
 pub module
 
+import ./languages/c as c_syntax
+import ./languages/cpp as cpp_syntax
 import ./languages/go as go_syntax
 import ./languages/rust as rust_syntax
 import ./languages/typescript as typescript_syntax
 import ./target { Target }
+
+// A header for C99 or later.
+pub fn c() -> Target { c_syntax.describe() }
+
+// A header for C++17 or later.
+pub fn cpp() -> Target { cpp_syntax.describe() }
 
 // Generic aliases need Go 1.24.
 pub fn go(package_name: Str) -> Target { go_syntax.describe(package_name) }

@@ -55,3 +55,57 @@ test "Go" {
 
     """
 }
+
+test "C" {
+  expect render(sum, Target { ..c(), preamble: "" }).text == """
+    typedef struct Sum Sum;
+
+    struct Sum \{
+        enum \{
+            Sum_zero,
+            Sum_add,
+        } tag;
+        union \{
+            struct \{
+                int64_t type;
+                Sum* rest;
+            } add;
+        } as;
+    };
+
+    """
+}
+
+test "C declares the lists that it lacks" {
+  tree = record("Tree", [field("children", list(named("Tree")))])
+  expect render([tree], Target { ..c(), preamble: "" }).text == """
+    typedef struct Tree Tree;
+
+    typedef struct ListOfTree \{
+        Tree* items;
+        size_t count;
+    } ListOfTree;
+
+    struct Tree \{
+        ListOfTree children;
+    };
+
+    """
+}
+
+test "C++" {
+  expect render(sum, Target { ..cpp(), preamble: "" }).text == """
+    struct Sum;
+
+    struct SumAdd \{
+        std::int64_t type;
+        std::unique_ptr<Sum> rest;
+    };
+
+    struct Sum \{
+        enum class kind \{ zero, add };
+        std::variant<std::monostate, SumAdd> value;
+    };
+
+    """
+}

@@ -1,0 +1,81 @@
+// A record is a struct, and a variant is a struct of a tag and a union.
+
+import ../model { Definition, Field, Type, boolean, builtin, field, parameter, record, string }
+import ../target { Builtin, Form, Heading, Target, WrittenCase, WrittenField, naming, scalar }
+import ./layout { block }
+
+// These have the keywords, and the macros that compilers and the usual headers define.
+pub const reserved_types = "BUFSIZ EOF FILE INFINITY NAN NULL"
+pub const reserved_members = """
+  alignas alignof asm auto bool break case char const constexpr continue default do double else enum
+  errno extern false float for goto if inline int linux long nullptr register restrict return short
+  signed sizeof static static_assert stderr stdin stdout struct switch thread_local true typedef
+  typeof typeof_unqual union unix unsigned void volatile while
+  """
+
+const preamble = """
+  #pragma once
+
+  #include <stdbool.h>
+  #include <stddef.h>
+  #include <stdint.h>
+  """
+
+pub fn describe() -> Target {
+  member_naming = naming(:snake, reserved_members)
+  (item, count) = (parameter("T"), field("count", builtin("size")))
+  Target {
+    preamble,
+    builtins: Map.of_pairs([
+      ("boolean", scalar("bool")),
+      ("int32", scalar("int32_t")),
+      ("int64", scalar("int64_t")),
+      ("float64", scalar("double")),
+      ("string", scalar("char*")),
+      ("size", scalar("size_t")),
+      ("array", :native("$1*", :indirect)),
+      ("list", container("list", [field("items", array(item)), count])),
+      ("optional", container("optional", [field("is_present", boolean), field("value", item)])),
+      (
+        "map",
+        container("map", [field("keys", array(string)), field("values", array(item)), count]),
+      ),
+    ]),
+    records: Form { declare: declare_record, nest: nested_record, forward, member_naming },
+    // A variant isn't nested, since its tags are global and so need its name as a prefix.
+    variants: Form { declare: declare_variant, forward, member_naming },
+    aliases: declare_alias,
+    pointer: "$1*",
+    visibility: :after_its_end,
+    type_naming: naming(:pascal, reserved_types),
+  }
+}
+
+fn container(name: Str, fields: [Field]) -> Builtin { :defined(record(name, fields, ["T"])) }
+fn array(item: Type) -> Type { builtin("array", [item]) }
+
+fn declare_record(heading: Heading, fields: [WrittenField]) -> Text {
+  declare_struct(heading, members(fields))
+}
+
+fn nested_record(fields: [WrittenField]) -> Text { "struct {block(members(fields))}" }
+
+fn members(fields: [WrittenField]) -> List<Text> {
+  if fields.is_empty() { return ["char unused;"] }  // C has no empty struct.
+  fields.map(each => "{each.holds} {each.name};")
+}
+
+fn declare_variant(heading: Heading, cases: [WrittenCase]) -> Text {
+  tag = "enum {block(cases.map(case => "{heading.name}_{case.name},"))} tag;"
+  payloads = cases.filter_map(case => case.holds.map(payload => "{payload} {case.name};"))
+  if payloads.is_empty() { return declare_struct(heading, [tag]) }
+  declare_struct(heading, [tag, "union {block(payloads)} as;"])
+}
+
+fn declare_struct(heading: Heading, lines: [Text]) -> Text {
+  body = "struct {heading.name} {block(lines)}"
+  if heading.was_forward_declared { "{body};" } else { declare_alias(heading, body) }
+}
+
+fn forward(heading: Heading) -> Text { declare_alias(heading, "struct {heading.name}") }
+fn declare_alias(heading: Heading, body: Str) -> Text { "typedef {body} {heading.name};" }
