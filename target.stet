@@ -18,6 +18,9 @@ pub data Target {
   variants: Form<WrittenCase>,
   // Writes an alias of a type. Without this, an alias is written out wherever it's used.
   aliases: (fn(Heading, Str) -> Text)? = none,
+  // If this is false, an alias that a recursive type goes through is still declared, but it's
+  // written out wherever it's used.
+  recurses_through_aliases: Bool = true,
   // Writes a generic type's name with its arguments. Without this, generic types are specialized.
   generics: (fn(Str, [Text]) -> Text)? = none,
   // The pattern of a pointer to $1. Without this, a type that would contain itself is refused.

@@ -4,7 +4,9 @@ pub module
 
 import ./links
 import ./model { Definition, Type }
-import ./passes/aliases { Expansions, wrap_recursive_aliases, write_out_aliases }
+import ./passes/aliases {
+  Expansions, bypass_aliases_on_cycles, wrap_recursive_aliases, write_out_aliases,
+}
 import ./passes/indirection { break_cycles }
 import ./passes/instances { Instances }
 import ./passes/lift { lift_shapes }
@@ -35,6 +37,7 @@ pub fn render(model: [Definition], target: Target) -> Rendering fails Refusal {
   var generic = lift_shapes(resolved, target)
   wrap_recursive_aliases(edit generic)
   written_out = write_out_aliases(edit generic, target)
+  if not target.recurses_through_aliases { bypass_aliases_on_cycles(edit generic) }
 
   instances = Instances.find(generic, written_out, target)
   var emitted = instances.declare_all()

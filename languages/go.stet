@@ -21,6 +21,8 @@ pub fn describe(package_name: Str) -> Target {
     records: Form { declare: declare_record, nest: record_struct, member_naming: exported },
     variants: Form { declare: declare_variant, storage: :indirect, member_naming: exported },
     aliases: declare_alias,
+    // Go's compiler crashes on some cycles that pass an alias to a generic type (as of 1.26).
+    recurses_through_aliases: false,
     generics: bracketed,
     pointer: "*$1",
     visibility: :everywhere,

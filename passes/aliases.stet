@@ -3,7 +3,7 @@
 import graph { Graph }
 import ../refusal { Refusal }
 import ../target { Target }
-import ./graphs { alias_graph, finishing_order, finishing_positions }
+import ./graphs { alias_graph, finishing_order, finishing_positions, mention_graph }
 import ./terms { Declaration, Shape, Term }
 
 // Turns an alias on each cycle of aliases into a record of one field.
@@ -35,31 +35,41 @@ fn check_aliases_have_meaning(declarations: [Declaration]) fails Refusal {
 
 // Writes out each alias that won't be declared, wherever it's used, and returns those aliases.
 pub fn write_out_aliases(edit declarations: List<Declaration>, target: Target) -> Expansions {
-  written_out = Expansions.of(declarations, alias => target.aliases is none or is_projection(alias))
-  for edit declaration in declarations { declaration.body = written_out.expand(declaration.body) }
+  written_out = Expansions.of(declarations, (id, body) => {
+    target.aliases is none or is_projection(body, declarations[id].parameters.size)
+  })
+
+  written_out.expand_all(edit declarations)
   written_out
+}
+
+// Takes each alias off the cycles that it's on, by writing it out wherever it's used.
+pub fn bypass_aliases_on_cycles(edit declarations: List<Declaration>) {
+  cycles = mention_graph(declarations).cycles()
+  bypassed = Expansions.of(declarations, (id, _) => cycles[id] is not none)
+  bypassed.expand_all(edit declarations)
 }
 
 // Whether an alias is just one of its parameters, which Go refuses, or ignores one, which Rust
 // refuses. Either would also make an argument seem to grow when it doesn't.
-fn is_projection(alias: Declaration) -> Bool {
-  alias.body.head is :parameter(_) or Set.of(alias.body.parameters()).size < alias.parameters.size
+fn is_projection(body: Term, parameter_count: Int) -> Bool {
+  body.head is :parameter(_) or Set.of(body.parameters()).size < parameter_count
 }
 
 // The aliases that are to be written out wherever they're used, with their bodies by id.
 pub type Expansions { bodies: Map<Int, Term> = Map() }
 
-// Chooses among aliases that have no cycles left. `should_expand` is given each one with the
-// aliases that were chosen before it already written out.
+// Chooses among aliases that have no cycles left. `should_expand` is given each one's id, and its
+// body with the aliases that were chosen before it written out.
 pub fn Expansions.of(
   declarations: [Declaration],
-  should_expand: fn(Declaration) -> Bool,
+  should_expand: fn(Int, Term) -> Bool,
 ) -> Expansions {
   var expansions = Expansions {}
   for id in finishing_order(alias_graph(declarations)) {
     if not declarations[id].is_alias() { continue }
-    alias = Declaration { ..declarations[id], body: expansions.expand(declarations[id].body) }
-    if should_expand(alias) { expansions.bodies[id] = alias.body }
+    body = expansions.expand(declarations[id].body)
+    if should_expand(id, body) { expansions.bodies[id] = body }
   }
 
   expansions
@@ -70,5 +80,9 @@ pub fn Expansions.has(self, id: Int) -> Bool { @bodies.has(id) }
 pub fn Expansions.expand(self, term: Term) -> Term {
   parts = term.parts.map(part => @expand(part))
   if term.head is :declared(id) and @bodies.get(id) is some(body) { return body.applied_to(parts) }
-  Term { head: term.head, parts }
+  Term { head: copy term.head, parts }
+}
+
+fn Expansions.expand_all(self, edit declarations: List<Declaration>) {
+  for edit declaration in declarations { declaration.body = @expand(declaration.body) }
 }

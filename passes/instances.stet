@@ -29,7 +29,7 @@ pub fn Instances.find(
   check_growth(declarations)  // Otherwise the search below might never end.
 
   specializes = target.generics is none
-  in_arguments = Expansions.of(declarations, _ => specializes)
+  in_arguments = Expansions.of(declarations, (_, _) => specializes)
   roots = List.filled_by(declarations.size, id => Instance { declaration: id }).filter(root => {
     declaration = declarations[root.declaration]
     declaration.origin is :definition(_) and (not specializes or declaration.parameters.is_empty())

@@ -64,3 +64,10 @@ test "what an alias stands for is emitted, even if the alias isn't" {
   model = [record("Cell", [field("x", parameter("T"))], ["T"]), alias("A", named("Cell", [int64]))]
   expect emitted(model, without: [:aliases, :generics]) == ["CellOfInt64 = (x: int64)"]
 }
+
+test "an alias is declared but bypassed, if it's on a cycle and the target can't have it there" {
+  node = record("Node", [field("id", named("Id")), field("kids", named("Kids"))])
+  model = [alias("Id", int64), alias("Kids", list(named("Node"))), node]
+  expect emitted(model, without: [:aliases_on_cycles])
+    == ["Id = int64", "Node = (id: Id, kids: list<Node>)", "Kids = list<Node>"]
+}

@@ -7,6 +7,7 @@ import ../typedecl { render }
 pub type Ability =
   | generics
   | aliases
+  | aliases_on_cycles
   | pointers
   | use_before_definition
   | own_name
@@ -35,6 +36,7 @@ pub fn plain(without: [Ability] = []) -> Target {
     match ability {
       :generics => target.generics = none
       :aliases => target.aliases = none
+      :aliases_on_cycles => target.recurses_through_aliases = false
       :pointers => target.pointer = none
       :use_before_definition => target.visibility = :from_its_start
       :own_name => target.visibility = :after_its_end
