@@ -27,6 +27,7 @@ fn definition_order(declarations: [Declaration], preferred: [Int], target: Targe
     fail declarations[Int(cycle.nodes[0]) % declarations.size].refusal(:needs_forward_declaration)
   }
 
+  // allow(slow-guard): it's one pass over the starts, which the search visits anyway.
   needs.postorder(preferred).map(node => Int(node)).filter(node => node < declarations.size)
 }
 

@@ -28,6 +28,7 @@ fn Maker.any_type(edit self, depth: Int, parameters: [Text]) -> Type {
     0 | 1 => @leaf(parameters)
     2 => list(@any_type(depth - 1, parameters))
     3 => optional(@any_type(depth - 1, parameters))
+    // allow(may-not-terminate): each level has a smaller depth.
     4 => @shape(depth - 1, parameters)
     else => {
       id = @rng.below(@arities.size)

@@ -1,0 +1,101 @@
+// Has real compilers judge the declarations for many random models, and for awkward names.
+
+import exec
+import io
+import ../languages
+import ../model {
+  Definition, Type, alias, boolean, case, field, float64, int32, int64, list, map, named, optional,
+  parameter, record, string, variant,
+}
+import ../target { Target }
+import ../tests/random_model { random_model }
+import ../typedecl { render }
+
+const model_count = 400
+
+data Rejected { file: Path }
+
+fn main() {
+  io.make_folders("tmp/compilers")
+  compile(
+    languages.c(),
+    "tmp/compilers/models.h",
+    "gcc --version",
+    "gcc -std=c99 -pedantic-errors -fsyntax-only tmp/compilers/models.h",
+  )
+  compile(
+    languages.cpp(),
+    "tmp/compilers/models.hpp",
+    "g++ --version",
+    "g++ -std=c++17 -pedantic-errors -fsyntax-only tmp/compilers/models.hpp",
+  )
+  compile(
+    languages.rust(),
+    "tmp/compilers/models.rs",
+    "rustc --version",
+    "rustc --edition=2021 --crate-type=lib --emit=metadata --out-dir=tmp tmp/compilers/models.rs",
+  )
+  compile(
+    languages.go("models"),
+    "tmp/compilers/models.go",
+    "go version",
+    "go build tmp/compilers/models.go",
+  )
+}
+
+fn compile(language: Target, file: Path, probe: exec.Command, compiler: exec.Command) {
+  _ = exec.output(probe) catch problem {
+    if Env.get("SKIP_FILE") is some(skip_file) {
+      io.save("{skip_file}", "{file} wasn't compiled: {problem}")
+    }
+
+    return
+  }
+
+  var definitions = awkward_names()
+  for seed in 0..model_count {
+    candidate = random_model(seed, prefix: "M{seed}D")
+    _ = render(candidate, language) catch refusal {
+      if refusal.reason is :grows_endlessly | :alias_of_itself { continue }
+      fail refusal
+    }
+
+    definitions.append(candidate)
+  }
+
+  io.save(file, render(definitions, language).text)
+  run = exec.run(compiler, timeout: 5m)
+  if run.code() != 0 {
+    Console.print(run.error.utf8_lossy().first_bytes(3000))
+    fail Rejected { file }
+  }
+}
+
+// Names that are reserved, or that meet each other or a generated name once they change case.
+fn awkward_names() -> List<Definition> {
+  names: List<Text> = [
+    "self", "Self", "type", "class", "int", "String", "Box", "Option", "Vec", "NULL", "std",
+    "errno", "tag", "as", "kind", "value", "_marker", "T", "a_b", "aB", "AB", "a", "b",
+    "ListOfString",
+  ]
+
+  holds: List<Type> = [
+    boolean,
+    int32,
+    int64,
+    float64,
+    list(string),
+    map(named("everything")),
+    optional(named("T")),
+  ]
+  fields = List.filled_by(names.size, at => field(names[at], holds[at % holds.size]))
+  names.map(name => variant(name, names.map(each => case(each, int32)))) + [
+    record("everything", fields),
+    record(
+      "generic",
+      names.map(name => field(name, named(name))) + [field("own", parameter("T"))],
+      ["T", "self"],
+    ),
+    alias("used", named("generic", [string, int64])),
+  ]
+}
