@@ -26,9 +26,9 @@ fn Maker.any_type(edit self, depth: Int, parameters: [Text]) -> Type {
   if depth == 0 { return @leaf(parameters) }
   match @rng.below(9) {
     0 | 1 => @leaf(parameters)
+    // allow(may-not-terminate): each level has a smaller depth.
     2 => list(@any_type(depth - 1, parameters))
     3 => optional(@any_type(depth - 1, parameters))
-    // allow(may-not-terminate): each level has a smaller depth.
     4 => @shape(depth - 1, parameters)
     else => {
       id = @rng.below(@arities.size)

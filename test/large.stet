@@ -1,0 +1,48 @@
+// Renders models far larger than real ones, to catch a pass that recurses along a chain of types or
+// takes quadratic time.
+
+import ../languages
+import ../model { Definition, Type, alias, field, int64, list, named, optional, parameter, record }
+import ../typedecl { render }
+
+const count = 50_000
+
+data WrongCount { what: Text, pointers: Int }
+
+fn main() {
+  cell = record("Cell", [field("held", parameter("T"))], ["T"])
+  ring = List.filled_by(count, n => record("R{n}", [field("next", optional(next(n)))]))
+  generic_ring = List.filled_by(count, n => {
+    record(
+      "R{n}",
+      [
+        field("next", next(n, [parameter("T")])),
+        field("own", if n == 0 { parameter("T") } else { copy int64 }),
+      ],
+      ["T"],
+    )
+  })
+
+  alias_chain =
+    List.filled_by(count, n => alias("R{n}", if n + 1 < count { next(n) } else { int64 }))
+  wide = record("Wide", List.filled_by(count, n => field("f{n}", list(:record([])))))
+
+  check("a ring", ring, pointers: 1)
+  check("a generic ring", generic_ring + [alias("Start", named("R0", [int64]))], pointers: 1)
+  check("a chain of aliases", alias_chain + [cell, alias("Start", named("Cell", [named("R0")]))])
+  check("a wide record", [wide])
+}
+
+fn next(n: Int, arguments: [Type] = []) -> Type { named("R{(n + 1) % count}", arguments) }
+
+fn check(what: Str, definitions: [Definition], pointers: Int = 0) {
+  var targets = [languages.c(), languages.cpp(), languages.rust()]
+  for edit language in targets {
+    language.pointer = "@$1"
+    started = Clock.monotonic()
+    rendering = render(definitions, language)
+    Console.print("{what}: {rendering.table.size} declarations in {Clock.monotonic() - started}")
+    added = rendering.text.count("@")
+    if added != pointers { fail WrongCount { what, pointers: added } }
+  }
+}
