@@ -3,6 +3,8 @@
 // Each declaration is given a rank, and may only hold by value those of a lower rank. Any ranks at
 // all would leave no cycle. The ones chosen here also add no pointer that isn't on one.
 
+part proofs/indirection
+
 import graph { Graph }
 import ../refusal { Refusal }
 import ../target { Target }
@@ -12,14 +14,13 @@ import ./terms { Declaration, Term }
 
 pub fn break_cycles(edit declarations: List<Declaration>, target: Target) fails Refusal {
   containment = Containment.of(declarations, target)
-  ranks = choose_ranks(declarations, containment)
-  for id, edit declaration in declarations {
-    body = with_pointers(declaration.body, ranks[id], ranks, containment)
-    if target.pointer is none and body != declaration.body {
-      fail declaration.refusal(:needs_pointer)
+  bodies = acyclic_bodies(declarations, choose_ranks(declarations, containment), containment)
+  for id, body in take bodies {
+    if target.pointer is none and body != declarations[id].body {
+      fail declarations[id].refusal(:needs_pointer)
     }
 
-    declaration.body = body
+    declarations[id].body = body
   }
 }
 
@@ -37,16 +38,78 @@ fn choose_ranks(declarations: [Declaration], containment: Containment) -> List<I
   ranks
 }
 
+fn acyclic_bodies(
+  declarations: [Declaration],
+  ranks: [Int],
+  containment: Containment,
+) -> List<Term> {
+  claim result.size == declarations.size
+  claim every id, body in result { only_adds_pointers(declarations[id].body, body) }
+
+  // No type contains itself by value, whether directly or through others.
+  claim every path: List<Int> {
+    if path.size > 1 and containment.is_chain(path, result) { path[0] != path[path.size - 1] }
+  }
+
+  var bodies = List<Term>()
+  for id, declaration in declarations {
+    invariant bodies.size == id
+    invariant every done, body in bodies { only_adds_pointers(declarations[done].body, body) }
+    invariant every done, body in bodies { holds_only_below(body, ranks[done], ranks, containment) }
+    invariant id <= ranks.size
+
+    bodies.push(with_pointers(declaration.body, ranks[id], ranks, containment))
+  }
+
+  prove every path: List<Int> {
+    if path.size > 1 and containment.is_chain(path, bodies) { path[0] != path[path.size - 1] }
+  } by {
+    ranks_fall(path, path.size - 1, bodies, ranks, containment)
+  }
+
+  bodies
+}
+
 fn with_pointers(term: Term, own_rank: Int, ranks: [Int], containment: Containment) -> Term {
+  claim holds_only_below(result, own_rank, ranks, containment)
+  claim only_adds_pointers(term, result)
+
   if term.head is :declared(id) and ranks[id] >= own_rank {
     return Term { head: :pointer, parts: [term] }
   }
 
   var parts = List<Term>()
   for at, part in term.parts {
+    invariant parts.size == at
+    invariant every done in 0..at { only_adds_pointers(term.parts[done], parts[done]) }
+    invariant every done in 0..at {
+      if containment.holds_part(term.head, done) {
+        holds_only_below(parts[done], own_rank, ranks, containment)
+      }
+    }
+
     is_held = containment.holds_part(term.head, at)
     parts.push(if is_held { with_pointers(part, own_rank, ranks, containment) } else { part })
   }
 
   Term { head: term.head, parts }
+}
+
+spec fn only_adds_pointers(before: Term, after: Term) -> Bool {
+  after == before
+    or (after.head is :pointer and after.parts.size == 1 and after.parts[0] == before)
+    or (after.head == before.head
+      and after.parts.size == before.parts.size
+      and every at in 0..before.parts.size {
+        only_adds_pointers(before.parts[at], after.parts[at])
+      })
+}
+
+spec fn holds_only_below(term: Term, limit: Int, ranks: [Int], containment: Containment) -> Bool {
+  (if term.head is :declared(id) { 0 <= id < ranks.size and ranks[id] < limit } else { true })
+    and every at in 0..term.parts.size {
+      if containment.holds_part(term.head, at) {
+        holds_only_below(term.parts[at], limit, ranks, containment)
+      }
+    }
 }
