@@ -13,6 +13,11 @@ pub data Step { id: Int, is_forward: Bool = false }
 
 // No declaration may contain itself by value.
 pub fn arrange(declarations: [Declaration], target: Target) -> List<Step> fails Refusal {
+  claim if target.visibility == :everywhere { succeeds }
+  claim if succeeds and target.visibility != :everywhere {
+    declares_before_use(result, declarations, target.visibility == :from_its_start)
+  }
+
   preferred = mention_graph(declarations).strongly_connected_components().order.map(id => Int(id))
   if target.visibility == :everywhere { return preferred.map(id => Step { id }) }
   order = definition_order(declarations, preferred, target)
@@ -57,10 +62,22 @@ fn with_forward_declarations(
   order: [Int],
   sees_own_name: Bool,
 ) -> List<Step> {
+  claim declares_before_use(result, declarations, sees_own_name)
+
   var steps = List<Step>(), declared = Set<Int>()
   for id in order {
-    if sees_own_name { declared.add(id) }
-    for mentioned in declarations[id].body.mentions() {
+    invariant declares_before_use(steps, declarations, sees_own_name)
+    invariant every known in declared { is_declared(known, steps, steps.size) }
+
+    mentions = declarations[id].body.mentions()
+    for at, mentioned in mentions {
+      invariant declares_before_use(steps, declarations, sees_own_name)
+      invariant every known in declared { is_declared(known, steps, steps.size) }
+      invariant every done in mentions[..at] {
+        declared.has(done) or (sees_own_name and done == id)
+      }
+
+      if sees_own_name and mentioned == id { continue }
       if declared.add(mentioned) { steps.push(Step { id: mentioned, is_forward: true }) }
     }
 
@@ -69,4 +86,24 @@ fn with_forward_declarations(
   }
 
   steps
+}
+
+spec fn declares_before_use(
+  steps: [Step],
+  declarations: [Declaration],
+  sees_own_name: Bool,
+) -> Bool {
+  every at, step in steps {
+    step.is_forward
+      or (0 <= step.id < declarations.size and every used: Int {
+        if declarations[step.id].body.refers_to(used) {
+          is_declared(used, steps, at) or (sees_own_name and used == step.id)
+        }
+      })
+  }
+}
+
+// Whether one of the steps before `end` defines this id, or declares it forward.
+spec fn is_declared(id: Int, steps: [Step], end: Int) -> Bool {
+  any at, step in steps { at < end and step.id == id }
 }

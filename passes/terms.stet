@@ -49,8 +49,14 @@ fn definition_of(origin: Origin) -> Text {
   }
 }
 
+pub spec fn Term.refers_to(self, id: Int) -> Bool {
+  (@head is :declared(own) and own == id) or any part in @parts { part.refers_to(id) }
+}
+
 // The ids of the declarations that a term mentions, with repeats.
 pub fn Term.mentions(self) -> List<Int> {
+  claim every id: Int { result.has(id) == @refers_to(id) }
+
   var ids = @parts.flat_map(part => part.mentions())
   if @head is :declared(id) { ids.push(id) }
   ids
