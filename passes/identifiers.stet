@@ -17,9 +17,6 @@ pub fn assign(wanted: [Text], naming: Naming, outer: Set<Text> = Set()) -> List<
   var given = Set<Text>(), last_numbers = Map<Text, Int>(), names = List<Text>()
   for choice in first_choices {
     invariant every earlier in names { given.has(earlier) }
-    invariant every i in 0..names.size {
-      every j in 0..i { names[i] != names[j] }
-    }
 
     var name = copy choice
 

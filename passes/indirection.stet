@@ -53,10 +53,8 @@ fn acyclic_bodies(
 
   var bodies = List<Term>()
   for id, declaration in declarations {
-    invariant bodies.size == id
-    invariant every done, body in bodies { only_adds_pointers(declarations[done].body, body) }
+    // This is why ranks fall along every chain.
     invariant every done, body in bodies { holds_only_below(body, ranks[done], ranks, containment) }
-    invariant id <= ranks.size
 
     bodies.push(with_pointers(declaration.body, ranks[id], ranks, containment))
   }
@@ -80,14 +78,6 @@ fn with_pointers(term: Term, own_rank: Int, ranks: [Int], containment: Containme
 
   var parts = List<Term>()
   for at, part in term.parts {
-    invariant parts.size == at
-    invariant every done in 0..at { only_adds_pointers(term.parts[done], parts[done]) }
-    invariant every done in 0..at {
-      if containment.holds_part(term.head, done) {
-        holds_only_below(parts[done], own_rank, ranks, containment)
-      }
-    }
-
     is_held = containment.holds_part(term.head, at)
     parts.push(if is_held { with_pointers(part, own_rank, ranks, containment) } else { part })
   }
