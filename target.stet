@@ -59,7 +59,7 @@ pub data WrittenCase { name: Text, holds: Text? }
 pub type Builtin =
   // The language has this type. In its pattern, $1 to $9 stand for its arguments.
   | native(Text, Storage)
-  // The language lacks it, so this definition is emitted if the model uses it.
+  // The language lacks it, so this is emitted under the builtin's name if the model uses it.
   | defined(Definition)
 
 // A native type that takes no arguments.

@@ -73,6 +73,8 @@ pub fn Scope.term_of(self, written: Type, parameters: [Text]) -> Term fails Reas
       Term { head: :declared(id), parts: arguments.map(each => @term_of(each, parameters)) }
     }
     :builtin(name, arguments) => {
+      // A builtin's name becomes part of a specialization's.
+      if not is_valid_name(name) { fail :invalid_name(name) }
       (head, arity) = @find_builtin(name) else fail :unknown_builtin(name)
       if arguments.size != arity { fail :wrong_argument_count(name) }
       Term { head, parts: arguments.map(each => @term_of(each, parameters)) }

@@ -56,6 +56,7 @@ test "a name that isn't an identifier is refused, wherever it's given" {
     record("A", [], [name]),
     record("A", [field(name, int64)]),
     variant("A", [case(name)]),
+    alias("A", builtin(name)),
   )
 
   expect resolved([definition]) fails Refusal { reason: :invalid_name(_), .. }
