@@ -15,3 +15,26 @@
    swapped.
 6. No two types get the same name, nor two members of one type, and none gets a reserved word.
 7. The table leads from a model type to the declaration that was emitted for it.
+
+## Other rules
+- A name has ASCII letters, digits and underscores, with a letter first after any underscores. A
+  variant needs a case, and a record may be empty.
+- A reserved word gets an underscore after it. Where two names meet, the later gets a number, and
+  the model's names come before generated ones.
+- An inline shape is known by its place, so two that look alike get two declarations. One in an alias
+  is named as its item, as in `RowsItem`. It takes only the parameters that it mentions.
+- A target that can nest shapes still has one named if it may be a specialization's argument, or is
+  in a recursive alias. If the target reads in order, so is one that isn't held by value.
+- Without generics, a generic type that nothing uses isn't emitted. An alias of it counts as a use.
+- A type counts as growing if it mentions ever larger ones, even if nothing uses it, or they're only
+  arguments that another type ignores.
+- An alias that leads back to itself through no record or variant, as `Forest = list<Forest>` does,
+  becomes a record with the one field `value`, in every target. Aliases that only name each other
+  are refused.
+- An alias that is just its parameter, or ignores one, is written out in every target. An alias
+  that isn't declared has no row in the table, but `spelling_of` knows it.
+- A pointer goes in a record or a variant, and never in an alias. Which member of a cycle gets it
+  depends on the order of the definitions.
+- Rust gets a `PhantomData` member for an unused parameter, and C gets a `char` in an empty struct.
+- TypeScript writes an optional as `T | null`, so it can't tell the two empty values of a nested
+  optional apart.
