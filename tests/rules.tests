@@ -3,7 +3,7 @@
 import random
 import ../model { Definition, named }
 import ../target { Target }
-import ../typedecl { Rendering, render }
+import ../typedecl { Origin, Rendering, Source, render }
 import ./plain { Ability, plain }
 import ./random_model { random_model }
 import ./reader { Line, Tree, read_model, read_text, read_type, unfold }
@@ -141,6 +141,17 @@ fn check_table(rendering: Rendering, lines: [Line]) {
   expect rendering.table.map(link => link.name) == names
   expect Set.of(names).size == names.size
   expect Set.of(rendering.table.map(link => link.source)).size == names.size
+
+  // Distinct sources are distinct types only if no alias is among their arguments.
+  definitions = lines.filter_map(line => line.body)
+  for at, link in rendering.table {
+    if definitions[at].is_shape() { continue }
+    expect not rendering.table.any(other => has_argument(other.source, link.source.origin))
+  }
+}
+
+fn has_argument(source: Source, origin: Origin) -> Bool {
+  source.arguments.any(argument => argument.origin == origin or has_argument(argument, origin))
 }
 
 fn check_same_data(definitions: [Definition], rendering: Rendering, lines: [Line]) {
