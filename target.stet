@@ -23,8 +23,8 @@ pub data Target {
   recurses_through_aliases: Bool = true,
   // Writes a generic type's name with its arguments. Without this, generic types are specialized.
   generics: (fn(Str, [Text]) -> Text)? = none,
-  // The pattern of a pointer to $1. Without this, a type that would contain itself is refused.
-  pointer: Text? = none,
+  // Writes a pointer to a type. Without this, a type that would contain itself is refused.
+  pointer: (fn(Str) -> Text)? = none,
   visibility: Visibility = :after_its_end,
   type_naming: Naming = Naming {},
 }

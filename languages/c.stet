@@ -45,7 +45,7 @@ pub fn describe() -> Target {
     // A variant isn't nested, since its tags are global and so need its name as a prefix.
     variants: Form { declare: declare_variant, forward, member_naming },
     aliases: declare_alias,
-    pointer: "$1*",
+    pointer,
     visibility: :after_its_end,
     type_naming: naming(:pascal, reserved_types),
   }
@@ -79,3 +79,5 @@ fn declare_struct(heading: Heading, lines: [Text]) -> Text {
 
 fn forward(heading: Heading) -> Text { declare_alias(heading, "struct {heading.name}") }
 fn declare_alias(heading: Heading, body: Str) -> Text { "typedef {body} {heading.name};" }
+
+fn pointer(pointee: Str) -> Text { "{pointee}*" }

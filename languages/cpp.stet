@@ -42,7 +42,7 @@ pub fn describe() -> Target {
     variants: Form { declare: declare_variant, forward, member_naming },
     aliases: declare_alias,
     generics: angled,
-    pointer: "std::unique_ptr<$1>",
+    pointer,
     visibility: :from_its_start,
     type_naming: naming(:pascal, c.reserved_types),
   }
@@ -74,3 +74,5 @@ fn template(heading: Heading) -> Text {
   if heading.parameters.is_empty() { return "" }
   "template <{heading.parameters.map(name => "typename {name}").join(", ")}>\n"
 }
+
+fn pointer(pointee: Str) -> Text { "std::unique_ptr<{pointee}>" }

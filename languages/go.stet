@@ -24,7 +24,7 @@ pub fn describe(package_name: Str) -> Target {
     // Go's compiler crashes on some cycles that pass an alias to a generic type (as of 1.26).
     recurses_through_aliases: false,
     generics: bracketed,
-    pointer: "*$1",
+    pointer,
     visibility: :everywhere,
     type_naming: exported,
   }
@@ -54,3 +54,5 @@ fn introduction(heading: Heading) -> Text {
 fn bracketed(name: Str, arguments: [Text]) -> Text {
   if arguments.is_empty() { name } else { "{name}[{arguments.join(", ")}]" }
 }
+
+fn pointer(pointee: Str) -> Text { "*{pointee}" }

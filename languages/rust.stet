@@ -25,7 +25,7 @@ pub fn describe() -> Target {
     variants: Form { declare: declare_enum, member_naming: naming(:pascal, "Self") },
     aliases: declare_alias,
     generics: angled,
-    pointer: "Box<$1>",
+    pointer,
     visibility: :everywhere,
     type_naming: naming(:pascal, "Box Option Self String Vec"),
   }
@@ -63,3 +63,5 @@ fn item(keyword: Str, heading: Heading, members: [Text]) -> Text {
 fn declare_alias(heading: Heading, body: Str) -> Text {
   "pub type {angled(heading.name, heading.parameters)} = {body};"
 }
+
+fn pointer(pointee: Str) -> Text { "Box<{pointee}>" }

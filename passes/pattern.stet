@@ -6,6 +6,8 @@ pub fn arity(pattern: Str) -> Int {
 }
 
 pub fn fill(pattern: Str, arguments: [Text]) -> Text {
+  require arity(pattern) == arguments.size  // A model with any other number is refused.
+
   pieces = pattern.split('$').list()
   var filled: Text = pieces[0]
   for piece in pieces[1..] {

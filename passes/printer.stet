@@ -95,7 +95,7 @@ pub fn Printer.spell(self, term: Term, parameters: [Text]) -> Text {
     :shape(shape) => @nested(shape, term.parts, parameters)
     :pointer => {
       pointer = @target.pointer else panic("without pointers, a cycle was refused")
-      pattern.fill(pointer, @spell_parts(term, parameters))
+      pointer(@spell(term.parts[0], parameters))
     }
     :parameter(at) => parameters[at]
     :nothing => panic("only a case holds nothing")

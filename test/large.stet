@@ -35,10 +35,12 @@ fn main() {
 
 fn next(n: Int, arguments: [Type] = []) -> Type { named("R{(n + 1) % count}", arguments) }
 
+fn marked_pointer(pointee: Str) -> Text { "@{pointee}" }
+
 fn check(what: Str, definitions: [Definition], pointers: Int = 0) {
   var targets = [languages.c(), languages.cpp(), languages.rust()]
   for edit language in targets {
-    language.pointer = "@$1"
+    language.pointer = marked_pointer
     started = Clock.monotonic()
     rendering = render(definitions, language)
     Console.print("{what}: {rendering.table.size} declarations in {Clock.monotonic() - started}")

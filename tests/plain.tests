@@ -27,7 +27,7 @@ pub fn plain(without: [Ability] = []) -> Target {
     variants: Form { declare: declare_variant, nest: write_variant, forward },
     aliases: declare,
     generics: applied,
-    pointer: "*$1",
+    pointer,
     visibility: :everywhere,
     type_naming: Naming { casing: :pascal },
   }
@@ -85,3 +85,5 @@ fn write_record(fields: [WrittenField]) -> Text {
 fn write_variant(cases: [WrittenCase]) -> Text {
   "[{cases.map(case => "{case.name}: {case.holds else "nothing"}").join(", ")}]"
 }
+
+fn pointer(pointee: Str) -> Text { "*{pointee}" }
