@@ -48,6 +48,9 @@ fn first_choice(name: Str, naming: Naming) -> Text {
 }
 
 fn in_casing(name: Str, casing: Casing) -> Text {
+  // A model with any other name is refused.
+  require name.is_ascii(), name.bytes.any(c => c.is_letter())
+
   words = split_words(name)
   match casing {
     :as_written => name
