@@ -4,6 +4,7 @@ import graph { Graph }
 import ../refusal { Refusal }
 import ../target { Target }
 import ./graphs { alias_graph, finishing_order, finishing_positions, mention_graph }
+import ./parameters { Parameter, reached_parameters }
 import ./terms { Declaration, Shape, Term }
 
 // Turns an alias on each cycle of aliases into a record of one field.
@@ -22,14 +23,28 @@ pub fn wrap_recursive_aliases(edit declarations: List<Declaration>) fails Refusa
   }
 }
 
-// Refuses aliases that are only names for each other, as in A = B and B = A.
+// Refuses aliases that are only names for each other, as in A = B and B = A. That includes
+// A = Same<A>, where Same<T> = T.
 fn check_aliases_have_meaning(declarations: [Declaration]) fails Refusal {
-  synonyms = Graph.of(declarations, (edges, declaration) => {
-    if declaration.body.head is :declared(id) { edges.add(id) }
+  stood_for = reached_parameters(declarations, (_, head, position) => match head {
+    :declared(declaration) => :through(Parameter { declaration, position })
+    else => :closed
   })
 
+  synonyms = Graph.of(declarations, (edges, each) => add_synonyms(edit edges, each.body, stood_for))
   _ = synonyms.reverse_toposort() catch cycle {
     fail declarations[cycle.nodes[0]].refusal(:alias_of_itself)
+  }
+}
+
+// `stood_for` has each parameter that its alias is only another name for.
+fn add_synonyms(edit edges: Graph, term: Term, stood_for: Set<Parameter>) {
+  :declared(declaration) = term.head else return
+  edges.add(declaration)
+  for position, part in term.parts {
+    if stood_for.has(Parameter { declaration, position }) {
+      add_synonyms(edit edges, part, stood_for)
+    }
   }
 }
 

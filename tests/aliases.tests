@@ -36,6 +36,16 @@ test "aliases that only name each other are refused" {
   }
 }
 
+test "an alias of itself is refused, even by way of one that is just its parameter" {
+  first = alias("First", parameter("T"), ["T", "U"])
+  expect emitted([first, alias("A", named("First", [named("A"), int64]))]) fails Refusal {
+    definition: "A",
+    reason: :alias_of_itself,
+  }
+
+  expect emitted([first, alias("A", named("First", [int64, named("A")]))]) == ["A = (value: int64)"]
+}
+
 test "a target without aliases has them written out" {
   model = [
     record("A", [field("ids", named("Many", [named("Id")]))]),

@@ -1,11 +1,10 @@
 // Checks the rules in NOTES.md on the text that's emitted for random models and random targets.
 
-import random
 import ../model { Definition, named }
 import ../target { Target }
 import ../typedecl { Origin, Rendering, Source, render }
-import ./plain { Ability, plain }
 import ./random_model { random_model }
+import ./random_target { random_target }
 import ./reader { Line, Tree, read_model, read_text, read_type, unfold }
 
 const builtins: List<Text> = ["int64", "string", "list", "optional", "nothing"]
@@ -40,19 +39,6 @@ test "the rules hold for random models and targets" {
   }
 
   expect accepted > 5000 and [with_pointers, with_forwards, with_specializations].all(n => n > 500)
-}
-
-fn random_target(seed: Int) -> Target {
-  var rng = random.stream(seed, 1)
-
-  // Most models are refused without these two, so they're seldom left out.
-  var target = plain(without: Ability.all.filter(ability => {
-    rng.chance(if ability is :pointers | :forward_declarations { 0.1 } else { 0.4 })
-  }))
-
-  if rng.chance(0.1) { target.records.storage = :indirect }
-  if rng.chance(0.2) { target.variants.storage = :indirect }
-  target
 }
 
 // Adds every type whose bytes are in a value of this one, by unfolding each name that it meets.
