@@ -34,7 +34,9 @@
 - An alias that is just its parameter, or ignores one, is written out in every target. An alias
   that isn't declared has no row in the table, but `spelling_of` knows it.
 - A pointer goes in a record or a variant, and never in an alias. Which member of a cycle gets it
-  depends on the order of the definitions.
+  depends on the order of the definitions. If the target can declare only records forward, or only
+  variants, it goes where the cycle can then be declared. That choice doesn't count on a pointer in a
+  generic type to spare its users from holding their arguments.
 - Rust gets a `PhantomData` member for an unused parameter, and C gets a `char` in an empty struct.
 - TypeScript writes an optional as `T | null`, so it can't tell the two empty values of a nested
   optional apart.

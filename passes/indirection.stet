@@ -9,12 +9,14 @@ import graph { Graph }
 import ../refusal { Refusal }
 import ../target { Target }
 import ./containment { Containment }
-import ./graphs { alias_graph, finishing_order, finishing_positions }
+import ./graphs { alias_graph, finishing_order }
+import ./ordering { needs_graph }
 import ./terms { Declaration, Term }
 
 pub fn break_cycles(edit declarations: List<Declaration>, target: Target) fails Refusal {
   containment = Containment.of(declarations, target)
-  bodies = acyclic_bodies(declarations, choose_ranks(declarations, containment), containment)
+  ranks = choose_ranks(declarations, containment, target)
+  bodies = acyclic_bodies(declarations, ranks, containment)
   for id, body in take bodies {
     if target.pointer is none and body != declarations[id].body {
       fail declarations[id].refusal(:needs_pointer)
@@ -24,11 +26,23 @@ pub fn break_cycles(edit declarations: List<Declaration>, target: Target) fails 
   }
 }
 
+fn choose_ranks(
+  declarations: [Declaration],
+  containment: Containment,
+  target: Target,
+) -> List<Int> {
+  holds = Graph.of(declarations, (edges, each) => edges.add_all(containment.held_by(each.body)))
+  ranks = ranks_from(finishing_order(holds), declarations, holds)
+  forwards_both_or_neither = (target.records.forward is none) == (target.variants.forward is none)
+  if target.visibility == :everywhere or forwards_both_or_neither { return ranks }
+  ranks_from(definable_order(ranks, declarations, holds, target), declarations, holds)
+}
+
 // An alias ranks just above all that it holds, so it never gets a pointer, which would change its
 // meaning for every type that uses it. The other ranks are spaced out to leave room for that.
-fn choose_ranks(declarations: [Declaration], containment: Containment) -> List<Int> {
-  holds = Graph.of(declarations, (edges, each) => edges.add_all(containment.held_by(each.body)))
-  var ranks = finishing_positions(holds).map(position => (position + 1) * declarations.size)
+fn ranks_from(order: [Int], declarations: [Declaration], holds: Graph) -> List<Int> {
+  var ranks = List.filled(declarations.size, 0)
+  for position, id in order { ranks[id] = (position + 1) * declarations.size }
   for id in finishing_order(alias_graph(declarations)) {
     if declarations[id].is_alias() {
       ranks[id] = holds.successors(id).map(held => ranks[held] + 1).max() else 0
@@ -36,6 +50,35 @@ fn choose_ranks(declarations: [Declaration], containment: Containment) -> List<I
   }
 
   ranks
+}
+
+// If only one kind can be declared forward, it matters which member of a cycle gets the pointer.
+// This follows the ranks, except where that would leave no order to define the types in.
+fn definable_order(
+  ranks: [Int],
+  declarations: [Declaration],
+  holds: Graph,
+  target: Target,
+) -> List<Int> {
+  count = declarations.size
+  cycles = holds.strongly_connected_components().labels
+  needs = needs_graph(declarations, target)
+
+  // These are the needs that no pointer can remove, and then those that the ranks would leave.
+  firm = needs.filter_edges((from, edge) => {
+    (id, other) = (from % count, edge.target % count)
+    edge.target < count or declarations[id].is_alias() or cycles[id] != cycles[other]
+  })
+
+  ranked = needs.filter_edges((from, edge) => {
+    (id, other) = (from % count, edge.target % count)
+    edge.target < count or declarations[id].is_alias() or ranks[other] < ranks[id]
+  })
+
+  var order =
+    firm.postorder(finishing_order(ranked)).map(node => Int(node)).filter(node => node < count)
+  order.sort_by(id => cycles[id])  // So a type that's held off a cycle always ranks lower.
+  order
 }
 
 fn acyclic_bodies(

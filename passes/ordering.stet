@@ -38,7 +38,7 @@ fn definition_order(declarations: [Declaration], preferred: [Int], target: Targe
 
 // Has two nodes for each declaration. Node `id` is that it's defined, and node `count + id` is that
 // its size is known. Those differ for an alias, which can be defined while its body is incomplete.
-fn needs_graph(declarations: [Declaration], target: Target) -> Graph {
+pub fn needs_graph(declarations: [Declaration], target: Target) -> Graph {
   count = declarations.size
   containment = Containment.of(declarations, target)
   Graph.filled_by(2 * count, (edges, node) => {

@@ -69,3 +69,17 @@ test "a cycle is refused only if nothing on it can be declared forward" {
   target.variants.forward = none
   expect render(model, target).text == "forward A\n\nB = [x: list<A>]\n\nA = (x: list<B>)\n"
 }
+
+test "a pointer points at the kind that can be declared forward, whichever comes first" {
+  model = either_way([holder("R", named("V")), variant("V", [case("r", named("R")), case("end")])])
+  var target = plain(without: [:use_before_definition])
+  expected = if each(false, true) {
+    target.variants.forward = none
+    "forward R\n\nV = [r: *R, end: nothing]\n\nR = (x: V)\n"
+  } else {
+    target.records.forward = none
+    "forward V\n\nR = (x: *V)\n\nV = [r: R, end: nothing]\n"
+  }
+
+  expect render(model, target).text == expected
+}

@@ -14,5 +14,11 @@ pub fn random_target(seed: Int) -> Target {
 
   if rng.chance(0.1) { target.records.storage = :indirect }
   if rng.chance(0.2) { target.variants.storage = :indirect }
+  match rng.below(6) {
+    0 => target.records.forward = none
+    1 => target.variants.forward = none
+    else => {}
+  }
+
   target
 }

@@ -2,10 +2,12 @@
 
 import ../model { Definition }
 import ../target { Target }
-import ../typedecl { Refusal, render }
+import ../typedecl { Origin, Reason, Refusal, render }
+import ./layout { bare, can_forward, contains, held_by, holds_parts }
+import ./plain { plain }
 import ./random_model { random_model }
 import ./random_target { random_target }
-import ./reader { Line, Tree, read_model }
+import ./reader { Line, Tree, read_model, read_text }
 
 fn refusal_of(model: [Definition], target: Target) -> Refusal? {
   _ = render(model, target) catch refusal { return refusal }
@@ -38,4 +40,104 @@ fn meaning(tree: Tree, lines: [Line], entered: [Text] = []) -> Tree? {
   inner = try meaning(try line.body, lines, entered + [line.name])
   at = line.parameters.find(inner.label) else return inner
   meaning(tree.parts[at], lines, entered)
+}
+
+test "a cycle is refused only if no choice of pointers and order would do" {
+  set_time_limit(120s)
+  var refused = Map<Reason, Int>()
+  for seed in 0..10_000 {
+    (model, target) = (random_model(seed), random_target(seed))
+    refusal = refusal_of(model, target) else continue
+    if refusal.reason is :grows_endlessly | :alias_of_itself { continue }
+
+    // This shows which declarations the model needs.
+    rendering = render(model, with_cycles_allowed(target))
+    lines = bare(read_text(rendering.text))
+    culprits = if refusal.reason == :needs_pointer {
+      expect target.pointer is none
+      lines.filter(line => contains(line, line, lines, target))
+    } else {
+      expect refusal.reason == :needs_forward_declaration and target.visibility != :everywhere
+      stuck = never_definable(lines, target)
+      lines.filter(line => for_size_of(line, lines, target).any(needed => stuck.has(needed)))
+    }
+
+    expect rendering.table.any(link => {
+      owner(link.source.origin) == refusal.definition
+        and culprits.any(line => line.name == link.name)
+    })
+
+    refused.increment(refusal.reason)
+  }
+
+  expect refused[:needs_pointer] > 200 and refused[:needs_forward_declaration] > 200
+}
+
+fn with_cycles_allowed(take target: Target) -> Target {
+  able = plain()
+  target.pointer = able.pointer
+  target.records.forward = able.records.forward
+  target.variants.forward = able.variants.forward
+  target
+}
+
+fn owner(origin: Origin) -> Text {
+  match origin {
+    :definition(name) | :builtin(name) => name
+    :inline(outer, _, _) => owner(outer)
+  }
+}
+
+// Defines whatever can be defined next, for as long as there's any, and returns what's left.
+fn never_definable(lines: [Line], target: Target) -> List<Line> {
+  var waiting = lines.map(line => (line, prerequisites(line, lines, target)))
+  while waiting.find_where(((_, needed)) => not waiting.any(((line, _)) => needed.has(line)))
+      is some(at) {
+    _ = waiting.remove(at)
+  }
+
+  waiting.map(((line, _)) => line)
+}
+
+// What has to be defined before a line, even with every forward declaration that the target has,
+// and a pointer wherever it's on a cycle.
+fn prerequisites(line: Line, lines: [Line], target: Target) -> List<Line> {
+  body = line.body else panic("it's defined")
+  var needed = lines.filter(other => {
+    is_own_name = other == line and target.visibility == :from_its_start
+    body.subtrees().any(tree => tree.label == other.name)
+      and not is_own_name
+      and not can_forward(other, target)
+  })
+
+  if body.is_shape() {
+    for held in named_and_held(body, lines, target) {
+      if not contains(held, line, lines, target) { needed += for_size_of(held, lines, target) }
+    }
+  }
+
+  needed
+}
+
+// An alias can be defined before what it holds, but it has no size until then.
+fn for_size_of(line: Line, lines: [Line], target: Target) -> List<Line> {
+  body = line.body else panic("it's defined")
+  if body.is_shape() { return [line] }
+  named_and_held(body, lines, target).flat_map(held => for_size_of(held, lines, target)) + [line]
+}
+
+// The definitions that a tree names where it holds them by value.
+fn named_and_held(tree: Tree, lines: [Line], target: Target) -> List<Line> {
+  line = lines.first_where(each => each.name == tree.label) else {
+    if not holds_parts(tree, target) { return [] }
+    return tree.parts.flat_map(part => named_and_held(part, lines, target))
+  }
+
+  held = held_by(line.body else panic("it's defined"), lines, target)
+  var found: List<Line> = [line]
+  for at, label in line.parameters {
+    if held.has(Tree { label }) { found += named_and_held(tree.parts[at], lines, target) }
+  }
+
+  found
 }

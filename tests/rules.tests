@@ -3,6 +3,7 @@
 import ../model { Definition, named }
 import ../target { Target }
 import ../typedecl { Origin, Rendering, Source, render }
+import ./layout { bare, can_forward, held_by, without_pointers }
 import ./random_model { random_model }
 import ./random_target { random_target }
 import ./reader { Line, Tree, read_model, read_text, read_type, unfold }
@@ -15,9 +16,11 @@ test "the rules hold for random models and targets" {
   for seed in 0..10_000 {
     (model, target) = (random_model(seed), random_target(seed))
     rendering = render(model, target) catch refusal {
+      // refusals.tests checks that it had to be refused.
       expect match refusal.reason {
         :needs_pointer => target.pointer is none
-        :needs_forward_declaration => target.records.forward is none
+        :needs_forward_declaration =>
+          target.records.forward is none or target.variants.forward is none
         :grows_endlessly | :alias_of_itself => true
         else => false
       }
@@ -41,28 +44,6 @@ test "the rules hold for random models and targets" {
   expect accepted > 5000 and [with_pointers, with_forwards, with_specializations].all(n => n > 500)
 }
 
-// Adds every type whose bytes are in a value of this one, by unfolding each name that it meets.
-fn add_held(edit held: Set<Tree>, tree: Tree, lines: [Line], target: Target) {
-  if not held.add(tree) { return }
-  if unfold(tree, lines) is some(body) { return add_held(edit held, body, lines, target) }
-  holds_parts = match tree.label {
-    "*" | "list" => false
-    "(" => target.records.storage == :by_value
-    "[" => target.variants.storage == :by_value
-    else => true
-  }
-
-  if holds_parts {
-    for part in tree.parts { add_held(edit held, part, lines, target) }
-  }
-}
-
-fn held_by(tree: Tree, lines: [Line], target: Target) -> Set<Tree> {
-  var held = Set<Tree>()
-  add_held(edit held, tree, lines, target)
-  held
-}
-
 fn check_sizes_are_finite(lines: [Line], target: Target) {
   for line in lines {
     body = line.body else continue
@@ -72,7 +53,7 @@ fn check_sizes_are_finite(lines: [Line], target: Target) {
 
 // Without any of the pointers, each one's owner would hold what it points to, and be held by it.
 fn check_pointers_are_on_cycles(lines: [Line], target: Target) {
-  bare_lines = lines.map(line => Line { ..line, body: line.body.map(without_pointers) })
+  bare_lines = bare(lines)
   for line in lines {
     body = line.body else continue
     for pointer in body.subtrees().filter(tree => tree.label == "*") {
@@ -84,18 +65,11 @@ fn check_pointers_are_on_cycles(lines: [Line], target: Target) {
   }
 }
 
-fn without_pointers(tree: Tree) -> Tree {
-  if tree.label == "*" { return without_pointers(tree.parts[0]) }
-  Tree { label: tree.label, parts: tree.parts.map(without_pointers) }
-}
-
 fn check_order(lines: [Line], target: Target) {
   for at, line in lines {
     body = line.body else {
       expect target.visibility != :everywhere and lines[..at].all(other => other.name != line.name)
-      expect lines[at..].any(
-        other => other.name == line.name and other.body is some(tree) and tree.is_shape()
-      )
+      expect lines[at..].any(other => other.name == line.name and can_forward(other, target))
       continue
     }
 
