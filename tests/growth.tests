@@ -40,7 +40,7 @@ test "an argument may grow on its way into a cycle" {
 test "a random model is refused exactly when unfolding it goes on and on" {
   set_time_limit(120s)
   var verdicts = Map<Bool, Int>()
-  for seed in 0..500 {
+  for seed in 0..1000 {
     // Aliases become records, since the search below would take Same<T> = T for a larger type.
     definitions =
       random_model(seed).map(each => record(each.name, [field("x", each.body)], each.parameters))

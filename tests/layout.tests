@@ -22,7 +22,7 @@ fn add_held(edit held: Set<Tree>, tree: Tree, lines: [Line], target: Target) {
 // This is for a tree that doesn't name a definition.
 pub fn holds_parts(tree: Tree, target: Target) -> Bool {
   match tree.label {
-    "*" | "list" => false
+    "*" | "@list" | "@map" | "@array" => false
     "(" => target.records.storage == :by_value
     "[" => target.variants.storage == :by_value
     else => true

@@ -22,6 +22,7 @@ pub fn plain(without: [Ability] = []) -> Target {
       ("string", scalar("string")),
       ("list", :native("list<$1>", :indirect)),
       ("optional", :native("optional<$1>", :by_value)),
+      ("map", :native("map<$1>", :indirect)),
     ]),
     records: Form { declare: declare_record, nest: write_record, forward },
     variants: Form { declare: declare_variant, nest: write_variant, forward },

@@ -2,7 +2,9 @@
 // growing, or for an alias of itself.
 
 import random { Rng }
-import ../model { Definition, Type, case, field, int64, list, named, optional, parameter, string }
+import ../model {
+  Definition, Type, case, field, int64, list, map, named, optional, parameter, string,
+}
 
 const parameter_names: List<Text> = ["T", "U"]
 
@@ -27,7 +29,10 @@ fn Maker.any_type(edit self, depth: Int, parameters: [Text]) -> Type {
   match @rng.below(9) {
     0 | 1 => @leaf(parameters)
     // allow(may-not-terminate): each level has a smaller depth.
-    2 => list(@any_type(depth - 1, parameters))
+    2 => {
+      item = @any_type(depth - 1, parameters)
+      if @rng.chance(0.7) { list(item) } else { map(item) }
+    }
     3 => optional(@any_type(depth - 1, parameters))
     4 => @shape(depth - 1, parameters)
     else => {

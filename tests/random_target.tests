@@ -1,7 +1,10 @@
 // Makes variations on the plain target from a seed.
 
-import random
-import ../target { Target }
+import random { Rng }
+import ../model {
+  Definition, Type, alias, builtin, case, field, int64, list, parameter, record, string, variant,
+}
+import ../target { Builtin, Target, scalar }
 import ./plain { Ability, plain }
 
 pub fn random_target(seed: Int) -> Target {
@@ -20,5 +23,40 @@ pub fn random_target(seed: Int) -> Target {
     else => {}
   }
 
+  target.builtins = random_builtins(edit rng)
   target
+}
+
+// No random model mentions these, so a test can pass them as arguments and see where each one goes.
+pub const markers: List<Type> = [builtin("first"), builtin("second")]
+
+const t: Type = parameter("T")
+
+// Some are like C's. Others are aliases, are recursive, have inline shapes or use each other.
+const definable: List<Definition> = [
+  record("list", [field("items", builtin("array", [t])), field("count", int64)], ["T"]),
+  alias("list", builtin("array", [t]), ["T"]),
+  variant(
+    "list",
+    [case("empty"), case("more", :record([field("head", t), field("rest", list(t))]))],
+    ["T"],
+  ),
+  record("optional", [field("is_present", int64), field("payload", t)], ["T"]),
+  variant("optional", [case("absent"), case("present", t)], ["T"]),
+  record("map", [field("keys", list(string)), field("values", list(t))], ["T"]),
+  alias("map", list(:record([field("key", string), field("entry", t)])), ["T"]),
+  alias("string", list(int64)),
+]
+
+fn random_builtins(edit rng: Rng) -> Map<Text, Builtin> {
+  var builtins = Map<Text, Builtin>()
+  for name in ["int64", "string", "first", "second"] { builtins[name] = scalar("@{name}") }
+  for name in ["list", "map", "array"] { builtins[name] = :native("@{name}<$1>", :indirect) }
+  builtins["optional"] = :native("@optional<$1>", :by_value)
+  if rng.chance(0.5) { return builtins }
+  for definition in definable {
+    if rng.chance(0.3) { builtins[definition.name] = :defined(definition) }
+  }
+
+  builtins
 }

@@ -3,14 +3,16 @@
 
 import scan
 import ../model { Definition, Type }
+import ../target { Target }
 
 // A record's label is "(" and a variant's is "[". Their parts are members, labeled as in "name:".
+// A builtin's label begins with "@". In a model, a parameter's begins with "$".
 pub data Tree { label: Text, parts: List<Tree> = [] }
 
 // A forward declaration has no body.
 pub data Line { name: Text, parameters: List<Text> = [], body: Tree? = none }
 
-const word_bytes = ascii_set_where(c => c.is_letter() or c.is_digit() or c == '_')
+const word_bytes = ascii_set_where(c => c.is_letter() or c.is_digit() or c is '_' | '@')
 
 pub fn read_text(text: Str) -> List<Line> {
   var input = scan.new(text.trim()), lines = List<Line>()
@@ -66,18 +68,24 @@ fn read_parts(edit input: scan.Scanner, closer: Str) -> List<Tree> {
 pub fn read_model(definitions: [Definition]) -> List<Line> {
   definitions.map(each => Line {
     name: each.name,
-    parameters: each.parameters,
+    parameters: each.parameters.map(name => "${name}"),
     body: tree_of(each.body),
   })
 }
 
+// The builtins that a target defines, in the same form as a model's definitions.
+pub fn read_builtins(target: Target) -> List<Line> {
+  read_model(target.builtins.filter_map((name, builtin) => {
+    :defined(definition) = builtin else return none
+    Definition { ..definition, name: "@{name}" }
+  }))
+}
+
 pub fn tree_of(written: Type) -> Tree {
   match written {
-    :builtin(label, arguments) | :named(label, arguments) => Tree {
-      label,
-      parts: arguments.map(tree_of),
-    }
-    :parameter(label) => Tree { label }
+    :builtin(name, arguments) => Tree { label: "@{name}", parts: arguments.map(tree_of) }
+    :named(label, arguments) => Tree { label, parts: arguments.map(tree_of) }
+    :parameter(name) => Tree { label: "${name}" }
     :record(fields) => Tree {
       label: "(",
       parts: fields.map(field => member(field.name, field.holds)),

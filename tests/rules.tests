@@ -5,14 +5,16 @@ import ../target { Target }
 import ../typedecl { Origin, Rendering, Source, render }
 import ./layout { bare, can_forward, held_by, without_pointers }
 import ./random_model { random_model }
-import ./random_target { random_target }
-import ./reader { Line, Tree, read_model, read_text, read_type, unfold }
-
-const builtins: List<Text> = ["int64", "string", "list", "optional", "nothing"]
+import ./random_target { markers, random_target }
+import ./reader { Line, Tree, read_builtins, read_model, read_text, read_type, tree_of, unfold }
 
 test "the rules hold for random models and targets" {
   set_time_limit(120s)
-  var accepted = 0, with_pointers = 0, with_forwards = 0, with_specializations = 0
+  var accepted = 0
+  var with_pointers = 0
+  var with_forwards = 0
+  var with_specializations = 0
+  var with_defined_builtins = 0
   for seed in 0..10_000 {
     (model, target) = (random_model(seed), random_target(seed))
     rendering = render(model, target) catch refusal {
@@ -33,15 +35,19 @@ test "the rules hold for random models and targets" {
     check_pointers_are_on_cycles(lines, target)
     check_order(lines, target)
     check_table(rendering, lines)
-    check_same_data(model, rendering, lines)
+    check_same_data(model, target, rendering, lines)
 
     accepted += 1
     if rendering.text.contains("*") { with_pointers += 1 }
     if rendering.text.contains("forward") { with_forwards += 1 }
     if rendering.text.contains("Of") { with_specializations += 1 }
+    if rendering.table.any(link => link.source.origin is :builtin(_)) { with_defined_builtins += 1 }
   }
 
-  expect accepted > 5000 and [with_pointers, with_forwards, with_specializations].all(n => n > 500)
+  expect accepted > 5000
+    and [with_pointers, with_forwards, with_specializations, with_defined_builtins].all(
+      n => n > 500
+    )
 }
 
 fn check_sizes_are_finite(lines: [Line], target: Target) {
@@ -79,7 +85,7 @@ fn check_order(lines: [Line], target: Target) {
       :after_its_end => lines[..at]
     }
 
-    known = visible.map(other => other.name) + line.parameters + builtins
+    known = visible.map(other => other.name) + line.parameters + ["nothing"]
     for tree in body.subtrees() {
       is_name = tree.label[0].is_letter() and not tree.label.ends_with(":")
       if is_name { expect known.has(tree.label) }
@@ -114,12 +120,15 @@ fn has_argument(source: Source, origin: Origin) -> Bool {
   source.arguments.any(argument => argument.origin == origin or has_argument(argument, origin))
 }
 
-fn check_same_data(definitions: [Definition], rendering: Rendering, lines: [Line]) {
-  model_lines = read_model(definitions)
+fn check_same_data(definitions: [Definition], target: Target, rendering: Rendering, lines: [Line]) {
+  model_lines = read_model(definitions) + read_builtins(target)
   var pairs = List<(Tree, Tree)>(), seen = Set<(Tree, Tree)>()
-  for definition in definitions.filter(each => each.parameters.is_empty()) {
-    spelling = rendering.spelling_of(named(definition.name)) else panic("it has no spelling")
-    pairs.push((Tree { label: definition.name }, read_type(spelling)))
+  for definition in definitions {
+    // Without generics, a generic type is only compared where it's used.
+    if target.generics is none and not definition.parameters.is_empty() { continue }
+    start = named(definition.name, markers[..definition.parameters.size])
+    spelling = rendering.spelling_of(start) else panic("it has no spelling")
+    pairs.push((tree_of(start), read_type(spelling)))
   }
 
   // An alias such as Same<T> = T gives one type endlessly many spellings, so the depth is limited.
