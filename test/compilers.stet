@@ -54,7 +54,7 @@ fn compile(language: Target, file: Path, probe: exec.Command, compiler: exec.Com
 
   var definitions = awkward_names()
   for seed in 0..model_count {
-    candidate = random_model(seed, prefix: "M{seed}D")
+    candidate = random_model(seed, prefix: "M{seed}_")
     _ = render(candidate, language) catch refusal {
       if refusal.reason is :grows_endlessly | :alias_of_itself { continue }
       fail refusal

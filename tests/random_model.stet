@@ -6,22 +6,36 @@ import ../model {
   Definition, Type, case, field, int64, list, map, named, optional, parameter, string,
 }
 
-const parameter_names: List<Text> = ["T", "U"]
+// Once they change case, these meet each other, generated names, numbered ones and reserved words.
+const type_names: List<Text> = [
+  "a", "A", "_a", "a_", "a2", "a_b", "AB", "AB2", "AItem", "AOfInt64", "T", "type", "list",
+  "ListOfA",
+]
 
-// The definitions are named with this prefix and a number.
-pub fn random_model(seed: Int, prefix: Str = "D") -> List<Definition> {
+const member_names: List<Text> = ["b", "B", "_b", "b2", "B2", "item", "type", "Type", "type_", "c"]
+const parameter_names: List<Text> = ["T", "t", "T2", "U", "A", "type"]
+
+// Each definition's name begins with the prefix, so that several models can be put together.
+pub fn random_model(seed: Int, prefix: Str = "") -> List<Definition> {
   var rng = random.new(seed)
   arities = List.filled_by(rng.between(1, 6), _ => max(rng.between(-2, 2), 0))
-  var maker = Maker { rng, prefix, arities }
+  names = some_of(type_names, arities.size, edit rng).map(name => "{prefix}{name}")
+  var maker = Maker { rng, names, arities }
   List.filled_by(arities.size, id => maker.definition(id))
 }
 
-type Maker { rng: Rng, prefix: Text, arities: List<Int> }
+fn some_of(names: [Text], count: Size, edit rng: Rng) -> List<Text> {
+  var shuffled = copy names
+  rng.shuffle(edit shuffled)
+  shuffled[..count]
+}
+
+type Maker { rng: Rng, names: List<Text>, arities: List<Int> }
 
 fn Maker.definition(edit self, id: Int) -> Definition {
-  parameters = parameter_names[..@arities[id]]
+  parameters = some_of(parameter_names, @arities[id], edit @rng)
   body = if @rng.chance(0.35) { @any_type(3, parameters) } else { @shape(3, parameters) }
-  Definition { name: "{@prefix}{id}", parameters, body }
+  Definition { name: @names[id], parameters, body }
 }
 
 fn Maker.any_type(edit self, depth: Int, parameters: [Text]) -> Type {
@@ -38,7 +52,7 @@ fn Maker.any_type(edit self, depth: Int, parameters: [Text]) -> Type {
     else => {
       id = @rng.below(@arities.size)
       arguments = List.filled_by(@arities[id], _ => @any_type(@rng.below(depth), parameters))
-      named("{@prefix}{id}", arguments)
+      named(@names[id], arguments)
     }
   }
 }
@@ -46,15 +60,17 @@ fn Maker.any_type(edit self, depth: Int, parameters: [Text]) -> Type {
 fn Maker.leaf(edit self, parameters: [Text]) -> Type {
   if @rng.chance(0.6) and @rng.choice(parameters) is some(name) { return parameter(name) }
   id = @rng.below(@arities.size)
-  if @arities[id] == 0 { named("{@prefix}{id}") } else if @rng.chance(0.5) { int64 } else { string }
+  if @arities[id] == 0 { named(@names[id]) } else if @rng.chance(0.5) { int64 } else { string }
 }
 
 fn Maker.shape(edit self, depth: Int, parameters: [Text]) -> Type {
   if @rng.chance(0.6) {
-    return :record(List.filled_by(@rng.below(4), n => field("f{n}", @any_type(depth, parameters))))
+    names = some_of(member_names, @rng.below(4), edit @rng)
+    return :record(names.map(name => field(name, @any_type(depth, parameters))))
   }
 
-  :variant(List.filled_by(@rng.between(1, 3), n => {
-    if @rng.chance(0.25) { case("c{n}") } else { case("c{n}", @any_type(depth, parameters)) }
+  names = some_of(member_names, @rng.between(1, 3), edit @rng)
+  :variant(names.map(name => {
+    if @rng.chance(0.25) { case(name) } else { case(name, @any_type(depth, parameters)) }
   }))
 }

@@ -4,7 +4,7 @@ import random { Rng }
 import ../model {
   Definition, Type, alias, builtin, case, field, int64, list, parameter, record, string, variant,
 }
-import ../target { Builtin, Target, scalar }
+import ../target { Builtin, Casing, Naming, Target, scalar }
 import ./plain { Ability, plain }
 
 pub fn random_target(seed: Int) -> Target {
@@ -24,7 +24,19 @@ pub fn random_target(seed: Int) -> Target {
   }
 
   target.builtins = random_builtins(edit rng)
+  target.type_naming = random_naming(edit rng)
+  target.records.member_naming = random_naming(edit rng)
+  target.variants.member_naming = random_naming(edit rng)
   target
+}
+
+const reservable: List<Text> = [
+  "type", "Type", "type_", "Type_", "A", "AB", "a_b", "b", "B2", "T2", "List",
+]
+
+fn random_naming(edit rng: Rng) -> Naming {
+  casing = Casing.all[rng.below(Casing.all.size)]
+  Naming { casing, reserved: Set.of(reservable.filter(_ => rng.chance(0.4))) }
 }
 
 // No random model mentions these, so a test can pass them as arguments and see where each one goes.

@@ -100,6 +100,15 @@ fn member(name: Str, holds: Type?) -> Tree {
 
 pub fn Tree.is_shape(self) -> Bool { @label == "(" or @label == "[" }
 
+pub fn Tree.member_names(self) -> List<Text> {
+  @parts.map(part => copy part.label.trim_suffix(":"))
+}
+
+// What's left of a label whatever its case, its number, and the underscores that it's given.
+pub fn stem(label: Str) -> List<u8> {
+  label.lower_ascii().bytes.filter(c => c != '_' and not c.is_digit())
+}
+
 // The tree itself, and every tree inside it.
 pub fn Tree.subtrees(self) -> List<Tree> { @parts.flat_map(part => part.subtrees()) + [self] }
 

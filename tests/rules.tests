@@ -1,12 +1,14 @@
 // Checks the rules in NOTES.md on the text that's emitted for random models and random targets.
 
 import ../model { Definition, named }
-import ../target { Target }
+import ../target { Naming, Target }
 import ../typedecl { Origin, Rendering, Source, render }
 import ./layout { bare, can_forward, held_by, without_pointers }
 import ./random_model { random_model }
 import ./random_target { markers, random_target }
-import ./reader { Line, Tree, read_builtins, read_model, read_text, read_type, tree_of, unfold }
+import ./reader {
+  Line, Tree, read_builtins, read_model, read_text, read_type, stem, tree_of, unfold,
+}
 
 test "the rules hold for random models and targets" {
   set_time_limit(120s)
@@ -34,13 +36,17 @@ test "the rules hold for random models and targets" {
     check_sizes_are_finite(lines, target)
     check_pointers_are_on_cycles(lines, target)
     check_order(lines, target)
+    check_names(lines, target)
     check_table(rendering, lines)
     check_same_data(model, target, rendering, lines)
 
     accepted += 1
     if rendering.text.contains("*") { with_pointers += 1 }
     if rendering.text.contains("forward") { with_forwards += 1 }
-    if rendering.text.contains("Of") { with_specializations += 1 }
+    if rendering.table.any(link => not link.source.arguments.is_empty()) {
+      with_specializations += 1
+    }
+
     if rendering.table.any(link => link.source.origin is :builtin(_)) { with_defined_builtins += 1 }
   }
 
@@ -87,7 +93,8 @@ fn check_order(lines: [Line], target: Target) {
 
     known = visible.map(other => other.name) + line.parameters + ["nothing"]
     for tree in body.subtrees() {
-      is_name = tree.label[0].is_letter() and not tree.label.ends_with(":")
+      is_name =
+        (tree.label[0].is_letter() or tree.label[0] == '_') and not tree.label.ends_with(":")
       if is_name { expect known.has(tree.label) }
     }
 
@@ -100,6 +107,28 @@ fn check_order(lines: [Line], target: Target) {
       }
     }
   }
+}
+
+fn check_names(lines: [Line], target: Target) {
+  types = lines.filter(line => line.body is not none).map(line => line.name)
+  for line in lines {
+    body = line.body else continue
+    check_scope(types + line.parameters, target.type_naming)
+    for shape in body.subtrees().filter(tree => tree.is_shape()) {
+      naming = if shape.label == "(" {
+        target.records.member_naming
+      } else {
+        target.variants.member_naming
+      }
+
+      check_scope(shape.member_names(), naming)
+    }
+  }
+}
+
+fn check_scope(names: [Text], naming: Naming) {
+  expect Set.of(names).size == names.size
+  expect names.filter(name => naming.reserved.has(name)) == []
 }
 
 fn check_table(rendering: Rendering, lines: [Line]) {
@@ -137,7 +166,14 @@ fn check_same_data(definitions: [Definition], target: Target, rendering: Renderi
     for pair in pairs {
       if not seen.add(pair) { continue }
       (wanted, got) = (outermost_data(pair.0, model_lines), outermost_data(pair.1, lines))
-      expect wanted.label == got.label and wanted.parts.size == got.parts.size
+      is_member = wanted.label.ends_with(":")
+      expect if is_member {
+        stem(wanted.label) == stem(got.label)
+      } else {
+        wanted.label == got.label
+      }
+
+      expect wanted.parts.size == got.parts.size
       for at, part in wanted.parts { deeper.push((part, got.parts[at])) }
     }
 
@@ -149,7 +185,8 @@ fn check_same_data(definitions: [Definition], target: Target, rendering: Renderi
 fn outermost_data(start: Tree, lines: [Line]) -> Tree {
   var tree = copy start
   for _ in 0..200 {
-    is_wrapper = tree.label is "*" | "value:" or (tree.parts is [only] and only.label == "value:")
+    is_wrapper = tree.label is "*" | "value:" | "Value:"
+      or (tree.parts is [only] and only.label is "value:" | "Value:")
     tree = if is_wrapper { tree.parts[0] } else { unfold(tree, lines) else return tree }
   }
 
