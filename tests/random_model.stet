@@ -51,7 +51,15 @@ fn Maker.any_type(edit self, depth: Int, parameters: [Text]) -> Type {
     4 => @shape(depth - 1, parameters)
     else => {
       id = @rng.below(@arities.size)
-      arguments = List.filled_by(@arities[id], _ => @any_type(@rng.below(depth), parameters))
+      arguments = List.filled_by(@arities[id], _ => {
+        // Two shapes in one member would be rare without this.
+        if @rng.chance(0.2) {
+          @shape(0, parameters)
+        } else {
+          @any_type(@rng.below(depth), parameters)
+        }
+      })
+
       named(@names[id], arguments)
     }
   }

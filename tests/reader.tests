@@ -105,8 +105,8 @@ pub fn Tree.member_names(self) -> List<Text> {
 }
 
 // What's left of a label whatever its case, its number, and the underscores that it's given.
-pub fn stem(label: Str) -> List<u8> {
-  label.lower_ascii().bytes.filter(c => c != '_' and not c.is_digit())
+pub fn stem(label: Str) -> Text {
+  label.lower_ascii().split_in(ascii_set("_0123456789")).list().join("")
 }
 
 // The tree itself, and every tree inside it.
@@ -122,4 +122,20 @@ pub fn unfold(tree: Tree, lines: [Line]) -> Tree? {
 fn substitute(tree: Tree, parameters: [Text], arguments: [Tree]) -> Tree {
   if parameters.find(tree.label) is some(at) { return arguments[at] }
   Tree { label: tree.label, parts: tree.parts.map(part => substitute(part, parameters, arguments)) }
+}
+
+// Whether a definition leads back to itself through no record or variant.
+pub fn is_recursive_alias(name: Str, lines: [Line]) -> Bool {
+  var waiting: List<Tree> = [Tree { label: name }], entered = Set<Text>()
+  while waiting.pop() is some(tree) {
+    if tree.is_shape() { continue }
+    if tree.label == name and entered.has(name) { return true }
+    waiting.extend(tree.parts)
+    if entered.add(tree.label)
+        and lines.first_where(line => line.name == tree.label)?.body is some(body) {
+      waiting.push(body)
+    }
+  }
+
+  false
 }

@@ -1,0 +1,218 @@
+// Checks the table for random models and targets: each row's declaration has to be its source's
+// body, once every name in it is looked up in the table.
+
+import ../links { Origin, Source }
+import ../model { Definition, Type, builtin, named }
+import ../target { Target }
+import ../typedecl { Link, Rendering, render }
+import ./random_model { random_model }
+import ./random_target { markers, random_target }
+import ./reader {
+  Line, Tree, is_recursive_alias, read_builtins, read_model, read_text, read_type, stem, tree_of,
+  unfold,
+}
+
+// The model or the text. `sources` has the model type for each name that isn't an alias.
+data Side { lines: List<Line>, sources: Map<Text, Tree> }
+
+test "each row's declaration holds what its source does" {
+  set_time_limit(120s)
+  var specializations = 0, second_shapes = 0, builtins = 0, renamed_members = 0
+  for seed in 0..10_000 {
+    (definitions, target) = (random_model(seed), random_target(seed))
+    rendering = render(definitions, target) catch _ { continue }  // refusals.tests judges these.
+    text = text_side(rendering)
+    model = model_side(read_model(definitions) + read_builtins(target), rendering.table, text)
+    for link in rendering.table {
+      check_row(link, model, text)
+      if not link.source.arguments.is_empty() and type_of(link.source) is some(written) {
+        expect rendering.spelling_of(written) == link.name
+      }
+    }
+
+    for definition in definitions { check_definition(definition, target, rendering, model, text) }
+
+    specializations += rendering.table.count(link => not link.source.arguments.is_empty())
+    second_shapes += rendering.table.count(link => link.source.origin is :inline(_, _, 2))
+    builtins += rendering.table.count(link => link.source.origin is :builtin(_))
+    renamed_members += rendering.table.count(
+      link => link.members.any((old_name, name) => name != old_name)
+    )
+  }
+
+  expect [specializations, second_shapes, builtins, renamed_members].all(n => n > 50)
+}
+
+fn check_row(link: Link, model: Side, text: Side) {
+  line = text.lines.first_where(each => each.name == link.name) else panic("it isn't in the text")
+  arguments = markers[..line.parameters.size].map(tree_of)
+  got = unfold(Tree { label: link.name, parts: arguments }, text.lines) else panic("it's defined")
+
+  // If a source's arguments had another spelling, one specialization could have two rows.
+  source = source_tree(link.source)
+  expect source.parts.map(part => model.meaning(part)) == source.parts
+
+  var wanted = unfold(Tree { label: source.label, parts: source.parts + arguments }, model.lines)
+    else panic("it isn't in the model")
+  if link.members.has("value") {
+    expect is_recursive_alias(source.label, model.lines)
+    wanted = Tree { label: "(", parts: [Tree { label: "value:", parts: [wanted] }] }
+  }
+
+  expect text.meaning(got) == model.meaning(wanted)
+  if got.is_shape() {
+    expect link.members.keys() == model.outermost(wanted).member_names()
+    expect link.members.values() == got.member_names()
+  } else {
+    expect link.members.is_empty()
+  }
+}
+
+// A definition has a row unless NOTES.md says otherwise, and its spelling leads to the same type.
+fn check_definition(
+  definition: Definition,
+  target: Target,
+  rendering: Rendering,
+  model: Side,
+  text: Side,
+) {
+  has_row =
+    rendering.table.any(link => link.source == Source { origin: :definition(definition.name) })
+  if target.generics is none and not definition.parameters.is_empty() {
+    expect not has_row
+    return
+  }
+
+  arguments = markers[..definition.parameters.size]
+  written = named(definition.name, arguments)
+  meaning = model.meaning(tree_of(written))
+  spelling = rendering.spelling_of(written) else panic("it has no spelling")
+  expect text.meaning(read_type(spelling)) == meaning
+
+  is_projection =
+    arguments.map(tree_of).any(marker => meaning == marker or not meaning.subtrees().has(marker))
+  expect has_row
+    == (model.sources.has(definition.name) or (target.aliases is not none and not is_projection))
+}
+
+// Looks through aliases and pointers at the top of a type.
+fn Side.outermost(self, tree: Tree) -> Tree {
+  if tree.label == "*" { return @outermost(tree.parts[0]) }
+  if @sources.has(tree.label) { return tree }
+  @outermost(unfold(tree, @lines) else return tree)
+}
+
+// A type in the model's terms, with no aliases or pointers. Records and variants that have names
+// aren't unfolded, so two that look alike are still told apart.
+fn Side.meaning(self, written: Tree) -> Tree {
+  tree = @outermost(written)
+  parts = tree.parts.map(part => @meaning(part))
+  if @sources.get(tree.label) is some(source) {
+    return Tree { label: source.label, parts: source.parts + parts }
+  }
+
+  Tree { label: if tree.label.ends_with(":") { stem(tree.label) } else { tree.label }, parts }
+}
+
+fn text_side(rendering: Rendering) -> Side {
+  lines = read_text(rendering.text).filter(line => line.body is not none)
+  var sources = Map<Text, Tree>()
+  for at, link in rendering.table {
+    if is_shape(lines[at]) { sources[link.name] = source_tree(link.source) }
+  }
+
+  Side { lines, sources }
+}
+
+// Only the rendering says which inline shapes were named, and which aliases became records.
+fn model_side(definitions: [Line], table: [Link], text: Side) -> Side {
+  trees = table.map(link => source_tree(link.source))
+  var namer = Namer {
+    labels: Set.of(trees.flat_map(tree => tree.subtrees()).map(tree => tree.label)),
+  }
+
+  for definition in definitions { namer.add(definition) }
+
+  var sources = Map<Text, Tree>()
+  for line in namer.lines {
+    is_declared_as_shape = text.sources.any((_, source) => source.label == line.name)
+    is_argument = trees
+      .flat_map(tree => tree.parts)
+      .any(part => part.subtrees().any(tree => tree.label == line.name))
+    if is_shape(line)
+        or is_declared_as_shape
+        or (is_argument and is_recursive_alias(line.name, definitions)) {
+      sources[line.name] = Tree { label: line.name }
+    }
+  }
+
+  Side { lines: namer.lines, sources }
+}
+
+// Gives a line of its own to each inline shape whose place is among `labels`.
+type Namer { labels: Set<Text>, lines: List<Line> = [] }
+
+fn Namer.add(edit self, line: Line) {
+  body = line.body else panic("it's defined")
+  var seen = 0
+  inner = if body.is_shape() {
+    @in_members(body, line.name, line.parameters)
+  } else {
+    @in_type(body, "{line.name}.item", edit seen, line.parameters)
+  }
+
+  @lines.push(Line { ..line, body: inner })
+}
+
+fn Namer.in_members(edit self, shape: Tree, owner: Str, parameters: [Text]) -> Tree {
+  var members = copy shape.parts
+  for at, name in shape.member_names() {
+    var seen = 0
+    members[at].parts[0] =
+      @in_type(shape.parts[at].parts[0], "{owner}.{name}", edit seen, parameters)
+  }
+
+  Tree { label: shape.label, parts: members }
+}
+
+fn Namer.in_type(edit self, tree: Tree, place: Str, edit seen: Int, parameters: [Text]) -> Tree {
+  if not tree.is_shape() {
+    return Tree {
+      label: tree.label,
+      parts: tree.parts.map(part => @in_type(part, place, edit seen, parameters)),
+    }
+  }
+
+  seen += 1
+  name = "{place}#{seen}"
+  body = @in_members(tree, name, parameters)
+  if not @labels.has(name) { return body }
+  mentioned = parameters.filter(label => body.subtrees().has(Tree { label }))
+  @lines.push(Line { name, parameters: mentioned, body })
+  Tree { label: name, parts: mentioned.map(label => Tree { label }) }
+}
+
+fn is_shape(line: Line) -> Bool { line.body is some(body) and body.is_shape() }
+
+fn source_tree(source: Source) -> Tree {
+  Tree { label: label_of(source.origin), parts: source.arguments.map(source_tree) }
+}
+
+fn label_of(origin: Origin) -> Text {
+  match origin {
+    :definition(name) => name
+    :builtin(name) => "@{name}"
+    :inline(owner, member, number) => "{label_of(owner)}.{member}#{number}"
+  }
+}
+
+// Returns none if there's an inline shape in it, since that can't be written by name.
+fn type_of(source: Source) -> Type? {
+  var arguments = List<Type>()
+  for argument in source.arguments { arguments.push(try type_of(argument)) }
+  match source.origin {
+    :definition(name) => named(name, arguments)
+    :builtin(name) => builtin(name, arguments)
+    :inline(_, _, _) => none
+  }
+}
