@@ -27,7 +27,8 @@
   in a recursive alias. If the target reads in order, so is one that isn't held by value.
 - Without generics, a generic type that nothing uses isn't emitted. An alias of it counts as a use.
 - A type counts as growing if it mentions ever larger ones, even if nothing uses it, or they're only
-  arguments that another type ignores.
+  arguments that another type ignores. An alias that ignores them doesn't count, unless it's in an
+  inline shape that the target needs named.
 - An alias that leads back to itself through no record or variant, as `Forest = list<Forest>` does,
   becomes a record with the one field `value`, in every target. Aliases that only name each other
   are refused, and so is `A = Same<A>`, where `Same<T> = T`.

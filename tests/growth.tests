@@ -1,8 +1,9 @@
 import ../model { Definition, Type, alias, field, int64, list, named, parameter, record }
-import ../typedecl { Refusal }
+import ../typedecl { Refusal, render }
 import ./plain { Ability, emitted }
 import ./random_model { random_model }
-import ./reader { Line, Tree, read_model, unfold }
+import ./random_target { random_target }
+import ./reader { Line, Tree, is_recursive_alias, read_model, read_text, unfold }
 
 const t: Type = parameter("T")
 const u: Type = parameter("U")
@@ -51,6 +52,50 @@ test "a random model is refused exactly when unfolding it goes on and on" {
   }
 
   expect verdicts[true] > 50 and verdicts[false] > 50
+}
+
+test "with aliases and any target, what's refused grows and what's emitted doesn't" {
+  set_time_limit(120s)
+  var refused = 0
+  for seed in 0..3000 {
+    (model, target) = (random_model(seed), random_target(seed))
+    rendering = render(model, target) catch refusal {
+      if refusal.reason != :grows_endlessly { continue }
+      expect keeps_growing(with_aliases_written_out(read_model(model)))
+      refused += 1
+      continue
+    }
+
+    expect not keeps_growing(read_text(rendering.text))
+  }
+
+  expect refused > 100
+}
+
+fn with_aliases_written_out(lines: [Line]) -> List<Line> {
+  lines.map(line => {
+    var body = line.body else panic("it's defined")
+    body = if body.is_shape() {
+      Tree { label: body.label, parts: body.parts.map(member => written_out(member, lines)) }
+    } else {
+      written_out(body, lines)
+    }
+
+    Line { ..line, body }
+  })
+}
+
+// Leaves what may need a declaration, which would take every parameter that it mentions. That's an
+// inline shape, and an alias that has one or is recursive.
+fn written_out(tree: Tree, lines: [Line]) -> Tree {
+  if tree.is_shape() { return tree }
+  if lines.first_where(line => line.name == tree.label)?.body is some(body)
+      and not body.subtrees().any(part => part.is_shape())
+      and not is_recursive_alias(tree.label, lines) {
+    return written_out(unfold(tree, lines) else panic("it's defined"), lines)
+  }
+
+  Tree { label: tree.label, parts: tree.parts.map(part => written_out(part, lines)) }
 }
 
 // Follows every type that's mentioned, until there are no more or one is implausibly large.
