@@ -1,17 +1,71 @@
 // Works out what each type holds by value, in a given target.
 
+part proofs/containment
+
 import ../target { Storage, Target }
 import ./parameters { Parameter, Passage, reached_parameters }
+import ./rules { contains_parameter, contains_part }
 import ./terms { Declaration, Head, Shape, Term }
 
 // A generic type holds an argument by value if that parameter is in `held_parameters`.
 pub type Containment { records: Storage, variants: Storage, held_parameters: Set<Parameter> }
 
 pub fn Containment.of(declarations: [Declaration], target: Target) -> Containment {
+  claim result.covers(declarations, target)
+
   (records, variants) = (target.records.storage, target.variants.storage)
   held_parameters =
     reached_parameters(declarations, (_, head, at) => passage(head, at, records, variants))
-  Containment { records, variants, held_parameters }
+  var containment = Containment { records, variants, held_parameters }
+
+  // That search should miss nothing, but it rests on a fixed point that the graph library doesn't
+  // prove. With this, the claim holds whatever the search returns.
+  while containment.first_missed(declarations) is some(parameter) {
+    containment.held_parameters.put(parameter)
+  }
+
+  containment
+}
+
+fn Containment.first_missed(self, declarations: [Declaration]) -> Parameter? {
+  claim if result is none {
+    every id, declaration in declarations { @lists_parameters_of(declaration.body, id) }
+  }
+
+  for id, declaration in declarations {
+    if @missed_in(declaration.body, id) is some(parameter) { return parameter }
+  }
+
+  none
+}
+
+fn Containment.missed_in(self, term: Term, id: Int) -> Parameter? {
+  claim (result is none) == @lists_parameters_of(term, id)
+
+  if term.head is :parameter(position) and not @holds_part(:declared(id), position) {
+    return Parameter { declaration: id, position }
+  }
+
+  for at, part in term.parts {
+    if @holds_part(term.head, at) and @missed_in(part, id) is some(parameter) { return parameter }
+  }
+
+  none
+}
+
+// Whether this is for the given target, and misses no parameter that a declaration holds by value.
+pub spec fn Containment.covers(self, declarations: [Declaration], target: Target) -> Bool {
+  @records == target.records.storage
+    and @variants == target.variants.storage
+    and every id, declaration in declarations { @lists_parameters_of(declaration.body, id) }
+}
+
+// The term is in the body of the declaration that has this id.
+pub spec fn Containment.lists_parameters_of(self, term: Term, id: Int) -> Bool {
+  (if term.head is :parameter(position) { @holds_part(:declared(id), position) } else { true })
+    and every at in 0..term.parts.size {
+      if @holds_part(term.head, at) { @lists_parameters_of(term.parts[at], id) }
+    }
 }
 
 fn passage(head: Head, position: Int, records: Storage, variants: Storage) -> Passage {
@@ -32,19 +86,6 @@ pub fn Containment.holds_part(self, head: Head, position: Int) -> Bool {
   claim if head is :shape(Shape { kind: :variant, .. }) { result == (@variants == :by_value) }
 
   passage(head, position, @records, @variants).is_open(@held_parameters)
-}
-
-// Whether a value of this term is, or has in it, a value of the declaration that has this id.
-pub spec fn Containment.holds(self, term: Term, id: Int) -> Bool {
-  (term.head is :declared(own) and own == id)
-    or any at in 0..term.parts.size { @holds_part(term.head, at) and @holds(term.parts[at], id) }
-}
-
-// Whether each declaration on a path of ids holds the next by value.
-pub spec fn Containment.is_chain(self, path: [Int], bodies: [Term]) -> Bool {
-  every at in 1..path.size {
-    0 <= path[at - 1] < bodies.size and @holds(bodies[path[at - 1]], path[at])
-  }
 }
 
 // The ids of the declarations that a term holds by value, with repeats.

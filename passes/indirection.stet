@@ -11,19 +11,52 @@ import ../target { Target }
 import ./containment { Containment }
 import ./graphs { alias_graph, finishing_order }
 import ./ordering { needs_graph }
+import ./rules { contains, contains_part, sizes_are_finite }
 import ./terms { Declaration, Term }
 
 pub fn break_cycles(edit declarations: List<Declaration>, target: Target) fails Refusal {
+  claim if succeeds { sizes_are_finite(declarations, target) }
+  claim if target.pointer is not none { succeeds }
+
+  // Nothing changes but that pointers are added, and only if the target has them.
+  claim declarations.size == (old declarations).size
+  claim every id, declaration in declarations {
+    identical(declaration, Declaration { ..(old declarations)[id], body: declaration.body })
+      and only_adds_pointers((old declarations)[id].body, declaration.body)
+      and (target.pointer is not none or declaration.body == (old declarations)[id].body)
+  }
+
   containment = Containment.of(declarations, target)
   ranks = choose_ranks(declarations, containment, target)
-  bodies = acyclic_bodies(declarations, ranks, containment)
-  for id, body in take bodies {
+  for id in 0..declarations.size {
+    invariant declarations.size == (old declarations).size
+    invariant containment.covers(declarations, target)
+    invariant every done in 0..id {
+      holds_only_below(declarations[done].body, ranks[done], ranks, containment)
+    }
+
+    invariant every later in id..declarations.size {
+      identical(declarations[later], (old declarations)[later])
+    }
+
+    invariant every done in 0..id {
+      identical(declarations[done], Declaration {
+        ..(old declarations)[done],
+        body: declarations[done].body,
+      })
+        and only_adds_pointers((old declarations)[done].body, declarations[done].body)
+        and (target.pointer is not none or declarations[done].body == (old declarations)[done].body)
+    }
+
+    body = with_pointers(declarations[id].body, ranks[id], ranks, containment)
     if target.pointer is none and body != declarations[id].body {
       fail declarations[id].refusal(:needs_pointer)
     }
 
     declarations[id].body = body
   }
+
+  proof ranks_rule_out_cycles(declarations, ranks, containment, target)
 }
 
 fn choose_ranks(
@@ -31,6 +64,8 @@ fn choose_ranks(
   containment: Containment,
   target: Target,
 ) -> List<Int> {
+  claim result.size == declarations.size
+
   holds = Graph.of(declarations, (edges, each) => edges.add_all(containment.held_by(each.body)))
   ranks = ranks_from(finishing_order(holds), declarations, holds)
   forwards_both_or_neither = (target.records.forward is none) == (target.variants.forward is none)
@@ -75,45 +110,21 @@ fn definable_order(
     edge.target < count or declarations[id].is_alias() or ranks[other] < ranks[id]
   })
 
+  // allow(slow-guard): it's one pass over the starts, which the search visits anyway.
   var order =
     firm.postorder(finishing_order(ranked)).map(node => Int(node)).filter(node => node < count)
   order.sort_by(id => cycles[id])  // So a type that's held off a cycle always ranks lower.
   order
 }
 
-fn acyclic_bodies(
-  declarations: [Declaration],
-  ranks: [Int],
-  containment: Containment,
-) -> List<Term> {
-  claim result.size == declarations.size
-  claim every id, body in result { only_adds_pointers(declarations[id].body, body) }
-
-  // No type contains itself by value, whether directly or through others.
-  claim every path: List<Int> {
-    if path.size > 1 and containment.is_chain(path, result) { path[0] != path[path.size - 1] }
-  }
-
-  var bodies = List<Term>()
-  for id, declaration in declarations {
-    // This is why ranks fall along every chain.
-    invariant every done, body in bodies { holds_only_below(body, ranks[done], ranks, containment) }
-
-    bodies.push(with_pointers(declaration.body, ranks[id], ranks, containment))
-  }
-
-  prove every path: List<Int> {
-    if path.size > 1 and containment.is_chain(path, bodies) { path[0] != path[path.size - 1] }
-  } by {
-    ranks_fall(path, path.size - 1, bodies, ranks, containment)
-  }
-
-  bodies
-}
-
 fn with_pointers(term: Term, own_rank: Int, ranks: [Int], containment: Containment) -> Term {
   claim holds_only_below(result, own_rank, ranks, containment)
   claim only_adds_pointers(term, result)
+  claim every owner: Int {
+    if containment.lists_parameters_of(term, owner) {
+      containment.lists_parameters_of(result, owner)
+    }
+  }
 
   if term.head is :declared(id) and ranks[id] >= own_rank {
     return Term { head: :pointer, parts: [term] }

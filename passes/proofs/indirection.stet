@@ -1,28 +1,85 @@
-// Ranks fall along a chain of types that hold each other by value, so it can't return to its start.
+// All that a type contains ranks lower than it does, so it can't contain itself.
 
 part of indirection
 
-proof fn held_is_below(term: Term, id: Int, limit: Int, ranks: [Int], containment: Containment) {
-  require holds_only_below(term, limit, ranks, containment), containment.holds(term, id)
-  claim 0 <= id < ranks.size and ranks[id] < limit
-
-  prove every at in 0..term.parts.size {
-    if containment.holds_part(term.head, at) and containment.holds(term.parts[at], id) {
-      0 <= id < ranks.size and ranks[id] < limit
-    }
-  } by {
-    held_is_below(term.parts[at], id, limit, ranks, containment)
+spec fn ranks_fall(declarations: [Declaration], ranks: [Int], containment: Containment) -> Bool {
+  ranks.size == declarations.size and every id, declaration in declarations {
+    holds_only_below(declaration.body, ranks[id], ranks, containment)
   }
 }
 
-proof fn ranks_fall(path: [Int], end: Int, bodies: [Term], ranks: [Int], containment: Containment) {
-  require 1 <= end < path.size, containment.is_chain(path, bodies), bodies.size <= ranks.size
-  require every id, body in bodies { holds_only_below(body, ranks[id], ranks, containment) }
-  decreases end
-  claim 0 <= path[0] < ranks.size
-    and 0 <= path[end] < ranks.size
-    and ranks[path[end]] < ranks[path[0]]
+proof fn ranks_rule_out_cycles(
+  declarations: [Declaration],
+  ranks: [Int],
+  containment: Containment,
+  target: Target,
+) {
+  require containment.covers(declarations, target), ranks_fall(declarations, ranks, containment)
+  claim sizes_are_finite(declarations, target)
 
-  if end > 1 { ranks_fall(path, end - 1, bodies, ranks, containment) }
-  held_is_below(bodies[path[end - 1]], path[end], ranks[path[end - 1]], ranks, containment)
+  prove every id, declaration in declarations {
+    every depth: Int {
+      not contains(declaration.body, id, declarations, target, depth)
+    }
+  } by {
+    contained_is_below(
+      declaration.body,
+      id,
+      ranks[id],
+      declarations,
+      ranks,
+      containment,
+      target,
+      depth,
+    )
+  }
+}
+
+proof fn contained_is_below(
+  term: Term,
+  id: Int,
+  limit: Int,
+  declarations: [Declaration],
+  ranks: [Int],
+  containment: Containment,
+  target: Target,
+  depth: Int,
+) {
+  require containment.covers(declarations, target), ranks_fall(declarations, ranks, containment)
+  require holds_only_below(term, limit, ranks, containment), 0 <= id < ranks.size
+  decreases depth
+  claim if contains(term, id, declarations, target, depth) { ranks[id] < limit }
+
+  if depth <= 0 { return }
+  if term.head is :declared(own) {
+    contained_is_below(
+      declarations[own].body,
+      id,
+      ranks[own],
+      declarations,
+      ranks,
+      containment,
+      target,
+      depth - 1,
+    )
+  }
+
+  prove every at in 0..term.parts.size {
+    if contains_part(term, at, declarations, target, depth - 1)
+        and contains(term.parts[at], id, declarations, target, depth - 1) {
+      ranks[id] < limit
+    }
+  } by {
+    containment.knows_part(term, at, declarations, target, depth - 1)
+    contained_is_below(
+      term.parts[at],
+      id,
+      limit,
+      declarations,
+      ranks,
+      containment,
+      target,
+      depth - 1,
+    )
+  }
 }

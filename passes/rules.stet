@@ -1,0 +1,79 @@
+// States the rules that are claimed of the passes. It calls none of their code, so a slip there
+// can't change what a rule means.
+
+import ../target { Target }
+import ./terms { Declaration, Term }
+
+// No type contains itself by value, whether directly, through others or as an argument.
+pub spec fn sizes_are_finite(declarations: [Declaration], target: Target) -> Bool {
+  every id, declaration in declarations {
+    every depth: Int {
+      not contains(declaration.body, id, declarations, target, depth)
+    }
+  }
+}
+
+// Whether a value of this term is, or has in it, a value of the declaration that has this id. It
+// only looks `depth` levels down, since a type that contains itself has no bottom.
+pub spec fn contains(
+  term: Term,
+  id: Int,
+  declarations: [Declaration],
+  target: Target,
+  depth: Int,
+) -> Bool {
+  decreases depth
+
+  if depth <= 0 { return false }
+  if term.head is :declared(own) {
+    if own == id { return true }
+    if 0 <= own < declarations.size
+        and contains(declarations[own].body, id, declarations, target, depth - 1) {
+      return true
+    }
+  }
+
+  any at in 0..term.parts.size {
+    contains_part(term, at, declarations, target, depth - 1)
+      and contains(term.parts[at], id, declarations, target, depth - 1)
+  }
+}
+
+// Whether a value of this term has in it a value of the part at this position.
+pub spec fn contains_part(
+  term: Term,
+  at: Int,
+  declarations: [Declaration],
+  target: Target,
+  depth: Int,
+) -> Bool {
+  decreases depth
+
+  depth > 0 and match term.head {
+    :declared(id) => 0 <= id < declarations.size
+      and contains_parameter(declarations[id].body, at, declarations, target, depth - 1)
+    :native(native) => native.storage == :by_value
+    :shape(shape) => match shape.kind {
+      :record => target.records.storage == :by_value
+      :variant => target.variants.storage == :by_value
+    }
+    :pointer | :parameter(_) | :nothing => false
+  }
+}
+
+pub spec fn contains_parameter(
+  term: Term,
+  position: Int,
+  declarations: [Declaration],
+  target: Target,
+  depth: Int,
+) -> Bool {
+  decreases depth
+
+  if depth <= 0 { return false }
+  if term.head is :parameter(own) and own == position { return true }
+  any at in 0..term.parts.size {
+    contains_part(term, at, declarations, target, depth - 1)
+      and contains_parameter(term.parts[at], position, declarations, target, depth - 1)
+  }
+}
