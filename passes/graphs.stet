@@ -22,9 +22,12 @@ pub fn finishing_order(edges: Graph) -> List<Int> {
 
 // Each node's position in `finishing_order`. An edge that doesn't lead to a lower position closes
 // a cycle, and every cycle has such an edge.
-pub fn finishing_positions(edges: Graph) -> List<Int> {
-  var positions = List.filled(edges.node_count, 0)
-  for position, node in finishing_order(edges) { positions[node] = position }
+pub fn finishing_positions(edges: Graph) -> List<Int> { positions_in(finishing_order(edges)) }
+
+// Each node's position in an order that has all of them.
+pub fn positions_in(order: [Int]) -> List<Int> {
+  var positions = List.filled(order.size, 0)
+  for position, node in order { positions[node] = position }
   positions
 }
 

@@ -10,7 +10,7 @@ import ../refusal { Refusal }
 import ../target { Target }
 import ./containment { Containment }
 import ./graphs { alias_graph, finishing_order }
-import ./ordering { needs_graph }
+import ./ordering { all_needs }
 import ./rules { contains, contains_part, sizes_are_finite }
 import ./terms { Declaration, Term }
 
@@ -70,7 +70,7 @@ fn choose_ranks(
   ranks = ranks_from(finishing_order(holds), declarations, holds)
   forwards_both_or_neither = (target.records.forward is none) == (target.variants.forward is none)
   if target.visibility == :everywhere or forwards_both_or_neither { return ranks }
-  ranks_from(definable_order(ranks, declarations, holds, target), declarations, holds)
+  ranks_from(definable_order(ranks, declarations, containment, holds, target), declarations, holds)
 }
 
 // An alias ranks just above all that it holds, so it never gets a pointer, which would change its
@@ -92,12 +92,13 @@ fn ranks_from(order: [Int], declarations: [Declaration], holds: Graph) -> List<I
 fn definable_order(
   ranks: [Int],
   declarations: [Declaration],
+  containment: Containment,
   holds: Graph,
   target: Target,
 ) -> List<Int> {
   count = declarations.size
   cycles = holds.strongly_connected_components().labels
-  needs = needs_graph(declarations, target)
+  needs = Graph.of_lists(all_needs(declarations, containment, target))
 
   // These are the needs that no pointer can remove, and then those that the ranks would leave.
   firm = needs.filter_edges((from, edge) => {

@@ -1,11 +1,17 @@
 // Sorts declarations so that each comes after those it mentions, as far as cycles allow, and adds
 // forward declarations for the rest.
 
+part proofs/ordering
+
 import graph { Graph }
 import ../refusal { Refusal }
 import ../target { Target }
 import ./containment { Containment }
-import ./graphs { mention_graph }
+import ./graphs { mention_graph, positions_in }
+import ./rules {
+  can_forward, declares_before_use, defines_each_once, forwards_are_allowed, is_declared,
+  is_defined,
+}
 import ./terms { Declaration }
 
 // A definition, or a forward declaration, of the declaration that has this id.
@@ -14,96 +20,143 @@ pub data Step { id: Int, is_forward: Bool = false }
 // No declaration may contain itself by value.
 pub fn arrange(declarations: [Declaration], target: Target) -> List<Step> fails Refusal {
   claim if target.visibility == :everywhere { succeeds }
+  claim if succeeds { defines_each_once(result, declarations.size) }
+  claim if succeeds { forwards_are_allowed(result, declarations, target) }
   claim if succeeds and target.visibility != :everywhere {
     declares_before_use(result, declarations, target.visibility == :from_its_start)
   }
 
   preferred = mention_graph(declarations).strongly_connected_components().order.map(id => Int(id))
-  if target.visibility == :everywhere { return preferred.map(id => Step { id }) }
-  order = definition_order(declarations, preferred, target)
-  with_forward_declarations(declarations, order, target.visibility == :from_its_start)
+  if target.visibility == :everywhere {
+    return by_position(declarations.size, positions_in(preferred)).map(id => Step { id })
+  }
+
+  with_forward_declarations(declarations, definition_order(declarations, preferred, target), target)
+}
+
+// The ids from 0 to `count`, in the order of their positions.
+fn by_position(count: Size, positions: [Int]) -> List<Int> {
+  require count <= positions.size
+  claim has_each_once(result, count)
+  claim every later in 0..result.size {
+    every at in 0..later { positions[result[at]] <= positions[result[later]] }
+  }
+
+  var ids = List.filled_by(count, id => id)
+  ids.sort_by_int(id => positions[id])
+  ids
 }
 
 // Departs from the preferred order where a forward declaration wouldn't do.
 fn definition_order(declarations: [Declaration], preferred: [Int], target: Target) -> List<Int>
     fails Refusal {
-  needs = needs_graph(declarations, target)
-  _ = needs.reverse_toposort() catch cycle {
-    fail declarations[Int(cycle.nodes[0]) % declarations.size].refusal(:needs_forward_declaration)
-  }
+  claim if succeeds { has_each_once(result, declarations.size) }
+  claim if succeeds { names_come_first(result, declarations, target) }
+
+  needs = all_needs(declarations, Containment.of(declarations, target), target)
+  starts = preferred + List.filled_by(needs.size, node => node)
 
   // allow(slow-guard): it's one pass over the starts, which the search visits anyway.
-  needs.postorder(preferred).map(node => Int(node)).filter(node => node < declarations.size)
+  positions = positions_in(Graph.of_lists(needs).postorder(starts).map(node => Int(node)))
+  for node, needed in needs {
+    invariant every done in 0..node {
+      every other in needs[done] { positions[other] < positions[done] }
+    }
+
+    // Only a need that closes a cycle leads to a later position.
+    if needed.first_where(other => positions[other] >= positions[node]) is some(other) {
+      fail declarations[other % declarations.size].refusal(:needs_forward_declaration)
+    }
+  }
+
+  by_position(declarations.size, positions)
 }
 
-// Has two nodes for each declaration. Node `id` is that it's defined, and node `count + id` is that
-// its size is known. Those differ for an alias, which can be defined while its body is incomplete.
-pub fn needs_graph(declarations: [Declaration], target: Target) -> Graph {
-  count = declarations.size
-  containment = Containment.of(declarations, target)
-  Graph.filled_by(2 * count, (edges, node) => {
-    id = node % count
-    declaration = declarations[id]
-    if node >= count or not declaration.is_alias() {
-      for held in containment.held_by(declaration.body) { edges.add(count + held) }
-    }
+// A graph with two nodes for each declaration. Node `id` is that it's defined, and node
+// `count + id` is that its size is known. Those differ for an alias, which can be defined while its
+// body is incomplete.
+pub fn all_needs(
+  declarations: [Declaration],
+  containment: Containment,
+  target: Target,
+) -> List<List<Int>> {
+  claim result.size == 2 * declarations.size
+  claim every id in 0..declarations.size { lists_names(result[id], id, declarations, target) }
 
-    if node >= count { return edges.add(id) }
-    for mentioned in declaration.body.mentions() {
-      is_own_name = mentioned == id and target.visibility == :from_its_start
-      can_forward = declarations[mentioned].forward_syntax(target) is not none
-      if not is_own_name and not can_forward { edges.add(mentioned) }
-    }
+  count = declarations.size
+  List.filled_by(count, id => needs_to_define(id, declarations, containment, target))
+    + List.filled_by(count, id => sizes_held_by(id, declarations, containment) + [id])
+}
+
+fn needs_to_define(
+  id: Int,
+  declarations: [Declaration],
+  containment: Containment,
+  target: Target,
+) -> List<Int> {
+  require 0 <= id < declarations.size
+  claim lists_names(result, id, declarations, target)
+
+  names = declarations[id].body.mentions().filter(mentioned => {
+    is_own_name = mentioned == id and target.visibility == :from_its_start
+    declarations[mentioned].forward_syntax(target) is none and not is_own_name
   })
+
+  if declarations[id].is_alias() {
+    names
+  } else {
+    sizes_held_by(id, declarations, containment) + names
+  }
+}
+
+fn sizes_held_by(id: Int, declarations: [Declaration], containment: Containment) -> List<Int> {
+  containment.held_by(declarations[id].body).map(held => declarations.size + held)
 }
 
 fn with_forward_declarations(
   declarations: [Declaration],
   order: [Int],
-  sees_own_name: Bool,
+  target: Target,
 ) -> List<Step> {
-  claim declares_before_use(result, declarations, sees_own_name)
+  proved require target.visibility != :everywhere
+  proved require has_each_once(order, declarations.size),
+    names_come_first(order, declarations, target)
+  claim defines_each_once(result, declarations.size)
+  claim forwards_are_allowed(result, declarations, target)
+  claim declares_before_use(result, declarations, target.visibility == :from_its_start)
 
+  sees_own_name = target.visibility == :from_its_start
   var steps = List<Step>(), declared = Set<Int>()
-  for id in order {
-    invariant declares_before_use(steps, declarations, sees_own_name)
-    invariant every known in declared { is_declared(known, steps, steps.size) }
+  for position, id in order {
+    invariant is_sound(steps, declarations, target)
+    invariant every known: Int { declared.has(known) == is_declared(known, steps, steps.size) }
+    invariant every known: Int {
+      order[..position].has(known) == is_defined(known, steps, steps.size)
+    }
 
     mentions = declarations[id].body.mentions()
     for at, mentioned in mentions {
-      invariant declares_before_use(steps, declarations, sees_own_name)
-      invariant every known in declared { is_declared(known, steps, steps.size) }
+      invariant is_sound(steps, declarations, target)
+      invariant every known: Int { declared.has(known) == is_declared(known, steps, steps.size) }
+      invariant every known: Int {
+        order[..position].has(known) == is_defined(known, steps, steps.size)
+      }
+
       invariant every done in mentions[..at] {
         declared.has(done) or (sees_own_name and done == id)
       }
 
       if sees_own_name and mentioned == id { continue }
-      if declared.add(mentioned) { steps.push(Step { id: mentioned, is_forward: true }) }
+      if declared.add(mentioned) {
+        proof adding_a_step(steps, Step { id: mentioned, is_forward: true }, declarations, target)
+        steps.push(Step { id: mentioned, is_forward: true })
+      }
     }
 
     declared.add(id)
+    proof adding_a_step(steps, Step { id }, declarations, target)
     steps.push(Step { id })
   }
 
   steps
-}
-
-spec fn declares_before_use(
-  steps: [Step],
-  declarations: [Declaration],
-  sees_own_name: Bool,
-) -> Bool {
-  every at, step in steps {
-    step.is_forward
-      or (0 <= step.id < declarations.size and every used: Int {
-        if declarations[step.id].body.refers_to(used) {
-          is_declared(used, steps, at) or (sees_own_name and used == step.id)
-        }
-      })
-  }
-}
-
-// Whether one of the steps before `end` defines this id, or declares it forward.
-spec fn is_declared(id: Int, steps: [Step], end: Int) -> Bool {
-  any at, step in steps { at < end and step.id == id }
 }

@@ -2,6 +2,7 @@
 // can't change what a rule means.
 
 import ../target { Target }
+import ./ordering { Step }
 import ./terms { Declaration, Term }
 
 // No type contains itself by value, whether directly, through others or as an argument.
@@ -76,4 +77,56 @@ pub spec fn contains_parameter(
     contains_part(term, at, declarations, target, depth - 1)
       and contains_parameter(term.parts[at], position, declarations, target, depth - 1)
   }
+}
+
+// Each declaration is defined exactly once, and no step is about anything else.
+pub spec fn defines_each_once(steps: [Step], count: Int) -> Bool {
+  (every id in 0..count { is_defined(id, steps, steps.size) })
+    and every at, step in steps { 0 <= step.id < count and not is_defined(step.id, steps, at) }
+}
+
+// A forward declaration is the first step for its type, and only if the target needs and has them.
+pub spec fn forwards_are_allowed(
+  steps: [Step],
+  declarations: [Declaration],
+  target: Target,
+) -> Bool {
+  every at, step in steps {
+    if step.is_forward {
+      target.visibility != :everywhere
+        and can_forward(step.id, declarations, target)
+        and not is_declared(step.id, steps, at)
+    }
+  }
+}
+
+pub spec fn can_forward(id: Int, declarations: [Declaration], target: Target) -> Bool {
+  0 <= id < declarations.size and declarations[id].body.head is :shape(shape) and match shape.kind {
+    :record => target.records.forward is not none
+    :variant => target.variants.forward is not none
+  }
+}
+
+pub spec fn declares_before_use(
+  steps: [Step],
+  declarations: [Declaration],
+  sees_own_name: Bool,
+) -> Bool {
+  every at, step in steps {
+    step.is_forward
+      or (0 <= step.id < declarations.size and every used: Int {
+        if declarations[step.id].body.refers_to(used) {
+          is_declared(used, steps, at) or (sees_own_name and used == step.id)
+        }
+      })
+  }
+}
+
+// Whether one of the steps before `end` defines this id, or declares it forward.
+pub spec fn is_declared(id: Int, steps: [Step], end: Int) -> Bool {
+  any at, step in steps { at < end and step.id == id }
+}
+
+pub spec fn is_defined(id: Int, steps: [Step], end: Int) -> Bool {
+  any at, step in steps { at < end and step.id == id and not step.is_forward }
 }
