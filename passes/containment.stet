@@ -4,7 +4,7 @@ part proofs/containment
 
 import ../target { Storage, Target }
 import ./parameters { Parameter, Passage, reached_parameters }
-import ./rules { contains_parameter, contains_part }
+import ./rules { contains, contains_parameter, contains_part }
 import ./terms { Declaration, Head, Shape, Term }
 
 // A generic type holds an argument by value if that parameter is in `held_parameters`.
@@ -88,8 +88,17 @@ pub fn Containment.holds_part(self, head: Head, position: Int) -> Bool {
   passage(head, position, @records, @variants).is_open(@held_parameters)
 }
 
+// Whether this term names the declaration that has this id, at a place that it holds by value.
+pub spec fn Containment.holds(self, term: Term, id: Int) -> Bool {
+  (term.head is :declared(own) and own == id)
+    or any at in 0..term.parts.size { @holds_part(term.head, at) and @holds(term.parts[at], id) }
+}
+
 // The ids of the declarations that a term holds by value, with repeats.
 pub fn Containment.held_by(self, term: Term) -> List<Int> {
+  claim every id: Int { result.has(id) == @holds(term, id) }
+  claim every id in result { term.refers_to(id) }
+
   var ids = List<Int>()
   if term.head is :declared(id) { ids.push(id) }
   for at, part in term.parts {
@@ -97,4 +106,29 @@ pub fn Containment.held_by(self, term: Term) -> List<Int> {
   }
 
   ids
+}
+
+// Whether each declaration only holds by value those of a lower rank.
+pub spec fn ranks_fall(
+  declarations: [Declaration],
+  ranks: [Int],
+  containment: Containment,
+) -> Bool {
+  ranks.size == declarations.size and every id, declaration in declarations {
+    holds_only_below(declaration.body, ranks[id], ranks, containment)
+  }
+}
+
+pub spec fn holds_only_below(
+  term: Term,
+  limit: Int,
+  ranks: [Int],
+  containment: Containment,
+) -> Bool {
+  (if term.head is :declared(id) { 0 <= id < ranks.size and ranks[id] < limit } else { true })
+    and every at in 0..term.parts.size {
+      if containment.holds_part(term.head, at) {
+        holds_only_below(term.parts[at], limit, ranks, containment)
+      }
+    }
 }

@@ -8,10 +8,10 @@ part proofs/indirection
 import graph { Graph }
 import ../refusal { Refusal }
 import ../target { Target }
-import ./containment { Containment }
+import ./containment { Containment, contained_is_below, holds_only_below, ranks_fall }
 import ./graphs { alias_graph, finishing_order }
 import ./ordering { all_needs }
-import ./rules { contains, contains_part, sizes_are_finite }
+import ./rules { contains, sizes_are_finite }
 import ./terms { Declaration, Term }
 
 pub fn break_cycles(edit declarations: List<Declaration>, target: Target) fails Refusal {
@@ -148,13 +148,4 @@ spec fn only_adds_pointers(before: Term, after: Term) -> Bool {
       and every at in 0..before.parts.size {
         only_adds_pointers(before.parts[at], after.parts[at])
       })
-}
-
-spec fn holds_only_below(term: Term, limit: Int, ranks: [Int], containment: Containment) -> Bool {
-  (if term.head is :declared(id) { 0 <= id < ranks.size and ranks[id] < limit } else { true })
-    and every at in 0..term.parts.size {
-      if containment.holds_part(term.head, at) {
-        holds_only_below(term.parts[at], limit, ranks, containment)
-      }
-    }
 }

@@ -6,11 +6,13 @@ part proofs/ordering
 import graph { Graph }
 import ../refusal { Refusal }
 import ../target { Target }
-import ./containment { Containment }
+import ./containment {
+  Containment, contained_is_below, each_held_is_below, holds_only_below, ranks_fall,
+}
 import ./graphs { mention_graph, positions_in }
 import ./rules {
-  can_forward, declares_before_use, defines_each_once, forwards_are_allowed, is_declared,
-  is_defined,
+  can_forward, contains, defines_before_holding, is_made_of, declares_before_use, defines_each_once,
+  forwards_are_allowed, is_declared, is_defined,
 }
 import ./terms { Declaration }
 
@@ -24,6 +26,7 @@ pub fn arrange(declarations: [Declaration], target: Target) -> List<Step> fails 
   claim if succeeds { forwards_are_allowed(result, declarations, target) }
   claim if succeeds and target.visibility != :everywhere {
     declares_before_use(result, declarations, target.visibility == :from_its_start)
+      and defines_before_holding(result, declarations, target)
   }
 
   preferred = mention_graph(declarations).strongly_connected_components().order.map(id => Int(id))
@@ -52,8 +55,10 @@ fn definition_order(declarations: [Declaration], preferred: [Int], target: Targe
     fails Refusal {
   claim if succeeds { has_each_once(result, declarations.size) }
   claim if succeeds { names_come_first(result, declarations, target) }
+  claim if succeeds { contents_come_first(result, declarations, target) }
 
-  needs = all_needs(declarations, Containment.of(declarations, target), target)
+  containment = Containment.of(declarations, target)
+  needs = all_needs(declarations, containment, target)
   starts = preferred + List.filled_by(needs.size, node => node)
 
   // allow(slow-guard): it's one pass over the starts, which the search visits anyway.
@@ -69,6 +74,7 @@ fn definition_order(declarations: [Declaration], preferred: [Int], target: Targe
     }
   }
 
+  proof contents_have_lower_positions(declarations, needs, positions, containment, target)
   by_position(declarations.size, positions)
 }
 
@@ -82,6 +88,7 @@ pub fn all_needs(
 ) -> List<List<Int>> {
   claim result.size == 2 * declarations.size
   claim every id in 0..declarations.size { lists_names(result[id], id, declarations, target) }
+  claim lists_sizes(result, declarations, containment)
 
   count = declarations.size
   List.filled_by(count, id => needs_to_define(id, declarations, containment, target))
@@ -96,6 +103,7 @@ fn needs_to_define(
 ) -> List<Int> {
   require 0 <= id < declarations.size
   claim lists_names(result, id, declarations, target)
+  claim declarations[id].is_alias() or lists_held(result, id, declarations, containment)
 
   names = declarations[id].body.mentions().filter(mentioned => {
     is_own_name = mentioned == id and target.visibility == :from_its_start
@@ -121,6 +129,8 @@ fn with_forward_declarations(
   proved require target.visibility != :everywhere
   proved require has_each_once(order, declarations.size),
     names_come_first(order, declarations, target)
+  proved require contents_come_first(order, declarations, target)
+  claim defines_before_holding(result, declarations, target)
   claim defines_each_once(result, declarations.size)
   claim forwards_are_allowed(result, declarations, target)
   claim declares_before_use(result, declarations, target.visibility == :from_its_start)

@@ -122,6 +122,25 @@ pub spec fn declares_before_use(
   }
 }
 
+// A record or a variant is defined after everything that it contains. An alias needn't be.
+pub spec fn defines_before_holding(
+  steps: [Step],
+  declarations: [Declaration],
+  target: Target,
+) -> Bool {
+  every at, step in steps {
+    step.is_forward or every held in 0..declarations.size {
+      if is_made_of(step.id, held, declarations, target) { is_defined(held, steps, at) }
+    }
+  }
+}
+
+pub spec fn is_made_of(id: Int, held: Int, declarations: [Declaration], target: Target) -> Bool {
+  0 <= id < declarations.size and declarations[id].body.head is :shape(_) and any depth: Int {
+    contains(declarations[id].body, held, declarations, target, depth)
+  }
+}
+
 // Whether one of the steps before `end` defines this id, or declares it forward.
 pub spec fn is_declared(id: Int, steps: [Step], end: Int) -> Bool {
   any at, step in steps { at < end and step.id == id }

@@ -2,7 +2,7 @@
 
 part of containment
 
-pub proof fn Containment.knows_part(
+proof fn Containment.knows_part(
   self,
   term: Term,
   at: Int,
@@ -44,5 +44,70 @@ proof fn Containment.knows_parameter(
       @knows_part(term, at, declarations, target, depth - 1)
       @knows_parameter(term.parts[at], id, position, declarations, target, depth - 1)
     }
+  }
+}
+
+pub proof fn contained_is_below(
+  term: Term,
+  id: Int,
+  limit: Int,
+  declarations: [Declaration],
+  ranks: [Int],
+  containment: Containment,
+  target: Target,
+  depth: Int,
+) {
+  require containment.covers(declarations, target), ranks_fall(declarations, ranks, containment)
+  require holds_only_below(term, limit, ranks, containment), 0 <= id < ranks.size
+  decreases depth
+  claim if contains(term, id, declarations, target, depth) { ranks[id] < limit }
+
+  if depth <= 0 { return }
+  if term.head is :declared(own) {
+    contained_is_below(
+      declarations[own].body,
+      id,
+      ranks[own],
+      declarations,
+      ranks,
+      containment,
+      target,
+      depth - 1,
+    )
+  }
+
+  prove every at in 0..term.parts.size {
+    if contains_part(term, at, declarations, target, depth - 1)
+        and contains(term.parts[at], id, declarations, target, depth - 1) {
+      ranks[id] < limit
+    }
+  } by {
+    containment.knows_part(term, at, declarations, target, depth - 1)
+    contained_is_below(
+      term.parts[at],
+      id,
+      limit,
+      declarations,
+      ranks,
+      containment,
+      target,
+      depth - 1,
+    )
+  }
+}
+
+pub proof fn each_held_is_below(term: Term, limit: Int, ranks: [Int], containment: Containment) {
+  require every id: Int {
+    if containment.holds(term, id) { 0 <= id < ranks.size and ranks[id] < limit }
+  }
+
+  claim holds_only_below(term, limit, ranks, containment)
+
+  prove every at in 0..term.parts.size {
+    if containment.holds_part(term.head, at) {
+      holds_only_below(term.parts[at], limit, ranks, containment)
+    }
+  } by {
+    each_held_is_below(term.parts[at], limit, ranks, containment)
   }
 }

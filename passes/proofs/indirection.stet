@@ -2,12 +2,6 @@
 
 part of indirection
 
-spec fn ranks_fall(declarations: [Declaration], ranks: [Int], containment: Containment) -> Bool {
-  ranks.size == declarations.size and every id, declaration in declarations {
-    holds_only_below(declaration.body, ranks[id], ranks, containment)
-  }
-}
-
 proof fn ranks_rule_out_cycles(
   declarations: [Declaration],
   ranks: [Int],
@@ -31,55 +25,6 @@ proof fn ranks_rule_out_cycles(
       containment,
       target,
       depth,
-    )
-  }
-}
-
-proof fn contained_is_below(
-  term: Term,
-  id: Int,
-  limit: Int,
-  declarations: [Declaration],
-  ranks: [Int],
-  containment: Containment,
-  target: Target,
-  depth: Int,
-) {
-  require containment.covers(declarations, target), ranks_fall(declarations, ranks, containment)
-  require holds_only_below(term, limit, ranks, containment), 0 <= id < ranks.size
-  decreases depth
-  claim if contains(term, id, declarations, target, depth) { ranks[id] < limit }
-
-  if depth <= 0 { return }
-  if term.head is :declared(own) {
-    contained_is_below(
-      declarations[own].body,
-      id,
-      ranks[own],
-      declarations,
-      ranks,
-      containment,
-      target,
-      depth - 1,
-    )
-  }
-
-  prove every at in 0..term.parts.size {
-    if contains_part(term, at, declarations, target, depth - 1)
-        and contains(term.parts[at], id, declarations, target, depth - 1) {
-      ranks[id] < limit
-    }
-  } by {
-    containment.knows_part(term, at, declarations, target, depth - 1)
-    contained_is_below(
-      term.parts[at],
-      id,
-      limit,
-      declarations,
-      ranks,
-      containment,
-      target,
-      depth - 1,
     )
   }
 }

@@ -25,12 +25,102 @@ spec fn names_come_first(order: [Int], declarations: [Declaration], target: Targ
   every at, id in order { lists_names(order[..at], id, declarations, target) }
 }
 
+spec fn contents_come_first(order: [Int], declarations: [Declaration], target: Target) -> Bool {
+  every at, id in order {
+    every held in 0..declarations.size {
+      if is_made_of(id, held, declarations, target) { order[..at].has(held) }
+    }
+  }
+}
+
+spec fn lists_held(
+  needed: [Int],
+  id: Int,
+  declarations: [Declaration],
+  containment: Containment,
+) -> Bool {
+  0 <= id < declarations.size and every held: Int {
+    if containment.holds(declarations[id].body, held) {
+      0 <= held < declarations.size and needed.has(declarations.size + held)
+    }
+  }
+}
+
+spec fn lists_sizes(
+  needs: [List<Int>],
+  declarations: [Declaration],
+  containment: Containment,
+) -> Bool {
+  count = declarations.size
+  needs.size == 2 * count and every id, declaration in declarations {
+    needs[count + id].has(id)
+      and lists_held(needs[count + id], id, declarations, containment)
+      and (declaration.body.head is not :shape(_)
+        or lists_held(needs[id], id, declarations, containment))
+  }
+}
+
+// The positions at which sizes become known serve as ranks, which fall from a type to all it holds.
+proof fn contents_have_lower_positions(
+  declarations: [Declaration],
+  needs: [List<Int>],
+  positions: [Int],
+  containment: Containment,
+  target: Target,
+) {
+  require containment.covers(declarations, target), lists_sizes(needs, declarations, containment)
+  require positions.size >= needs.size
+  require every node, needed in needs {
+    every other in needed {
+      0 <= other < positions.size and positions[other] < positions[node]
+    }
+  }
+
+  claim every id in 0..declarations.size {
+    every held in 0..declarations.size {
+      if is_made_of(id, held, declarations, target) { positions[held] < positions[id] }
+    }
+  }
+
+  count = declarations.size
+  ranks = positions[count..2 * count]
+  prove every id, declaration in declarations {
+    holds_only_below(declaration.body, ranks[id], ranks, containment)
+  } by {
+    each_held_is_below(declaration.body, ranks[id], ranks, containment)
+  }
+
+  prove every id, declaration in declarations {
+    every held in 0..count {
+      every depth: Int {
+        if declaration.body.head is :shape(_)
+            and contains(declaration.body, held, declarations, target, depth) {
+          positions[held] < positions[id]
+        }
+      }
+    }
+  } by {
+    each_held_is_below(declaration.body, positions[id], ranks, containment)
+    contained_is_below(
+      declaration.body,
+      held,
+      positions[id],
+      declarations,
+      ranks,
+      containment,
+      target,
+      depth,
+    )
+  }
+}
+
 // The rules that hold of the steps so far.
 spec fn is_sound(steps: [Step], declarations: [Declaration], target: Target) -> Bool {
   (every at, step in steps {
     0 <= step.id < declarations.size and not is_defined(step.id, steps, at)
   })
     and forwards_are_allowed(steps, declarations, target)
+    and defines_before_holding(steps, declarations, target)
     and declares_before_use(steps, declarations, target.visibility == :from_its_start)
 }
 
@@ -46,6 +136,10 @@ proof fn adding_a_step(steps: [Step], step: Step, declarations: [Declaration], t
           or (used == step.id and target.visibility == :from_its_start)
       }
     }
+  }
+
+  require step.is_forward or every held in 0..declarations.size {
+    if is_made_of(step.id, held, declarations, target) { is_defined(held, steps, steps.size) }
   }
 
   claim is_sound(steps + [step], declarations, target)
