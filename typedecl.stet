@@ -33,6 +33,14 @@ pub type Rendering {
 }
 
 pub fn render(model: [Definition], target: Target) -> Rendering fails Refusal {
+  // No two types get the same name, and none gets a reserved word.
+  claim if succeeds {
+    every at, row in result.table {
+      not target.type_naming.reserved.has(row.name)
+        and every earlier in result.table[..at] { earlier.name != row.name }
+    }
+  }
+
   (scope, resolved) = resolve(model, target.builtins)
   var generic = lift_shapes(resolved, target)
   wrap_recursive_aliases(edit generic)
@@ -46,8 +54,7 @@ pub fn render(model: [Definition], target: Target) -> Rendering fails Refusal {
 
   printer = Printer.new(emitted, target)
   text = printer.text(steps, emitted)
-  table =
-    steps.filter(step => not step.is_forward).map(step => printer.link(step.id, emitted[step.id]))
+  table = printer.table(steps, emitted)
   Rendering { text, table, scope, written_out, instances, printer }
 }
 

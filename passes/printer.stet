@@ -6,12 +6,23 @@ import ./identifiers
 import ./ordering { Step }
 import ./parameters { Parameter, used_parameters }
 import ./pattern
+import ./rules {
+  declares_before_use, defines_before_holding, defines_each_once, forwards_are_allowed, is_defined,
+  sizes_are_finite,
+}
 import ./terms { Declaration, Shape, Term }
 
 // A name's position in `names` is its declaration's id.
-pub type Printer { target: Target, names: Set<Text>, used: Set<Parameter> }
+pub type Printer {
+  pub readonly target: Target,
+  pub readonly names: Set<Text>,
+  used: Set<Parameter>,
+}
+  claim every name in @names { not @target.type_naming.reserved.has(name) }
 
 pub fn Printer.new(declarations: [Declaration], take target: Target) -> Printer {
+  claim identical(result.target, target) and result.names.size == declarations.size
+
   wanted = declarations.map(declaration => wanted_name(declaration.origin, declaration.arguments))
   names = Set.of(identifiers.assign(wanted, target.type_naming))
   Printer { target, names, used: used_parameters(declarations) }
@@ -31,6 +42,15 @@ fn base_name(origin: Origin) -> Text {
 }
 
 pub fn Printer.text(self, steps: [Step], declarations: [Declaration]) -> Text {
+  // These are here so that the rules hold of what's written, whatever passes come before.
+  proved require sizes_are_finite(declarations, @target)
+  proved require defines_each_once(steps, declarations.size)
+  proved require forwards_are_allowed(steps, declarations, @target)
+  proved require if @target.visibility != :everywhere {
+    declares_before_use(steps, declarations, @target.visibility == :from_its_start)
+      and defines_before_holding(steps, declarations, @target)
+  }
+
   var blocks = List<Text>(), forward_declared = Set<Int>()
   if not @target.preamble.is_empty() { blocks.push(@target.preamble) }
   for step in steps {
@@ -64,7 +84,46 @@ fn Printer.definition(self, id: Int, declaration: Declaration, was_forward_decla
   }
 }
 
-pub fn Printer.link(self, id: Int, declaration: Declaration) -> Link {
+pub fn Printer.table(self, steps: [Step], declarations: [Declaration]) -> List<Link> {
+  proved require defines_each_once(steps, declarations.size)
+  claim every at, row in result {
+    not @target.type_naming.reserved.has(row.name)
+      and every earlier in result[..at] { earlier.name != row.name }
+  }
+
+  // Each declaration has a row, with the name that it's spelled by.
+  claim every id, declaration in declarations {
+    any row in result { @is_row_for(row, id, declaration) }
+  }
+
+  var rows = List<Link>()
+  for at, step in steps {
+    invariant every row in rows {
+      any id in 0..@names.size { is_defined(id, steps, at) and row.name == @names.key_at(id) }
+    }
+
+    invariant every id, declaration in declarations {
+      if is_defined(id, steps, at) {
+        any row in rows { @is_row_for(row, id, declaration) }
+      }
+    }
+
+    if not step.is_forward { rows.push(@link(step.id, declarations[step.id])) }
+  }
+
+  rows
+}
+
+spec fn Printer.is_row_for(self, row: Link, id: Int, declaration: Declaration) -> Bool {
+  0 <= id < @names.size
+    and row.name == @names.key_at(id)
+    and row.source.origin == declaration.origin
+    and row.source.arguments == declaration.arguments
+}
+
+fn Printer.link(self, id: Int, declaration: Declaration) -> Link {
+  claim @is_row_for(result, id, declaration)
+
   var members = Map<Text, Text>()
   if declaration.body.head is :shape(shape) {
     for at, name in @member_names(shape) { members[shape.members[at]] = name }
@@ -131,6 +190,15 @@ fn Printer.cases(self, shape: Shape, parts: [Term], parameters: [Text]) -> List<
 }
 
 fn Printer.member_names(self, shape: Shape) -> List<Text> {
+  spec naming = if shape.kind == :record {
+    @target.records.member_naming
+  } else {
+    @target.variants.member_naming
+  }
+
+  claim result.size == shape.members.size
+  claim every at, name in result { not naming.reserved.has(name) and not result[..at].has(name) }
+
   match shape.kind {
     :record => identifiers.assign(shape.members, @target.records.member_naming)
     :variant => identifiers.assign(shape.members, @target.variants.member_naming)
