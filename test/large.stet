@@ -38,7 +38,10 @@ fn next(n: Int, arguments: [Type] = []) -> Type { named("R{(n + 1) % count}", ar
 fn marked_pointer(pointee: Str) -> Text { "@{pointee}" }
 
 fn check(what: Str, definitions: [Definition], pointers: Int = 0) {
-  var targets = [languages.c(), languages.cpp(), languages.rust()]
+  // A target that declares only one kind forward takes another way to place its pointers.
+  var forwards_records = languages.c()
+  forwards_records.variants.forward = none
+  var targets = [languages.c(), languages.cpp(), languages.rust(), forwards_records]
   for edit language in targets {
     language.pointer = marked_pointer
     started = Clock.monotonic()
