@@ -28,6 +28,8 @@ pub fn Containment.of(declarations: [Declaration], target: Target) -> Containmen
 }
 
 fn Containment.first_missed(self, declarations: [Declaration]) -> Parameter? {
+  // So the loop above never comes back to the same one.
+  claim if result is some(parameter) { not @held_parameters.has(parameter) }
   claim if result is none {
     every id, declaration in declarations { @lists_parameters_of(declaration.body, id) }
   }
@@ -41,6 +43,7 @@ fn Containment.first_missed(self, declarations: [Declaration]) -> Parameter? {
 
 fn Containment.missed_in(self, term: Term, id: Int) -> Parameter? {
   claim (result is none) == @lists_parameters_of(term, id)
+  claim if result is some(parameter) { not @held_parameters.has(parameter) }
 
   if term.head is :parameter(position) and not @holds_part(:declared(id), position) {
     return Parameter { declaration: id, position }
