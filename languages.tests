@@ -41,6 +41,16 @@ test "Rust marks a parameter that's ignored or only recursive, and not one that'
   expect text.contains("key: Id<T>,\n}")
 }
 
+test "Rust doesn't mark a parameter that any one type on its cycle uses" {
+  (t, user) = (parameter("T"), each(0..3))
+  ring = List.filled_by(3, n => {
+    next = field("next", list(named("R{(n + 1) % 3}", [t])))
+    record("R{n}", if n == user { [next, field("own", t)] } else { [next] }, ["T"])
+  })
+
+  expect not render(ring, rust()).text.contains("_marker")
+}
+
 test "Go" {
   expect render(sum, go("sums")).text == """
     package sums

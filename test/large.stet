@@ -7,6 +7,10 @@ import ../typedecl { render }
 
 const count = 50_000
 
+// This is some fifty times what a model takes, so that only a quadratic pass goes over it.
+const time_limit = 20s
+
+data TooSlow { what: Text }
 data WrongCount { what: Text, pointers: Int }
 
 fn main() {
@@ -46,7 +50,9 @@ fn check(what: Str, definitions: [Definition], pointers: Int = 0) {
     language.pointer = marked_pointer
     started = Clock.monotonic()
     rendering = render(definitions, language)
-    Console.print("{what}: {rendering.table.size} declarations in {Clock.monotonic() - started}")
+    taken = Clock.monotonic() - started
+    Console.print("{what}: {rendering.table.size} declarations in {taken}")
+    if taken > time_limit { fail TooSlow { what } }
     added = rendering.text.count("@")
     if added != pointers { fail WrongCount { what, pointers: added } }
   }
