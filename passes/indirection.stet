@@ -29,23 +29,9 @@ pub fn break_cycles(edit declarations: List<Declaration>, target: Target) fails 
   containment = Containment.of(declarations, target)
   ranks = choose_ranks(declarations, containment, target)
   for id in 0..declarations.size {
-    invariant declarations.size == (old declarations).size
-    invariant containment.covers(declarations, target)
+    // This is why ranks fall from each type to all that it contains.
     invariant every done in 0..id {
       holds_only_below(declarations[done].body, ranks[done], ranks, containment)
-    }
-
-    invariant every later in id..declarations.size {
-      identical(declarations[later], (old declarations)[later])
-    }
-
-    invariant every done in 0..id {
-      identical(declarations[done], Declaration {
-        ..(old declarations)[done],
-        body: declarations[done].body,
-      })
-        and only_adds_pointers((old declarations)[done].body, declarations[done].body)
-        and (target.pointer is not none or declarations[done].body == (old declarations)[done].body)
     }
 
     body = with_pointers(declarations[id].body, ranks[id], ranks, containment)

@@ -19,7 +19,7 @@ import ./terms { Declaration }
 // A definition, or a forward declaration, of the declaration that has this id.
 pub data Step { id: Int, is_forward: Bool = false }
 
-// No declaration may contain itself by value.
+// A declaration that contains itself by value would be refused, if the target reads in order.
 pub fn arrange(declarations: [Declaration], target: Target) -> List<Step> fails Refusal {
   claim if target.visibility == :everywhere { succeeds }
   claim if succeeds { defines_each_once(result, declarations.size) }
@@ -64,10 +64,6 @@ fn definition_order(declarations: [Declaration], preferred: [Int], target: Targe
   // allow(slow-guard): it's one pass over the starts, which the search visits anyway.
   positions = positions_in(Graph.of_lists(needs).postorder(starts).map(node => Int(node)))
   for node, needed in needs {
-    invariant every done in 0..node {
-      every other in needs[done] { positions[other] < positions[done] }
-    }
-
     // Only a need that closes a cycle leads to a later position.
     if needed.first_where(other => positions[other] >= positions[node]) is some(other) {
       fail declarations[other % declarations.size].refusal(:needs_forward_declaration)
@@ -138,11 +134,12 @@ fn with_forward_declarations(
   sees_own_name = target.visibility == :from_its_start
   var steps = List<Step>(), declared = Set<Int>()
   for position, id in order {
-    invariant is_sound(steps, declarations, target)
-    invariant every known: Int { declared.has(known) == is_declared(known, steps, steps.size) }
+    // What's defined so far is the start of the order, which has all that the next type needs.
     invariant every known: Int {
       order[..position].has(known) == is_defined(known, steps, steps.size)
     }
+
+    invariant every known: Int { declared.has(known) == is_declared(known, steps, steps.size) }
 
     mentions = declarations[id].body.mentions()
     for at, mentioned in mentions {

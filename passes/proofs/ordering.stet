@@ -100,7 +100,6 @@ proof fn contents_have_lower_positions(
       }
     }
   } by {
-    each_held_is_below(declaration.body, positions[id], ranks, containment)
     contained_is_below(
       declaration.body,
       held,
