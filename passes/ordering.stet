@@ -11,8 +11,8 @@ import ./containment {
 }
 import ./graphs { mention_graph, positions_in }
 import ./rules {
-  can_forward, contains, defines_before_holding, is_made_of, declares_before_use, defines_each_once,
-  forwards_are_allowed, is_declared, is_defined,
+  can_forward, contains, declares_before_use, defines_before_holding, defines_each_once,
+  forwards_are_allowed, is_declared, is_defined, is_made_of,
 }
 import ./terms { Declaration }
 
@@ -99,7 +99,8 @@ fn needs_to_define(
 ) -> List<Int> {
   require 0 <= id < declarations.size
   claim lists_names(result, id, declarations, target)
-  claim declarations[id].is_alias() or lists_held(result, id, declarations, containment)
+  claim declarations[id].body.head is not :shape(_)
+    or lists_held(result, id, declarations, containment)
 
   names = declarations[id].body.mentions().filter(mentioned => {
     is_own_name = mentioned == id and target.visibility == :from_its_start
