@@ -36,8 +36,9 @@
   that isn't declared has no row in the table, but `spelling_of` knows it.
 - A pointer goes in a record or a variant, and never in an alias. Which member of a cycle gets it
   depends on the order of the definitions. If the target can declare only records forward, or only
-  variants, it goes where the cycle can then be declared. That choice doesn't count on a pointer in a
-  generic type to spare its users from holding their arguments.
+  variants, it goes where the cycle can then be declared. Such a target may still refuse a model
+  that could be declared only if a pointer in a cycle of generic types were moved, so that another
+  type no longer held its argument. Reordering those generic types moves the pointer.
 - Rust gets a `PhantomData` member for an unused parameter, and C gets a `char` in an empty struct.
 - TypeScript writes an optional as `T | null`, so it can't tell the two empty values of a nested
   optional apart.

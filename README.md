@@ -89,21 +89,45 @@ type Ids = PageOfUuid
 NOTES.md has the rules for names and aliases.
 
 ## What's proved
-These are proved of the passes that decide them, for every model and target. Writing their results
-as text is only tested.
-- Once pointers are added, no type contains itself by value, directly or through others, and adding
-  them changes nothing else. Finding which arguments a generic type holds by value is only tested.
-- For a target that requires it, every name in a definition is declared earlier, or is its own name
-  where the target allows that.
-- The names that are chosen for one scope are distinct, and none is a word that the target reserves.
+These hold for every model and target, whenever `render` returns. They're proved of the table, and
+of the declarations that go to the printer (passes/rules.stet). Writing those as text is only
+tested, and a target is taken at its word about what it holds by value.
+- No type contains itself by value, whether directly, through others or as a generic type's
+  argument. Adding the pointers changes nothing else, and a target that has pointers is never
+  refused for lack of one.
+- Each declaration is defined exactly once, and has a row in the table. Choosing which declarations
+  a model needs is only tested.
+- For a target that reads in order, every name in a definition is declared earlier, or is its own
+  name where the target allows that, and a record or variant comes after all that it contains. The
+  order is checked against each type's needs on every call, and the model is refused if it falls
+  short. What's proved is that those needs are enough.
+- A forward declaration comes before its type's definition, and at most once. It's only made where
+  the target reads in order and can declare that kind of type forward.
+- No two rows of the table have the same name, and none has a reserved word. The same goes for the
+  names that are chosen for the members of one record or variant.
 
 ## What's only tested
-- A pointer is only added on a cycle. A type is defined before it's held by value. Each type and
-  specialization is emitted once, with the same data as in the model, and the table matches the
-  text. These and the first two rules above are checked by reading back the text for thousands of
-  random models and targets.
-- A model is refused for growth exactly when a plain search finds ever larger types in it.
+The text and the table are read back for 10,000 random models and targets. The models' names clash,
+and the targets differ in their abilities, casings and reserved words, and in which builtins they
+define. That checks the rules above as they're written out, and these:
+- A pointer is only added on a cycle.
+- Each specialization is emitted once, and each type has the same data as in the model.
+- A row's source is the type that its declaration holds, its `members` match the model and the text,
+  and `spelling_of` leads to the same type.
+- An inline shape comes after all that it contains, even in a list or an alias. A parameter doesn't
+  hide a type.
+- A model is refused for an alias of itself exactly when it has one. It's refused for a pointer or a
+  forward declaration only if the declarations that it needs can't do without, short of the one case
+  that NOTES.md gives.
+
+Apart from that:
+- A model without aliases is refused for growth exactly when a plain search finds ever larger types
+  in it. With aliases, what's refused grows, and what's emitted doesn't.
 - gcc, g++, rustc and go compile the output for hundreds of random models, and for awkward names.
   TypeScript's is only compared with examples.
-- Models of 50,000 types are rendered, each in under a second. Specializations are all written out,
-  so a model that doubles them at each of many levels takes time and memory to match.
+- Models of 50,000 types are rendered. Each takes under a second, and the test fails at 20.
+  Specializations are all written out, so a model that doubles them at each of many levels takes
+  time and memory to match.
+
+It isn't proved that `render` always returns. Its indexes, and what each pass assumes of the last,
+are checked at run time, where a slip would panic.
