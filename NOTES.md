@@ -38,7 +38,7 @@
   depends on the order of the definitions. If the target can declare only records forward, or only
   variants, it goes where the cycle can then be declared. Such a target may still refuse a model
   that could be declared only if a pointer in a cycle of generic types were moved, so that another
-  type no longer held its argument. Reordering those generic types moves the pointer.
+  type no longer held its argument. Another order of the definitions may then be accepted.
 - Rust gets a `PhantomData` member for an unused parameter, and C gets a `char` in an empty struct.
 - TypeScript writes an optional as `T | null`, so it can't tell the two empty values of a nested
   optional apart.
