@@ -11,6 +11,17 @@ test "only one alias of a cycle becomes a record" {
     == ["A = (value: list<B>)", "B = A"]
 }
 
+test "the same alias of a cycle becomes a record, whether or not the target nests shapes" {
+  model = [
+    alias("Rows", list(:record([field("b", named("B"))]))),
+    alias("A", list(named("B"))),
+    alias("B", list(named("A"))),
+  ]
+
+  lines = emitted(model, without: each([], [:nested_records]))
+  expect lines.has("A = list<B>") and lines.has("B = (value: list<A>)")
+}
+
 test "an alias that is its own argument becomes a record" {
   model = [
     record("Page", [field("items", list(parameter("T")))], ["T"]),
