@@ -30,6 +30,14 @@ pub fn random_target(seed: Int) -> Target {
   target
 }
 
+pub fn with_cycles_allowed(take target: Target) -> Target {
+  able = plain()
+  target.pointer = able.pointer
+  target.records.forward = able.records.forward
+  target.variants.forward = able.variants.forward
+  target
+}
+
 const reservable: List<Text> = [
   "type", "Type", "type_", "Type_", "A", "AB", "a_b", "b", "B2", "T2", "List",
 ]

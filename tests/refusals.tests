@@ -6,7 +6,7 @@ import ../typedecl { Origin, Reason, Refusal, render }
 import ./layout { bare, can_forward, contains, held_by, holds_parts }
 import ./plain { plain }
 import ./random_model { random_model }
-import ./random_target { random_target }
+import ./random_target { random_target, with_cycles_allowed }
 import ./reader { Line, Tree, read_model, read_text }
 
 fn refusal_of(model: [Definition], target: Target) -> Refusal? {
@@ -71,14 +71,6 @@ test "a cycle is refused only if no choice of pointers and order would do" {
   }
 
   expect refused[:needs_pointer] > 200 and refused[:needs_forward_declaration] > 200
-}
-
-fn with_cycles_allowed(take target: Target) -> Target {
-  able = plain()
-  target.pointer = able.pointer
-  target.records.forward = able.records.forward
-  target.variants.forward = able.variants.forward
-  target
 }
 
 fn owner(origin: Origin) -> Text {
