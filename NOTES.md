@@ -30,8 +30,9 @@
   arguments that another type ignores. An alias that ignores them doesn't count, unless it's in an
   inline shape that the target needs named.
 - An alias that leads back to itself through no record or variant, as `Forest = list<Forest>` does,
-  becomes a record with the one field `value`, in every target. Aliases that only name each other
-  are refused, and so is `A = Same<A>`, where `Same<T> = T`.
+  becomes a record with the one field `value`, in every target. If several are on a cycle, which
+  of them do depends on the model and its order, and never on the target. Aliases that only name
+  each other are refused, and so is `A = Same<A>`, where `Same<T> = T`.
 - An alias that is just its parameter, or ignores one, is written out in every target. An alias
   that isn't declared has no row in the table, but `spelling_of` knows it.
 - A pointer goes in a record or a variant, and never in an alias. Which member of a cycle gets it

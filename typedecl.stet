@@ -9,7 +9,7 @@ import ./passes/aliases {
 }
 import ./passes/indirection { break_cycles }
 import ./passes/instances { Instances }
-import ./passes/lift { lift_shapes }
+import ./passes/lift { lift_from_recursive_aliases, lift_shapes }
 import ./passes/ordering { arrange }
 import ./passes/printer { Printer }
 import ./passes/resolve { Scope, resolve }
@@ -42,8 +42,11 @@ pub fn render(model: [Definition], target: Target) -> Rendering fails Refusal {
   }
 
   (scope, resolved) = resolve(model, target.builtins)
-  var generic = lift_shapes(resolved, target)
+  var generic = resolved
+  lift_from_recursive_aliases(edit generic)
   wrap_recursive_aliases(edit generic)
+
+  generic = lift_shapes(generic, target)
   written_out = write_out_aliases(edit generic, target)
   if not target.recurses_through_aliases { bypass_aliases_on_cycles(edit generic) }
 

@@ -1,22 +1,46 @@
-// Gives a declaration of its own to each inline shape that the target can't write in place.
+// Gives inline shapes declarations of their own. Those go after the others, which keep their ids.
 
 import ../links { Origin }
 import ../target { Storage, Target }
 import ./graphs { alias_graph }
 import ./terms { Declaration, Shape, Term }
 
-// The new declarations go after the others, which keep their ids.
+// Naming a recursive alias's shapes may save it from being turned into a record. That decides what
+// data it holds, so the target has no say.
+pub fn lift_from_recursive_aliases(edit declarations: List<Declaration>) {
+  for id, cycle in alias_graph(declarations).cycles() {
+    if cycle is none { continue }
+    recursive = declarations[id]
+    var place = Place { owner: recursive.origin, member: "item" }
+    body = lift_outermost(edit declarations, recursive.body, edit place, recursive.parameters)
+    declarations[id].body = body
+  }
+}
+
+fn lift_outermost(
+  edit declarations: List<Declaration>,
+  term: Term,
+  edit place: Place,
+  parameters: [Text],
+) -> Term {
+  if term.head is :shape(_) {
+    return declare(edit declarations, place.next(), term, parameters)
+  }
+
+  parts = term.parts.map(part => lift_outermost(edit declarations, part, edit place, parameters))
+  Term { head: term.head, parts }
+}
+
+// Lifts each shape that the target can't write in place.
 pub fn lift_shapes(declarations: [Declaration], target: Target) -> List<Declaration> {
-  alias_cycles = alias_graph(declarations).cycles()
   var lifter = Lifter { target, declarations }
   for id, declaration in declarations {
     lifter.parameters = declaration.parameters
     body = if declaration.body.head is :shape(shape) {
       lifter.lift_members(shape, declaration.body.parts, declaration.origin)
     } else {
-      // An alias may be written out in a specialization's arguments. And if it's recursive, naming
-      // its shapes may save it from being turned into a record.
-      needs_name = target.generics is none or alias_cycles[id] is not none
+      // An alias may be written out in a specialization's arguments.
+      needs_name = target.generics is none
       var place = Place { owner: declaration.origin, member: "item" }
       lifter.lift(declaration.body, edit place, needs_name, is_held: false)
     }
@@ -31,6 +55,12 @@ pub fn lift_shapes(declarations: [Declaration], target: Target) -> List<Declarat
 type Lifter { target: read Target, declarations: List<Declaration>, parameters: List<Text> = [] }
 
 type Place { owner: Origin, member: Text, shapes_seen: Int = 0 }
+
+// The origin of the next shape that's found here.
+fn Place.next(edit self) -> Origin {
+  @shapes_seen += 1
+  :inline(@owner, @member, @shapes_seen)
+}
 
 fn Lifter.lift_members(edit self, shape: Shape, parts: [Term], owner: Origin) -> Term {
   var lifted = List<Term>()
@@ -53,10 +83,10 @@ fn Lifter.lift(edit self, term: Term, edit place: Place, needs_name: Bool, is_he
     return Term { head: term.head, parts }
   }
 
-  place.shapes_seen += 1
-  origin = Origin.inline(place.owner, place.member, place.shapes_seen)
+  origin = place.next()
   body = @lift_members(shape, term.parts, origin)
-  if @can_nest(shape, is_held) and not needs_name { body } else { @declare(origin, body) }
+  if @can_nest(shape, is_held) and not needs_name { return body }
+  declare(edit @declarations, origin, body, @parameters)
 }
 
 fn Lifter.can_nest(self, shape: Shape, is_held: Bool) -> Bool {
@@ -81,10 +111,15 @@ fn Lifter.storage(self, shape: Shape) -> Storage {
 
 // Declares a shape, and returns a reference to it. It only takes the parameters that it mentions,
 // so that it isn't specialized for arguments that make no difference to it.
-fn Lifter.declare(edit self, take origin: Origin, body: Term) -> Term {
+fn declare(
+  edit declarations: List<Declaration>,
+  take origin: Origin,
+  body: Term,
+  in_scope: [Text],
+) -> Term {
   mentioned = body.parameters()
   var parameters = List<Text>(), arguments = List<Term>(), renumbered = List<Term>()
-  for at, name in @parameters {
+  for at, name in in_scope {
     renumbered.push(Term { head: :parameter(parameters.size) })
     if mentioned.has(at) {
       parameters.push(name)
@@ -92,6 +127,6 @@ fn Lifter.declare(edit self, take origin: Origin, body: Term) -> Term {
     }
   }
 
-  @declarations.push(Declaration { origin, parameters, body: body.applied_to(renumbered) })
-  Term { head: :declared(@declarations.size - 1), parts: arguments }
+  declarations.push(Declaration { origin, parameters, body: body.applied_to(renumbered) })
+  Term { head: :declared(declarations.size - 1), parts: arguments }
 }
