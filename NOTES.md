@@ -14,13 +14,15 @@
 5. An emitted type holds the same data as its model type: no field, case or argument is lost or
    swapped.
 6. No two types get the same name, nor two members of one type, and none gets a reserved word.
+   No type or parameter hides a builtin.
 7. The table leads from a model type to the declaration that was emitted for it.
 
 ## Other rules
 - A name has ASCII letters, digits and underscores, with a letter first after any underscores. A
   variant needs a case, and a record may be empty.
 - A reserved word gets an underscore after it. Where two names meet, the later gets a number, and
-  the model's names come before generated ones.
+  the model's names come before generated ones. The names in a target's builtins come first of all,
+  unless they're labels or are qualified, as `Time` is in `time.Time`.
 - An inline shape is known by its place, so two that look alike get two declarations. One in an alias
   is named as its item, as in `RowsItem`. It takes only the parameters that it mentions.
 - A target that can nest shapes still has one named if it may be a specialization's argument, or is

@@ -16,6 +16,8 @@ import ./terms { Declaration, Shape, Term }
 pub type Printer {
   pub readonly target: Target,
   pub readonly names: Set<Text>,
+  // These are `names` and the builtins' names, none of which a parameter may hide.
+  in_scope: Set<Text>,
   used: Set<Parameter>,
 }
   claim every name in @names { not @target.type_naming.reserved.has(name) }
@@ -24,8 +26,18 @@ pub fn Printer.new(declarations: [Declaration], take target: Target) -> Printer 
   claim identical(result.target, target) and result.names.size == declarations.size
 
   wanted = declarations.map(declaration => wanted_name(declaration.origin, declaration.arguments))
-  names = Set.of(identifiers.assign(wanted, target.type_naming))
-  Printer { target, names, used: used_parameters(declarations) }
+  outer = builtin_names(target)
+  names = Set.of(identifiers.assign(wanted, target.type_naming, outer))
+  Printer { target, names, in_scope: names.union(outer), used: used_parameters(declarations) }
+}
+
+fn builtin_names(target: Target) -> Set<Text> {
+  var names = Set<Text>()
+  for _, builtin in target.builtins {
+    if builtin is :native(spelling, _) { names.extend(pattern.names(spelling)) }
+  }
+
+  names
 }
 
 fn wanted_name(origin: Origin, arguments: [Source]) -> Text {
@@ -134,7 +146,7 @@ fn Printer.link(self, id: Int, declaration: Declaration) -> Link {
 }
 
 fn Printer.heading(self, id: Int, declaration: Declaration) -> Heading {
-  parameters = identifiers.assign(declaration.parameters, @target.type_naming, outer: @names)
+  parameters = identifiers.assign(declaration.parameters, @target.type_naming, outer: @in_scope)
   var unused_parameters = List<Text>()
   for position, name in parameters {
     if not @used.has(Parameter { declaration: id, position }) { unused_parameters.push(name) }
