@@ -1,4 +1,5 @@
-import ../model { Type, alias, field, int64, list, named, parameter, record, string }
+import ../languages
+import ../model { Type, alias, field, int64, list, named, optional, parameter, record, string }
 import ../typedecl { render }
 import ./plain { Ability, plain }
 
@@ -22,6 +23,12 @@ test "a type is spelled as the target's declarations have it" {
 test "a specialization that wasn't emitted has no spelling" {
   expect spelling(named("page", [string])) == "Page<string>"
   expect spelling(named("page", [string]), without: [:generics]) is none
+}
+
+test "a generic alias that's only used as an argument is spelled as what it stands for" {
+  ids = named("Many", [int64])
+  model = [alias("Many", list(parameter("T")), ["T"]), record("A", [field("ids", optional(ids))])]
+  expect render(model, languages.c()).spelling_of(ids) == "ListOfInt64"
 }
 
 test "an unknown type, a misused one and an inline shape have no spelling" {
