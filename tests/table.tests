@@ -2,7 +2,7 @@
 // body, once every name in it is looked up in the table.
 
 import ../links { Origin, Source }
-import ../model { Definition, Type, builtin, named }
+import ../model { Definition, Type, builtin, int64, named }
 import ../target { Target }
 import ../typedecl { Link, Rendering, render }
 import ./random_model { random_model }
@@ -80,6 +80,11 @@ fn check_definition(
     rendering.table.any(link => link.source == Source { origin: :definition(definition.name) })
   if target.generics is none and not definition.parameters.is_empty() {
     expect not has_row
+    for argument in [int64, markers[0]] {
+      written = named(definition.name, definition.parameters.map(_ => copy argument))
+      check_specialized_spelling(written, rendering, model, text)
+    }
+
     return
   }
 
@@ -93,6 +98,25 @@ fn check_definition(
     arguments.map(tree_of).any(marker => meaning == marker or not meaning.subtrees().has(marker))
   expect has_row
     == (model.sources.has(definition.name) or (target.aliases is not none and not is_projection))
+}
+
+// However a type is written, it has a spelling exactly when the declarations can express it.
+fn check_specialized_spelling(written: Type, rendering: Rendering, model: Side, text: Side) {
+  meaning = model.meaning(tree_of(written))
+  if rendering.spelling_of(written) is some(spelling) {
+    expect text.meaning(read_type(spelling)) == meaning
+  } else {
+    expect not can_express(meaning, model, text)
+  }
+}
+
+fn can_express(meaning: Tree, model: Side, text: Side) -> Bool {
+  is_native = meaning.label.starts_with("@") and not model.sources.has(meaning.label)
+  if is_native {
+    return meaning.parts.all(part => can_express(part, model, text))
+  }
+
+  text.sources.any((_, source) => source == meaning)
 }
 
 // Looks through aliases and pointers at the top of a type.
