@@ -88,7 +88,12 @@ pub fn Instances.declare_all(self) -> List<Declaration> {
 pub fn Instances.translate(self, term: Term) -> Term? {
   var translated = Term { head: term.head }
   if term.head is :declared(id) {
-    translated.head = :declared(try @found.position(@instance(id, term.parts)))
+    position = @found.position(@instance(id, term.parts)) else {
+      // An alias that wasn't specialized may still stand for a type that was.
+      return if @in_arguments.has(id) { @translate(@in_arguments.expand(term)) } else { none }
+    }
+
+    translated.head = :declared(position)
     if @specializes { return translated }
   }
 

@@ -5,6 +5,7 @@ import ../links { Origin, Source }
 import ../model { Definition, Type, builtin, int64, named }
 import ../target { Target }
 import ../typedecl { Link, Rendering, render }
+import ./plain { plain }
 import ./random_model { random_model }
 import ./random_target { markers, random_target }
 import ./reader {
@@ -22,7 +23,7 @@ test "each row's declaration holds what its source does" {
     (definitions, target) = (random_model(seed), random_target(seed))
     rendering = render(definitions, target) catch _ { continue }  // refusals.tests judges these.
     text = text_side(rendering)
-    model = model_side(read_model(definitions) + read_builtins(target), rendering.table, text)
+    model = model_side(definitions, target, rendering.table, text)
     for link in rendering.table {
       check_row(link, model, text)
       if not link.source.arguments.is_empty() and type_of(link.source) is some(written) {
@@ -148,24 +149,23 @@ fn text_side(rendering: Rendering) -> Side {
   Side { lines, sources }
 }
 
-// Only the rendering says which inline shapes were named, and which aliases became records.
-fn model_side(definitions: [Line], table: [Link], text: Side) -> Side {
-  trees = table.map(link => source_tree(link.source))
+// Only a rendering says which inline shapes were named, and which aliases became records. One for
+// a target with every ability has those that every target needs, even if this one doesn't use them.
+fn model_side(definitions: [Definition], target: Target, table: [Link], text: Side) -> Side {
+  everywhere = render(definitions, Target { ..plain(), builtins: target.builtins }).table
+  trees = (table + everywhere).map(link => source_tree(link.source))
   var namer = Namer {
     labels: Set.of(trees.flat_map(tree => tree.subtrees()).map(tree => tree.label)),
   }
 
-  for definition in definitions { namer.add(definition) }
+  for line in read_model(definitions) + read_builtins(target) { namer.add(line) }
 
+  wrapped =
+    everywhere.filter(link => link.members.has("value")).map(link => label_of(link.source.origin))
   var sources = Map<Text, Tree>()
   for line in namer.lines {
     is_declared_as_shape = text.sources.any((_, source) => source.label == line.name)
-    is_argument = trees
-      .flat_map(tree => tree.parts)
-      .any(part => part.subtrees().any(tree => tree.label == line.name))
-    if is_shape(line)
-        or is_declared_as_shape
-        or (is_argument and is_recursive_alias(line.name, definitions)) {
+    if is_shape(line) or is_declared_as_shape or wrapped.has(line.name) {
       sources[line.name] = Tree { label: line.name }
     }
   }
