@@ -92,3 +92,13 @@ test "an alias is declared but bypassed, if it's on a cycle and the target can't
   expect emitted(model, without: [:aliases_on_cycles])
     == ["Id = int64", "Node = (id: Id, kids: list<Node>)", "Kids = list<Node>"]
 }
+
+test "so is a specialization of an alias" {
+  model = [
+    alias("Many", list(parameter("T")), ["T"]),
+    record("Node", [field("kids", named("Many", [named("Node")]))]),
+  ]
+
+  expect emitted(model, without: [:aliases_on_cycles, :generics])
+    == ["Node = (kids: list<Node>)", "ManyOfNode = list<Node>"]
+}
