@@ -1,5 +1,6 @@
 // Checks the rules in NOTES.md on the text that's emitted for random models and random targets.
 
+import graph
 import ../model { Definition, named }
 import ../target { Naming, Target }
 import ../typedecl { Origin, Rendering, Source, render }
@@ -35,6 +36,7 @@ test "the rules hold for random models and targets" {
     lines = read_text(rendering.text)
     check_sizes_are_finite(lines, target)
     check_pointers_are_on_cycles(lines, target)
+    check_aliases_are_off_cycles(lines, target)
     check_order(lines, target)
     check_names(lines, target)
     check_table(rendering, lines)
@@ -75,6 +77,21 @@ fn check_pointers_are_on_cycles(lines: [Line], target: Target) {
       expect held_by(pointee, bare_lines, target).any(held => held.label == line.name)
     }
   }
+}
+
+// An alias may only lead back to itself through a declared shape, and only if the target allows it.
+fn check_aliases_are_off_cycles(lines: [Line], target: Target) {
+  aliases = lines.filter(line => line.body is some(body) and not body.is_shape())
+  followed = if target.recurses_through_aliases { aliases[..] } else { lines }
+  for line in aliases {
+    reached = graph.reachable(labels_in(line.name, followed), name => labels_in(name, followed))
+    expect not reached.has(line.name)
+  }
+}
+
+fn labels_in(name: Str, lines: [Line]) -> List<Text> {
+  body = lines.last_where(line => line.name == name)?.body else return []
+  body.subtrees().map(tree => tree.label)
 }
 
 fn check_order(lines: [Line], target: Target) {
