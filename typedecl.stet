@@ -48,10 +48,10 @@ pub fn render(model: [Definition], target: Target) -> Rendering fails Refusal {
 
   generic = lift_shapes(generic, target)
   written_out = write_out_aliases(edit generic, target)
-  if not target.recurses_through_aliases { bypass_aliases_on_cycles(edit generic) }
 
   instances = Instances.find(generic, written_out, target)
   var emitted = instances.declare_all()
+  if not target.recurses_through_aliases { bypass_aliases_on_cycles(edit emitted) }
   break_cycles(edit emitted, target)
   steps = arrange(emitted, target)
 
