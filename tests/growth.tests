@@ -38,6 +38,14 @@ test "an argument may grow on its way into a cycle" {
   expect emitted([using("A", "B", [list(t), list(u)]), using("B", "B", [t, u])]).size == 2
 }
 
+test "a shape doesn't grow by a parameter that it only gives to an alias that ignores it" {
+  key = Type.record([field("id", named("Id", [t]))])
+  model = [alias("Id", int64, ["T"]), using("A", "A", [key, u])]
+  expect emitted(model) == ["A<T, U> = (next: list<A<(id: int64), U>>)"]
+  expect emitted(model, without: [:nested_records])
+    == ["ANext = (id: int64)", "A<T, U> = (next: list<A<ANext, U>>)"]
+}
+
 test "a random model is refused exactly when unfolding it goes on and on" {
   set_time_limit(120s)
   var verdicts = Map<Bool, Int>()
