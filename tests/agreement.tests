@@ -2,9 +2,11 @@
 // languages.
 
 import random { Rng }
-import ../model { Definition, Type, alias, case, field, list, named, parameter, record }
-import ../typedecl { Origin, Rendering, render }
+import ../model { Definition, Type, alias, case, field, int64, list, named, parameter, record }
+import ../target { Target }
+import ../typedecl { Origin, Refusal, Rendering, render }
 import ./plain { plain }
+import ./random_model { random_model }
 import ./random_target { random_target, with_cycles_allowed }
 
 test "the same aliases become records in every target" {
@@ -36,4 +38,24 @@ fn random_item(edit rng: Rng) -> Type {
     2 => named("Pair", [other, random_item(edit rng)])
     else => other
   }
+}
+
+test "a model is refused for growth by every target, or by none" {
+  set_time_limit(120s)
+  var refused = 0
+  for seed in 0..10_000 {
+    // An alias that ignores its parameters would be rare without this.
+    var model = random_model(seed)
+    if seed % 2 == 0 { model[0].body = int64 }
+    is_refused = is_refused_for_growth(model, plain())
+    expect is_refused_for_growth(model, random_target(seed)) == is_refused
+    if is_refused { refused += 1 }
+  }
+
+  expect refused > 200
+}
+
+fn is_refused_for_growth(model: [Definition], target: Target) -> Bool {
+  _ = render(model, target) catch refusal { return refusal.reason == :grows_endlessly }
+  false
 }
