@@ -24,13 +24,14 @@
   the model's names come before generated ones. The names in a target's builtins come first of all,
   unless they're labels or are qualified, as `Time` is in `time.Time`.
 - An inline shape is known by its place, so two that look alike get two declarations. One in an alias
-  is named as its item, as in `RowsItem`. It takes only the parameters that it mentions.
+  is named as its item, as in `RowsItem`. It takes only the parameters that it mentions, and
+  outside a recursive alias, not those that it only gives to an alias that ignores them.
 - A target that can nest shapes still has one named if it may be a specialization's argument, or is
   in a recursive alias. If the target reads in order, so is one that isn't held by value.
 - Without generics, a generic type that nothing uses isn't emitted. An alias of it counts as a use.
 - A type counts as growing if it mentions ever larger ones, even if nothing uses it, or they're only
   arguments that another type ignores. An alias that ignores them doesn't count, unless it's in an
-  inline shape that the target needs named.
+  inline shape of a recursive alias.
 - An alias that leads back to itself through no record or variant, as `Forest = list<Forest>` does,
   becomes a record with the one field `value`, in every target. If several are on a cycle, which
   of them do depends on the model and its order, and never on the target. Aliases that only name

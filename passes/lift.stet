@@ -3,7 +3,8 @@
 import ../links { Origin }
 import ../target { Storage, Target }
 import ./graphs { alias_graph }
-import ./terms { Declaration, Shape, Term }
+import ./parameters { Parameter, Passage, reached_parameters }
+import ./terms { Declaration, Head, Shape, Term }
 
 // Naming a recursive alias's shapes may save it from being turned into a record. That decides what
 // data it holds, so the target has no say.
@@ -33,7 +34,8 @@ fn lift_outermost(
 
 // Lifts each shape that the target can't write in place.
 pub fn lift_shapes(declarations: [Declaration], target: Target) -> List<Declaration> {
-  var lifter = Lifter { target, declarations }
+  kept = reached_parameters(declarations, (_, head, at) => past_aliases(head, at, declarations))
+  var lifter = Lifter { target, declarations, kept }
   for id, declaration in declarations {
     lifter.parameters = declaration.parameters
     body = if declaration.body.head is :shape(shape) {
@@ -51,8 +53,24 @@ pub fn lift_shapes(declarations: [Declaration], target: Target) -> List<Declarat
   lifter.declarations
 }
 
-// `parameters` are those of the definition that's being worked on.
-type Lifter { target: read Target, declarations: List<Declaration>, parameters: List<Text> = [] }
+// Whether a part of a term is still there once aliases are written out.
+fn past_aliases(head: Head, position: Int, declarations: [Declaration]) -> Passage {
+  match head {
+    :declared(declaration) if declarations[declaration].is_alias() => {
+      :through(Parameter { declaration, position })
+    }
+    else => :open
+  }
+}
+
+// An alias ignores a parameter that isn't in `kept`. `parameters` are those of the definition
+// that's being worked on.
+type Lifter {
+  target: read Target,
+  declarations: List<Declaration>,
+  kept: Set<Parameter>,
+  parameters: List<Text> = [],
+}
 
 type Place { owner: Origin, member: Text, shapes_seen: Int = 0 }
 
@@ -78,8 +96,16 @@ fn Lifter.lift(edit self, term: Term, edit place: Place, needs_name: Bool, is_he
     // A specialization is named after its arguments, and each use of one has to be the same type.
     is_specialized = term.head is :declared(_) and @target.generics is none
     holds_parts = is_held and term.head is :native(native) and native.storage == :by_value
-    parts =
+    var parts =
       term.parts.map(part => @lift(part, edit place, needs_name or is_specialized, holds_parts))
+
+    // A shape around an ignored argument mustn't take its parameters, or it could seem to grow.
+    for at in 0..parts.size {
+      if not past_aliases(term.head, at, @declarations).is_open(@kept) {
+        parts[at] = Term { head: :nothing }
+      }
+    }
+
     return Term { head: term.head, parts }
   }
 

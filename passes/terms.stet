@@ -21,7 +21,7 @@ pub type Head =
   | shape(Shape)    // There's a part for each member.
   | pointer         // The one part is what it points to.
   | parameter(Int)
-  | nothing  // This is what a case holds if it has no payload.
+  | nothing  // This stands for a case's missing payload, or an argument that an alias ignores.
 
 pub data Native { name: Text, pattern: Text, storage: Storage }
 pub data Shape { kind: ShapeKind, members: List<Text> }

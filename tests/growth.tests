@@ -93,7 +93,7 @@ fn with_aliases_written_out(lines: [Line]) -> List<Line> {
   })
 }
 
-// Leaves what may need a declaration, which would take every parameter that it mentions. That's an
+// Leaves what may need a declaration, which may take every parameter that it mentions. That's an
 // inline shape, and an alias that has one or is recursive.
 fn written_out(tree: Tree, lines: [Line]) -> Tree {
   if tree.is_shape() { return tree }

@@ -4,7 +4,6 @@ import ../model { Definition }
 import ../target { Target }
 import ../typedecl { Origin, Reason, Refusal, render }
 import ./layout { bare, can_forward, contains, held_by, holds_parts }
-import ./plain { plain }
 import ./random_model { random_model }
 import ./random_target { random_target, with_cycles_allowed }
 import ./reader { Line, Tree, read_model, read_text }

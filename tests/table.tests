@@ -153,15 +153,17 @@ fn text_side(rendering: Rendering) -> Side {
 // a target with every ability has those that every target needs, even if this one doesn't use them.
 fn model_side(definitions: [Definition], target: Target, table: [Link], text: Side) -> Side {
   everywhere = render(definitions, Target { ..plain(), builtins: target.builtins }).table
-  trees = (table + everywhere).map(link => source_tree(link.source))
-  var namer = Namer {
-    labels: Set.of(trees.flat_map(tree => tree.subtrees()).map(tree => tree.label)),
-  }
-
-  for line in read_model(definitions) + read_builtins(target) { namer.add(line) }
-
   wrapped =
     everywhere.filter(link => link.members.has("value")).map(link => label_of(link.source.origin))
+  lines = read_model(definitions) + read_builtins(target)
+
+  // A recursive alias's shapes take each parameter that they mention, and others those they need.
+  var first = Namer { labels: labels_in(everywhere), aliases: [] }
+  for line in lines { first.add(line) }
+  aliases = first.lines.filter(line => not is_shape(line) and not wrapped.has(line.name))
+  var namer = Namer { labels: labels_in(table), aliases }
+  for line in first.lines { namer.add(line) }
+
   var sources = Map<Text, Tree>()
   for line in namer.lines {
     is_declared_as_shape = text.sources.any((_, source) => source.label == line.name)
@@ -173,8 +175,13 @@ fn model_side(definitions: [Definition], target: Target, table: [Link], text: Si
   Side { lines: namer.lines, sources }
 }
 
-// Gives a line of its own to each inline shape whose place is among `labels`.
-type Namer { labels: Set<Text>, lines: List<Line> = [] }
+fn labels_in(table: [Link]) -> Set<Text> {
+  Set.of(table.flat_map(link => source_tree(link.source).subtrees()).map(tree => tree.label))
+}
+
+// Gives a line of its own to each inline shape whose place is among `labels`. It takes the
+// parameters that are left in it once `aliases` are written out.
+type Namer { labels: Set<Text>, aliases: List<Line>, lines: List<Line> = [] }
 
 fn Namer.add(edit self, line: Line) {
   body = line.body else panic("it's defined")
@@ -211,7 +218,8 @@ fn Namer.in_type(edit self, tree: Tree, place: Str, edit seen: Int, parameters: 
   name = "{place}#{seen}"
   body = @in_members(tree, name, parameters)
   if not @labels.has(name) { return body }
-  mentioned = parameters.filter(label => body.subtrees().has(Tree { label }))
+  written_out = Side { lines: @aliases, sources: Map() }.meaning(body)
+  mentioned = parameters.filter(label => written_out.subtrees().has(Tree { label }))
   @lines.push(Line { name, parameters: mentioned, body })
   Tree { label: name, parts: mentioned.map(label => Tree { label }) }
 }
