@@ -83,3 +83,16 @@ test "a pointer points at the kind that can be declared forward, whichever comes
 
   expect render(model, target).text == expected
 }
+
+test "a pointer goes where it saves a type from holding one that can't come first" {
+  // Shelf has to come after Slot, and Slot after Crate, so Crate mustn't hold a Shelf.
+  var model = either_way([
+    holder("Crate", named("Tagged", [named("Shelf")])),
+    record("Tagged", [field("item", parameter("T")), field("in", optional(named("Crate")))], ["T"]),
+  ])
+
+  model += [holder("Shelf", list(named("Slot"))), variant("Slot", [case("full", named("Crate"))])]
+  var target = plain(without: [:use_before_definition])
+  target.variants.forward = none
+  expect render(model, target).text.contains("Crate = (x: *Tagged<Shelf>)")
+}
