@@ -38,6 +38,15 @@ pub fn with_cycles_allowed(take target: Target) -> Target {
   target
 }
 
+// It has generics and reads in order, and can declare only records forward, or only variants.
+pub fn one_sided_target(seed: Int) -> Target {
+  var target = with_cycles_allowed(random_target(seed))
+  target.generics = plain().generics
+  if target.visibility == :everywhere { target.visibility = :from_its_start }
+  if seed % 2 == 0 { target.records.forward = none } else { target.variants.forward = none }
+  target
+}
+
 const reservable: List<Text> = [
   "type", "Type", "type_", "Type_", "A", "AB", "a_b", "b", "B2", "T2", "List",
 ]

@@ -4,8 +4,9 @@ import ../model { Definition }
 import ../target { Target }
 import ../typedecl { Origin, Reason, Refusal, render }
 import ./layout { bare, can_forward, contains, held_by, holds_parts }
+import ./random_knot { random_knot }
 import ./random_model { random_model }
-import ./random_target { random_target, with_cycles_allowed }
+import ./random_target { one_sided_target, random_target, with_cycles_allowed }
 import ./reader { Line, Tree, read_model, read_text }
 
 fn refusal_of(model: [Definition], target: Target) -> Refusal? {
@@ -48,28 +49,67 @@ test "a cycle is refused only if no choice of pointers and order would do" {
     (model, target) = (random_model(seed), random_target(seed))
     refusal = refusal_of(model, target) else continue
     if refusal.reason is :grows_endlessly | :alias_of_itself { continue }
-
-    // This shows which declarations the model needs.
-    rendering = render(model, with_cycles_allowed(target))
-    lines = bare(read_text(rendering.text))
-    culprits = if refusal.reason == :needs_pointer {
-      expect target.pointer is none
-      lines.filter(line => contains(line, line, lines, target))
-    } else {
-      expect refusal.reason == :needs_forward_declaration and target.visibility != :everywhere
-      stuck = never_definable(lines, target)
-      lines.filter(line => for_size_of(line, lines, target).any(needed => stuck.has(needed)))
-    }
-
-    expect rendering.table.any(link => {
-      owner(link.source.origin) == refusal.definition
-        and culprits.any(line => line.name == link.name)
-    })
-
+    check_cycle_had_to_be_refused(refusal, model, target)
     refused.increment(refusal.reason)
   }
 
   expect refused[:needs_pointer] > 200 and refused[:needs_forward_declaration] > 200
+}
+
+test "the same goes for tightly knit models, where only one kind can be declared forward" {
+  set_time_limit(120s)
+  var refused = 0
+  for seed in 0..20_000 {
+    (model, target) = (random_knot(seed), one_sided_target(seed))
+    refusal = refusal_of(model, target) else continue
+    if refusal.reason == :alias_of_itself { continue }
+    check_cycle_had_to_be_refused(refusal, model, target)
+    refused += 1
+  }
+
+  expect refused > 200
+}
+
+fn check_cycle_had_to_be_refused(refusal: Refusal, model: [Definition], target: Target) {
+  // This shows which declarations the model needs.
+  rendering = render(model, with_cycles_allowed(target))
+  lines = bare(read_text(rendering.text))
+  culprits = if refusal.reason == :needs_pointer {
+    expect target.pointer is none
+    lines.filter(line => contains(line, line, lines, target))
+  } else {
+    expect refusal.reason == :needs_forward_declaration and target.visibility != :everywhere
+
+    // A pointer never makes a type harder to define, so no choice does better than all of them.
+    loosest = lines.map(line => {
+      body = line.body else panic("it's defined")
+      Line {
+        ..line,
+        body: if body.is_shape() { with_every_pointer(body, line, lines, target) } else { body },
+      }
+    })
+
+    stuck = never_definable(loosest, target)
+    loosest.filter(line => for_size_of(line, loosest, target).any(needed => stuck.has(needed)))
+  }
+
+  expect rendering.table.any(link => {
+    owner(link.source.origin) == refusal.definition and culprits.any(line => line.name == link.name)
+  })
+}
+
+// Points to each definition that a part of `holder` holds by value, and that contains `holder`.
+fn with_every_pointer(tree: Tree, holder: Line, lines: [Line], target: Target) -> Tree {
+  if lines.any(line => line.name == tree.label and contains(line, holder, lines, target)) {
+    return Tree { label: "*", parts: [tree] }
+  }
+
+  var parts = copy tree.parts
+  for at in held_positions(tree, lines, target) {
+    parts[at] = with_every_pointer(tree.parts[at], holder, lines, target)
+  }
+
+  Tree { label: tree.label, parts }
 }
 
 fn owner(origin: Origin) -> Text {
@@ -90,8 +130,7 @@ fn never_definable(lines: [Line], target: Target) -> List<Line> {
   waiting.map(((line, _)) => line)
 }
 
-// What has to be defined before a line, even with every forward declaration that the target has,
-// and a pointer wherever it's on a cycle.
+// What has to be defined before a line, even with every forward declaration that the target has.
 fn prerequisites(line: Line, lines: [Line], target: Target) -> List<Line> {
   body = line.body else panic("it's defined")
   var needed = lines.filter(other => {
@@ -102,9 +141,7 @@ fn prerequisites(line: Line, lines: [Line], target: Target) -> List<Line> {
   })
 
   if body.is_shape() {
-    for held in named_and_held(body, lines, target) {
-      if not contains(held, line, lines, target) { needed += for_size_of(held, lines, target) }
-    }
+    for held in named_and_held(body, lines, target) { needed += for_size_of(held, lines, target) }
   }
 
   needed
@@ -119,16 +156,17 @@ fn for_size_of(line: Line, lines: [Line], target: Target) -> List<Line> {
 
 // The definitions that a tree names where it holds them by value.
 fn named_and_held(tree: Tree, lines: [Line], target: Target) -> List<Line> {
+  lines.filter(line => line.name == tree.label) + held_positions(tree, lines, target)
+    .flat_map(at => named_and_held(tree.parts[at], lines, target))
+}
+
+// The positions of the parts that a tree holds by value.
+fn held_positions(tree: Tree, lines: [Line], target: Target) -> List<Int> {
+  positions = List.filled_by(tree.parts.size, at => at)
   line = lines.first_where(each => each.name == tree.label) else {
-    if not holds_parts(tree, target) { return [] }
-    return tree.parts.flat_map(part => named_and_held(part, lines, target))
+    return if holds_parts(tree, target) { positions } else { [] }
   }
 
   held = held_by(line.body else panic("it's defined"), lines, target)
-  var found: List<Line> = [line]
-  for at, label in line.parameters {
-    if held.has(Tree { label }) { found += named_and_held(tree.parts[at], lines, target) }
-  }
-
-  found
+  positions.filter(at => held.has(Tree { label: line.parameters[at] }))
 }
