@@ -40,9 +40,8 @@
   that isn't declared has no row in the table, but `spelling_of` knows it.
 - A pointer goes in a record or a variant, and never in an alias. Which member of a cycle gets it
   depends on the order of the definitions. If the target can declare only records forward, or only
-  variants, it goes where the cycle can then be declared. Such a target may still refuse a model
-  that could be declared only if a pointer in a cycle of generic types were moved, so that another
-  type no longer held its argument. Another order of the definitions may then be accepted.
+  variants, it goes where the cycle can then be declared. If that isn't enough, every link of every
+  cycle gets one, and the model is refused only if it can't be declared even so.
 - Rust gets a `PhantomData` member for an unused parameter, and C gets a `char` in an empty struct.
 - TypeScript writes an optional as `T | null`, so it can't tell the two empty values of a nested
   optional apart.

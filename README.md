@@ -117,8 +117,7 @@ define. That checks the rules above as they're written out, and these:
 - An inline shape comes after all that it contains, even in a list or an alias. A parameter doesn't
   hide a type.
 - A model is refused for an alias of itself exactly when it has one. It's refused for a pointer or a
-  forward declaration only if the declarations that it needs can't do without, short of the one case
-  that NOTES.md gives.
+  forward declaration only if the declarations that it needs can't do without.
 
 Apart from that:
 - A model without aliases is refused for growth exactly when a plain search finds ever larger types

@@ -9,8 +9,8 @@ import graph { Graph }
 import ../refusal { Refusal }
 import ../target { Target }
 import ./containment { Containment, contained_is_below, holds_only_below, ranks_fall }
-import ./graphs { alias_graph, finishing_order }
-import ./ordering { all_needs }
+import ./graphs { alias_graph, finishing_order, finishing_positions, positions_in }
+import ./ordering { all_needs, arrange }
 import ./rules { contains, sizes_are_finite }
 import ./terms { Declaration, Term }
 
@@ -53,17 +53,39 @@ fn choose_ranks(
   claim result.size == declarations.size
 
   holds = Graph.of(declarations, (edges, each) => edges.add_all(containment.held_by(each.body)))
-  ranks = ranks_from(finishing_order(holds), declarations, holds)
+  ranks = ranks_from(finishing_positions(holds), declarations, holds)
   forwards_both_or_neither = (target.records.forward is none) == (target.variants.forward is none)
   if target.visibility == :everywhere or forwards_both_or_neither { return ranks }
-  ranks_from(definable_order(ranks, declarations, containment, holds, target), declarations, holds)
+
+  cycles = holds.strongly_connected_components().labels.map(label => Int(label))
+  order = definable_order(ranks, declarations, containment, cycles, target)
+  reordered = ranks_from(positions_in(order), declarations, holds)
+  if can_arrange(declarations, reordered, containment, target) { return reordered }
+
+  // A pointer also lets go of a generic type's arguments, which may be what's needed. Types of one
+  // rank can't hold each other, so this adds every pointer that it could.
+  ranks_from(cycles, declarations, holds)
+}
+
+fn can_arrange(
+  declarations: [Declaration],
+  ranks: [Int],
+  containment: Containment,
+  target: Target,
+) -> Bool {
+  broken = List.filled_by(declarations.size, id => Declaration {
+    ..declarations[id],
+    body: with_pointers(declarations[id].body, ranks[id], ranks, containment),
+  })
+
+  _ = arrange(broken, target) catch _ { return false }
+  true
 }
 
 // An alias ranks just above all that it holds, so it never gets a pointer, which would change its
 // meaning for every type that uses it. The other ranks are spaced out to leave room for that.
-fn ranks_from(order: [Int], declarations: [Declaration], holds: Graph) -> List<Int> {
-  var ranks = List.filled(declarations.size, 0)
-  for position, id in order { ranks[id] = (position + 1) * declarations.size }
+fn ranks_from(levels: [Int], declarations: [Declaration], holds: Graph) -> List<Int> {
+  var ranks = List.filled_by(declarations.size, id => (levels[id] + 1) * declarations.size)
   for id in finishing_order(alias_graph(declarations)) {
     if declarations[id].is_alias() {
       ranks[id] = holds.successors(id).map(held => ranks[held] + 1).max() else 0
@@ -79,11 +101,10 @@ fn definable_order(
   ranks: [Int],
   declarations: [Declaration],
   containment: Containment,
-  holds: Graph,
+  cycles: [Int],
   target: Target,
 ) -> List<Int> {
   count = declarations.size
-  cycles = holds.strongly_connected_components().labels
   needs = Graph.of_lists(all_needs(declarations, containment, target))
 
   // These are the needs that no pointer can remove, and then those that the ranks would leave.

@@ -11,7 +11,9 @@ pub fn random_knot(seed: Int) -> List<Definition> {
   var rng = random.new(seed), model = List<Definition>()
   for n in 0..plain_count {
     held = mention(edit rng)
-    model.push(if rng.chance(0.2) { alias("P{n}", held) } else { shape("P{n}", [held], [], edit rng) })
+    model.push(
+      if rng.chance(0.2) { alias("P{n}", held) } else { shape("P{n}", [held], [], edit rng) }
+    )
   }
 
   t = parameter("T")
@@ -39,4 +41,6 @@ fn mention(edit rng: Rng) -> Type {
   }
 }
 
-fn generic(argument: Type, edit rng: Rng) -> Type { named("G{rng.below(generic_count)}", [argument]) }
+fn generic(argument: Type, edit rng: Rng) -> Type {
+  named("G{rng.below(generic_count)}", [argument])
+}
