@@ -68,5 +68,5 @@ pub fn render(model: [Definition], target: Target) -> Rendering fails Refusal {
 pub fn Rendering.spelling_of(self, written: Type) -> Text? {
   term = @scope.term_of(written, parameters: []) catch _ { return none }
   if term.has_shape() { return none }
-  @printer.spell(try @instances.translate(@written_out.expand(term)), parameters: [])
+  @printer.spell(try @instances.express(@written_out.expand(term)), parameters: [])
 }

@@ -84,16 +84,16 @@ pub fn Instances.declare_all(self) -> List<Declaration> {
   })
 }
 
+// Translates a caller's term. An alias that wasn't specialized may stand for a type that was.
+pub fn Instances.express(self, term: Term) -> Term? {
+  @translate(term) else @translate(@in_arguments.expand(term))
+}
+
 // Makes a term refer to instances. Returns none if it needs one that the model doesn't.
-pub fn Instances.translate(self, term: Term) -> Term? {
+fn Instances.translate(self, term: Term) -> Term? {
   var translated = Term { head: term.head }
   if term.head is :declared(id) {
-    position = @found.position(@instance(id, term.parts)) else {
-      // An alias that wasn't specialized may still stand for a type that was.
-      return if @in_arguments.has(id) { @translate(@in_arguments.expand(term)) } else { none }
-    }
-
-    translated.head = :declared(position)
+    translated.head = :declared(try @found.position(@instance(id, term.parts)))
     if @specializes { return translated }
   }
 
