@@ -5,8 +5,9 @@ import ../model { Definition, named }
 import ../target { Naming, Target }
 import ../typedecl { Origin, Rendering, Source, render }
 import ./layout { bare, can_forward, held_by, without_pointers }
+import ./random_knot { random_knot }
 import ./random_model { random_model }
-import ./random_target { markers, random_target }
+import ./random_target { markers, one_sided_target, random_target }
 import ./reader {
   Line, Tree, read_builtins, read_model, read_text, read_type, stem, tree_of, unfold,
 }
@@ -56,6 +57,22 @@ test "the rules hold for random models and targets" {
     and [with_pointers, with_forwards, with_specializations, with_defined_builtins].all(
       n => n > 500
     )
+}
+
+test "pointers and order are right for tightly knit models, where one kind is declared forward" {
+  set_time_limit(120s)
+  var accepted = 0
+  for seed in 0..20_000 {
+    target = one_sided_target(seed)
+    rendering = render(random_knot(seed), target) catch _ { continue }  // See refusals.tests.
+    lines = read_text(rendering.text)
+    check_sizes_are_finite(lines, target)
+    check_pointers_are_on_cycles(lines, target)
+    check_order(lines, target)
+    accepted += 1
+  }
+
+  expect accepted > 5000
 }
 
 fn check_sizes_are_finite(lines: [Line], target: Target) {
