@@ -91,7 +91,8 @@ NOTES.md has the rules for names and aliases.
 ## What's proved
 These hold for every model and target, whenever `render` returns. They're proved of the table, and
 of the declarations that go to the printer (passes/rules.stet). Writing those as text is only
-tested, and a target is taken at its word about what it holds by value.
+tested, and a target is taken at its word about what it holds by value. That a valid model is
+accepted is only tested, too.
 - No type contains itself by value, whether directly, through others or as a generic type's
   argument. Adding the pointers changes nothing else, and a target that has pointers is never
   refused for lack of one.
@@ -116,17 +117,20 @@ define. That checks the rules above as they're written out, and these:
   and `spelling_of` leads to the same type.
 - An inline shape comes after all that it contains, even in a list or an alias. A parameter doesn't
   hide a type.
+- No alias is on a cycle that the target forbids.
 - A model is refused for an alias of itself exactly when it has one. It's refused for a pointer or a
   forward declaration only if the declarations that it needs can't do without.
 
 Apart from that:
 - A model without aliases is refused for growth exactly when a plain search finds ever larger types
   in it. With aliases, what's refused grows, and what's emitted doesn't.
+- All targets agree on which models grow, and on which aliases become records.
+- No type or parameter takes a name that a builtin is spelled with.
 - gcc, g++, rustc and go compile the output for hundreds of random models, and for awkward names.
   TypeScript's is only compared with examples.
 - Models of 50,000 types are rendered. Each takes under a second, and the test fails at 20.
-  Specializations are all written out, so a model that doubles them at each of many levels takes
-  time and memory to match.
+  Specializations and their names are all written out, so a model that doubles either at each of
+  many levels takes time and memory to match.
 
 It isn't proved that `render` always returns. Its indexes, and what each pass assumes of the last,
 are checked at run time, where a slip would panic.
