@@ -1,9 +1,6 @@
 # Notes
 
 ## Open questions
-- **Is an endlessly growing type refused even if the target has generics?** Taken as yes. Go refuses
-  to declare one, and Rust and C++ can't use one, so it has no place in a shared model.
-- **Are `Page<UserId>` and `Page<int64>` distinct, if `UserId` is an alias of `int64`?** Taken as no.
 - **May TypeScript lose one of a nested optional's two empty values?** Taken as yes, though it breaks
   rule 5. `optional<optional<int64>>` is `bigint | null | null`, so a patch can't tell "leave it"
   from "clear it". It could be refused, or the inner one could be wrapped in an object.
@@ -11,11 +8,8 @@
   itself. It could be a plain alias of `int64`, which would change its data.
 - **Should a nested shape have a row in the table?** Taken as no, since it has no name. So the table
   doesn't say that Go calls such a shape's field `user_id` `UserId`.
-- **Should a specialization's name have a limit?** Taken as no. It spells out every argument, so 18
-  aliases that each pair the one before give 14 MB of C. Long names could be shortened or refused.
-- **How portable must the C++ be?** Taken as what g++ accepts. A recursive type may be in a
-  `std::map` while it's incomplete, which the standard doesn't promise to allow. And only a few
-  macros are reserved, so a type named `ENOENT` doesn't compile until it's added to `type_naming`.
+- **Which macros does C++ reserve?** Only a few, so a type named `ENOENT` doesn't compile until it's
+  added to `type_naming`.
 
 ## Rules that must always hold
 1. No emitted type contains itself by value.
@@ -41,6 +35,10 @@
 - A target that can nest shapes still has one named if it may be a specialization's argument, or is
   in a recursive alias. If the target reads in order, so is one that isn't held by value.
 - Without generics, a generic type that nothing uses isn't emitted. An alias of it counts as a use.
+- An alias doesn't make a specialization distinct: if `UserId` is an alias of `int64`, then
+  `Page<UserId>` and `Page<int64>` are one.
+- A specialization's name spells out every argument, and has no limit.
+- A growing type is refused in every target, even one that has generics.
 - A type counts as growing if it mentions ever larger ones, even if nothing uses it, or they're only
   arguments that another type ignores. An alias that ignores them doesn't count, unless it's in an
   inline shape of a recursive alias.
@@ -49,7 +47,7 @@
   of them do depends on the model and its order, and never on the target. Aliases that only name
   each other are refused, and so is `A = Same<A>`, where `Same<T> = T`.
 - Which aliases become records can decide whether a forward declaration is needed. So a target that
-  lacks one may refuse such a model in one order of its definitions, and accept it in another.
+  lacks one may refuse a cycle of aliases in one order of the definitions, and accept it in another.
 - An alias that is just its parameter, or ignores one, is written out in every target. An alias
   that isn't declared has no row in the table, but `spelling_of` knows it.
 - A pointer goes in a record or a variant, and never in an alias. Which member of a cycle gets it
@@ -57,3 +55,4 @@
   variants, it goes where the cycle can then be declared. If that isn't enough, every link of every
   cycle gets one, and the model is refused only if it can't be declared even so.
 - Rust gets a `PhantomData` member for an unused parameter, and C gets a `char` in an empty struct.
+- The C++ need only be what g++ accepts, which includes an incomplete type in a `std::map`.

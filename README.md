@@ -88,6 +88,10 @@ type Ids = PageOfUuid
 
 NOTES.md has the rules for names and aliases.
 
+## Limits
+- The C++ is what g++ accepts. A recursive type may be in a `std::map` while it's incomplete, which
+  the standard doesn't promise to allow.
+
 ## What's proved
 These hold for every model and target, whenever `render` returns. They're proved of the table, and
 of the declarations that go to the printer (passes/rules.stet). Writing those as text is only
