@@ -3,6 +3,7 @@
 pub module
 
 import ./model { Definition }
+import ./passes/pattern
 
 // A type that holds another by value has to know its size. One that holds it indirectly, as a
 // pointer or a growable list does, only has to know its name.
@@ -27,7 +28,13 @@ pub data Target {
   pointer: (fn(Str) -> Text)? = none,
   visibility: Visibility = :after_its_end,
   type_naming: Naming = Naming {},
+  // This goes around an optional that another holds directly, for a language where the two would
+  // otherwise share one empty value. It's taken to hold the optional by value.
+  optional_wrapper: Wrapper? = none,
 }
+
+// A pattern in which $1 stands for the type that's wrapped, as in "Some<$1>".
+pub type Wrapper = Text where pattern.arity(it) == 1
 
 // Where a definition's name can be used without a forward declaration.
 pub type Visibility = everywhere | from_its_start | after_its_end

@@ -1,0 +1,111 @@
+// Checks where optionals are wrapped, for random models and random targets that ask for it.
+
+import graph
+import ../model { Definition, Type, case, field, named, optional }
+import ../target { Target }
+import ../typedecl { Rendering, render }
+import ./layout { bare }
+import ./random_model { random_model }
+import ./random_target { markers, random_target, with_cycles_allowed }
+import ./reader { Line, Tree, read_text, read_type, tree_of, unfold }
+
+test "no optional directly holds another, however far a type is unfolded" {
+  set_time_limit(120s)
+  var wrapped = 0
+  for seed in 0..3000 {
+    model = model_with_optionals(seed)
+    rendering = render(model, wrapping_target(seed)) catch _ { continue }  // See refusals.tests.
+    lines = bare(read_text(rendering.text))
+    for tree in unfolded(lines.filter_map(line => line.body) + spellings(model, rendering), lines) {
+      expect not (tree.label == "@optional" and is_optional(tree.parts[0], lines))
+    }
+
+    if rendering.text.contains("@wrapper") { wrapped += 1 }
+  }
+
+  expect wrapped > 500
+}
+
+test "asking for wrappers adds those that are called for, and changes nothing else" {
+  set_time_limit(120s)
+  for seed in 0..3000 {
+    model = model_with_optionals(seed)
+
+    // A bypassed alias has its arguments wrapped too, but the text doesn't show where it was.
+    target = Target { ..wrapping_target(seed), recurses_through_aliases: true }
+    before = render(model, Target { ..target, optional_wrapper: none }) catch _ { continue }
+    after = render(model, target)
+    lines = read_text(before.text)
+    expect after.table == before.table
+    expect read_text(after.text)
+      == lines.map(line => Line { ..line, body: line.body.map(body => with_wrappers(body, lines)) })
+
+    expect spellings(model, after)
+      == spellings(model, before).map(tree => with_wrappers(tree, lines))
+  }
+}
+
+fn wrapping_target(seed: Int) -> Target {
+  var target = with_cycles_allowed(random_target(seed))
+  target.builtins["optional"] = :native("@optional<$1>", :by_value)
+  target.optional_wrapper = "@wrapper<$1>"
+  target
+}
+
+fn model_with_optionals(seed: Int) -> List<Definition> {
+  random_model(seed).map(each => Definition { ..each, body: with_more_optionals(each.body) })
+}
+
+fn with_more_optionals(written: Type) -> Type {
+  match written {
+    :builtin("string", _) => optional(written)
+    :builtin("list", arguments) => optional(with_more_optionals(arguments[0]))
+    :builtin(name, arguments) => :builtin(name, arguments.map(with_more_optionals))
+    :named(name, arguments) => :named(name, arguments.map(with_more_optionals))
+    :parameter(_) => written
+    :record(fields) =>
+      :record(fields.map(each => field(each.name, with_more_optionals(each.holds))))
+    :variant(cases) =>
+      :variant(cases.map(each => case(each.name, each.holds.map(with_more_optionals))))
+  }
+}
+
+// How each definition is spelled with optionals for its arguments, if it can be.
+fn spellings(model: [Definition], rendering: Rendering) -> List<Tree> {
+  var trees = List<Tree>()
+  for definition in model {
+    written = named(definition.name, markers[..definition.parameters.size].map(optional))
+    if rendering.spelling_of(written) is some(spelling) { trees.push(read_type(spelling)) }
+  }
+
+  trees
+}
+
+fn with_wrappers(tree: Tree, lines: [Line]) -> Tree {
+  var parts = tree.parts.map(part => with_wrappers(part, lines))
+  for at, part in tree.parts {
+    if is_optional(part, lines) and puts_in_optional(tree, at, lines) {
+      parts[at] = Tree { label: "@wrapper", parts: [parts[at]] }
+    }
+  }
+
+  Tree { label: tree.label, parts }
+}
+
+fn is_optional(tree: Tree, lines: [Line]) -> Bool {
+  tree.label == "@optional" or (unfold(tree, lines) is some(body) and is_optional(body, lines))
+}
+
+// Puts a marker in place of one of a tree's parts, and sees whether it ends up in an optional.
+fn puts_in_optional(tree: Tree, at: Int, lines: [Line]) -> Bool {
+  var parts = List.filled(tree.parts.size, tree_of(markers[1]))
+  parts[at] = tree_of(markers[0])
+  unfolded([Tree { label: tree.label, parts }], lines).has(tree_of(optional(markers[0])))
+}
+
+// Every type that's found by going into parts and unfolding names.
+fn unfolded(starts: [Tree], lines: [Line]) -> Set<Tree> {
+  graph.reachable(starts, tree => {
+    if unfold(tree, lines) is some(body) { tree.parts + [body] } else { copy tree.parts }
+  })
+}
