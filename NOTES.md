@@ -1,9 +1,6 @@
 # Notes
 
 ## Open questions
-- **May TypeScript lose one of a nested optional's two empty values?** Taken as yes, though it breaks
-  rule 5. `optional<optional<int64>>` is `bigint | null | null`, so a patch can't tell "leave it"
-  from "clear it". It could be refused, or the inner one could be wrapped in an object.
 - **Should `UserId = Id<UserId>` be a record, if `Id<T> = int64`?** Taken as yes, since it mentions
   itself. It could be a plain alias of `int64`, which would change its data.
 - **Should a nested shape have a row in the table?** Taken as no, since it has no name. So the table
@@ -18,7 +15,7 @@
    by value.
 4. Each distinct specialization is emitted once, and a model that needs endlessly many is refused.
 5. An emitted type holds the same data as its model type: no field, case or argument is lost or
-   swapped.
+   swapped. Values that differ in the model differ in the emitted type, in all five languages.
 6. No two types get the same name, nor two members of one type, and none gets a reserved word.
    No type or parameter hides a builtin.
 7. The table leads from a model type to the declaration that was emitted for it.
@@ -27,8 +24,9 @@
 - A name has ASCII letters, digits and underscores, with a letter first after any underscores. A
   variant needs a case, and a record may be empty.
 - A reserved word gets an underscore after it. Where two names meet, the later gets a number, and
-  the model's names come before generated ones. The names in a target's builtins come first of all,
-  unless they're labels or are qualified, as `Time` is in `time.Time`.
+  the model's names come before generated ones. The names in a target's builtins and its
+  `optional_wrapper` come first of all, unless they're labels or are qualified, as `Time` is in
+  `time.Time`.
 - An inline shape is known by its place, so two that look alike get two declarations. One in an alias
   is named as its item, as in `RowsItem`. It takes only the parameters that it mentions, and
   outside a recursive alias, not those that it only gives to an alias that ignores them.
@@ -54,5 +52,8 @@
   depends on the order of the definitions. If the target can declare only records forward, or only
   variants, it goes where the cycle can then be declared. If that isn't enough, every link of every
   cycle gets one, and the model is refused only if it can't be declared even so.
+- An alias that's written out has optionals wrapped as if its body had been written there. If a
+  target defines `optional` as an alias of another builtin, that builtin counts as the optional. One
+  that it defines as a record or a variant nests by itself, and gets no wrapper.
 - Rust gets a `PhantomData` member for an unused parameter, and C gets a `char` in an empty struct.
 - The C++ need only be what g++ accepts, which includes an incomplete type in a `std::map`.

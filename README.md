@@ -47,6 +47,18 @@ and write `builtin("uuid")`.
 
 Or it fails with a `Refusal`, which names a definition and a reason (refusal.stet).
 
+## Nested optionals
+TypeScript's `null` can't tell an optional from one that it directly holds, so the inner one is
+wrapped, also through aliases. A generic declaration doesn't change with its uses. If it puts a
+parameter directly in an optional, an optional argument is wrapped instead.
+
+| Model | TypeScript |
+|-|-|
+| `optional<optional<string>>` | `{ value: string \| null } \| null` |
+| `Change<optional<string>>`, with `Change<T> = (to: optional<T>)` | `Change<{ value: string \| null }>` |
+
+A target of your own asks for this with a pattern, such as `optional_wrapper: "Some<$1>"`.
+
 ## Describing a target
 A `Target` (target.stet) has an ability if you say how the language writes it.
 
@@ -128,6 +140,8 @@ define. That checks the rules above as they're written out, and these:
 Apart from that:
 - A model without aliases is refused for growth exactly when a plain search finds ever larger types
   in it. With aliases, what's refused grows, and what's emitted doesn't.
+- With a wrapper, no optional directly holds another however far a type is unfolded, and nothing
+  else is wrapped.
 - All targets agree on which models grow, and on which aliases become records.
 - No type or parameter takes a name that a builtin is spelled with.
 - gcc, g++, rustc and go compile the output for hundreds of random models, and for awkward names.

@@ -10,6 +10,7 @@ import ./passes/aliases {
 import ./passes/indirection { break_cycles }
 import ./passes/instances { Instances }
 import ./passes/lift { lift_from_recursive_aliases, lift_shapes }
+import ./passes/optionals { Optionals }
 import ./passes/ordering { arrange }
 import ./passes/printer { Printer }
 import ./passes/resolve { Scope, resolve }
@@ -29,6 +30,7 @@ pub type Rendering {
   scope: Scope,
   written_out: Expansions,
   instances: Instances,
+  optionals: Optionals?,
   printer: Printer,
 }
 
@@ -51,6 +53,11 @@ pub fn render(model: [Definition], target: Target) -> Rendering fails Refusal {
 
   instances = Instances.find(generic, written_out, target)
   var emitted = instances.declare_all()
+  optionals = Optionals.of(emitted, target)
+  if optionals is some(found) {
+    for edit declaration in emitted { found.wrap_nested(edit declaration.body) }
+  }
+
   if not target.recurses_through_aliases { bypass_aliases_on_cycles(edit emitted) }
   break_cycles(edit emitted, target)
   steps = arrange(emitted, target)
@@ -58,7 +65,7 @@ pub fn render(model: [Definition], target: Target) -> Rendering fails Refusal {
   printer = Printer.new(emitted, target)
   text = printer.text(steps, emitted)
   table = printer.table(steps, emitted)
-  Rendering { text, table, scope, written_out, instances, printer }
+  Rendering { text, table, scope, written_out, instances, optionals, printer }
 }
 
 // How code that uses the declarations writes a model type, as in "Vec<Page<User>>" or
@@ -68,5 +75,7 @@ pub fn render(model: [Definition], target: Target) -> Rendering fails Refusal {
 pub fn Rendering.spelling_of(self, written: Type) -> Text? {
   term = @scope.term_of(written, parameters: []) catch _ { return none }
   if term.has_shape() { return none }
-  @printer.spell(try @instances.express(@written_out.expand(term)), parameters: [])
+  var emitted = try @instances.express(@written_out.expand(term))
+  if @optionals is some(optionals) { optionals.wrap_nested(edit emitted) }
+  @printer.spell(emitted, parameters: [])
 }

@@ -29,6 +29,7 @@ pub fn describe() -> Target {
     generics: angled,
     visibility: :everywhere,
     type_naming: naming(:as_written, reserved),
+    optional_wrapper: `{ value: $1 }`,
   }
 }
 

@@ -24,16 +24,27 @@ pub fn reached_parameters(
   declarations: [Declaration],
   passage: fn(Int, Head, Int) -> Passage,
 ) -> Set<Parameter> {
+  gather_parameters(declarations, (reached, id) => {
+    search(edit reached, id, declarations[id].body, passage)
+  })
+}
+
+// Calls `add` with each declaration's id, and again whenever one that it mentions gains a
+// parameter.
+pub fn gather_parameters(
+  declarations: [Declaration],
+  add: fn(edit Set<Parameter>, Int),
+) -> Set<Parameter> {
   mentions = mention_graph(declarations)
   order = mentions.strongly_connected_components().order
-  var reached = Set<Parameter>()
+  var found = Set<Parameter>()
   mentions.reversed().iterate_to_fixed_point(order, List.filled(order.size, true), id => {
-    size_before = reached.size
-    search(edit reached, id, declarations[id].body, passage)
-    reached.size > size_before
+    size_before = found.size
+    add(edit found, id)
+    found.size > size_before
   })
 
-  reached
+  found
 }
 
 fn search(

@@ -37,6 +37,7 @@ fn builtin_names(target: Target) -> Set<Text> {
     if builtin is :native(spelling, _) { names.extend(pattern.names(spelling)) }
   }
 
+  if target.optional_wrapper is some(wrapper) { names.extend(pattern.names(wrapper)) }
   names
 }
 

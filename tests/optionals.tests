@@ -1,6 +1,9 @@
 import ../languages
-import ../model { Definition, Type, alias, field, list, named, optional, parameter, record, string }
+import ../model {
+  Definition, Type, alias, builtin, field, list, named, optional, parameter, record, string,
+}
 import ../typedecl { render }
+import ./plain { Ability, plain }
 
 const t: Type = parameter("T")
 const maybe: Type = optional(string)
@@ -81,4 +84,21 @@ test "the other languages keep nested optionals apart with no wrapper" {
   )
 
   expect render(patch(optional(maybe)), target).text.contains(line)
+}
+
+test "a target spells its own wrapper, and no type takes that name" {
+  var target = plain()
+  target.optional_wrapper = "Some<$1>"
+  model = [record("Some", [field("nick", optional(maybe))])]
+  expect render(model, target).text == "Some2 = (nick: optional<Some<optional<string>>>)\n"
+  expect render(model, plain()).text == "Some = (nick: optional<optional<string>>)\n"
+}
+
+test "an optional that's an alias of another builtin is wrapped too" {
+  var target = plain(without: [each(Ability.all)])
+  target.optional_wrapper = "Some<$1>"
+  target.builtins["nullable"] = :native("$1?", :indirect)
+  target.builtins["optional"] = :defined(alias("optional", builtin("nullable", [t]), ["T"]))
+  expect render([record("Patch", [field("nick", optional(maybe))])], target).text.count("Some<")
+    == 1
 }

@@ -93,6 +93,7 @@ fn with_wrappers(tree: Tree, lines: [Line]) -> Tree {
 }
 
 fn is_optional(tree: Tree, lines: [Line]) -> Bool {
+  if tree.label == "*" { return is_optional(tree.parts[0], lines) }
   tree.label == "@optional" or (unfold(tree, lines) is some(body) and is_optional(body, lines))
 }
 
