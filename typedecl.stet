@@ -79,3 +79,9 @@ pub fn Rendering.spelling_of(self, written: Type) -> Text? {
   if @optionals is some(optionals) { optionals.wrap_nested(edit emitted) }
   @printer.spell(emitted, parameters: [])
 }
+
+// The emitted name of each field or case, by its name in the model, for the record or variant at
+// this place. Returns none if the text has no shape from there.
+pub fn Rendering.members_of(self, place: Origin) -> Map<Text, Text>? {
+  @table.first_where(link => link.source.origin == place)?.members
+}
