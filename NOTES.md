@@ -3,8 +3,6 @@
 ## Open questions
 - **Should `UserId = Id<UserId>` be a record, if `Id<T> = int64`?** Taken as yes, since it mentions
   itself. It could be a plain alias of `int64`, which would change its data.
-- **Should a nested shape have a row in the table?** Taken as no, since it has no name. So the table
-  doesn't say that Go calls such a shape's field `user_id` `UserId`.
 - **Which macros does C++ reserve?** Only a few, so a type named `ENOENT` doesn't compile until it's
   added to `type_naming`.
 
@@ -30,6 +28,8 @@
 - An inline shape is known by its place, so two that look alike get two declarations. One in an alias
   is named as its item, as in `RowsItem`. It takes only the parameters that it mentions, and
   outside a recursive alias, not those that it only gives to an alias that ignores them.
+- A nested shape has no row in the table. A shape in an alias keeps its place there, even where the
+  alias is written out. An alias's own place has members only if its row does.
 - A target that can nest shapes still has one named if it may be a specialization's argument, or is
   in a recursive alias. If the target reads in order, so is one that isn't held by value.
 - Without generics, a generic type that nothing uses isn't emitted. An alias of it counts as a use.

@@ -44,8 +44,11 @@ and write `builtin("uuid")`.
 | `text` | The declarations, each after those that it mentions, as far as cycles allow. |
 | `table` | A row for each declaration, with its model type, its name and its members' names. |
 | `spelling_of(type)` | How the code that you generate around them writes a model type. |
+| `members_of(place)` | The emitted names of a record's or a variant's members, by their model names, whether it's named or nested. It's none if the text has no shape from that place. |
 
-Or it fails with a `Refusal`, which names a definition and a reason (refusal.stet).
+A place is an `Origin` (links.stet). `User.address` is `:inline(:definition("User"), "address", 1)`.
+
+`render` may fail with a `Refusal`, which names a definition and a reason (refusal.stet).
 
 ## Nested optionals
 TypeScript's `null` can't tell an optional from one that it directly holds, so the inner one is
@@ -142,6 +145,7 @@ Apart from that:
   in it. With aliases, what's refused grows, and what's emitted doesn't.
 - With a wrapper, no optional directly holds another however far a type is unfolded, and nothing
   else is wrapped.
+- `members_of` gives the names that the text has for each shape, and none if it isn't there.
 - All targets agree on which models grow, and on which aliases become records.
 - No type or parameter takes a name that a builtin is spelled with.
 - gcc, g++, rustc and go compile the output for hundreds of random models, and for awkward names.

@@ -12,8 +12,10 @@ import ./passes/instances { Instances }
 import ./passes/lift { lift_from_recursive_aliases, lift_shapes }
 import ./passes/optionals { Optionals }
 import ./passes/ordering { arrange }
+import ./passes/places { mark_places, shapes_by_place }
 import ./passes/printer { Printer }
 import ./passes/resolve { Scope, resolve }
+import ./passes/terms { Shape }
 import ./refusal
 import ./target { Target }
 
@@ -31,6 +33,7 @@ pub type Rendering {
   written_out: Expansions,
   instances: Instances,
   optionals: Optionals?,
+  shapes: Map<Origin, Shape>,
   printer: Printer,
 }
 
@@ -45,6 +48,7 @@ pub fn render(model: [Definition], target: Target) -> Rendering fails Refusal {
 
   (scope, resolved) = resolve(model, target.builtins)
   var generic = resolved
+  mark_places(edit generic)
   lift_from_recursive_aliases(edit generic)
   wrap_recursive_aliases(edit generic)
 
@@ -65,7 +69,8 @@ pub fn render(model: [Definition], target: Target) -> Rendering fails Refusal {
   printer = Printer.new(emitted, target)
   text = printer.text(steps, emitted)
   table = printer.table(steps, emitted)
-  Rendering { text, table, scope, written_out, instances, optionals, printer }
+  shapes = shapes_by_place(emitted)
+  Rendering { text, table, scope, written_out, instances, optionals, shapes, printer }
 }
 
 // How code that uses the declarations writes a model type, as in "Vec<Page<User>>" or
@@ -81,7 +86,7 @@ pub fn Rendering.spelling_of(self, written: Type) -> Text? {
 }
 
 // The emitted name of each field or case, by its name in the model, for the record or variant at
-// this place. Returns none if the text has no shape from there.
+// this place, whether it's named or nested. Returns none if the text has no shape from there.
 pub fn Rendering.members_of(self, place: Origin) -> Map<Text, Text>? {
-  @table.first_where(link => link.source.origin == place)?.members
+  @printer.members(try @shapes.get(place))
 }

@@ -1,6 +1,5 @@
 // Gives inline shapes declarations of their own. Those go after the others, which keep their ids.
 
-import ../links { Origin }
 import ../target { Storage, Target }
 import ./graphs { alias_graph }
 import ./parameters { Parameter, Passage, reached_parameters }
@@ -12,23 +11,14 @@ pub fn lift_from_recursive_aliases(edit declarations: List<Declaration>) {
   for id, cycle in alias_graph(declarations).cycles() {
     if cycle is none { continue }
     recursive = declarations[id]
-    var place = Place { owner: recursive.origin, member: "item" }
-    body = lift_outermost(edit declarations, recursive.body, edit place, recursive.parameters)
+    body = lift_outermost(edit declarations, recursive.body, recursive.parameters)
     declarations[id].body = body
   }
 }
 
-fn lift_outermost(
-  edit declarations: List<Declaration>,
-  term: Term,
-  edit place: Place,
-  parameters: [Text],
-) -> Term {
-  if term.head is :shape(_) {
-    return declare(edit declarations, place.next(), term, parameters)
-  }
-
-  parts = term.parts.map(part => lift_outermost(edit declarations, part, edit place, parameters))
+fn lift_outermost(edit declarations: List<Declaration>, term: Term, parameters: [Text]) -> Term {
+  if term.head is :shape(_) { return declare(edit declarations, term, parameters) }
+  parts = term.parts.map(part => lift_outermost(edit declarations, part, parameters))
   Term { head: term.head, parts }
 }
 
@@ -39,12 +29,11 @@ pub fn lift_shapes(declarations: [Declaration], target: Target) -> List<Declarat
   for id, declaration in declarations {
     lifter.parameters = declaration.parameters
     body = if declaration.body.head is :shape(shape) {
-      lifter.lift_members(shape, declaration.body.parts, declaration.origin)
+      lifter.lift_members(shape, declaration.body.parts)
     } else {
       // An alias may be written out in a specialization's arguments.
       needs_name = target.generics is none
-      var place = Place { owner: declaration.origin, member: "item" }
-      lifter.lift(declaration.body, edit place, needs_name, is_held: false)
+      lifter.lift(declaration.body, needs_name, is_held: false)
     }
 
     lifter.declarations[id].body = body
@@ -72,32 +61,18 @@ type Lifter {
   parameters: List<Text> = [],
 }
 
-type Place { owner: Origin, member: Text, shapes_seen: Int = 0 }
-
-// The origin of the next shape that's found here.
-fn Place.next(edit self) -> Origin {
-  @shapes_seen += 1
-  :inline(@owner, @member, @shapes_seen)
-}
-
-fn Lifter.lift_members(edit self, shape: Shape, parts: [Term], owner: Origin) -> Term {
-  var lifted = List<Term>()
-  for at, part in parts {
-    var place = Place { owner, member: shape.members[at] }
-    lifted.push(@lift(part, edit place, needs_name: false, is_held: @storage(shape) == :by_value))
-  }
-
-  Term { head: :shape(shape), parts: lifted }
+fn Lifter.lift_members(edit self, shape: Shape, parts: [Term]) -> Term {
+  is_held = @storage(shape) == :by_value
+  Term { head: :shape(shape), parts: parts.map(part => @lift(part, needs_name: false, is_held)) }
 }
 
 // `is_held` is whether the record or variant that's being declared surely holds the term by value.
-fn Lifter.lift(edit self, term: Term, edit place: Place, needs_name: Bool, is_held: Bool) -> Term {
+fn Lifter.lift(edit self, term: Term, needs_name: Bool, is_held: Bool) -> Term {
   :shape(shape) = term.head else {
     // A specialization is named after its arguments, and each use of one has to be the same type.
     is_specialized = term.head is :declared(_) and @target.generics is none
     holds_parts = is_held and term.head is :native(native) and native.storage == :by_value
-    var parts =
-      term.parts.map(part => @lift(part, edit place, needs_name or is_specialized, holds_parts))
+    var parts = term.parts.map(part => @lift(part, needs_name or is_specialized, holds_parts))
 
     // A shape around an ignored argument mustn't take its parameters, or it could seem to grow.
     for at in 0..parts.size {
@@ -109,10 +84,9 @@ fn Lifter.lift(edit self, term: Term, edit place: Place, needs_name: Bool, is_he
     return Term { head: term.head, parts }
   }
 
-  origin = place.next()
-  body = @lift_members(shape, term.parts, origin)
+  body = @lift_members(shape, term.parts)
   if @can_nest(shape, is_held) and not needs_name { return body }
-  declare(edit @declarations, origin, body, @parameters)
+  declare(edit @declarations, body, @parameters)
 }
 
 fn Lifter.can_nest(self, shape: Shape, is_held: Bool) -> Bool {
@@ -137,12 +111,8 @@ fn Lifter.storage(self, shape: Shape) -> Storage {
 
 // Declares a shape, and returns a reference to it. It only takes the parameters that it mentions,
 // so that it isn't specialized for arguments that make no difference to it.
-fn declare(
-  edit declarations: List<Declaration>,
-  take origin: Origin,
-  body: Term,
-  in_scope: [Text],
-) -> Term {
+fn declare(edit declarations: List<Declaration>, body: Term, in_scope: [Text]) -> Term {
+  :shape(Shape { place: some(place), .. }) = body.head else panic("it's an inline shape")
   mentioned = body.parameters()
   var parameters = List<Text>(), arguments = List<Term>(), renumbered = List<Term>()
   for at, name in in_scope {
@@ -153,6 +123,7 @@ fn declare(
     }
   }
 
+  origin = place.value
   declarations.push(Declaration { origin, parameters, body: body.applied_to(renumbered) })
   Term { head: :declared(declarations.size - 1), parts: arguments }
 }

@@ -5,6 +5,9 @@ pub fn arity(pattern: Str) -> Int {
   pattern.split('$').list()[1..].filter_map(piece => placeholder(piece)).max() else 0
 }
 
+// Whether the argument at this position, from 0, is in what the pattern is filled to.
+pub fn writes(pattern: Str, position: Int) -> Bool { pattern.contains("${position + 1}") }
+
 pub fn fill(pattern: Str, arguments: [Text]) -> Text {
   require arity(pattern) == arguments.size  // A model with any other number is refused.
 

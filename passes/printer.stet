@@ -137,13 +137,16 @@ spec fn Printer.is_row_for(self, row: Link, id: Int, declaration: Declaration) -
 fn Printer.link(self, id: Int, declaration: Declaration) -> Link {
   claim @is_row_for(result, id, declaration)
 
-  var members = Map<Text, Text>()
-  if declaration.body.head is :shape(shape) {
-    for at, name in @member_names(shape) { members[shape.members[at]] = name }
-  }
-
+  members = if declaration.body.head is :shape(shape) { @members(shape) } else { Map<Text, Text>() }
   source = Source { origin: declaration.origin, arguments: declaration.arguments }
   Link { source, name: @names.key_at(id), members }
+}
+
+// The emitted name of each field or case, by its name in the model.
+pub fn Printer.members(self, shape: Shape) -> Map<Text, Text> {
+  var members = Map<Text, Text>()
+  for at, name in @member_names(shape) { members[shape.members[at]] = name }
+  members
 }
 
 fn Printer.heading(self, id: Int, declaration: Declaration) -> Heading {

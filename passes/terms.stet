@@ -24,7 +24,9 @@ pub type Head =
   | nothing  // This stands for a case's missing payload, or an argument that an alias ignores.
 
 pub data Native { name: Text, pattern: Text, storage: Storage }
-pub data Shape { kind: ShapeKind, members: List<Text> }
+
+// Only an inline shape has a place. That's as long as the shape is deep, so its copies share it.
+pub data Shape { kind: ShapeKind, members: List<Text>, place: Frozen<Origin>? = none }
 pub type ShapeKind = record | variant
 
 pub fn Declaration.is_alias(self) -> Bool { @body.head is not :shape(_) }
