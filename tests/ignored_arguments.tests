@@ -1,0 +1,94 @@
+import ../languages
+import ../model {
+  Definition, Type, alias, builtin, field, int64, list, named, parameter, record, string,
+}
+import ../target { Target }
+import ../typedecl { Refusal, render }
+import ./plain { emitted, plain }
+
+const t: Type = parameter("T")
+const id: Definition = alias("Id", int64, ["T"])
+
+fn id_of(argument: Type) -> Type { named("Id", [argument]) }
+
+fn each_language() -> Target {
+  each(
+    languages.c(),
+    languages.cpp(),
+    languages.go("ids"),
+    languages.rust(),
+    languages.typescript(),
+  )
+}
+
+test "an ignored argument doesn't make an alias a record" {
+  model = [id, alias("UserId", id_of(named("UserId"))), alias("Ids", list(id_of(named("Ids"))))]
+  expect render(model, languages.rust()).text
+    == "pub type UserId = i64;\n\npub type Ids = Vec<i64>;\n"
+  expect render(model, each_language()).table.all(link => not link.members.has("value"))
+}
+
+test "nor does it hide that another alias ignores its own" {
+  model = [
+    id,
+    alias("Key", id_of(named("Key", [t])), ["T"]),
+    alias("A", named("Key", [named("A")])),
+  ]
+  expect emitted(model) == ["A = int64"]
+}
+
+test "nor does it get an alias's shape named" {
+  model = [id, alias("Rows", list(:record([field("id", id_of(named("Rows")))])))]
+  expect emitted(model) == ["Rows = list<(id: int64)>"]
+}
+
+test "an alias on a cycle ignores an argument too, if it stays an alias" {
+  (back, user) = (alias("Back", named("A"), ["T"]), alias("User", named("Back", [named("User")])))
+  a = alias("A", list(named("Back", [named("User")])))
+  expect emitted([a, back, user]) == ["A = (value: list<A>)", "User = A"]
+
+  menu = alias("Back", list(:record([field("sub", named("Back", [id_of(t)]))])), ["T"])
+  expect emitted([id, menu, user]) == ["BackItem = (sub: list<BackItem>)", "User = list<BackItem>"]
+}
+
+fn keyed_by(key: Type) -> List<Definition> {
+  [
+    id,
+    alias("A", list(named("A", [:record([field("id", key)])])), ["T"]),
+    record("U", [field("a", named("A", [string]))]),
+  ]
+}
+
+test "an ignored argument doesn't make a recursive alias's shape grow" {
+  target = each_language()
+  expect render(keyed_by(id_of(t)), target).text == render(keyed_by(int64), target).text
+}
+
+test "a record keeps an argument that it ignores, and so does an alias that becomes one" {
+  tag = each(record("Tag", [], ["T"]), alias("Tag", list(named("Tag", [int64])), ["T"]))
+  expect emitted([tag, alias("A", named("Tag", [named("A")]))]).has("A = (value: Tag<A>)")
+
+  growing = alias("A", list(named("A", [named("Tag", [t])])), ["T"])
+  expect emitted([tag, growing]) fails Refusal { definition: "A", reason: :grows_endlessly }
+}
+
+test "an argument that isn't ignored still leads back" {
+  target = each_language()
+  forest = render([id, alias("Forest", list(named("Forest")))], target)
+  expect forest.members_of(:definition("Forest")) is some(members) and members.has("value")
+
+  model = [alias("Same", t, ["T"]), alias("A", named("Same", [named("A")]))]
+  expect render(model, target) fails Refusal { definition: "A", reason: :alias_of_itself }
+}
+
+test "a cycle's record is the alias that's reached first, even through an ignored argument" {
+  cycle = [alias("A", list(named("B"))), alias("B", list(named("A")))]
+  expect emitted([id, alias("Key", id_of(named("B")))] + cycle).sorted()
+    == ["A = list<B>", "B = (value: list<A>)", "Key = int64"]
+}
+
+test "how a target defines a builtin doesn't decide which aliases become records" {
+  var target = plain()
+  target.builtins["key"] = :defined(id)
+  expect render([alias("A", builtin("key", [named("A")]))], target).text == "A = (value: int64)\n"
+}
