@@ -81,22 +81,11 @@ test "with aliases and any target, what's refused grows and what's emitted doesn
 }
 
 fn with_aliases_written_out(lines: [Line]) -> List<Line> {
-  lines.map(line => {
-    var body = line.body else panic("it's defined")
-    body = if body.is_shape() {
-      Tree { label: body.label, parts: body.parts.map(member => written_out(member, lines)) }
-    } else {
-      written_out(body, lines)
-    }
-
-    Line { ..line, body }
-  })
+  lines.map(line => Line { ..line, body: line.body.map(body => written_out(body, lines)) })
 }
 
-// Leaves what may need a declaration, which may take every parameter that it mentions. That's an
-// inline shape, and an alias that has one or is recursive.
+// Leaves an alias that may need a declaration, which is one that has a shape or is recursive.
 fn written_out(tree: Tree, lines: [Line]) -> Tree {
-  if tree.is_shape() { return tree }
   if lines.first_where(line => line.name == tree.label)?.body is some(body)
       and not body.subtrees().any(part => part.is_shape())
       and not is_recursive_alias(tree.label, lines) {

@@ -1,3 +1,4 @@
+import graph
 import ../languages
 import ../model {
   Definition, Type, alias, builtin, field, int64, list, named, parameter, record, string,
@@ -5,6 +6,9 @@ import ../model {
 import ../target { Target }
 import ../typedecl { Refusal, render }
 import ./plain { emitted, plain }
+import ./random_tangle { random_tangle }
+import ./random_target { random_target }
+import ./reader { is_recursive_alias, read_model, read_text }
 
 const t: Type = parameter("T")
 const id: Definition = alias("Id", int64, ["T"])
@@ -91,4 +95,48 @@ test "how a target defines a builtin doesn't decide which aliases become records
   var target = plain()
   target.builtins["key"] = :defined(id)
   expect render([alias("A", builtin("key", [named("A")]))], target).text == "A = (value: int64)\n"
+}
+
+test "a random model gets what it would with int64 in place of each Id" {
+  set_time_limit(120s)
+  var compared = 0
+  for seed in 0..4000 {
+    (written_out, target) = (random_tangle(seed, uses_id: false), random_target(seed))
+
+    // Where there's a choice of which alias becomes a record, any mention can decide it.
+    lines = read_model(written_out)
+    if lines.count(line => is_recursive_alias(line.name, lines)) > 1 { continue }
+    expect outcome(random_tangle(seed), target) == outcome(written_out, target)
+    compared += 1
+  }
+
+  expect compared > 1500
+}
+
+fn outcome(model: [Definition], target: Target) -> Text {
+  rendering = render(model, target) catch refusal { return "{refusal.reason}" }
+  rendering.text
+}
+
+// An argument that an alias ignores isn't in the text, so it can't be what leads back there.
+test "a random alias only becomes a record if it leads back to itself in the text" {
+  set_time_limit(120s)
+  var records = 0
+  for seed in 0..10_000 {
+    rendering = render(random_tangle(seed), plain()) catch _ { continue }
+    var mentions = Map<Text, List<Text>>()
+    for at, line in read_text(rendering.text) {
+      was_alias = rendering.table[at].source.origin is :definition(name) and name != "Pair"
+      if was_alias and line.body is some(body) {
+        mentions[line.name] = body.subtrees().map(tree => tree.label)
+      }
+    }
+
+    for link in rendering.table.filter(link => link.members.has("value")) {
+      expect graph.reachable(mentions[link.name], name => mentions.get(name) else []).has(link.name)
+      records += 1
+    }
+  }
+
+  expect records > 1000
 }

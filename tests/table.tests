@@ -7,6 +7,7 @@ import ../target { Target }
 import ../typedecl { Link, Rendering, render }
 import ./plain { plain }
 import ./random_model { random_model }
+import ./random_tangle { random_tangle }
 import ./random_target { markers, random_target }
 import ./reader {
   Line, Tree, is_recursive_alias, read_builtins, read_model, read_text, read_type, stem, tree_of,
@@ -19,8 +20,9 @@ data Side { lines: List<Line>, sources: Map<Text, Tree> }
 test "each row's declaration holds what its source does" {
   set_time_limit(120s)
   var specializations = 0, second_shapes = 0, builtins = 0, renamed_members = 0
-  for seed in 0..10_000 {
-    (definitions, target) = (random_model(seed), random_target(seed))
+  for seed in 0..13_000 {
+    definitions = if seed < 10_000 { random_model(seed) } else { random_tangle(seed) }
+    target = random_target(seed)
     rendering = render(definitions, target) catch _ { continue }  // refusals.tests judges these.
     text = text_side(rendering)
     model = model_side(definitions, target, rendering.table, text)
@@ -157,11 +159,16 @@ fn model_side(definitions: [Definition], target: Target, table: [Link], text: Si
     everywhere.filter(link => link.members.has("value")).map(link => label_of(link.source.origin))
   lines = read_model(definitions) + read_builtins(target)
 
-  // A recursive alias's shapes take each parameter that they mention, and others those they need.
+  // When a recursive alias's shape loses a parameter, so may the alias, and then another shape.
   var first = Namer { labels: labels_in(everywhere), aliases: [] }
-  for line in lines { first.add(line) }
-  aliases = first.lines.filter(line => not is_shape(line) and not wrapped.has(line.name))
-  var namer = Namer { labels: labels_in(table), aliases }
+  loop {
+    for line in lines { first.add(line) }
+    aliases = first.lines.filter(line => not is_shape(line) and not wrapped.has(line.name))
+    if aliases == first.aliases { break }
+    first = Namer { labels: first.labels, aliases }
+  }
+
+  var namer = Namer { labels: labels_in(table), aliases: first.aliases }
   for line in first.lines { namer.add(line) }
 
   var sources = Map<Text, Tree>()
