@@ -1,8 +1,9 @@
 # Notes
 
 ## Open questions
-- **Should `UserId = Id<UserId>` be a record, if `Id<T> = int64`?** Taken as yes, since it mentions
-  itself. It could be a plain alias of `int64`, which would change its data.
+- **May an ignored argument still decide which alias of a real cycle becomes the record?** Taken as
+  yes, since such a model has no fault and so keeps its text. With `A = list<B>` and `B = list<A>`,
+  an earlier `Key = Id<B>` makes it B, where `Key = int64` makes it A.
 - **Which macros does C++ reserve?** Only a few, so a type named `ENOENT` doesn't compile until it's
   added to `type_naming`.
 
@@ -26,8 +27,8 @@
   `optional_wrapper` come first of all, unless they're labels or are qualified, as `Time` is in
   `time.Time`.
 - An inline shape is known by its place, so two that look alike get two declarations. One in an alias
-  is named as its item, as in `RowsItem`. It takes only the parameters that it mentions, and
-  outside a recursive alias, not those that it only gives to an alias that ignores them.
+  is named as its item, as in `RowsItem`. It takes only the parameters that it mentions, and not
+  those that it only gives to an alias that ignores them.
 - A nested shape has no row in the table. A shape in an alias keeps its place there, even where the
   alias is written out. An alias's own place has members only if its row does.
 - A target that can nest shapes still has one named if it may be a specialization's argument, or is
@@ -38,12 +39,14 @@
 - A specialization's name spells out every argument, and has no limit.
 - A growing type is refused in every target, even one that has generics.
 - A type counts as growing if it mentions ever larger ones, even if nothing uses it, or they're only
-  arguments that another type ignores. An alias that ignores them doesn't count, unless it's in an
-  inline shape of a recursive alias.
+  arguments that another type ignores. An argument that an alias ignores doesn't count.
 - An alias that leads back to itself through no record or variant, as `Forest = list<Forest>` does,
   becomes a record with the one field `value`, in every target. If several are on a cycle, which
   of them do depends on the model and its order, and never on the target. Aliases that only name
   each other are refused, and so is `A = Same<A>`, where `Same<T> = T`.
+- An argument that an alias ignores doesn't lead back. Records and variants keep their arguments,
+  and so does an alias that becomes a record. For this, so does a builtin that a target defines as
+  an alias, since all targets have to agree.
 - Which aliases become records can decide whether a forward declaration is needed. So a target that
   lacks one may refuse a cycle of aliases in one order of the definitions, and accept it in another.
 - An alias that is just its parameter, or ignores one, is written out in every target. An alias

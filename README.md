@@ -146,6 +146,7 @@ Apart from that:
 - With a wrapper, no optional directly holds another however far a type is unfolded, and nothing
   else is wrapped.
 - `members_of` gives the names that the text has for each shape, and none if it isn't there.
+- An argument that an alias ignores makes no alias a record, and no type grow.
 - All targets agree on which models grow, and on which aliases become records.
 - No type or parameter takes a name that a builtin is spelled with.
 - gcc, g++, rustc and go compile the output for hundreds of random models, and for awkward names.

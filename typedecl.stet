@@ -14,6 +14,7 @@ import ./passes/optionals { Optionals }
 import ./passes/ordering { arrange }
 import ./passes/places { mark_places, shapes_by_place }
 import ./passes/printer { Printer }
+import ./passes/recursion { choose_records }
 import ./passes/resolve { Scope, resolve }
 import ./passes/terms { Shape }
 import ./refusal
@@ -49,8 +50,9 @@ pub fn render(model: [Definition], target: Target) -> Rendering fails Refusal {
   (scope, resolved) = resolve(model, target.builtins)
   var generic = resolved
   mark_places(edit generic)
+  records = choose_records(edit generic)
   lift_from_recursive_aliases(edit generic)
-  wrap_recursive_aliases(edit generic)
+  wrap_recursive_aliases(edit generic, records)
 
   generic = lift_shapes(generic, target)
   written_out = write_out_aliases(edit generic, target)

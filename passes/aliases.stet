@@ -3,23 +3,16 @@
 import graph { Graph }
 import ../refusal { Refusal }
 import ../target { Target }
-import ./graphs { alias_graph, finishing_order, finishing_positions, mention_graph }
+import ./graphs { alias_graph, finishing_order, mention_graph }
 import ./parameters { Parameter, reached_parameters }
 import ./terms { Declaration, Shape, Term }
 
-// Turns an alias on each cycle of aliases into a record of one field.
-pub fn wrap_recursive_aliases(edit declarations: List<Declaration>) fails Refusal {
+// Turns the aliases that have these ids into records of one field.
+pub fn wrap_recursive_aliases(edit declarations: List<Declaration>, ids: Set<Int>) fails Refusal {
   check_aliases_have_meaning(declarations)
-  mentions = alias_graph(declarations)
-  positions = finishing_positions(mentions)
-  for id in 0..declarations.size {
-    for mentioned in mentions.successors(id) {
-      edit declaration = declarations[mentioned]
-      if positions[mentioned] >= positions[id] and declaration.is_alias() {
-        wrapper = Shape { kind: :record, members: ["value"] }
-        declaration.body = Term { head: :shape(wrapper), parts: [declaration.body] }
-      }
-    }
+  for id in ids {
+    wrapper = Shape { kind: :record, members: ["value"] }
+    declarations[id].body = Term { head: :shape(wrapper), parts: [declarations[id].body] }
   }
 }
 

@@ -29,11 +29,19 @@ fn main() {
 
   alias_chain =
     List.filled_by(count, n => alias("R{n}", if n + 1 < count { next(n) } else { int64 }))
+
+  // Each of these only turns out to ignore its argument once the next one does.
+  ignoring_chain = List.filled_by(count, n => {
+    own = named("R{n}", [parameter("T")])
+    alias("R{n}", if n + 1 < count { next(n, [own]) } else { int64 }, ["T"])
+  })
+
   wide = record("Wide", List.filled_by(count, n => field("f{n}", list(:record([])))))
 
   check("a ring", ring, pointers: 1)
   check("a generic ring", generic_ring + [alias("Start", named("R0", [int64]))], pointers: 1)
   check("a chain of aliases", alias_chain + [cell, alias("Start", named("Cell", [named("R0")]))])
+  check("a chain of ignored arguments", ignoring_chain + [alias("Start", named("R0", [int64]))])
   check("a wide record", [wide])
 }
 

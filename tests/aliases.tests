@@ -54,7 +54,7 @@ test "an alias of itself is refused, even by way of one that is just its paramet
     reason: :alias_of_itself,
   }
 
-  expect emitted([first, alias("A", named("First", [int64, named("A")]))]) == ["A = (value: int64)"]
+  expect emitted([first, alias("A", named("First", [int64, named("A")]))]) == ["A = int64"]
 }
 
 test "a target without aliases has them written out" {

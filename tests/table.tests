@@ -225,10 +225,26 @@ fn Namer.in_type(edit self, tree: Tree, place: Str, edit seen: Int, parameters: 
   name = "{place}#{seen}"
   body = @in_members(tree, name, parameters)
   if not @labels.has(name) { return body }
-  written_out = Side { lines: @aliases, sources: Map() }.meaning(body)
-  mentioned = parameters.filter(label => written_out.subtrees().has(Tree { label }))
+  mentioned = parameters.filter(label => @is_left_in(body, label))
   @lines.push(Line { name, parameters: mentioned, body })
   Tree { label: name, parts: mentioned.map(label => Tree { label }) }
+}
+
+// An alias may be met again inside itself, until it's known that this is in an ignored argument.
+fn Namer.is_left_in(self, tree: Tree, parameter: Str, entered: [Text] = []) -> Bool {
+  line = @aliases.first_where(each => each.name == tree.label and not entered.has(each.name))
+    else return tree.label == parameter
+      or tree.parts.any(part => @is_left_in(part, parameter, entered))
+
+  body = line.body else panic("it's defined")
+  for at, part in tree.parts {
+    if @is_left_in(part, parameter, entered)
+        and @is_left_in(body, line.parameters[at], entered + [line.name]) {
+      return true
+    }
+  }
+
+  false
 }
 
 fn is_shape(line: Line) -> Bool { line.body is some(body) and body.is_shape() }
