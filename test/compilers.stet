@@ -1,4 +1,5 @@
-// Has real compilers judge the declarations for many random models, and for awkward names.
+// Has real compilers judge the declarations for many random models, for awkward names, and for
+// the names of macros.
 
 import exec
 import io
@@ -41,17 +42,38 @@ fn main() {
     "go version",
     "go build tmp/compilers/models.go",
   )
+
+  // The latest standards have the most macros.
+  compile_macro_names(
+    languages.c(),
+    "tmp/compilers/macros.h",
+    "gcc --version",
+    "gcc -std=gnu2x -dM -E tmp/compilers/macros.h",
+    "gcc -std=gnu2x -fsyntax-only tmp/compilers/macros.h",
+  )
+  compile_macro_names(
+    languages.cpp(),
+    "tmp/compilers/macros.hpp",
+    "g++ --version",
+    "g++ -std=gnu++2b -dM -E tmp/compilers/macros.hpp",
+    "g++ -std=gnu++2b -fsyntax-only tmp/compilers/macros.hpp",
+  )
 }
 
-fn compile(language: Target, file: Path, probe: exec.Command, compiler: exec.Command) {
+fn has_compiler(probe: exec.Command, file: Path) -> Bool {
   _ = exec.output(probe) catch problem {
     if Env.get("SKIP_FILE") is some(skip_file) {
       io.save("{skip_file}", "{file} wasn't compiled: {problem}")
     }
 
-    return
+    return false
   }
 
+  true
+}
+
+fn compile(language: Target, file: Path, probe: exec.Command, compiler: exec.Command) {
+  if not has_compiler(probe, file) { return }
   var definitions = awkward_names()
   for seed in 0..model_count {
     candidate = random_model(seed, prefix: "M{seed}_")
@@ -64,6 +86,33 @@ fn compile(language: Target, file: Path, probe: exec.Command, compiler: exec.Com
   }
 
   io.save(file, render(definitions, language).text)
+  check_compiles(compiler, file)
+}
+
+// Uses each macro that the text's includes define as the name of a type, a field and a case.
+fn compile_macro_names(
+  language: Target,
+  file: Path,
+  probe: exec.Command,
+  list_macros: exec.Command,
+  compiler: exec.Command,
+) {
+  if not has_compiler(probe, file) { return }
+  io.save(file, render([], language).text)
+  var definitions = List<Definition>()
+  for line in exec.output(list_macros).lines() {
+    name = line.trim_prefix("#define ").split_in(ascii_set(" (")).first() else continue
+    definitions += [
+      record(name, [field(name, copy int32)]),
+      variant("In_{name}", [case(name, named(name))]),
+    ]
+  }
+
+  io.save(file, render(definitions, language).text)
+  check_compiles(compiler, file)
+}
+
+fn check_compiles(compiler: exec.Command, file: Path) {
   run = exec.run(compiler, timeout: 5m)
   if run.code() != 0 {
     Console.print(run.error.utf8_lossy().first_bytes(3000))
