@@ -4,8 +4,8 @@
 - **May an ignored argument still decide which alias of a real cycle becomes the record?** Taken as
   yes, since such a model has no fault and so keeps its text. With `A = list<B>` and `B = list<A>`,
   an earlier `Key = Id<B>` makes it B, where `Key = int64` makes it A.
-- **Which macros does C++ reserve?** Only a few, so a type named `ENOENT` doesn't compile until it's
-  added to `type_naming`.
+- **Is `NZERO` reserved in C++?** Taken as yes. It compiles as C++17, but it's a macro from C++20 on,
+  and the header is for "C++17 or later".
 
 ## Rules that must always hold
 1. No emitted type contains itself by value.

@@ -106,6 +106,9 @@ NOTES.md has the rules for names and aliases.
 ## Limits
 - The C++ is what g++ accepts. A recursive type may be in a `std::map` while it's incomplete, which
   the standard doesn't promise to allow.
+- The macros that C and C++ reserve are a fixed list. It covers what the text's own includes define
+  with gcc 12 and glibc, in the casings that these targets come with. For another library, header or
+  casing, add to `type_naming.reserved`.
 
 ## What's proved
 These hold for every model and target, whenever `render` returns. They're proved of the table, and
@@ -150,7 +153,8 @@ Apart from that:
 - All targets agree on which models grow, and on which aliases become records.
 - No type or parameter takes a name that a builtin is spelled with.
 - gcc, g++, rustc and go compile the output for hundreds of random models, and for awkward names.
-  TypeScript's is only compared with examples.
+  gcc and g++ also compile it with each macro of its includes as a name. TypeScript's is only compared
+  with examples.
 - Models of 50,000 types are rendered. Each takes under a second, and the test fails at 20.
   Specializations and their names are all written out, so a model that doubles either at each of
   many levels takes time and memory to match.

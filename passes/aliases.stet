@@ -11,8 +11,9 @@ import ./terms { Declaration, Shape, Term }
 pub fn wrap_recursive_aliases(edit declarations: List<Declaration>, ids: Set<Int>) fails Refusal {
   check_aliases_have_meaning(declarations)
   for id in ids {
+    edit declaration = declarations[id]
     wrapper = Shape { kind: :record, members: ["value"] }
-    declarations[id].body = Term { head: :shape(wrapper), parts: [declarations[id].body] }
+    declaration.body = Term { head: :shape(wrapper), parts: [declaration.body] }
   }
 }
 

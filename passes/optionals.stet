@@ -73,12 +73,13 @@ fn Optionals.add_exposed(self, edit exposed: Set<Parameter>, id: Int, term: Term
 }
 
 pub fn Optionals.wrap_nested(self, edit term: Term) {
-  for at in 0..term.parts.size {
-    @wrap_nested(edit term.parts[at])
-    if @is_optional(term.parts[at].head) and @exposes(term.head, at, @exposed) {
-      wrapper = Native { name: "optional wrapper", pattern: @wrapper, storage: :by_value }
-      inner = replace(edit term.parts[at], Term { head: :native(wrapper) })
-      term.parts[at].parts.push(inner)
+  for at, edit part in term.parts {
+    // allow(may-not-terminate): each call is on a part of the term.
+    @wrap_nested(edit part)
+    if @is_optional(part.head) and @exposes(term.head, at, @exposed) {
+      wrapper = Native { name: "optional wrapper", pattern: copy @wrapper, storage: :by_value }
+      inner = replace(edit part, Term { head: :native(wrapper) })
+      part.parts.push(inner)
     }
   }
 }

@@ -17,16 +17,18 @@ pub fn mark_places(edit declarations: List<Declaration>) {
 }
 
 fn mark_members(edit parts: [Term], members: [Text], owner: Origin) {
-  for at, member in members {
+  for at, edit part in parts {
     var shapes_seen = 0
-    mark(edit parts[at], owner, member, edit shapes_seen)
+
+    // allow(may-not-terminate): each call is on a part of the term.
+    mark(edit part, owner, members[at], edit shapes_seen)
   }
 }
 
 fn mark(edit term: Term, owner: Origin, member: Str, edit shapes_seen: Int) {
   if edit term.head is :shape(shape) {
     shapes_seen += 1
-    place = Origin.inline(owner, member, shapes_seen)
+    place = Origin.inline(copy owner, member, shapes_seen)
     mark_members(edit term.parts, shape.members, place)
     shape.place = Frozen.of(place)
   } else {

@@ -65,33 +65,36 @@ fn drop_ignored_arguments(
 ) {
   mentions = alias_graph(declarations)
   order = finishing_order(mentions).map(id => u32(id))
-  mentions.reversed()
-    .iterate_to_fixed_point(order, declarations.map(each => each.is_alias()), id => {
-      before = (ignored.size, cycles[id])
-      edit alias = declarations[id]
-      drop_arguments(edit alias.body, ignored)
+  is_alias = declarations.map(each => each.is_alias())
 
-      // Otherwise a chain of aliases that only seem to be recursive would take a round for each.
-      if outside_shapes(alias.body).all(other => cycles[other] != cycles[id]) { cycles[id] = none }
+  // allow(slow-guard): it's one pass over the order, which the search visits anyway.
+  mentions.reversed().iterate_to_fixed_point(order, is_alias, id => {
+    before = (ignored.size, cycles[id])
+    edit alias = declarations[id]
+    drop_arguments(edit alias.body, ignored)
 
-      // A builtin may be an alias in only some targets, and they have to agree on the records.
-      if alias.origin is :definition(_) and (cycles[id] is none or not records.has(id)) {
-        mentioned = Set.of(alias.body.parameters())
-        for position in 0..alias.parameters.size {
-          if not mentioned.has(position) { ignored.put(Parameter { declaration: id, position }) }
-        }
+    // Otherwise a chain of aliases that only seem to be recursive would take a round for each.
+    if outside_shapes(alias.body).all(other => cycles[other] != cycles[id]) { cycles[id] = none }
+
+    // A builtin may be an alias in only some targets, and they have to agree on the records.
+    if alias.origin is :definition(_) and (cycles[id] is none or not records.has(id)) {
+      mentioned = Set.of(alias.body.parameters())
+      for position in 0..alias.parameters.size {
+        if not mentioned.has(position) { ignored.put(Parameter { declaration: id, position }) }
       }
+    }
 
-      (ignored.size, cycles[id]) != before
-    })
+    (ignored.size, cycles[id]) != before
+  })
 }
 
 fn drop_arguments(edit term: Term, ignored: Set<Parameter>) {
-  for position in 0..term.parts.size {
+  for position, edit part in term.parts {
     if term.head is :declared(declaration) and ignored.has(Parameter { declaration, position }) {
-      term.parts[position] = Term { head: :nothing }
+      part = Term { head: :nothing }
     } else {
-      drop_arguments(edit term.parts[position], ignored)
+      // allow(may-not-terminate): each call is on a part of the term.
+      drop_arguments(edit part, ignored)
     }
   }
 }
