@@ -1,6 +1,10 @@
 # Notes
 
 ## Open questions
+- **Does a recursive alias's shape lose a parameter that it only gives to `Id`, even if nothing
+  would grow?** Taken as yes, since there too an ignored argument changes a type. With
+  `Id<T> = int64`, `R<T> = list<(id: Id<T>, next: R<int64>)>` gets what it would with `int64`:
+  `RItem` has no parameter, and `R` is written out.
 - **May an ignored argument still decide which alias of a real cycle becomes the record?** Taken as
   yes, since such a model has no fault and so keeps its text. With `A = list<B>` and `B = list<A>`,
   an earlier `Key = Id<B>` makes it B, where `Key = int64` makes it A.

@@ -68,6 +68,12 @@ test "an ignored argument doesn't make a recursive alias's shape grow" {
   expect render(keyed_by(id_of(t)), target).text == render(keyed_by(int64), target).text
 }
 
+test "nor does it give that shape a parameter, even where nothing would grow" {
+  item = Type.record([field("id", id_of(t)), field("next", named("R", [int64]))])
+  model = [id, alias("R", list(item), ["T"]), record("U", [field("r", named("R", [string]))])]
+  expect emitted(model) == ["RItem = (id: int64, next: list<RItem>)", "U = (r: list<RItem>)"]
+}
+
 test "a record keeps an argument that it ignores, and so does an alias that becomes one" {
   tag = each(record("Tag", [], ["T"]), alias("Tag", list(named("Tag", [int64])), ["T"]))
   expect emitted([tag, alias("A", named("Tag", [named("A")]))]).has("A = (value: Tag<A>)")
