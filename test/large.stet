@@ -11,6 +11,7 @@ const count = 50_000
 const time_limit = 20s
 
 data TooSlow { what: Text }
+data NotWrapped {}
 data WrongCount { what: Text, pointers: Int }
 
 fn main() {
@@ -43,6 +44,27 @@ fn main() {
   check("a chain of aliases", alias_chain + [cell, alias("Start", named("Cell", [named("R0")]))])
   check("a chain of ignored arguments", ignoring_chain + [alias("Start", named("R0", [int64]))])
   check("a wide record", [wide])
+  check_wrapping()
+}
+
+// Only the last of these puts its parameter in an optional, and the wrapper goes before the first.
+fn check_wrapping() {
+  t = parameter("T")
+  chain = List.filled_by(count, n => {
+    record(
+      "R{n}",
+      [field("next", if n + 1 < count { next(n, [copy t]) } else { optional(t) })],
+      ["T"],
+    )
+  })
+
+  started = Clock.monotonic()
+  rendering =
+    render(chain + [alias("Start", named("R0", [optional(int64)]))], languages.typescript())
+  taken = Clock.monotonic() - started
+  Console.print("a chain with a wrapper: {rendering.table.size} declarations in {taken}")
+  if taken > time_limit { fail TooSlow { what: "a chain with a wrapper" } }
+  if not rendering.text.contains(`Start = R0<{ value: bigint | null }>;`) { fail NotWrapped {} }
 }
 
 fn next(n: Int, arguments: [Type] = []) -> Type { named("R{(n + 1) % count}", arguments) }
