@@ -8,8 +8,8 @@
 - **May an ignored argument still decide which alias of a real cycle becomes the record?** Taken as
   yes, since such a model has no fault and so keeps its text. With `A = list<B>` and `B = list<A>`,
   an earlier `Key = Id<B>` makes it B, where `Key = int64` makes it A.
-- **Is `NZERO` reserved in C++?** Taken as yes. It compiles as C++17, but it's a macro from C++20 on,
-  and the header is for "C++17 or later".
+- **Is `NZERO` reserved in C++?** Taken as yes. It compiles as C++17, but it's a macro from C++20
+  on, and the header is for "C++17 or later".
 
 ## Rules that must always hold
 1. No emitted type contains itself by value.
@@ -49,8 +49,8 @@
   of them do depends on the model and its order, and never on the target. Aliases that only name
   each other are refused, and so is `A = Same<A>`, where `Same<T> = T`.
 - An argument that an alias ignores doesn't lead back. Records and variants keep their arguments,
-  and so does an alias that becomes a record. For this, so does a builtin that a target defines as
-  an alias, since all targets have to agree.
+  and so does an alias that becomes a record. In an alias's body, so does a builtin that a target
+  defines as an alias, since all targets have to agree.
 - Which aliases become records can decide whether a forward declaration is needed. So a target that
   lacks one may refuse a cycle of aliases in one order of the definitions, and accept it in another.
 - An alias that is just its parameter, or ignores one, is written out in every target. An alias

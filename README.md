@@ -153,8 +153,8 @@ Apart from that:
 - All targets agree on which models grow, and on which aliases become records.
 - No type or parameter takes a name that a builtin is spelled with.
 - gcc, g++, rustc and go compile the output for hundreds of random models, and for awkward names.
-  gcc and g++ also compile it with each macro of its includes as a name. TypeScript's is only compared
-  with examples.
+  gcc and g++ also compile it with each macro of its includes as a name. TypeScript's is only
+  compared with examples.
 - Models of 50,000 types are rendered. Each takes under a second, and the test fails at 20.
   Specializations and their names are all written out, so a model that doubles either at each of
   many levels takes time and memory to match.
