@@ -1,15 +1,15 @@
 # Notes
 
 ## Open questions
-- **Does a recursive alias's shape lose a parameter that it only gives to `Id`, even if nothing
-  would grow?** Taken as yes, since there too an ignored argument changes a type. With
-  `Id<T> = int64`, `R<T> = list<(id: Id<T>, next: R<int64>)>` gets what it would with `int64`:
-  `RItem` has no parameter, and `R` is written out.
-- **May an ignored argument still decide which alias of a real cycle becomes the record?** Taken as
-  yes, since such a model has no fault and so keeps its text. With `A = list<B>` and `B = list<A>`,
-  an earlier `Key = Id<B>` makes it B, where `Key = int64` makes it A.
-- **Is `NZERO` reserved in C++?** Taken as yes. It compiles as C++17, but it's a macro from C++20
-  on, and the header is for "C++17 or later".
+- **Does `builtins` still come first if a target's builtin mentions one of the model's types?**
+  Taken as no, since its file would then import a later one. It comes as soon as its dependencies
+  have, and may be on a cycle like any module. None of the five languages has such a builtin.
+- **Does a module with no file take a name?** Taken as no, as with a type that isn't emitted. So if
+  your `builtins` only has a generic type, C's generated header is still `builtins.h`.
+- **Are names reserved that only fail in some builds?** Taken as yes. C reserves `stdint`, `stddef`,
+  `stdbool` and `features`, which fail with the folder on the include path. Go reserves `vendor`,
+  which fails at the top of a Go module that has requirements. Go's `internal` compiles, so it
+  stays, though only code under the root can import it.
 
 ## Rules that must always hold
 1. No emitted type contains itself by value.
@@ -22,6 +22,13 @@
 6. No two types get the same name, nor two members of one type, and none gets a reserved word.
    No type or parameter hides a builtin.
 7. The table leads from a model type to the declaration that was emitted for it.
+8. Together the files declare exactly what the one text does, each type once, with the same names
+   and pointers.
+9. Every name that a file uses is its own, a builtin, or imported from the file that declares it.
+   Where the target forbids cycles, a file imports only earlier files.
+10. Each C or C++ header compiles by itself, and all compile together in any order.
+11. No two files get the same path. A module's name that's written before a type neither hides a
+    type, parameter or builtin, nor is hidden by one.
 
 ## Other rules
 - A name has ASCII letters, digits and underscores, with a letter first after any underscores. A
@@ -32,7 +39,8 @@
   `time.Time`.
 - An inline shape is known by its place, so two that look alike get two declarations. One in an alias
   is named as its item, as in `RowsItem`. It takes only the parameters that it mentions, and not
-  those that it only gives to an alias that ignores them.
+  those that it only gives to an alias that ignores them. That goes for a recursive alias's shape
+  too, even if nothing would grow.
 - A nested shape has no row in the table. A shape in an alias keeps its place there, even where the
   alias is written out. An alias's own place has members only if its row does.
 - A target that can nest shapes still has one named if it may be a specialization's argument, or is
@@ -51,6 +59,7 @@
 - An argument that an alias ignores doesn't lead back. Records and variants keep their arguments,
   and so does an alias that becomes a record. In an alias's body, so does a builtin that a target
   defines as an alias, since all targets have to agree.
+- An ignored argument may still decide which alias of a real cycle becomes the record.
 - Which aliases become records can decide whether a forward declaration is needed. So a target that
   lacks one may refuse a cycle of aliases in one order of the definitions, and accept it in another.
 - An alias that is just its parameter, or ignores one, is written out in every target. An alias
@@ -64,3 +73,28 @@
   that it defines as a record or a variant nests by itself, and gets no wrapper.
 - Rust gets a `PhantomData` member for an unused parameter, and C gets a `char` in an empty struct.
 - The C++ need only be what g++ accepts, which includes an incomplete type in a `std::map`.
+- C++ reserves `NZERO`, which is a macro from C++20 on.
+
+### Modules
+- A definition that names no module is in `types`. Type names are unique across the model. One text
+  ignores modules, even those with invalid names.
+- A module depends on each other module whose definitions its own mention, even an alias that's
+  written out or a generic type that isn't emitted. An argument that an alias ignores doesn't count.
+- Of the modules whose dependencies have all come, the one with the earliest definition comes next.
+  If the target allows cycles, a cycle's modules come together, by their earliest definitions.
+- Otherwise a cycle is refused. Each module in the refusal depends on the next, and the last on the
+  first. Its definition is in the first, and mentions the second.
+- A named inline shape goes with its owner. A specialization goes in whichever comes last, of its
+  generic type's module and those of the types in its arguments, with aliases written out.
+- A builtin that the target defines is in the generated module `builtins`, which comes first,
+  whatever module its definition names. A module with nothing to declare has no file.
+- A file has its preamble, its imports, and then its declarations in the order of the one text. It
+  imports just the modules and names that it writes, with modules in the files' order and names in
+  ASCII order.
+- An import counts as defining its names. So a target that reads in order and allows cycles of
+  modules is taken at its word that its imports can do that.
+- Modules are named by the rules for types. Of two that meet, the one whose first definition is
+  later gets the number, and the generated `builtins` is last of all. A module that meets a type, a
+  parameter or a builtin gets a number too, if the target writes it before types. A name whose path
+  would be the index file's counts as reserved.
+- An index file, such as Rust's `mod.rs`, is written even if there are no others.
