@@ -4,19 +4,7 @@ pub module
 
 import ./links
 import ./model { Definition, Type }
-import ./passes/aliases {
-  Expansions, bypass_aliases_on_cycles, wrap_recursive_aliases, write_out_aliases,
-}
-import ./passes/indirection { break_cycles }
-import ./passes/instances { Instances }
-import ./passes/lift { lift_from_recursive_aliases, lift_shapes }
-import ./passes/optionals { Optionals }
-import ./passes/ordering { arrange }
-import ./passes/places { mark_places, shapes_by_place }
-import ./passes/printer { Printer }
-import ./passes/recursion { choose_records }
-import ./passes/resolve { Scope, resolve }
-import ./passes/terms { Shape }
+import ./passes/pipeline { Lookups, plan, prepare }
 import ./refusal
 import ./target { Target }
 
@@ -30,12 +18,7 @@ pub type Rendering {
   pub readonly text: Text,
   // There's a row for each declaration, in the order of the text.
   pub readonly table: List<Link>,
-  scope: Scope,
-  written_out: Expansions,
-  instances: Instances,
-  optionals: Optionals?,
-  shapes: Map<Origin, Shape>,
-  printer: Printer,
+  lookups: Lookups,
 }
 
 pub fn render(model: [Definition], target: Target) -> Rendering fails Refusal {
@@ -47,32 +30,11 @@ pub fn render(model: [Definition], target: Target) -> Rendering fails Refusal {
     }
   }
 
-  (scope, resolved) = resolve(model, target.builtins)
-  var generic = resolved
-  mark_places(edit generic)
-  records = choose_records(edit generic)
-  lift_from_recursive_aliases(edit generic)
-  wrap_recursive_aliases(edit generic, records)
-
-  generic = lift_shapes(generic, target)
-  written_out = write_out_aliases(edit generic, target)
-
-  instances = Instances.find(generic, written_out, target)
-  var emitted = instances.declare_all()
-  optionals = Optionals.of(emitted, target)
-  if optionals is some(found) {
-    for edit declaration in emitted { found.wrap_nested(edit declaration.body) }
-  }
-
-  if not target.recurses_through_aliases { bypass_aliases_on_cycles(edit emitted) }
-  break_cycles(edit emitted, target)
-  steps = arrange(emitted, target)
-
-  printer = Printer.new(emitted, target)
-  text = printer.text(steps, emitted)
-  table = printer.table(steps, emitted)
-  shapes = shapes_by_place(emitted)
-  Rendering { text, table, scope, written_out, instances, optionals, shapes, printer }
+  (scope, generic) = prepare(model, target)
+  (emitted, steps, lookups) = plan(scope, generic, target)
+  text = lookups.printer.text(steps, emitted)
+  table = lookups.printer.table(steps, emitted)
+  Rendering { text, table, lookups }
 }
 
 // How code that uses the declarations writes a model type, as in "Vec<Page<User>>" or
@@ -80,15 +42,9 @@ pub fn render(model: [Definition], target: Target) -> Rendering fails Refusal {
 // specialization that the model never uses. An inline shape is known by its place and not by its
 // members, so look for one in the table.
 pub fn Rendering.spelling_of(self, written: Type) -> Text? {
-  term = @scope.term_of(written, parameters: []) catch _ { return none }
-  if term.has_shape() { return none }
-  var emitted = try @instances.express(@written_out.expand(term))
-  if @optionals is some(optionals) { optionals.wrap_nested(edit emitted) }
-  @printer.spell(emitted, parameters: [])
+  @lookups.printer.spell(try @lookups.emitted_term(written), parameters: [])
 }
 
 // The emitted name of each field or case, by its name in the model, for the record or variant at
 // this place, whether it's named or nested. Returns none if the text has no shape from there.
-pub fn Rendering.members_of(self, place: Origin) -> Map<Text, Text>? {
-  @printer.members(try @shapes.get(place))
-}
+pub fn Rendering.members_of(self, place: Origin) -> Map<Text, Text>? { @lookups.members_of(place) }

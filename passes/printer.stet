@@ -6,10 +6,7 @@ import ./identifiers
 import ./ordering { Step }
 import ./parameters { Parameter, used_parameters }
 import ./pattern
-import ./rules {
-  declares_before_use, defines_before_holding, defines_each_once, forwards_are_allowed, is_defined,
-  sizes_are_finite,
-}
+import ./rules { can_be_written, defines_each_once, is_defined }
 import ./terms { Declaration, Shape, Term }
 
 // A name's position in `names` is its declaration's id.
@@ -55,14 +52,8 @@ fn base_name(origin: Origin) -> Text {
 }
 
 pub fn Printer.text(self, steps: [Step], declarations: [Declaration]) -> Text {
-  // These are here so that the rules hold of what's written, whatever passes come before.
-  proved require sizes_are_finite(declarations, @target)
-  proved require defines_each_once(steps, declarations.size)
-  proved require forwards_are_allowed(steps, declarations, @target)
-  proved require if @target.visibility != :everywhere {
-    declares_before_use(steps, declarations, @target.visibility == :from_its_start)
-      and defines_before_holding(steps, declarations, @target)
-  }
+  // This is here so that the rules hold of what's written, whatever passes come before.
+  proved require can_be_written(steps, declarations, @target)
 
   var blocks = List<Text>(), forward_declared = Set<Int>()
   if not @target.preamble.is_empty() { blocks.push(@target.preamble) }

@@ -5,6 +5,16 @@ import ../target { Target }
 import ./ordering { Step }
 import ./terms { Declaration, Term }
 
+// All that has to hold of the declarations that go to the printer, and of their order.
+pub spec fn can_be_written(steps: [Step], declarations: [Declaration], target: Target) -> Bool {
+  sizes_are_finite(declarations, target)
+    and defines_each_once(steps, declarations.size)
+    and forwards_are_allowed(steps, declarations, target)
+    and (target.visibility == :everywhere
+      or (declares_before_use(steps, declarations, target.visibility == :from_its_start)
+        and defines_before_holding(steps, declarations, target)))
+}
+
 // No type contains itself by value, whether directly, through others or as an argument.
 pub spec fn sizes_are_finite(declarations: [Declaration], target: Target) -> Bool {
   every id, declaration in declarations {
