@@ -13,6 +13,14 @@ pub type Origin =
   // shapes, from 1. The shapes in an alias count as being in a member named "item".
   | inline(Origin, Text, Int)
 
+// A module is known by its name in the model. The generated one has none there.
+pub type Module = named(Text) | builtins
+
+// The name that a module is emitted with, unless that has to change.
+pub fn Module.wanted_name(self) -> Text {
+  if self is :named(name) { name } else { "builtins" }
+}
+
 pub Source is Shown {
   fn text(self) -> Text {
     arguments = @arguments.map(argument => argument.text()).join(", ")

@@ -2,8 +2,9 @@
 
 pub module
 
-// A definition whose body is neither a record nor a variant is an alias.
-pub data Definition { name: Text, parameters: List<Text> = [], body: Type }
+// A definition whose body is neither a record nor a variant is an alias. Its module only matters
+// when the model is rendered as files.
+pub data Definition { name: Text, parameters: List<Text> = [], body: Type, module: Text = "types" }
 
 pub type Type =
   | builtin(Text, List<Type>)  // A type that each target provides, and its arguments.
@@ -25,6 +26,10 @@ pub fn variant(name: Str, cases: [Case], parameters: [Text] = []) -> Definition 
 
 pub fn alias(name: Str, take body: Type, parameters: [Text] = []) -> Definition {
   Definition { name, parameters, body }
+}
+
+pub fn in_module(module: Str, definitions: [Definition]) -> List<Definition> {
+  definitions.map(definition => Definition { ..definition, module })
 }
 
 pub fn field(name: Str, take holds: Type) -> Field { Field { name, holds } }

@@ -13,6 +13,9 @@ pub type Reason =
   | grows_endlessly
   | needs_pointer
   | needs_forward_declaration
+  // Each module depends on the next, and the last on the first. The definition makes the first
+  // link.
+  | module_cycle(List<Text>)
 
 pub Refusal is Shown {
   fn text(self) -> Text {
@@ -28,6 +31,7 @@ pub Refusal is Shown {
       :grows_endlessly => "the type uses itself with ever larger arguments"
       :needs_pointer => "the type would contain itself, and the target has no pointers"
       :needs_forward_declaration => "the type needs a forward declaration, and the target has none"
+      :module_cycle(modules) => "the modules {modules.join(", ")} depend on each other in a cycle"
     }
 
     "in {@definition}: {explanation}"

@@ -121,7 +121,7 @@ fn check_names(names: [Text]) fails Reason {
 
 // Names go into source text, so anything else could break it or add code to it. A change of case
 // drops leading underscores, so a letter has to follow those.
-fn is_valid_name(name: Str) -> Bool {
+pub fn is_valid_name(name: Str) -> Bool {
   name.bytes.first_where(c => c != '_') is some(first)
     and first.is_letter()
     and name.bytes.all(c => c.is_letter() or c.is_digit() or c == '_')
