@@ -21,6 +21,11 @@ pub fn Module.wanted_name(self) -> Text {
   if self is :named(name) { name } else { "builtins" }
 }
 
+pub data File { module: Module, path: Text, text: Text }
+
+// A module that's needed, with its emitted name, and the sorted names of the types that are used.
+pub data Import { module: Module, name: Text, path: Text, types: List<Text> }
+
 pub Source is Shown {
   fn text(self) -> Text {
     arguments = @arguments.map(argument => argument.text()).join(", ")

@@ -1,4 +1,4 @@
-// Says why a model can't be rendered, and in which of its definitions.
+// Says why a model can't be rendered, and in which of its definitions, if it's about one.
 pub data Refusal { definition: Text, reason: Reason }
 
 pub type Reason =
@@ -16,6 +16,7 @@ pub type Reason =
   // Each module depends on the next, and the last on the first. The definition makes the first
   // link.
   | module_cycle(List<Text>)
+  | needs_modules
 
 pub Refusal is Shown {
   fn text(self) -> Text {
@@ -32,6 +33,7 @@ pub Refusal is Shown {
       :needs_pointer => "the type would contain itself, and the target has no pointers"
       :needs_forward_declaration => "the type needs a forward declaration, and the target has none"
       :module_cycle(modules) => "the modules {modules.join(", ")} depend on each other in a cycle"
+      :needs_modules => return "files need modules, and the target doesn't describe them"
     }
 
     "in {@definition}: {explanation}"

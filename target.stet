@@ -2,8 +2,11 @@
 
 pub module
 
+import ./links
 import ./model { Definition }
 import ./passes/pattern
+
+pub type Module = links.Module
 
 // A type that holds another by value has to know its size. One that holds it indirectly, as a
 // pointer or a growable list does, only has to know its name.
@@ -31,10 +34,26 @@ pub data Target {
   // This goes around an optional that another holds directly, for a language where the two would
   // otherwise share one empty value. It's taken to hold the optional by value.
   optional_wrapper: Wrapper? = none,
+  // Without this, a model can only be rendered as one text.
+  modules: Modules? = none,
 }
 
 // A pattern in which $1 stands for the type that's wrapped, as in "Some<$1>".
 pub type Wrapper = Text where pattern.arity(it) == 1
+
+// How a target writes a model as a file for each module.
+pub data Modules {
+  path: PathPattern,
+  write_import: fn(Import) -> Text,
+  // Whether modules may depend on each other in a cycle.
+  allows_cycles: Bool = false,
+  naming: Naming = Naming {},
+}
+
+// A pattern in which $1 stands for a module's name, as in "$1.h". So no two names get one path.
+pub type PathPattern = Text where pattern.arity(it) == 1
+
+pub type Import = links.Import
 
 // Where a definition's name can be used without a forward declaration.
 pub type Visibility = everywhere | from_its_start | after_its_end

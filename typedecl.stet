@@ -4,6 +4,8 @@ pub module
 
 import ./links
 import ./model { Definition, Type }
+import ./passes/files { Placement }
+import ./passes/modules { ModuleOrder }
 import ./passes/pipeline { Lookups, plan, prepare }
 import ./refusal
 import ./target { Target }
@@ -11,6 +13,8 @@ import ./target { Target }
 pub type Link = links.Link
 pub type Source = links.Source
 pub type Origin = links.Origin
+pub type Module = links.Module
+pub type File = links.File
 pub type Refusal = refusal.Refusal
 pub type Reason = refusal.Reason
 
@@ -48,3 +52,22 @@ pub fn Rendering.spelling_of(self, written: Type) -> Text? {
 // The emitted name of each field or case, by its name in the model, for the record or variant at
 // this place, whether it's named or nested. Returns none if the text has no shape from there.
 pub fn Rendering.members_of(self, place: Origin) -> Map<Text, Text>? { @lookups.members_of(place) }
+
+pub type FileRendering {
+  // Each comes after those that it imports, as far as cycles allow.
+  pub readonly files: List<File>,
+  // This is the table that `render` gives, in the same order.
+  pub readonly table: List<Link>,
+}
+
+// Renders the same declarations as `render` does, in a file for each module that has any.
+pub fn render_files(model: [Definition], target: Target) -> FileRendering fails Refusal {
+  syntax = target.modules else fail Refusal { definition: "", reason: :needs_modules }
+  (scope, generic) = prepare(model, target)
+  modules = ModuleOrder.of(model, generic, syntax.allows_cycles)
+  (emitted, steps, lookups) = plan(scope, generic, target)
+  placement = Placement.of(emitted, modules, syntax)
+  files = placement.files(steps, emitted, lookups.printer)
+  table = lookups.printer.table(steps, emitted)
+  FileRendering { files, table }
+}

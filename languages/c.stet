@@ -1,7 +1,9 @@
 // A record is a struct, and a variant is a struct of a tag and a union.
 
 import ../model { Definition, Field, Type, boolean, builtin, field, parameter, record, string }
-import ../target { Builtin, Form, Heading, Target, WrittenCase, WrittenField, naming, scalar }
+import ../target {
+  Builtin, Form, Heading, Import, Modules, Target, WrittenCase, WrittenField, naming, scalar,
+}
 import ./layout { block }
 
 // These have the keywords, and the macros that compilers and the usual headers define.
@@ -12,6 +14,10 @@ pub const reserved_members = """
   signed sizeof static static_assert stderr stdin stdout struct switch thread_local true typedef
   typeof typeof_unqual union unix unsigned void volatile while
   """
+
+// With its folder on the include path, a header would take the place of one that the preamble
+// needs.
+const system_headers = "features stdbool stddef stdint"
 
 const preamble = """
   #pragma once
@@ -48,6 +54,11 @@ pub fn describe() -> Target {
     pointer,
     visibility: :after_its_end,
     type_naming: naming(:pascal, reserved_types),
+    modules: Modules {
+      path: "$1.h",
+      write_import: include,
+      naming: naming(:snake, system_headers),
+    },
   }
 }
 
@@ -81,3 +92,5 @@ fn forward(heading: Heading) -> Text { declare_alias(heading, "struct {heading.n
 fn declare_alias(heading: Heading, body: Str) -> Text { "typedef {body} {heading.name};" }
 
 fn pointer(pointee: Str) -> Text { "{pointee}*" }
+
+pub fn include(needed: Import) -> Text { "#include \"{needed.path}\"" }

@@ -1,7 +1,7 @@
 // A record is a struct. A variant is a struct around a std::variant, with an enum that names its
 // indexes, since two cases may hold the same type.
 
-import ../target { Form, Heading, Target, WrittenCase, WrittenField, naming, scalar }
+import ../target { Form, Heading, Modules, Target, WrittenCase, WrittenField, naming, scalar }
 import ./c
 import ./layout { angled, block }
 
@@ -63,6 +63,7 @@ pub fn describe() -> Target {
     pointer,
     visibility: :from_its_start,
     type_naming: naming(:pascal, "{c.reserved_types} {added_macros}"),
+    modules: Modules { path: "$1.hpp", write_import: c.include, naming: naming(:snake) },
   }
 }
 

@@ -1,6 +1,8 @@
 // A record is an interface, and a variant is a union of objects that their `kind` tells apart.
 
-import ../target { Form, Heading, Target, WrittenCase, WrittenField, naming, scalar }
+import ../target {
+  Form, Heading, Import, Modules, Target, WrittenCase, WrittenField, naming, scalar,
+}
 import ./layout { angled, block }
 
 const reserved = """
@@ -30,6 +32,7 @@ pub fn describe() -> Target {
     visibility: :everywhere,
     type_naming: naming(:as_written, reserved),
     optional_wrapper: `{ value: $1 }`,
+    modules: Modules { path: "$1.ts", write_import, allows_cycles: true, naming: naming(:snake) },
   }
 }
 
@@ -57,4 +60,8 @@ fn case_object(case: WrittenCase) -> Text {
 
 fn alias(heading: Heading, body: Str) -> Text {
   "export type {angled(heading.name, heading.parameters)} = {body};"
+}
+
+fn write_import(needed: Import) -> Text {
+  "import type \{ {needed.types.join(", ")} } from \"./{needed.name}\";"
 }

@@ -48,6 +48,11 @@ pub fn ModuleOrder.of(
   ModuleOrder { modules, order: earliest_first(needs), owners }
 }
 
+// The id of the module that a type belongs to. A native builtin has none.
+pub fn ModuleOrder.owner(self, origin: Origin) -> Int? {
+  if origin is :inline(owner, _, _) { @owner(owner) } else { @owners.get(origin) }
+}
+
 // For each module and another that it depends on, the id of the first definition that links them.
 fn links_between(declarations: [Declaration], owners: Map<Origin, Int>) -> Map<(Int, Int), Int> {
   var links = Map<(Int, Int), Int>()

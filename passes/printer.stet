@@ -55,8 +55,17 @@ pub fn Printer.text(self, steps: [Step], declarations: [Declaration]) -> Text {
   // This is here so that the rules hold of what's written, whatever passes come before.
   proved require can_be_written(steps, declarations, @target)
 
-  var blocks = List<Text>(), forward_declared = Set<Int>()
-  if not @target.preamble.is_empty() { blocks.push(@target.preamble) }
+  @headed_text([@target.preamble], steps, declarations)
+}
+
+// Writes the steps below the headers, of which empty ones are left out.
+pub fn Printer.headed_text(
+  self,
+  headers: [Text],
+  steps: [Step],
+  declarations: [Declaration],
+) -> Text {
+  var blocks = headers.filter(header => not header.is_empty()), forward_declared = Set<Int>()
   for step in steps {
     if step.is_forward {
       blocks.push(@forward_declaration(step.id, declarations[step.id]))

@@ -1,0 +1,110 @@
+// Puts each emitted declaration in a module's file, and writes the files with their imports.
+
+import ../links { File, Import, Module, Origin, Source }
+import ../target { Modules }
+import ./graphs { positions_in }
+import ./identifiers
+import ./modules { ModuleOrder }
+import ./ordering { Step }
+import ./pattern
+import ./printer { Printer }
+import ./rules { can_be_written }
+import ./terms { Declaration, Term }
+
+// A file's number is its position in `modules` and in `names`.
+pub type Placement {
+  syntax: Modules,
+  // The modules that have something to declare.
+  modules: List<Module>,
+  names: List<Text>,
+  // The number of each declaration's file.
+  homes: List<Int>,
+}
+
+pub fn Placement.of(
+  declarations: [Declaration],
+  sorted: ModuleOrder,
+  take syntax: Modules,
+) -> Placement {
+  positions = positions_in(sorted.order)
+  owners = declarations.map(each => {
+    last_module(each.origin, each.arguments, sorted, positions) else panic("it isn't native")
+  })
+
+  // These are module ids. For names, the model's come in its own order, and before `builtins`.
+  has_file = Set.of(owners)
+  in_order = Set.of(sorted.order.filter(id => has_file.has(id)))
+  by_priority = in_order.keys().sorted_by(id => (sorted.modules.key_at(id) is :builtins, id))
+  wanted = by_priority.map(id => sorted.modules.key_at(id).wanted_name())
+  var names = Map<Int, Text>()
+  for at, name in identifiers.assign(wanted, syntax.naming) { names[by_priority[at]] = name }
+
+  Placement {
+    syntax,
+    modules: in_order.map(id => sorted.modules.key_at(id)),
+    names: in_order.map(id => names[id]),
+    homes: owners.map(id => in_order.position(id) else panic("each owner has a file")),
+  }
+}
+
+// The id of whichever comes last, of a type's module and those of its arguments.
+fn last_module(origin: Origin, arguments: [Source], sorted: ModuleOrder, positions: [Int]) -> Int? {
+  var ids =
+    arguments.filter_map(each => last_module(each.origin, each.arguments, sorted, positions))
+  if sorted.owner(origin) is some(id) { ids.push(id) }
+  ids.max_by(id => positions[id])
+}
+
+// A cycle of declarations is all in one file, unless the target allows a cycle of modules. So each
+// file can keep to the order of the one text.
+pub fn Placement.files(
+  self,
+  steps: [Step],
+  declarations: [Declaration],
+  printer: Printer,
+) -> List<File> {
+  proved require can_be_written(steps, declarations, printer.target)
+
+  var shares = List.filled(@modules.size, List<Step>())
+  for step in steps { shares[@homes[step.id]].push(step) }
+  List.filled_by(shares.size, file => @file(file, shares[file], declarations, printer))
+}
+
+fn Placement.file(
+  self,
+  file: Int,
+  steps: [Step],
+  declarations: [Declaration],
+  printer: Printer,
+) -> File {
+  var foreign = Set<Int>()
+  for step in steps { @add_foreign(edit foreign, declarations[step.id].body, file) }
+  imports = @imports(foreign, printer).map(needed => @syntax.write_import(needed)).join("\n")
+  text = printer.headed_text([printer.target.preamble, imports], steps, declarations)
+  File { module: @modules[file], path: @path(file), text }
+}
+
+// Adds the id of each declaration that a term is written with, unless it's in this file.
+fn Placement.add_foreign(self, edit ids: Set<Int>, term: Term, file: Int) {
+  if term.head is :declared(id) and @homes[id] != file { ids.add(id) }
+  for at, part in term.parts {
+    if term.head is :native(native) and not pattern.writes(native.pattern, at) { continue }
+    @add_foreign(edit ids, part, file)
+  }
+}
+
+fn Placement.imports(self, ids: Set<Int>, printer: Printer) -> List<Import> {
+  var types = Map<Int, List<Text>>()
+  for id in ids {
+    types.get_or_insert(@homes[id], []).push(printer.names.key_at(id))
+  }
+
+  types.keys().sorted().map(file => Import {
+    module: @modules[file],
+    name: @names[file],
+    path: @path(file),
+    types: types[file].sorted(),
+  })
+}
+
+fn Placement.path(self, file: Int) -> Text { pattern.fill(@syntax.path, [@names[file]]) }
