@@ -21,7 +21,8 @@ pub fn Module.wanted_name(self) -> Text {
   if self is :named(name) { name } else { "builtins" }
 }
 
-pub data File { module: Module, path: Text, text: Text }
+// A target's index file has no module.
+pub data File { module: Module?, path: Text, text: Text }
 
 // A module that's needed, with its emitted name, and the sorted names of the types that are used.
 pub data Import { module: Module, name: Text, path: Text, types: List<Text> }

@@ -48,7 +48,11 @@ pub data Modules {
   // Whether modules may depend on each other in a cycle.
   allows_cycles: Bool = false,
   naming: Naming = Naming {},
+  index: Index? = none,
 }
+
+// A last file that lists the others. `write` is given their modules' names, in order.
+pub data Index { path: Text, write: fn([Text]) -> Text }
 
 // A pattern in which $1 stands for a module's name, as in "$1.h". So no two names get one path.
 pub type PathPattern = Text where pattern.arity(it) == 1

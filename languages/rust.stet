@@ -1,6 +1,8 @@
 // A record is a struct, and a variant is an enum.
 
-import ../target { Form, Heading, Target, WrittenCase, WrittenField, naming, scalar }
+import ../target {
+  Form, Heading, Import, Index, Modules, Target, WrittenCase, WrittenField, naming, scalar,
+}
 import ./layout { angled, block }
 
 const keywords = """
@@ -28,6 +30,13 @@ pub fn describe() -> Target {
     pointer,
     visibility: :everywhere,
     type_naming: naming(:pascal, "Box Option Self String Vec"),
+    modules: Modules {
+      path: "$1.rs",
+      write_import,
+      allows_cycles: true,
+      naming: naming(:snake, keywords),
+      index: Index { path: "mod.rs", write: list_modules },
+    },
   }
 }
 
@@ -65,3 +74,10 @@ fn declare_alias(heading: Heading, body: Str) -> Text {
 }
 
 fn pointer(pointee: Str) -> Text { "Box<{pointee}>" }
+
+fn write_import(needed: Import) -> Text {
+  types = needed.types.join(", ")
+  "use super::{needed.name}::{if needed.types.size == 1 { types } else { "\{{types}}" }};"
+}
+
+fn list_modules(names: [Text]) -> Text { names.map(name => "pub mod {name};\n").join("") }

@@ -37,7 +37,7 @@ pub fn Placement.of(
   by_priority = in_order.keys().sorted_by(id => (sorted.modules.key_at(id) is :builtins, id))
   wanted = by_priority.map(id => sorted.modules.key_at(id).wanted_name())
   var names = Map<Int, Text>()
-  for at, name in identifiers.assign(wanted, syntax.naming) { names[by_priority[at]] = name }
+  for at, name in choose_names(wanted, syntax) { names[by_priority[at]] = name }
 
   Placement {
     syntax,
@@ -45,6 +45,17 @@ pub fn Placement.of(
     names: in_order.map(id => names[id]),
     homes: owners.map(id => in_order.position(id) else panic("each owner has a file")),
   }
+}
+
+fn choose_names(wanted: [Text], syntax: Modules) -> List<Text> {
+  names = identifiers.assign(wanted, syntax.naming)
+
+  // At most one name has the index's path, so one more try is enough.
+  taken = names.first_where(name => syntax.index?.path == pattern.fill(syntax.path, [name]))
+    else return names
+  var naming = syntax.naming
+  naming.reserved.add(taken)
+  identifiers.assign(wanted, naming)
 }
 
 // The id of whichever comes last, of a type's module and those of its arguments.
@@ -67,7 +78,12 @@ pub fn Placement.files(
 
   var shares = List.filled(@modules.size, List<Step>())
   for step in steps { shares[@homes[step.id]].push(step) }
-  List.filled_by(shares.size, file => @file(file, shares[file], declarations, printer))
+  var files = List.filled_by(shares.size, file => @file(file, shares[file], declarations, printer))
+  if @syntax.index is some(index) {
+    files.push(File { module: none, path: index.path, text: index.write(@names) })
+  }
+
+  files
 }
 
 fn Placement.file(

@@ -45,6 +45,28 @@ test "the shop in TypeScript" {
     """
 }
 
+test "the shop in Rust" {
+  files = render_files(shop(), languages.rust()).files
+  expect files.map(file => file.path) == ["common.rs", "users.rs", "orders.rs", "mod.rs"]
+  expect files[1].text.contains("pub struct UserAddress") and not files[1].text.contains("use ")
+  expect files[2].text.starts_with("use super::common::Page;\nuse super::users::User;\n\n#[derive")
+  expect files[3] == File {
+    module: none,
+    path: "mod.rs",
+    text: "pub mod common;\npub mod users;\npub mod orders;\n",
+  }
+}
+
+test "an import lists just the names that are used, sorted, and once each" {
+  users = in_module("users", [record("User", []), record("Team", []), record("Role", [])])
+  (user, role) = (named("User"), named("Role"))
+  model = users + [record("Grant", [field("to", user), field("of", role), field("by", user)])]
+  expect render_files(model, languages.rust()).files[1].text
+    .starts_with("use super::users::\{Role, User};\n\n")
+  expect render_files(model, languages.typescript()).files[1].text
+    .starts_with("import type \{ Role, User } from \"./users\";\n\n")
+}
+
 test "the shop in C and C++" {
   expect outline(shop()) == [
     "builtins.h: OptionalOfString ListOfInt64",

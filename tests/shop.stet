@@ -26,3 +26,11 @@ fn shop_with(order: Type) -> List<Definition> {
   page = record("Page", [field("items", list(parameter("T")))], ["T"])
   orders + in_module("users", [user]) + in_module("common", [page, alias("Id", int64, ["T"])])
 }
+
+// Each of these modules has a record with a string, and a last module uses them all.
+pub fn modules_named(names: [Text]) -> List<Definition> {
+  ids = List.filled_by(names.size, at => at)
+  last = record("Last", ids.map(at => field("f{at}", named("R{at}"))))
+  ids.flat_map(at => in_module(names[at], [record("R{at}", [field("text", string)])]))
+    + in_module("last", [last])
+}
