@@ -15,8 +15,9 @@ pub fn c() -> Target { c_syntax.describe() }
 // A header for C++17 or later.
 pub fn cpp() -> Target { cpp_syntax.describe() }
 
-// Generic aliases need Go 1.24.
-pub fn go(package_name: Str) -> Target { go_syntax.describe(package_name) }
+// Generic aliases need Go 1.24. The package name is for one text. Files need a root, which is the
+// import path of the folder that they go in, such as "example.com/shop".
+pub fn go(package_name: Str, root: Str? = none) -> Target { go_syntax.describe(package_name, root) }
 
 pub fn rust() -> Target { rust_syntax.describe() }
 pub fn typescript() -> Target { typescript_syntax.describe() }

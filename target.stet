@@ -44,7 +44,11 @@ pub type Wrapper = Text where pattern.arity(it) == 1
 // How a target writes a model as a file for each module.
 pub data Modules {
   path: PathPattern,
+  // Writes a file's preamble, given its module's name. Without this, each has the target's.
+  preamble: (fn(Str) -> Text)? = none,
   write_import: fn(Import) -> Text,
+  // Writes a module's name before a type's. Without this, an imported type's name stands alone.
+  qualify: (fn(Str, Str) -> Text)? = none,
   // Whether modules may depend on each other in a cycle.
   allows_cycles: Bool = false,
   naming: Naming = Naming {},

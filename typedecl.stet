@@ -7,6 +7,7 @@ import ./model { Definition, Type }
 import ./passes/files { Placement }
 import ./passes/modules { ModuleOrder }
 import ./passes/pipeline { Lookups, plan, prepare }
+import ./passes/printer { Site }
 import ./refusal
 import ./target { Target }
 
@@ -46,7 +47,8 @@ pub fn render(model: [Definition], target: Target) -> Rendering fails Refusal {
 // specialization that the model never uses. An inline shape is known by its place and not by its
 // members, so look for one in the table.
 pub fn Rendering.spelling_of(self, written: Type) -> Text? {
-  @lookups.printer.spell(try @lookups.emitted_term(written), parameters: [])
+  term = try @lookups.emitted_term(written)
+  @lookups.printer.spell(term, Site { parameters: [], qualified: Map() })
 }
 
 // The emitted name of each field or case, by its name in the model, for the record or variant at
@@ -66,7 +68,7 @@ pub fn render_files(model: [Definition], target: Target) -> FileRendering fails 
   (scope, generic) = prepare(model, target)
   modules = ModuleOrder.of(model, generic, syntax.allows_cycles)
   (emitted, steps, lookups) = plan(scope, generic, target)
-  placement = Placement.of(emitted, modules, syntax)
+  placement = Placement.of(emitted, modules, lookups.printer, syntax)
   files = placement.files(steps, emitted, lookups.printer)
   table = lookups.printer.table(steps, emitted)
   FileRendering { files, table }

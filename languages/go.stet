@@ -1,13 +1,26 @@
 // A record is a struct. So is a variant, with a pointer for each case, of which one is to be set.
 
-import ../target { Form, Heading, Target, WrittenCase, WrittenField, naming, scalar }
+import ../target {
+  Form, Heading, Import, Modules, Target, WrittenCase, WrittenField, naming, scalar,
+}
 import ./layout { block }
 
-pub fn describe(package_name: Str) -> Target {
+// These are the keywords, the predeclared names that the files use, the packages and folders that
+// the go command treats specially, and Windows's devices, which it refuses on every system.
+const reserved_packages = """
+  break case chan const continue default defer else fallthrough for func go goto if import interface
+  map package range return select struct switch type var
+  any bool float64 int32 int64 string
+  documentation init main vendor
+  aux com1 com2 com3 com4 com5 com6 com7 com8 com9 con lpt1 lpt2 lpt3 lpt4 lpt5 lpt6 lpt7 lpt8 lpt9
+  nul prn
+  """
+
+pub fn describe(package_name: Str, root: Str?) -> Target {
   // Exported names begin with a capital, and no reserved word does.
   exported = naming(:pascal)
   Target {
-    preamble: "package {package_name}",
+    preamble: package_clause(package_name),
     builtins: Map.of_pairs([
       ("boolean", scalar("bool")),
       ("int32", scalar("int32")),
@@ -27,8 +40,19 @@ pub fn describe(package_name: Str) -> Target {
     pointer,
     visibility: :everywhere,
     type_naming: exported,
+    modules: root.map(path => Modules {
+      path: "$1/types.go",
+      preamble: package_clause,
+      write_import: import_package(_, path),
+      qualify,
+      naming: naming(:snake, reserved_packages),
+    }),
   }
 }
+
+fn package_clause(name: Str) -> Text { "package {name}" }
+fn import_package(needed: Import, root: Str) -> Text { "import \"{root}/{needed.name}\"" }
+fn qualify(package_name: Str, name: Str) -> Text { "{package_name}.{name}" }
 
 fn declare_record(heading: Heading, fields: [WrittenField]) -> Text {
   "{introduction(heading)} {record_struct(fields)}"

@@ -24,6 +24,7 @@ pub type Placement {
 pub fn Placement.of(
   declarations: [Declaration],
   sorted: ModuleOrder,
+  printer: Printer,
   take syntax: Modules,
 ) -> Placement {
   positions = positions_in(sorted.order)
@@ -36,8 +37,9 @@ pub fn Placement.of(
   in_order = Set.of(sorted.order.filter(id => has_file.has(id)))
   by_priority = in_order.keys().sorted_by(id => (sorted.modules.key_at(id) is :builtins, id))
   wanted = by_priority.map(id => sorted.modules.key_at(id).wanted_name())
+  outer = if syntax.qualify is none { Set<Text>() } else { printer.names_in_types(declarations) }
   var names = Map<Int, Text>()
-  for at, name in choose_names(wanted, syntax) { names[by_priority[at]] = name }
+  for at, name in choose_names(wanted, syntax, outer) { names[by_priority[at]] = name }
 
   Placement {
     syntax,
@@ -47,15 +49,15 @@ pub fn Placement.of(
   }
 }
 
-fn choose_names(wanted: [Text], syntax: Modules) -> List<Text> {
-  names = identifiers.assign(wanted, syntax.naming)
+fn choose_names(wanted: [Text], syntax: Modules, outer: Set<Text>) -> List<Text> {
+  names = identifiers.assign(wanted, syntax.naming, outer)
 
   // At most one name has the index's path, so one more try is enough.
   taken = names.first_where(name => syntax.index?.path == pattern.fill(syntax.path, [name]))
     else return names
   var naming = syntax.naming
   naming.reserved.add(taken)
-  identifiers.assign(wanted, naming)
+  identifiers.assign(wanted, naming, outer)
 }
 
 // The id of whichever comes last, of a type's module and those of its arguments.
@@ -96,7 +98,13 @@ fn Placement.file(
   var foreign = Set<Int>()
   for step in steps { @add_foreign(edit foreign, declarations[step.id].body, file) }
   imports = @imports(foreign, printer).map(needed => @syntax.write_import(needed)).join("\n")
-  text = printer.headed_text([printer.target.preamble, imports], steps, declarations)
+  preamble = if @syntax.preamble is some(write) {
+    write(@names[file])
+  } else {
+    printer.target.preamble
+  }
+
+  text = printer.headed_text([preamble, imports], steps, declarations, @qualified(foreign, printer))
   File { module: @modules[file], path: @path(file), text }
 }
 
@@ -121,6 +129,11 @@ fn Placement.imports(self, ids: Set<Int>, printer: Printer) -> List<Import> {
     path: @path(file),
     types: types[file].sorted(),
   })
+}
+
+fn Placement.qualified(self, ids: Set<Int>, printer: Printer) -> Map<Int, Text> {
+  qualify = @syntax.qualify else return Map()
+  Map.of(ids.keys(), id => (id, qualify(@names[@homes[id]], printer.names.key_at(id))))
 }
 
 fn Placement.path(self, file: Int) -> Text { pattern.fill(@syntax.path, [@names[file]]) }

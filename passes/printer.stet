@@ -19,6 +19,9 @@ pub type Printer {
 }
   claim every name in @names { not @target.type_naming.reserved.has(name) }
 
+// Where a type is written. `qualified` has the names that need their module's before them, by id.
+pub data Site { parameters: [Text], qualified: read Map<Int, Text> }
+
 pub fn Printer.new(declarations: [Declaration], take target: Target) -> Printer {
   claim identical(result.target, target) and result.names.size == declarations.size
 
@@ -55,7 +58,7 @@ pub fn Printer.text(self, steps: [Step], declarations: [Declaration]) -> Text {
   // This is here so that the rules hold of what's written, whatever passes come before.
   proved require can_be_written(steps, declarations, @target)
 
-  @headed_text([@target.preamble], steps, declarations)
+  @headed_text([@target.preamble], steps, declarations, qualified: Map())
 }
 
 // Writes the steps below the headers, of which empty ones are left out.
@@ -64,6 +67,7 @@ pub fn Printer.headed_text(
   headers: [Text],
   steps: [Step],
   declarations: [Declaration],
+  qualified: Map<Int, Text>,
 ) -> Text {
   var blocks = headers.filter(header => not header.is_empty()), forward_declared = Set<Int>()
   for step in steps {
@@ -71,7 +75,8 @@ pub fn Printer.headed_text(
       blocks.push(@forward_declaration(step.id, declarations[step.id]))
       forward_declared.add(step.id)
     } else {
-      blocks.push(@definition(step.id, declarations[step.id], forward_declared.has(step.id)))
+      was_forward_declared = forward_declared.has(step.id)
+      blocks.push(@definition(step.id, declarations[step.id], was_forward_declared, qualified))
     }
   }
 
@@ -83,17 +88,24 @@ fn Printer.forward_declaration(self, id: Int, declaration: Declaration) -> Text 
   write(@heading(id, declaration))
 }
 
-fn Printer.definition(self, id: Int, declaration: Declaration, was_forward_declared: Bool) -> Text {
+fn Printer.definition(
+  self,
+  id: Int,
+  declaration: Declaration,
+  was_forward_declared: Bool,
+  qualified: Map<Int, Text>,
+) -> Text {
   heading = Heading { ..@heading(id, declaration), was_forward_declared }
+  site = Site { parameters: heading.parameters, qualified }
   body = declaration.body
   :shape(shape) = body.head else {
     declare = @target.aliases else panic("without aliases, each one was written out")
-    return declare(heading, @spell(body, heading.parameters))
+    return declare(heading, @spell(body, site))
   }
 
   match shape.kind {
-    :record => @target.records.declare(heading, @fields(shape, body.parts, heading.parameters))
-    :variant => @target.variants.declare(heading, @cases(shape, body.parts, heading.parameters))
+    :record => @target.records.declare(heading, @fields(shape, body.parts, site))
+    :variant => @target.variants.declare(heading, @cases(shape, body.parts, site))
   }
 }
 
@@ -150,7 +162,7 @@ pub fn Printer.members(self, shape: Shape) -> Map<Text, Text> {
 }
 
 fn Printer.heading(self, id: Int, declaration: Declaration) -> Heading {
-  parameters = identifiers.assign(declaration.parameters, @target.type_naming, outer: @in_scope)
+  parameters = @parameter_names(declaration)
   var unused_parameters = List<Text>()
   for position, name in parameters {
     if not @used.has(Parameter { declaration: id, position }) { unused_parameters.push(name) }
@@ -159,49 +171,61 @@ fn Printer.heading(self, id: Int, declaration: Declaration) -> Heading {
   Heading { name: @names.key_at(id), parameters, unused_parameters }
 }
 
-pub fn Printer.spell(self, term: Term, parameters: [Text]) -> Text {
+fn Printer.parameter_names(self, declaration: Declaration) -> List<Text> {
+  identifiers.assign(declaration.parameters, @target.type_naming, outer: @in_scope)
+}
+
+// The name of every type, parameter and builtin.
+pub fn Printer.names_in_types(self, declarations: [Declaration]) -> Set<Text> {
+  var names = copy @in_scope
+  for declaration in declarations { names.extend(@parameter_names(declaration)) }
+  names
+}
+
+pub fn Printer.spell(self, term: Term, site: Site) -> Text {
   match term.head {
-    :declared(id) if term.parts.is_empty() => @names.key_at(id)
+    :declared(id) if term.parts.is_empty() => @name_at(site, id)
     :declared(id) => {
       apply = @target.generics else panic("without generics, each type was specialized")
-      apply(@names.key_at(id), @spell_parts(term, parameters))
+      apply(@name_at(site, id), @spell_parts(term, site))
     }
-    :native(native) => pattern.fill(native.pattern, @spell_parts(term, parameters))
-    :shape(shape) => @nested(shape, term.parts, parameters)
+    :native(native) => pattern.fill(native.pattern, @spell_parts(term, site))
+    :shape(shape) => @nested(shape, term.parts, site)
     :pointer => {
       pointer = @target.pointer else panic("without pointers, a cycle was refused")
-      pointer(@spell(term.parts[0], parameters))
+      pointer(@spell(term.parts[0], site))
     }
-    :parameter(at) => parameters[at]
+    :parameter(at) => site.parameters[at]
     :nothing => panic("only a case holds nothing")
   }
 }
 
-fn Printer.spell_parts(self, term: Term, parameters: [Text]) -> List<Text> {
-  term.parts.map(part => @spell(part, parameters))
+fn Printer.name_at(self, site: Site, id: Int) -> Text {
+  site.qualified.get(id) else @names.key_at(id)
 }
 
-fn Printer.nested(self, shape: Shape, parts: [Term], parameters: [Text]) -> Text {
+fn Printer.spell_parts(self, term: Term, site: Site) -> List<Text> {
+  term.parts.map(part => @spell(part, site))
+}
+
+fn Printer.nested(self, shape: Shape, parts: [Term], site: Site) -> Text {
   match shape.kind {
-    :record if @target.records.nest is some(nest) => nest(@fields(shape, parts, parameters))
-    :variant if @target.variants.nest is some(nest) => nest(@cases(shape, parts, parameters))
+    :record if @target.records.nest is some(nest) => nest(@fields(shape, parts, site))
+    :variant if @target.variants.nest is some(nest) => nest(@cases(shape, parts, site))
     else => panic("a shape that can't be nested was given a declaration")
   }
 }
 
-fn Printer.fields(self, shape: Shape, parts: [Term], parameters: [Text]) -> List<WrittenField> {
+fn Printer.fields(self, shape: Shape, parts: [Term], site: Site) -> List<WrittenField> {
   names = @member_names(shape)
-  List.filled_by(parts.size, at => WrittenField {
-    name: names[at],
-    holds: @spell(parts[at], parameters),
-  })
+  List.filled_by(parts.size, at => WrittenField { name: names[at], holds: @spell(parts[at], site) })
 }
 
-fn Printer.cases(self, shape: Shape, parts: [Term], parameters: [Text]) -> List<WrittenCase> {
+fn Printer.cases(self, shape: Shape, parts: [Term], site: Site) -> List<WrittenCase> {
   names = @member_names(shape)
   List.filled_by(parts.size, at => WrittenCase {
     name: names[at],
-    holds: if parts[at].head is :nothing { none } else { @spell(parts[at], parameters) },
+    holds: if parts[at].head is :nothing { none } else { @spell(parts[at], site) },
   })
 }
 

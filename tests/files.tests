@@ -45,6 +45,28 @@ test "the shop in TypeScript" {
     """
 }
 
+test "the shop in Go" {
+  files = render_files(shop(), languages.go("shop", root: "example.com/shop")).files
+  expect files.map(file => file.path) == ["common/types.go", "users/types.go", "orders/types.go"]
+  expect files[1].text.starts_with("package users\n\ntype User struct")
+  expect files[2].text == """
+    package orders
+
+    import "example.com/shop/common"
+    import "example.com/shop/users"
+
+    type Order struct \{
+    \tBuyer users.User
+    \tNote *string
+    }
+
+    type Report struct \{
+    \tUsers common.Page[users.User]
+    }
+
+    """
+}
+
 test "the shop in Rust" {
   files = render_files(shop(), languages.rust()).files
   expect files.map(file => file.path) == ["common.rs", "users.rs", "orders.rs", "mod.rs"]
@@ -87,13 +109,13 @@ test "a file has its preamble, then its imports, then its declarations" {
 }
 
 test "a cycle of modules is refused as files, but not as one text" {
-  target = each(languages.c(), languages.cpp())
+  target = each(languages.c(), languages.cpp(), languages.go("shop", root: "example.com/shop"))
   expect render_files(cyclic_shop(), target) fails Refusal {
     definition: "Order",
     reason: :module_cycle(["orders", "users"]),
   }
 
-  expect render(cyclic_shop(), target).text.contains("struct Order")
+  expect render(cyclic_shop(), target).text == render(in_module("one", cyclic_shop()), target).text
 }
 
 test "TypeScript's files can import each other" {
@@ -173,6 +195,7 @@ test "a type's name is unique across modules" {
 }
 
 test "a target that doesn't describe modules has no files, and nor has an empty model" {
-  expect render_files(each(shop(), []), plain()) fails Refusal { reason: :needs_modules, .. }
+  target = each(plain(), languages.go("rootless"))
+  expect render_files(each(shop(), []), target) fails Refusal { reason: :needs_modules, .. }
   expect render_files([], languages.c()).files == []
 }

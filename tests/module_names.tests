@@ -1,6 +1,6 @@
 import ../languages
-import ../model { Definition, field, in_module, named, record }
-import ../target { Index, Target }
+import ../model { Definition, field, in_module, named, parameter, record }
+import ../target { Index, Target, scalar }
 import ../typedecl { render_files }
 import ./shop { modules_named }
 
@@ -16,6 +16,26 @@ test "a reserved name gets an underscore, and the later of two that meet gets a 
   expect paths(modules_named(awkward), languages.typescript())
     == "type.ts string.ts main.ts user_data.ts user_data2.ts last.ts"
   expect paths(modules_named(["stdint", "int"]), languages.c()) == "stdint_.h int.h last.h"
+}
+
+test "Go's packages avoid its keywords, its builtins and main" {
+  files = render_files(modules_named(awkward), languages.go("all", root: "a.org")).files
+  packages: List<Text> = ["type_", "string_", "main_", "user_data", "user_data2", "last"]
+  expect files.map(file => file.path) == packages.map(name => "{name}/types.go")
+  for at, name in packages { expect files[at].text.starts_with("package {name}\n") }
+  expect files[5].text.contains("import \"a.org/type_\"") and files[5].text.contains("F0 type_.R0")
+}
+
+test "a module that's written before types gives way to a type, a parameter or a builtin" {
+  var target = languages.go("all", root: "a.org")
+  target.type_naming.casing = :snake
+  target.builtins["moment"] = scalar("time.Time")
+  model = modules_named(["r0", "item", "time"])
+    + in_module("last", [record("Cell", [field("held", parameter("Item"))], ["Item"])])
+  expect paths(model, target) == "r0_2/types.go item2/types.go time2/types.go last2/types.go"
+
+  if edit target.modules is some(modules) { modules.qualify = none }
+  expect paths(model, target) == "r0/types.go item/types.go time/types.go last/types.go"
 }
 
 test "the later module is the one that's defined later, even if its file is earlier" {
