@@ -27,6 +27,9 @@ pub data File { module: Module?, path: Text, text: Text }
 // A module that's needed, with its emitted name, and the sorted names of the types that are used.
 pub data Import { module: Module, name: Text, path: Text, types: List<Text> }
 
+// How a type is written somewhere, and the modules that have to be imported there, in order.
+pub data Spelling { text: Text, imports: List<Import> }
+
 pub Source is Shown {
   fn text(self) -> Text {
     arguments = @arguments.map(argument => argument.text()).join(", ")

@@ -16,6 +16,8 @@ pub type Source = links.Source
 pub type Origin = links.Origin
 pub type Module = links.Module
 pub type File = links.File
+pub type Import = links.Import
+pub type Spelling = links.Spelling
 pub type Refusal = refusal.Refusal
 pub type Reason = refusal.Reason
 
@@ -60,6 +62,8 @@ pub type FileRendering {
   pub readonly files: List<File>,
   // This is the table that `render` gives, in the same order.
   pub readonly table: List<Link>,
+  lookups: Lookups,
+  placement: Placement,
 }
 
 // Renders the same declarations as `render` does, in a file for each module that has any.
@@ -71,5 +75,24 @@ pub fn render_files(model: [Definition], target: Target) -> FileRendering fails 
   placement = Placement.of(emitted, modules, lookups.printer, syntax)
   files = placement.files(steps, emitted, lookups.printer)
   table = lookups.printer.table(steps, emitted)
-  FileRendering { files, table }
+  FileRendering { files, table, lookups, placement }
+}
+
+// The file that declares one of the table's rows.
+pub fn FileRendering.file_of(self, row: Link) -> read File? {
+  from self
+
+  id = try @lookups.printer.names.position(row.name)
+  @files[@placement.homes[id]]
+}
+
+// How code inside a module writes a model type, or by default code outside them all. Returns none
+// where `Rendering.spelling_of` does, and inside a module that the model doesn't have.
+pub fn FileRendering.spelling_of(self, written: Type, inside: Module? = none) -> Spelling? {
+  @placement.spell(try @lookups.emitted_term(written), inside, @lookups.printer)
+}
+
+// This is the same as `Rendering.members_of`.
+pub fn FileRendering.members_of(self, place: Origin) -> Map<Text, Text>? {
+  @lookups.members_of(place)
 }

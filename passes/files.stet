@@ -1,13 +1,13 @@
 // Puts each emitted declaration in a module's file, and writes the files with their imports.
 
-import ../links { File, Import, Module, Origin, Source }
+import ../links { File, Import, Module, Origin, Source, Spelling }
 import ../target { Modules }
 import ./graphs { positions_in }
 import ./identifiers
 import ./modules { ModuleOrder }
 import ./ordering { Step }
 import ./pattern
-import ./printer { Printer }
+import ./printer { Printer, Site }
 import ./rules { can_be_written }
 import ./terms { Declaration, Term }
 
@@ -15,10 +15,11 @@ import ./terms { Declaration, Term }
 pub type Placement {
   syntax: Modules,
   // The modules that have something to declare.
-  modules: List<Module>,
+  modules: Set<Module>,
+  all_modules: Set<Module>,
   names: List<Text>,
   // The number of each declaration's file.
-  homes: List<Int>,
+  pub readonly homes: List<Int>,
 }
 
 pub fn Placement.of(
@@ -43,7 +44,8 @@ pub fn Placement.of(
 
   Placement {
     syntax,
-    modules: in_order.map(id => sorted.modules.key_at(id)),
+    modules: Set.of(in_order.map(id => sorted.modules.key_at(id))),
+    all_modules: sorted.modules,
     names: in_order.map(id => names[id]),
     homes: owners.map(id => in_order.position(id) else panic("each owner has a file")),
   }
@@ -105,11 +107,23 @@ fn Placement.file(
   }
 
   text = printer.headed_text([preamble, imports], steps, declarations, @qualified(foreign, printer))
-  File { module: @modules[file], path: @path(file), text }
+  File { module: @modules.key_at(file), path: @path(file), text }
+}
+
+// Returns none inside a module that isn't known. One with no file has to import everything.
+pub fn Placement.spell(self, term: Term, inside: Module?, printer: Printer) -> Spelling? {
+  if inside is some(module) and not @all_modules.has(module) { return none }
+  file = if inside is some(module) { @modules.position(module) } else { none }
+  var foreign = Set<Int>()
+  @add_foreign(edit foreign, term, file)
+  Spelling {
+    text: printer.spell(term, Site { parameters: [], qualified: @qualified(foreign, printer) }),
+    imports: @imports(foreign, printer),
+  }
 }
 
 // Adds the id of each declaration that a term is written with, unless it's in this file.
-fn Placement.add_foreign(self, edit ids: Set<Int>, term: Term, file: Int) {
+fn Placement.add_foreign(self, edit ids: Set<Int>, term: Term, file: Int?) {
   if term.head is :declared(id) and @homes[id] != file { ids.add(id) }
   for at, part in term.parts {
     if term.head is :native(native) and not pattern.writes(native.pattern, at) { continue }
@@ -124,7 +138,7 @@ fn Placement.imports(self, ids: Set<Int>, printer: Printer) -> List<Import> {
   }
 
   types.keys().sorted().map(file => Import {
-    module: @modules[file],
+    module: @modules.key_at(file),
     name: @names[file],
     path: @path(file),
     types: types[file].sorted(),
