@@ -51,7 +51,7 @@ const reservable: List<Text> = [
   "type", "Type", "type_", "Type_", "A", "AB", "a_b", "b", "B2", "T2", "List",
 ]
 
-fn random_naming(edit rng: Rng) -> Naming {
+pub fn random_naming(edit rng: Rng) -> Naming {
   casing = Casing.all[rng.below(Casing.all.size)]
   Naming { casing, reserved: Set.of(reservable.filter(_ => rng.chance(0.4))) }
 }

@@ -111,7 +111,7 @@ fn labels_in(name: Str, lines: [Line]) -> List<Text> {
   body.subtrees().map(tree => tree.label)
 }
 
-fn check_order(lines: [Line], target: Target) {
+pub fn check_order(lines: [Line], target: Target) {
   for at, line in lines {
     body = line.body else {
       expect target.visibility != :everywhere and lines[..at].all(other => other.name != line.name)
