@@ -5,11 +5,12 @@ import exec
 import io
 import ../languages
 import ../model {
-  Definition, Type, alias, boolean, case, field, float64, int32, int64, list, map, named, optional,
-  parameter, record, string, variant,
+  Definition, Type, alias, boolean, case, field, float64, in_module, int32, int64, list, map, named,
+  optional, parameter, record, string, variant,
 }
 import ../target { Target }
 import ../tests/random_model { random_model }
+import ../tests/random_modules { in_layers }
 import ../typedecl { render }
 
 const model_count = 400
@@ -60,7 +61,7 @@ fn main() {
   )
 }
 
-fn has_compiler(probe: exec.Command, file: Path) -> Bool {
+pub fn has_compiler(probe: exec.Command, file: Path) -> Bool {
   _ = exec.output(probe) catch problem {
     if Env.get("SKIP_FILE") is some(skip_file) {
       io.save("{skip_file}", "{file} wasn't compiled: {problem}")
@@ -74,9 +75,15 @@ fn has_compiler(probe: exec.Command, file: Path) -> Bool {
 
 fn compile(language: Target, file: Path, probe: exec.Command, compiler: exec.Command) {
   if not has_compiler(probe, file) { return }
-  var definitions = awkward_names()
-  for seed in 0..model_count {
-    candidate = random_model(seed, prefix: "M{seed}_")
+  io.save(file, render(many_models(language), language).text)
+  check_compiles(compiler, file)
+}
+
+// The random ones are spread over modules that have no cycle.
+pub fn many_models(language: Target, count: Int = model_count) -> List<Definition> {
+  var definitions = in_module("awkward", awkward_names())
+  for seed in 0..count {
+    candidate = in_layers(random_model(seed, prefix: "M{seed}_"), seed)
     _ = render(candidate, language) catch refusal {
       if refusal.reason is :grows_endlessly | :alias_of_itself { continue }
       fail refusal
@@ -85,8 +92,7 @@ fn compile(language: Target, file: Path, probe: exec.Command, compiler: exec.Com
     definitions.append(candidate)
   }
 
-  io.save(file, render(definitions, language).text)
-  check_compiles(compiler, file)
+  definitions
 }
 
 // Uses each macro that the text's includes define as the name of a type, a field and a case.
@@ -112,7 +118,7 @@ fn compile_macro_names(
   check_compiles(compiler, file)
 }
 
-fn check_compiles(compiler: exec.Command, file: Path) {
+pub fn check_compiles(compiler: exec.Command, file: Path) {
   run = exec.run(compiler, timeout: 5m)
   if run.code() != 0 {
     Console.print(run.error.utf8_lossy().first_bytes(3000))

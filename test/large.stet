@@ -3,7 +3,7 @@
 
 import ../languages
 import ../model { Definition, Type, alias, field, int64, list, named, optional, parameter, record }
-import ../typedecl { render }
+import ../typedecl { Module, render, render_files }
 
 const count = 50_000
 
@@ -12,6 +12,7 @@ const time_limit = 20s
 
 data TooSlow { what: Text }
 data NotWrapped {}
+data WrongFiles { what: Text }
 data WrongCount { what: Text, pointers: Int }
 
 fn main() {
@@ -45,6 +46,31 @@ fn main() {
   check("a chain of ignored arguments", ignoring_chain + [alias("Start", named("R0", [int64]))])
   check("a wide record", [wide])
   check_wrapping()
+  check_files(modules: 1000)
+  check_files(modules: count)
+}
+
+// Each record holds one from the module before, and the last module is defined first.
+fn check_files(modules: Int) {
+  each_has = count / modules
+  definitions = List
+    .filled_by(count, n => {
+      fields = [field("before", if n < each_has { copy int64 } else { named("R{n - each_has}") })]
+      Definition { ..record("R{n}", fields), module: "m{n / each_has}" }
+    })
+    .reversed()
+
+  go = languages.go("large", root: "example.com/large")
+  for language in [languages.c(), languages.cpp(), go, languages.rust(), languages.typescript()] {
+    started = Clock.monotonic()
+    rendering = render_files(definitions, language)
+    taken = Clock.monotonic() - started
+    what = "{modules} modules, from {rendering.files[0].path}"
+    Console.print("{what}: {rendering.table.size} declarations in {taken}")
+    if taken > time_limit { fail TooSlow { what } }
+    in_order = List.filled_by(modules, n => Module.named("m{n}"))
+    if rendering.files.filter_map(file => file.module) != in_order { fail WrongFiles { what } }
+  }
 }
 
 // Only the last of these puts its parameter in an optional, and the wrapper goes before the first.

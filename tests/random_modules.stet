@@ -33,6 +33,7 @@ pub fn in_layers(definitions: [Definition], seed: Int) -> List<Definition> {
 
 fn names_in(written: Type) -> List<Text> {
   match written {
+    // allow(may-not-terminate): each call is on a part of the type.
     :named(name, arguments) => arguments.flat_map(names_in) + [name]
     :builtin(_, arguments) => arguments.flat_map(names_in)
     :parameter(_) => []

@@ -31,6 +31,6 @@ fn shop_with(order: Type) -> List<Definition> {
 pub fn modules_named(names: [Text]) -> List<Definition> {
   ids = List.filled_by(names.size, at => at)
   last = record("Last", ids.map(at => field("f{at}", named("R{at}"))))
-  ids.flat_map(at => in_module(names[at], [record("R{at}", [field("text", string)])]))
+  ids.flat_map(at => in_module(names[at], [record("R{at}", [field("text", copy string)])]))
     + in_module("last", [last])
 }
