@@ -68,6 +68,16 @@ pub type FileRendering {
 
 // Renders the same declarations as `render` does, in a file for each module that has any.
 pub fn render_files(model: [Definition], target: Target) -> FileRendering fails Refusal {
+  // As in `render`, no two types get the same name, and none gets a reserved word.
+  claim if succeeds {
+    every at, row in result.table {
+      not target.type_naming.reserved.has(row.name)
+        and every earlier in result.table[..at] { earlier.name != row.name }
+    }
+  }
+
+  claim if target.modules is none { fails }
+
   syntax = target.modules else fail Refusal { definition: "", reason: :needs_modules }
   (scope, generic) = prepare(model, target)
   modules = ModuleOrder.of(model, generic, syntax.allows_cycles)

@@ -52,6 +52,11 @@ pub fn Placement.of(
 }
 
 fn choose_names(wanted: [Text], syntax: Modules, outer: Set<Text>) -> List<Text> {
+  claim result.size == wanted.size
+  claim every at, name in result {
+    not syntax.naming.reserved.has(name) and not outer.has(name) and not result[..at].has(name)
+  }
+
   names = identifiers.assign(wanted, syntax.naming, outer)
 
   // At most one name has the index's path, so one more try is enough.
@@ -70,8 +75,6 @@ fn last_module(origin: Origin, arguments: [Source], sorted: ModuleOrder, positio
   ids.max_by(id => positions[id])
 }
 
-// A cycle of declarations is all in one file, unless the target allows a cycle of modules. So each
-// file can keep to the order of the one text.
 pub fn Placement.files(
   self,
   steps: [Step],
@@ -80,14 +83,35 @@ pub fn Placement.files(
 ) -> List<File> {
   proved require can_be_written(steps, declarations, printer.target)
 
-  var shares = List.filled(@modules.size, List<Step>())
-  for step in steps { shares[@homes[step.id]].push(step) }
+  shares = @share_out(steps)
   var files = List.filled_by(shares.size, file => @file(file, shares[file], declarations, printer))
   if @syntax.index is some(index) {
     files.push(File { module: none, path: index.path, text: index.write(@names) })
   }
 
   files
+}
+
+// Returns each file's steps. A cycle of declarations is all in one file, unless the target allows a
+// cycle of modules, so each file can keep to the order of the one text.
+fn Placement.share_out(self, steps: [Step]) -> List<List<Step>> {
+  claim result.size == @modules.size
+  claim every file, share in result { share == steps.filter(step => @homes[step.id] == file) }
+
+  // No declaration is lost, or in two files.
+  claim every step in steps {
+    any share in result { share.has(step) }
+  }
+
+  claim every file, share in result {
+    every step in share {
+      every other in result[..file] { other.all(each => each.id != step.id) }
+    }
+  }
+
+  var shares = List.filled(@modules.size, List<Step>())
+  for step in steps { shares[@homes[step.id]].push(step) }
+  shares
 }
 
 fn Placement.file(
