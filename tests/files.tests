@@ -166,6 +166,14 @@ test "an argument that a builtin doesn't write isn't imported" {
   expect outline(model, target) == ["b.hpp: B", "a.hpp: A"]
 }
 
+test "nor does one that a builtin's alias ignores make a cycle" {
+  var target = languages.c()
+  target.builtins["key"] = :defined(alias("key", int64, ["T"]))
+  model = in_module("b", [record("B", [field("a", named("A"))])])
+    + in_module("a", [record("A", [field("b", builtin("key", [named("B")]))])])
+  expect outline(model, target) == ["a.h: A", "b.h: +a.h B"]
+}
+
 test "a builtin that mentions one of the model's types comes after it" {
   var target = languages.c()
   target.builtins["money"] = :defined(record("money", [field("unit", named("Unit"))]))
