@@ -10,6 +10,8 @@
   `stdbool` and `features`, which fail with the folder on the include path. Go reserves `vendor`,
   which fails at the top of a Go module that has requirements. Go's `internal` compiles, so it
   stays, though only code under the root can import it.
+- **What if a target reads in order, but allows cycles of modules?** It's taken at its word, and an
+  import counts as defining its names. C with `allows_cycles` turned on wouldn't compile.
 
 ## Rules that must always hold
 1. No emitted type contains itself by value.
@@ -91,8 +93,6 @@
 - A file has its preamble, its imports, and then its declarations in the order of the one text. It
   imports just the modules and names that it writes, with modules in the files' order and names in
   ASCII order.
-- An import counts as defining its names. So a target that reads in order and allows cycles of
-  modules is taken at its word that its imports can do that.
 - Modules are named by the rules for types. Of two that meet, the one whose first definition is
   later gets the number, and the generated `builtins` is last of all. A module that meets a type, a
   parameter or a builtin gets a number too, if the target writes it before types. A name whose path

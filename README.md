@@ -2,7 +2,8 @@
 Describe a data model once, and render it as type declarations in C, C++, Go, Rust, TypeScript or a
 language that you describe. Where the target needs it, the package specializes generic types, names
 inline shapes after their fields, adds pointers to break cycles, and adds forward declarations. You
-get the sorted source text, and a table that links model types to emitted names.
+get the sorted source text, whole or as a file for each module, and a table that links model types
+to emitted names.
 
 Add it to a Stet program with `stet add DIR yourname/typedecl`, where DIR is this folder.
 
@@ -50,6 +51,57 @@ A place is an `Origin` (links.stet). `User.address` is `:inline(:definition("Use
 
 `render` may fail with a `Refusal`, which names a definition and a reason (refusal.stet).
 
+## A file for each module
+A definition is in the module `types` unless it names another. `render` ignores modules, and
+`render_files` puts the same declarations in a file for each.
+
+```stet
+import yourname/typedecl { render_files }
+import yourname/typedecl/languages
+import yourname/typedecl/model { field, in_module, named, record, string }
+
+fn main() {
+  orders = in_module("orders", [record("Order", [field("buyer", named("User"))])])
+  users = in_module("users", [record("User", [field("name", string)])])
+  rendering = render_files(orders + users, languages.go("shop", root: "example.com/shop"))
+  for file in rendering.files { Console.print("// {file.path}\n{file.text}") }
+}
+```
+```text
+// users/types.go
+package users
+
+type User struct {
+	Name string
+}
+
+// orders/types.go
+package orders
+
+import "example.com/shop/users"
+
+type Order struct {
+	Buyer users.User
+}
+```
+
+| `render_files` returns | |
+|-|-|
+| `files` | Each has its `module`, `path` and `text`, and comes after those that it imports, as far as cycles allow. |
+| `table`, `members_of(place)` | The same as for one text. |
+| `file_of(row)` | The file that declares one of the table's rows. |
+| `spelling_of(type, inside: module)` | Its `text` in that module, and the `imports` that this needs. Leave out `inside` for code outside them all. |
+
+A module is `:named("users")`, by its name in the model, or `:builtins`, which is generated for the
+builtins that a target defines. An import also has the module's emitted `name` and its `path`.
+
+| Target | Path | Cycles of modules |
+|-|-|-|
+| C, C++ | `users.h`, `users.hpp` | Refused |
+| Go, if it's given a `root` | `users/types.go` | Refused |
+| Rust | `users.rs`, and a last file `mod.rs` that has no module | Allowed |
+| TypeScript | `users.ts` | Allowed |
+
 ## Nested optionals
 TypeScript's `null` can't tell an optional from one that it directly holds, so the inner one is
 wrapped, also through aliases. A generic declaration doesn't change with its uses. If it puts a
@@ -73,6 +125,7 @@ A `Target` (target.stet) has an ability if you say how the language writes it.
 | `visibility: :everywhere` | Names are declared before use, by forward declarations on a cycle. |
 | `forward` | A cycle that needs a forward declaration is refused. |
 | `pointer` | A type that would contain itself by value is refused. |
+| `modules` | `render_files` is refused. With it, you give the paths, the imports, and any preamble, qualified names or index file. |
 
 If the language's records or variants are references, say `storage: :indirect`, and they need no
 pointers. languages/ has five whole targets to copy from. You can also change one of them:
@@ -101,7 +154,7 @@ type PageOfUuid struct {
 type Ids = PageOfUuid
 ```
 
-NOTES.md has the rules for names and aliases.
+NOTES.md has the rules for names, aliases and modules.
 
 ## Limits
 - The C++ is what g++ accepts. A recursive type may be in a `std::map` while it's incomplete, which
@@ -109,9 +162,11 @@ NOTES.md has the rules for names and aliases.
 - The macros that C and C++ reserve are a fixed list. It covers what the text's own includes define
   with gcc 12 and glibc, in the casings that these targets come with. For another library, header or
   casing, add to `type_naming.reserved`.
+- Go's files each begin with their own `package` line, in place of the target's `preamble`. If you
+  add a builtin such as `time.Time`, set `modules.preamble` to import it in the packages that use it.
 
 ## What's proved
-These hold for every model and target, whenever `render` returns. They're proved of the table, and
+These hold for every model and target, whenever `render` or `render_files` returns. They're proved of the table, and
 of the declarations that go to the printer (passes/rules.stet). Writing those as text is only
 tested, and a target is taken at its word about what it holds by value. That a valid model is
 accepted is only tested, too.
@@ -128,6 +183,10 @@ accepted is only tested, too.
   the target reads in order and can declare that kind of type forward.
 - No two rows of the table have the same name, and none has a reserved word. The same goes for the
   names that are chosen for the members of one record or variant.
+- For files, the order above is the one text's. Each definition and forward declaration in it goes
+  to exactly one file, and keeps its order there. Which file that is, and its imports, are only
+  tested.
+- The names that are chosen for modules all differ, and none is a reserved word.
 
 ## What's only tested
 The text and the table are read back for 10,000 random models and targets. The models' names clash,
@@ -143,6 +202,13 @@ define. That checks the rules above as they're written out, and these:
 - A model is refused for an alias of itself exactly when it has one. It's refused for a pointer or a
   forward declaration only if the declarations that it needs can't do without.
 
+The files of 12,000 random models and targets are compared with a slow model of the rules:
+- They have the right order, declarations, imports and qualified names, and so have the lookups.
+- A cycle of modules is refused exactly where the target forbids it, and the refusal names a real
+  one. Such a target's files only import earlier ones.
+- No two have the same path, and a module that's written before types has no name of a type, a
+  parameter or a builtin.
+
 Apart from that:
 - A model without aliases is refused for growth exactly when a plain search finds ever larger types
   in it. With aliases, what's refused grows, and what's emitted doesn't.
@@ -155,9 +221,11 @@ Apart from that:
 - gcc, g++, rustc and go compile the output for hundreds of random models, and for awkward names.
   gcc and g++ also compile it with each macro of its includes as a name. TypeScript's is only
   compared with examples.
-- Models of 50,000 types are rendered. Each takes under a second, and the test fails at 20.
-  Specializations and their names are all written out, so a model that doubles either at each of
-  many levels takes time and memory to match.
+- Those four compile the files too, for random models and for some 150 risky names of modules. The random
+  models' headers are compiled one by one, and together in three orders. Rust has no unused import.
+- Models of 50,000 types are rendered, as one text and in up to 50,000 files. Each takes under a
+  second, and the test fails at 20. Specializations and their names are all written out, so a model
+  that doubles either at each of many levels takes time and memory to match.
 
-It isn't proved that `render` always returns. Its indexes, and what each pass assumes of the last,
+It isn't proved that rendering always returns. Its indexes, and what each pass assumes of the last,
 are checked at run time, where a slip would panic.
