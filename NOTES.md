@@ -1,17 +1,15 @@
 # Notes
 
 ## Open questions
-- **Does `builtins` still come first if a target's builtin mentions one of the model's types?**
-  Taken as no, since its file would then import a later one. It comes as soon as its dependencies
-  have, and may be on a cycle like any module. None of the five languages has such a builtin.
-- **Does a module with no file take a name?** Taken as no, as with a type that isn't emitted. So if
-  your `builtins` only has a generic type, C's generated header is still `builtins.h`.
-- **Are names reserved that only fail in some builds?** Taken as yes. C reserves `stdint`, `stddef`,
-  `stdbool` and `features`, which fail with the folder on the include path. Go reserves `vendor`,
-  which fails at the top of a Go module that has requirements. Go's `internal` compiles, so it
-  stays, though only code under the root can import it.
-- **What if a target reads in order, but allows cycles of modules?** It's taken at its word, and an
-  import counts as defining its names. C with `allows_cycles` turned on wouldn't compile.
+- **What if every member of a cycle is direct?** Taken as a refusal, `direct_cycle`, since a pointer
+  would break the mark and none would break rule 1. A target that needs no pointer there accepts it.
+- **Does a mark reach into a builtin that the target declares, such as C's `OptionalOfExpr`?** Taken
+  as yes: a pointer there is inside the member's optional, and a model can't mark a builtin. So C
+  refuses `Node = (direct next: optional<Node>)`, as Rust does. An unmarked member that shares the
+  declaration gets its pointer around it.
+- **May a generic type get a pointer for one of its uses?** Take `Expr = direct neg: Spanned<Expr>`,
+  with `Spanned<T> = (node: T)`. Taken as no, since `node: Box<T>` would break rule 2 for
+  `Spanned<int64>`. So Rust and C++ refuse it, while C puts the pointer in `SpannedOfExpr`.
 
 ## Rules that must always hold
 1. No emitted type contains itself by value.
@@ -31,6 +29,10 @@
 10. Each C or C++ header compiles by itself, and all compile together in any order.
 11. No two files get the same path. A module's name that's written before a type neither hides a
     type, parameter or builtin, nor is hidden by one.
+12. No direct member is emitted with an added pointer, around its type or inside it, whatever the
+    order of the definitions.
+13. Apart from the shapes that they name, marks change nothing if no direct member would have had a
+    pointer. So they have no bearing on a model that has none.
 
 ## Other rules
 - A name has ASCII letters, digits and underscores, with a letter first after any underscores. A
@@ -66,16 +68,29 @@
   lacks one may refuse a cycle of aliases in one order of the definitions, and accept it in another.
 - An alias that is just its parameter, or ignores one, is written out in every target. An alias
   that isn't declared has no row in the table, but `spelling_of` knows it.
-- A pointer goes in a record or a variant, and never in an alias. Which member of a cycle gets it
-  depends on the order of the definitions. If the target can declare only records forward, or only
-  variants, it goes where the cycle can then be declared. If that isn't enough, every link of every
-  cycle gets one, and the model is refused only if it can't be declared even so.
+- A pointer goes in a record or a variant, and not in an alias (but see Marks). Which unmarked member
+  of a cycle gets it depends on the order of the definitions. If the target can declare only records
+  forward, or only variants, it goes where the cycle can then be declared. If that isn't enough,
+  every unmarked link of every cycle gets one, and the model is refused only if it can't be declared
+  even so.
 - An alias that's written out has optionals wrapped as if its body had been written there. If a
   target defines `optional` as an alias of another builtin, that builtin counts as the optional. One
   that it defines as a record or a variant nests by itself, and gets no wrapper.
 - Rust gets a `PhantomData` member for an unused parameter, and C gets a `char` in an empty struct.
 - The C++ need only be what g++ accepts, which includes an incomplete type in a `std::map`.
 - C++ reserves `NZERO`, which is a macro from C++20 on.
+
+### Marks
+- A mark covers its own member. The model's records and variants that it mentions, and the members
+  of an inline shape in it, go by their own marks. One in a generic type holds in each specialization.
+- A mark is ignored on a case that holds nothing, and in a target that has no pointers. Otherwise an
+  inline shape with a direct member is never nested, and is declared under its usual name.
+- A target's own way of writing a list, an optional or a case isn't an added pointer. Nor is one on
+  a cycle of its builtins alone, as in a linked list.
+- If direct members and aliases close a cycle, every unmarked link among the types that contain each
+  other there gets a pointer, even in a shape that's nested in an alias. So does each on the own
+  cycles of the generic types that they hold, which may then let go of their arguments. The model is
+  refused only if a type contains itself even so. The refusal names a definition with a mark there.
 
 ### Modules
 - A definition that names no module is in `types`. Type names are unique across the model. One text
@@ -89,7 +104,11 @@
 - A named inline shape goes with its owner. A specialization goes in whichever comes last, of its
   generic type's module and those of the types in its arguments, with aliases written out.
 - A builtin that the target defines is in the generated module `builtins`, which comes first,
-  whatever module its definition names. A module with nothing to declare has no file.
+  whatever module its definition names. If a builtin mentions one of the model's types, `builtins`
+  comes as soon as its dependencies have, and may be on a cycle like any module.
+- A module with nothing to declare has no file, and takes no name.
+- A target that reads in order but allows cycles of modules is taken at its word, and an import
+  counts as defining its names.
 - A file has its preamble, its imports, and then its declarations in the order of the one text. It
   imports just the modules and names that it writes, with modules in the files' order and names in
   ASCII order.
@@ -97,4 +116,6 @@
   later gets the number, and the generated `builtins` is last of all. A module that meets a type, a
   parameter or a builtin gets a number too, if the target writes it before types. A name whose path
   would be the index file's counts as reserved.
+- A module's name is reserved even if it only fails in some builds: `stdint`, `stddef`, `stdbool` and
+  `features` in C, and `vendor` in Go. Go's `internal` compiles, so it stays.
 - An index file, such as Rust's `mod.rs`, is written even if there are no others.
