@@ -13,8 +13,9 @@ pub type Type =
   | record(List<Field>)
   | variant(List<Case>)
 
-pub data Field { name: Text, holds: Type }
-pub data Case { name: Text, holds: Type? = none }
+// A direct member gets no added pointer, either around its type or inside it.
+pub data Field { name: Text, holds: Type, is_direct: Bool = false }
+pub data Case { name: Text, holds: Type? = none, is_direct: Bool = false }
 
 pub fn record(name: Str, fields: [Field], parameters: [Text] = []) -> Definition {
   Definition { name, parameters, body: :record(fields) }
@@ -32,8 +33,14 @@ pub fn in_module(module: Str, definitions: [Definition]) -> List<Definition> {
   definitions.map(definition => Definition { ..definition, module })
 }
 
-pub fn field(name: Str, take holds: Type) -> Field { Field { name, holds } }
-pub fn case(name: Str, take holds: Type? = none) -> Case { Case { name, holds } }
+pub fn field(name: Str, take holds: Type, is_direct: Bool = false) -> Field {
+  Field { name, holds, is_direct }
+}
+
+pub fn case(name: Str, take holds: Type? = none, is_direct: Bool = false) -> Case {
+  Case { name, holds, is_direct }
+}
+
 pub fn named(name: Str, arguments: [Type] = []) -> Type { :named(name, arguments) }
 pub fn parameter(name: Str) -> Type { :parameter(name) }
 pub fn builtin(name: Str, arguments: [Type] = []) -> Type { :builtin(name, arguments) }

@@ -90,6 +90,9 @@ fn Lifter.lift(edit self, term: Term, needs_name: Bool, is_held: Bool) -> Term {
 }
 
 fn Lifter.can_nest(self, shape: Shape, is_held: Bool) -> Bool {
+  // If its members can't take a pointer, one may have to point to the shape, by its name.
+  if not shape.marks.is_empty() { return false }
+
   // A target that reads in order lays a shape out where it's written, even behind a pointer. That's
   // too early if the shape holds the type that it's in.
   if @target.visibility != :everywhere and @storage(shape) == :by_value and not is_held {

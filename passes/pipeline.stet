@@ -8,6 +8,7 @@ import ./aliases { Expansions, bypass_aliases_on_cycles, wrap_recursive_aliases,
 import ./indirection { break_cycles }
 import ./instances { Instances }
 import ./lift { lift_from_recursive_aliases, lift_shapes }
+import ./marks { drop_marks }
 import ./optionals { Optionals }
 import ./ordering { Step, arrange }
 import ./places { mark_places, shapes_by_place }
@@ -22,6 +23,10 @@ import ./terms { Declaration, Shape, Term }
 pub fn prepare(model: [Definition], target: Target) -> (Scope, List<Declaration>) fails Refusal {
   (scope, resolved) = resolve(model, target.builtins)
   var generic = resolved
+  if target.pointer is none {
+    for edit declaration in generic { drop_marks(edit declaration.body) }
+  }
+
   mark_places(edit generic)
   records = choose_records(edit generic)
   lift_from_recursive_aliases(edit generic)

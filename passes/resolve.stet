@@ -80,12 +80,14 @@ pub fn Scope.term_of(self, written: Type, parameters: [Text]) -> Term fails Reas
       Term { head, parts: arguments.map(each => @term_of(each, parameters)) }
     }
     :record(fields) => Term {
-      head: shape(:record, fields.map(field => field.name)),
+      head: shape(:record, fields.map(field => field.name), at => fields[at].is_direct),
       parts: fields.map(field => @term_of(field.holds, parameters)),
     }
     :variant([]) => fail :empty_variant
     :variant(cases) => Term {
-      head: shape(:variant, cases.map(case => case.name)),
+      head: shape(:variant, cases.map(case => case.name), at => {
+        cases[at].is_direct and cases[at].holds is not none
+      }),
       parts: cases.map(case => {
         payload = case.holds else return Term { head: :nothing }
         @term_of(payload, parameters)
@@ -106,9 +108,15 @@ fn Scope.find_builtin(self, name: Str) -> (Head, Int)? {
   }
 }
 
-fn shape(kind: ShapeKind, take members: List<Text>) -> Head fails Reason {
+fn shape(kind: ShapeKind, take members: List<Text>, is_direct: fn(Int) -> Bool) -> Head
+    fails Reason {
   check_names(members)
-  :shape(Shape { kind, members })
+  var marked = Shape { kind, members }
+  for at in 0..marked.members.size {
+    if is_direct(at) { marked.mark(at) }
+  }
+
+  :shape(marked)
 }
 
 fn check_names(names: [Text]) fails Reason {

@@ -25,9 +25,21 @@ pub type Head =
 
 pub data Native { name: Text, pattern: Text, storage: Storage }
 
-// Only an inline shape has a place. That's as long as the shape is deep, so its copies share it.
-pub data Shape { kind: ShapeKind, members: List<Text>, place: Frozen<Origin>? = none }
+pub data Shape {
+  kind: ShapeKind,
+  members: List<Text>,
+  // Whether each member is direct. It's empty if none is.
+  marks: List<Bool> = [],
+  // Only an inline shape has a place. That's as long as the shape is deep, so its copies share it.
+  place: Frozen<Origin>? = none,
+}
+
 pub type ShapeKind = record | variant
+
+pub fn Shape.mark(edit self, position: Int) {
+  @marks.grow_to(@members.size, false)
+  @marks[position] = true
+}
 
 pub fn Declaration.is_alias(self) -> Bool { @body.head is not :shape(_) }
 

@@ -14,6 +14,18 @@ test "a shape is named after its field, unless the target can nest its kind" {
     == ["Order = (ship_to: [door: OrderShipToDoor, shop: nothing])", "OrderShipToDoor = (x: int64)"]
 }
 
+test "a shape with a direct member is named, if the target has pointers" {
+  inner = Type.variant([case("at", point, is_direct: true)])
+  model = [record("A", [field("b", :record([field("c", inner)]), is_direct: true)])]
+  expect emitted(model) == ["ABC = [at: (x: int64)]", "A = (b: (c: ABC))"]
+  expect emitted(model, without: [:pointers]) == ["A = (b: (c: [at: (x: int64)]))"]
+}
+
+test "a mark on a case that holds nothing doesn't name its shape" {
+  color = Type.variant([case("red", is_direct: true), case("gray", int64)])
+  expect emitted([record("A", [field("b", color)])]) == ["A = (b: [red: nothing, gray: int64])"]
+}
+
 test "a shape in an alias is named as its item" {
   expect emitted([alias("Path", list(point))], without: [:nested_records]).sorted()
     == ["Path = list<PathItem>", "PathItem = (x: int64)"]
