@@ -12,6 +12,8 @@ pub type Reason =
   | alias_of_itself
   | grows_endlessly
   | needs_pointer
+  // A cycle needs a pointer, and each member that could take one is direct.
+  | direct_cycle
   | needs_forward_declaration
   // Each module depends on the next, and the last on the first. The definition makes the first
   // link.
@@ -31,6 +33,7 @@ pub Refusal is Shown {
       :alias_of_itself => "the alias is only another name for itself"
       :grows_endlessly => "the type uses itself with ever larger arguments"
       :needs_pointer => "the type would contain itself, and the target has no pointers"
+      :direct_cycle => "the type would contain itself, and its direct members can't take a pointer"
       :needs_forward_declaration => "the type needs a forward declaration, and the target has none"
       :module_cycle(modules) => "the modules {modules.join(", ")} depend on each other in a cycle"
       :needs_modules => return "files need modules, and the target doesn't describe them"

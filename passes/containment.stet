@@ -2,6 +2,7 @@
 
 part proofs/containment
 
+import graph { Graph }
 import ../target { Storage, Target }
 import ./parameters { Parameter, Passage, reached_parameters }
 import ./rules { contains, contains_parameter, contains_part }
@@ -109,6 +110,24 @@ pub fn Containment.held_by(self, term: Term) -> List<Int> {
   }
 
   ids
+}
+
+// The same, but only those that are held in a direct member.
+pub fn Containment.held_directly_by(self, term: Term, is_direct: Bool = false) -> List<Int> {
+  var ids = List<Int>()
+  if is_direct and term.head is :declared(id) { ids.push(id) }
+  for at, part in term.parts {
+    if @holds_part(term.head, at) {
+      ids.append(@held_directly_by(part, term.head.is_part_direct(at, is_direct)))
+    }
+  }
+
+  ids
+}
+
+// Has an edge from each declaration to each one that it holds by value.
+pub fn Containment.graph(self, declarations: [Declaration]) -> Graph {
+  Graph.of(declarations, (edges, each) => edges.add_all(@held_by(each.body)))
 }
 
 // Whether each declaration only holds by value those of a lower rank.

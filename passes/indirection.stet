@@ -2,21 +2,30 @@
 //
 // Each declaration is given a rank, and may only hold by value those of a lower rank. Any ranks at
 // all would leave no cycle. The ones chosen here also add no pointer that isn't on one.
+//
+// A direct member is left alone whatever the ranks are. So they're chosen to suit the marks, and a
+// model that has marks is checked for cycles afterward.
 
 part proofs/indirection
 
 import graph { Graph }
 import ../refusal { Refusal }
 import ../target { Target }
-import ./containment { Containment, contained_is_below, holds_only_below, ranks_fall }
+import ./containment {
+  Containment, contained_is_below, each_held_is_below, holds_only_below, ranks_fall,
+}
 import ./graphs { alias_graph, finishing_order, finishing_positions, positions_in }
 import ./ordering { all_needs, arrange }
 import ./rules { contains, sizes_are_finite }
+import ./search { order_with_fixed_edges }
 import ./terms { Declaration, Term }
 
 pub fn break_cycles(edit declarations: List<Declaration>, target: Target) fails Refusal {
   claim if succeeds { sizes_are_finite(declarations, target) }
-  claim if target.pointer is not none { succeeds }
+  claim if target.pointer is not none
+      and (old declarations).all(each => not each.body.has_marks()) {
+    succeeds
+  }
 
   // Nothing changes but that pointers are added, and only if the target has them.
   claim declarations.size == (old declarations).size
@@ -27,14 +36,16 @@ pub fn break_cycles(edit declarations: List<Declaration>, target: Target) fails 
   }
 
   containment = Containment.of(declarations, target)
+  has_marks = declarations.any(each => each.body.has_marks())
   ranks = choose_ranks(declarations, containment, target)
   for id in 0..declarations.size {
     // This is why ranks fall from each type to all that it contains.
-    invariant every done in 0..id {
+    invariant has_marks or every done in 0..id {
       holds_only_below(declarations[done].body, ranks[done], ranks, containment)
     }
 
-    body = with_pointers(declarations[id].body, ranks[id], ranks, containment)
+    // Marks can keep an alias from ranking above what it holds, so then its body counts as direct.
+    body = with_pointers(declarations[id].body, ranks[id], ranks, containment, is_direct: has_marks)
     if target.pointer is none and body != declarations[id].body {
       fail declarations[id].refusal(:needs_pointer)
     }
@@ -42,7 +53,46 @@ pub fn break_cycles(edit declarations: List<Declaration>, target: Target) fails 
     declarations[id].body = body
   }
 
+  if has_marks { return check_no_cycle_is_left(declarations, target) }
   proof ranks_rule_out_cycles(declarations, ranks, containment, target)
+}
+
+fn check_no_cycle_is_left(declarations: [Declaration], target: Target) fails Refusal {
+  claim if succeeds { sizes_are_finite(declarations, target) }
+
+  containment = Containment.of(declarations, target)
+  holds = containment.graph(declarations)
+  ranks = finishing_positions(holds)
+  for id, declaration in declarations {
+    invariant every done in 0..id {
+      holds_only_below(declarations[done].body, ranks[done], ranks, containment)
+    }
+
+    if containment.held_by(declaration.body).any(held => ranks[held] >= ranks[id]) {
+      cycles = holds.cycles()
+      (marked, _) = direct_links(declarations, containment)
+          .keys()
+          .first_where(
+            ((holder, held)) => cycles[holder] is not none and cycles[holder] == cycles[held]
+          )
+        else panic("any other cycle was broken")
+      fail declarations[marked].refusal(:direct_cycle)
+    }
+
+    proof each_held_is_below(declaration.body, ranks[id], ranks, containment)
+  }
+
+  proof ranks_rule_out_cycles(declarations, ranks, containment, target)
+}
+
+// The ids of each declaration and each one that it holds by value in a direct member.
+fn direct_links(declarations: [Declaration], containment: Containment) -> Set<(Int, Int)> {
+  var links = Set<(Int, Int)>()
+  for id, declaration in declarations {
+    for held in containment.held_directly_by(declaration.body) { links.put((id, held)) }
+  }
+
+  links
 }
 
 fn choose_ranks(
@@ -52,13 +102,56 @@ fn choose_ranks(
 ) -> List<Int> {
   claim result.size == declarations.size
 
-  holds = Graph.of(declarations, (edges, each) => edges.add_all(containment.held_by(each.body)))
-  ranks = ranks_from(finishing_positions(holds), declarations, holds)
+  holds = containment.graph(declarations)
+  searched = ranks_from(finishing_positions(holds), declarations, holds)
+  usual = declarable(searched, Set(), declarations, holds, containment, target)
+  direct = direct_links(declarations, containment)
+  if direct.all(((holder, held)) => usual[held] < usual[holder]) { return usual }
+
+  moved = suit_marks(searched, direct, declarations, holds)
+  declarable(moved, direct, declarations, holds, containment, target)
+}
+
+// Searches each cycle again if the ranks would give one of its direct members a pointer.
+fn suit_marks(
+  ranks: [Int],
+  direct: Set<(Int, Int)>,
+  declarations: [Declaration],
+  holds: Graph,
+) -> List<Int> {
+  cycles = holds.strongly_connected_components().labels
+  fixed = holds.filter_edges((id, edge) => {
+    cycles[id] == cycles[edge.target]
+      and (declarations[id].is_alias() or direct.has((id, edge.target)))
+  })
+
+  var unsuited = Set<u32>()
+  for (holder, held) in direct {
+    if ranks[held] >= ranks[holder] { unsuited.put(cycles[holder]) }
+  }
+
+  positions = positions_in(order_with_fixed_edges(holds, fixed))
+  var order = List.filled_by(declarations.size, id => id)
+  order.sort_by(
+    id => (cycles[id], if unsuited.has(cycles[id]) { positions[id] } else { ranks[id] })
+  )
+  positions_in(order)
+}
+
+// Changes the ranks where the target couldn't otherwise declare the types.
+fn declarable(
+  ranks: [Int],
+  direct: Set<(Int, Int)>,
+  declarations: [Declaration],
+  holds: Graph,
+  containment: Containment,
+  target: Target,
+) -> List<Int> {
   forwards_both_or_neither = (target.records.forward is none) == (target.variants.forward is none)
   if target.visibility == :everywhere or forwards_both_or_neither { return ranks }
 
   cycles = holds.strongly_connected_components().labels.map(label => Int(label))
-  order = definable_order(ranks, declarations, containment, cycles, target)
+  order = definable_order(ranks, direct, declarations, containment, cycles, target)
   reordered = ranks_from(positions_in(order), declarations, holds)
   if can_arrange(declarations, reordered, containment, target) { return reordered }
 
@@ -99,6 +192,7 @@ fn ranks_from(levels: [Int], declarations: [Declaration], holds: Graph) -> List<
 // This follows the ranks, except where that would leave no order to define the types in.
 fn definable_order(
   ranks: [Int],
+  direct: Set<(Int, Int)>,
   declarations: [Declaration],
   containment: Containment,
   cycles: [Int],
@@ -110,7 +204,10 @@ fn definable_order(
   // These are the needs that no pointer can remove, and then those that the ranks would leave.
   firm = needs.filter_edges((from, edge) => {
     (id, other) = (from % count, edge.target % count)
-    edge.target < count or declarations[id].is_alias() or cycles[id] != cycles[other]
+    edge.target < count
+      or declarations[id].is_alias()
+      or cycles[id] != cycles[other]
+      or direct.has((id, other))
   })
 
   ranked = needs.filter_edges((from, edge) => {
@@ -125,8 +222,14 @@ fn definable_order(
   order
 }
 
-fn with_pointers(term: Term, own_rank: Int, ranks: [Int], containment: Containment) -> Term {
-  claim holds_only_below(result, own_rank, ranks, containment)
+fn with_pointers(
+  term: Term,
+  own_rank: Int,
+  ranks: [Int],
+  containment: Containment,
+  is_direct: Bool = false,
+) -> Term {
+  claim is_direct or term.has_marks() or holds_only_below(result, own_rank, ranks, containment)
   claim only_adds_pointers(term, result)
   claim every owner: Int {
     if containment.lists_parameters_of(term, owner) {
@@ -134,14 +237,21 @@ fn with_pointers(term: Term, own_rank: Int, ranks: [Int], containment: Containme
     }
   }
 
-  if term.head is :declared(id) and ranks[id] >= own_rank {
+  if term.head is :declared(id) and ranks[id] >= own_rank and not is_direct {
     return Term { head: :pointer, parts: [term] }
   }
 
   var parts = List<Term>()
   for at, part in term.parts {
     is_held = containment.holds_part(term.head, at)
-    parts.push(if is_held { with_pointers(part, own_rank, ranks, containment) } else { part })
+    is_part_direct = term.head.is_part_direct(at, is_direct)
+    parts.push(
+      if is_held {
+        with_pointers(part, own_rank, ranks, containment, is_part_direct)
+      } else {
+        part
+      }
+    )
   }
 
   Term { head: term.head, parts }

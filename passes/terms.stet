@@ -41,6 +41,14 @@ pub fn Shape.mark(edit self, position: Int) {
   @marks[position] = true
 }
 
+pub fn Shape.is_direct(self, position: Int) -> Bool { @marks.get(position) is some(true) }
+
+// Whether the part at this position is in a direct member, given whether the whole term is. Only
+// the nearest member around it counts.
+pub fn Head.is_part_direct(self, position: Int, is_direct: Bool) -> Bool {
+  if self is :shape(shape) { shape.is_direct(position) } else { is_direct }
+}
+
 pub fn Declaration.is_alias(self) -> Bool { @body.head is not :shape(_) }
 
 // How the target declares this ahead of its definition, if it can. No target can for an alias.
@@ -82,6 +90,10 @@ pub fn Term.parameters(self) -> List<Int> {
 }
 
 pub fn Term.has_shape(self) -> Bool { @head is :shape(_) or @parts.any(part => part.has_shape()) }
+
+pub fn Term.has_marks(self) -> Bool {
+  (@head is :shape(shape) and not shape.marks.is_empty()) or @parts.any(part => part.has_marks())
+}
 
 // Replaces each parameter with the argument at its position.
 pub fn Term.applied_to(self, arguments: [Term]) -> Term {

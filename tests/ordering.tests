@@ -84,6 +84,18 @@ test "a pointer points at the kind that can be declared forward, whichever comes
   expect render(model, target).text == expected
 }
 
+test "a direct member's pointer moves to one that can be declared, or the model is refused" {
+  var target = plain(without: [:use_before_definition])
+  target.variants.forward = none
+  marked = variant("V", [case("r", named("R"), is_direct: true), case("end")])
+  longer = either_way([holder("R", named("S")), holder("S", named("V")), marked])
+  expect render(longer, target).text
+    == "forward S\n\nR = (x: *S)\n\nV = [r: R, end: nothing]\n\nS = (x: V)\n"
+
+  shorter = either_way([holder("R", named("V")), marked])
+  expect render(shorter, target) fails Refusal { reason: :needs_forward_declaration, .. }
+}
+
 test "a pointer goes where it saves a type from holding one that can't come first" {
   // Shelf has to come after Slot, and Slot after Crate, so Crate mustn't hold a Shelf.
   var model = either_way([

@@ -1,0 +1,177 @@
+import ../languages
+import ../model {
+  Definition, Type, alias, case, field, in_module, int64, list, named, optional, parameter, record,
+  variant,
+}
+import ../target { Target }
+import ../typedecl { Refusal, render, render_files }
+import ./marked_models { calls, expr_with, negations, sums, without_marks }
+import ./plain { emitted }
+
+const expr: Type = named("Expr")
+const t: Type = parameter("T")
+
+fn in_every_order(definitions: [Definition]) -> List<Definition> {
+  var ordered = List<Definition>()
+  for at, definition in definitions { ordered.insert(each(0..at + 1), definition) }
+  ordered
+}
+
+// A record of one direct field.
+fn direct(name: Str, member: Str, held: Type) -> Definition {
+  record(name, [field(member, held, is_direct: true)])
+}
+
+fn check_lines(model: [Definition], target: Target, wanted: [Text]) {
+  text = render(model, target).text
+  expect wanted.filter(line => text.lines().all(other => other.trim() != line)) == []
+}
+
+fn check_marks_change_nothing(model: [Definition], target: Target) {
+  (marked, unmarked) = (render(model, target), render(without_marks(model), target))
+  expect marked.text == unmarked.text and marked.table == unmarked.table
+}
+
+test "a direct field's pointer goes on the case that holds it" {
+  model = in_every_order(calls())
+  check_lines(model, languages.rust(), [
+    "pub callee: Expr,",
+    "pub args: Vec<Expr>,",
+    "Call(Box<Call>),",
+  ])
+  check_lines(model, languages.c(), ["Expr callee;", "Call* call;"])
+  check_marks_change_nothing(model, languages.go("ast"))
+  check_marks_change_nothing(model, languages.typescript())
+}
+
+test "a direct case's pointer goes on the field, and Go writes a case in its own way" {
+  model = in_every_order([
+    expr_with("call", named("Call"), is_direct: true),
+    record("Call", [field("callee", expr), field("args", list(expr))]),
+  ])
+
+  check_lines(model, languages.rust(), ["Call(Call),", "pub callee: Box<Expr>,"])
+  check_lines(model, languages.cpp(), ["std::unique_ptr<Expr> callee;"])
+  check_lines(model, languages.go("ast"), ["Call *Call"])
+}
+
+test "the one unmarked member of a cycle gets its pointer, as one text and as files" {
+  model = in_every_order(
+    in_module("a", [direct("A", "b", named("B"))])
+      + in_module("b", [direct("B", "c", named("C"))])
+      + in_module("c", [record("C", [field("a", optional(named("A")))])])
+  )
+
+  files = render_files(model, languages.rust()).files
+  for text in [render(model, languages.rust()).text, files.map(file => file.text).join("")] {
+    expect text.contains("pub a: Option<Box<A>>,") and text.count("Box") == 1
+  }
+}
+
+test "a direct member has no pointer inside its optional" {
+  model =
+    in_every_order([expr_with("block", named("Block")), direct("Block", "last", optional(expr))])
+  check_lines(model, languages.rust(), ["pub last: Option<Expr>,", "Block(Box<Block>),"])
+}
+
+test "a direct member's alias has no pointer around it or in it" {
+  model = in_every_order([
+    expr_with("block", named("Block")),
+    direct("Block", "last", named("Tail")),
+    alias("Tail", optional(expr)),
+  ])
+
+  check_lines(model, languages.rust(), [
+    "pub last: Tail,",
+    "pub type Tail = Option<Expr>;",
+    "Block(Box<Block>),",
+  ])
+}
+
+test "a generic type's mark holds in its specialization, and doesn't cover its argument" {
+  model = in_every_order(negations())
+  expect render(model, languages.c()).text.contains("struct SpannedOfExpr \{\n    Expr node;")
+  check_lines(model, languages.c(), ["SpannedOfExpr* neg;"])
+  check_lines(model, languages.rust(), ["pub node: T,", "Neg(Spanned<Box<Expr>>),"])
+  check_marks_change_nothing(model, languages.rust())
+}
+
+test "an inline shape of direct members is pointed to by its name" {
+  c = render(sums(), languages.c())
+  expect c.text.contains("struct ExprAdd \{\n    Expr left;\n    Expr right;\n}")
+  expect c.table.any(row => "{row.source}" == "Expr.add" and row.name == "ExprAdd")
+  check_lines(sums(), languages.c(), ["ExprAdd* add;"])
+  check_lines(sums(), languages.rust(), ["Add(Box<ExprAdd>),"])
+  check_lines(sums(), languages.go("ast"), ["Add *ExprAdd"])
+  check_marks_change_nothing(sums(), languages.typescript())
+}
+
+test "marks change nothing where there would be no pointer" {
+  node = named("Node")
+  model = in_every_order([
+    record("Node", [
+      field("id", int64, is_direct: true),
+      field("children", list(node), is_direct: true),
+      field("next", optional(node)),
+    ]),
+    variant("Color", [case("red", is_direct: true), case("green")]),
+  ])
+
+  go = languages.go("ast")
+  for language in [languages.c(), languages.cpp(), go, languages.rust(), languages.typescript()] {
+    check_marks_change_nothing(model, language)
+  }
+}
+
+test "the members of an inline shape go by their own marks" {
+  model = [expr_with("neg", :record([field("of", expr)]), is_direct: true)]
+  expect emitted(model) == ["Expr = [num: int64, neg: (of: *Expr)]"]
+  expect emitted(model, without: [:nested_records]).sorted()
+    == ["Expr = [num: int64, neg: ExprNeg]", "ExprNeg = (of: *Expr)"]
+}
+
+test "a pointer that moves leaves no second one on its cycle" {
+  model = in_every_order([
+    variant("Expr", [case("if", named("If")), case("block", named("Block"))]),
+    record("If", [field("test", expr, is_direct: true), field("else", named("Else"))]),
+    record("Else", [field("block", named("Block"))]),
+    direct("Block", "last", optional(expr)),
+  ])
+
+  expect emitted(model).filter(line => line.has('*')) == ["Expr = [if: *If, block: *Block]"]
+}
+
+test "a pointer that moves leaves those of other cycles where they were" {
+  model = in_every_order([
+    variant("Expr", [case("a", named("A")), case("call", named("Call"))]),
+    record("Call", [field("b", named("B")), field("callee", expr, is_direct: true)]),
+    record("A", [field("b", named("B"))]),
+    record("B", [field("a", optional(named("A")))]),
+  ])
+
+  expect emitted(model).sorted()[..2] == emitted(without_marks(model)).sorted()[..2]
+}
+
+test "a cycle of direct members is refused, where it needs a pointer" {
+  model = in_every_order([
+    direct("User", "node", named("Node")),
+    direct("Node", "next", named("Next")),
+    alias("Next", optional(named("Node"))),
+  ])
+
+  expect render(model, languages.rust()) fails Refusal { definition: "Node", reason: :direct_cycle }
+  expect render_files(model, languages.cpp()) fails Refusal { reason: :direct_cycle, .. }
+  expect emitted(model, without: [:pointers]) fails Refusal { reason: :needs_pointer, .. }
+  check_marks_change_nothing(model, languages.go("ast"))
+  check_marks_change_nothing(model, languages.typescript())
+}
+
+test "a specialization can take a direct member's pointer, but a generic type can't" {
+  model = in_every_order([
+    expr_with("neg", named("Spanned", [expr]), is_direct: true),
+    record("Spanned", [field("node", t)], ["T"]),
+  ])
+
+  check_lines(model, languages.c(), ["SpannedOfExpr neg;", "Expr* node;"])
+  expect render(model, languages.rust()) fails Refusal { definition: "Expr", reason: :direct_cycle }
+}
