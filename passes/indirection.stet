@@ -15,6 +15,7 @@ import ./containment {
   Containment, contained_is_below, each_held_is_below, holds_only_below, ranks_fall,
 }
 import ./graphs { alias_graph, finishing_order, finishing_positions, positions_in }
+import ./marks { is_builtin }
 import ./ordering { all_needs, arrange }
 import ./rules { contains, sizes_are_finite }
 import ./search { order_with_fixed_edges }
@@ -69,20 +70,25 @@ fn check_no_cycle_is_left(declarations: [Declaration], target: Target) fails Ref
     }
 
     if containment.held_by(declaration.body).any(held => ranks[held] >= ranks[id]) {
-      cycles = holds.cycles()
-      (marked, _) = direct_links(declarations, containment)
-          .keys()
-          .first_where(
-            ((holder, held)) => cycles[holder] is not none and cycles[holder] == cycles[held]
-          )
-        else panic("any other cycle was broken")
-      fail declarations[marked].refusal(:direct_cycle)
+      fail direct_cycle(declarations, holds, containment)
     }
 
     proof each_held_is_below(declaration.body, ranks[id], ranks, containment)
   }
 
   proof ranks_rule_out_cycles(declarations, ranks, containment, target)
+}
+
+// Names a definition that has a direct member on a cycle, and prefers the model's to a builtin.
+fn direct_cycle(declarations: [Declaration], holds: Graph, containment: Containment) -> Refusal {
+  cycles = holds.cycles()
+  on_cycles = direct_links(declarations, containment).keys().filter(((holder, held)) => {
+    cycles[holder] is not none and cycles[holder] == cycles[held]
+  })
+
+  (id, _) = on_cycles.min_by(((holder, _)) => is_builtin(declarations[holder].origin))
+    else panic("any other cycle was broken")
+  declarations[id].refusal(:direct_cycle)
 }
 
 // The ids of each declaration and each one that it holds by value in a direct member.

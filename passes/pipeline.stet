@@ -8,7 +8,7 @@ import ./aliases { Expansions, bypass_aliases_on_cycles, wrap_recursive_aliases,
 import ./indirection { break_cycles }
 import ./instances { Instances }
 import ./lift { lift_from_recursive_aliases, lift_shapes }
-import ./marks { drop_marks }
+import ./marks { drop_marks, mark_builtins }
 import ./optionals { Optionals }
 import ./ordering { Step, arrange }
 import ./places { mark_places, shapes_by_place }
@@ -52,6 +52,7 @@ pub fn plan(
   }
 
   if not target.recurses_through_aliases { bypass_aliases_on_cycles(edit emitted) }
+  mark_builtins(edit emitted, target)
   break_cycles(edit emitted, target)
   steps = arrange(emitted, target)
 

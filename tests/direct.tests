@@ -1,12 +1,12 @@
 import ../languages
 import ../model {
-  Definition, Type, alias, case, field, in_module, int64, list, named, optional, parameter, record,
-  variant,
+  Definition, Type, alias, builtin, case, field, in_module, int64, list, named, optional, parameter,
+  record, variant,
 }
 import ../target { Target }
 import ../typedecl { Refusal, render, render_files }
 import ./marked_models { calls, expr_with, negations, sums, without_marks }
-import ./plain { emitted }
+import ./plain { Ability, emitted, plain }
 
 const expr: Type = named("Expr")
 const t: Type = parameter("T")
@@ -72,6 +72,7 @@ test "a direct member has no pointer inside its optional" {
   model =
     in_every_order([expr_with("block", named("Block")), direct("Block", "last", optional(expr))])
   check_lines(model, languages.rust(), ["pub last: Option<Expr>,", "Block(Box<Block>),"])
+  check_lines(model, languages.c(), ["OptionalOfExpr last;", "Expr value;", "Block* block;"])
 }
 
 test "a direct member's alias has no pointer around it or in it" {
@@ -86,6 +87,8 @@ test "a direct member's alias has no pointer around it or in it" {
     "pub type Tail = Option<Expr>;",
     "Block(Box<Block>),",
   ])
+
+  check_lines(model, languages.c(), ["Tail last;", "Expr value;", "Block* block;"])
 }
 
 test "a generic type's mark holds in its specialization, and doesn't cover its argument" {
@@ -159,7 +162,10 @@ test "a cycle of direct members is refused, where it needs a pointer" {
     alias("Next", optional(named("Node"))),
   ])
 
-  expect render(model, languages.rust()) fails Refusal { definition: "Node", reason: :direct_cycle }
+  for language in [languages.c(), languages.rust()] {
+    expect render(model, language) fails Refusal { definition: "Node", reason: :direct_cycle }
+  }
+
   expect render_files(model, languages.cpp()) fails Refusal { reason: :direct_cycle, .. }
   expect emitted(model, without: [:pointers]) fails Refusal { reason: :needs_pointer, .. }
   check_marks_change_nothing(model, languages.go("ast"))
@@ -174,4 +180,37 @@ test "a specialization can take a direct member's pointer, but a generic type ca
 
   check_lines(model, languages.c(), ["SpannedOfExpr neg;", "Expr* node;"])
   expect render(model, languages.rust()) fails Refusal { definition: "Expr", reason: :direct_cycle }
+}
+
+test "an optional that C shares with a direct member has its pointer around it" {
+  next = optional(named("Node"))
+  model = in_every_order([
+    direct("Queue", "first", each(next, list(next))),
+    record("Node", [field("next", next)]),
+  ])
+
+  check_lines(model, languages.c(), ["Node value;", "OptionalOfNode* next;"])
+}
+
+test "a builtin's nested shape takes no pointer for a direct member" {
+  var target = plain(without: each([Ability.generics], [Ability.aliases]))
+  target.builtins["optional"] =
+    :defined(alias("optional", builtin("nullable", [:record([field("value", t)])]), ["T"]))
+  target.builtins["nullable"] = :native("$1?", :by_value)
+  model =
+    in_every_order([expr_with("block", named("Block")), direct("Block", "last", optional(expr))])
+  text = render(model, target).text
+  expect text.contains("block: *Block") and text.count("*") == 1
+}
+
+test "a linked list keeps its own pointer in a direct member" {
+  var target = plain(without: [:generics])
+  more = Type.record([field("head", t), field("rest", list(t))])
+  target.builtins["list"] = :defined(variant("list", [case("empty"), case("more", more)], ["T"]))
+  model = in_every_order([expr_with("block", named("Block")), direct("Block", "all", list(expr))])
+  check_lines(model, target, [
+    "ListOfExpr = [empty: nothing, more: (head: Expr, rest: *ListOfExpr)]",
+    "Block = (all: ListOfExpr)",
+    "Expr = [num: int64, block: *Block]",
+  ])
 }
