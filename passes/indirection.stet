@@ -114,34 +114,54 @@ fn choose_ranks(
   direct = direct_links(declarations, containment)
   if direct.all(((holder, held)) => usual[held] < usual[holder]) { return usual }
 
-  moved = suit_marks(searched, direct, declarations, holds)
-  declarable(moved, direct, declarations, holds, containment, target)
-}
-
-// Searches each cycle again if the ranks would give one of its direct members a pointer.
-fn suit_marks(
-  ranks: [Int],
-  direct: Set<(Int, Int)>,
-  declarations: [Declaration],
-  holds: Graph,
-) -> List<Int> {
+  // These are the links of cycles that a direct member or an alias makes.
   cycles = holds.strongly_connected_components().labels
   fixed = holds.filter_edges((id, edge) => {
     cycles[id] == cycles[edge.target]
       and (declarations[id].is_alias() or direct.has((id, edge.target)))
   })
 
+  moved = suit_marks(searched, direct, cycles, holds, fixed)
+  var ranks = declarable(moved, direct, declarations, holds, containment, target)
+  level_fixed_cycles(edit ranks, declarations, holds, fixed)
+  ranks
+}
+
+// Searches each cycle again if the ranks would give one of its direct members a pointer.
+fn suit_marks(
+  ranks: [Int],
+  direct: Set<(Int, Int)>,
+  cycles: [u32],
+  holds: Graph,
+  fixed: Graph,
+) -> List<Int> {
   var unsuited = Set<u32>()
   for (holder, held) in direct {
     if ranks[held] >= ranks[holder] { unsuited.put(cycles[holder]) }
   }
 
   positions = positions_in(order_with_fixed_edges(holds, fixed))
-  var order = List.filled_by(declarations.size, id => id)
+  var order = List.filled_by(ranks.size, id => id)
   order.sort_by(
     id => (cycles[id], if unsuited.has(cycles[id]) { positions[id] } else { ranks[id] })
   )
   positions_in(order)
+}
+
+// No ranks suit a cycle of fixed links, but it may still go through an unmarked member: one that's
+// nested in an alias, or one on a generic type's own cycle, whose pointer would let go of the
+// type's arguments. Types of one rank can't hold each other, so this adds every pointer that could
+// help.
+fn level_fixed_cycles(edit ranks: [Int], declarations: [Declaration], holds: Graph, fixed: Graph) {
+  fixed_cycles = fixed.cycles()
+  starts = List.filled_by(ranks.size, id => id).filter(id => fixed_cycles[id] is not none)
+  is_involved =
+    holds.reached_along(starts, (_, held) => not declarations[held].parameters.is_empty())
+  for cycle in holds.strongly_connected_components().to_lists() {
+    if not cycle.any(id => is_involved[id]) { continue }
+    lowest = cycle.map(id => ranks[id]).min() else panic("it has a type that's involved")
+    for id in cycle { ranks[id] = lowest }
+  }
 }
 
 // Changes the ranks where the target couldn't otherwise declare the types.

@@ -214,3 +214,25 @@ test "a linked list keeps its own pointer in a direct member" {
     "Expr = [num: int64, block: *Block]",
   ])
 }
+
+test "a generic type's own pointer can stand in for a direct member's" {
+  model = in_every_order([
+    expr_with("call", named("Chain", [expr]), is_direct: true),
+    variant("Chain", [case("end"), case("link", named("Link", [t]))], ["T"]),
+    record("Link", [field("head", t), field("rest", named("Chain", [t]), is_direct: true)], ["T"]),
+  ])
+
+  expect emitted(model).filter(line => line.has('*'))
+    == ["Chain<T> = [end: nothing, link: *Link<T>]"]
+}
+
+test "a member that's nested in an alias takes the pointer only if no other can" {
+  is_direct = each(false, true)
+  model = in_every_order([
+    expr_with("last", named("Tail"), is_direct),
+    alias("Tail", optional(:record([field("of", expr)]))),
+  ])
+
+  expect emitted(model).filter(line => line.has('*'))
+    == [if is_direct { "Tail = optional<(of: *Expr)>" } else { "Expr = [num: int64, last: *Tail]" }]
+}
