@@ -155,6 +155,8 @@ fn suit_marks(
 fn level_fixed_cycles(edit ranks: [Int], declarations: [Declaration], holds: Graph, fixed: Graph) {
   fixed_cycles = fixed.cycles()
   starts = List.filled_by(ranks.size, id => id).filter(id => fixed_cycles[id] is not none)
+
+  // allow(slow-guard): it's one pass over the starts, which the search visits anyway.
   is_involved =
     holds.reached_along(starts, (_, held) => not declarations[held].parameters.is_empty())
   for cycle in holds.strongly_connected_components().to_lists() {

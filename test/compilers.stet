@@ -9,9 +9,10 @@ import ../model {
   optional, parameter, record, string, variant,
 }
 import ../target { Target }
+import ../tests/marked_models { calls, negations, sums, with_random_marks }
 import ../tests/random_model { random_model }
 import ../tests/random_modules { in_layers }
-import ../typedecl { render }
+import ../typedecl { Refusal, render }
 
 const model_count = 400
 
@@ -75,11 +76,13 @@ pub fn has_compiler(probe: exec.Command, file: Path) -> Bool {
 
 fn compile(language: Target, file: Path, probe: exec.Command, compiler: exec.Command) {
   if not has_compiler(probe, file) { return }
-  io.save(file, render(many_models(language), language).text)
-  check_compiles(compiler, file)
+  for definitions in [calls(), negations(), sums(), many_models(language)] {
+    io.save(file, render(definitions, language).text)
+    check_compiles(compiler, file)
+  }
 }
 
-// The random ones are spread over modules that have no cycle.
+// The random ones come with and without marks, and are spread over modules that have no cycle.
 pub fn many_models(language: Target, count: Int = model_count) -> List<Definition> {
   var definitions = in_module("awkward", awkward_names())
   for seed in 0..count {
@@ -90,6 +93,9 @@ pub fn many_models(language: Target, count: Int = model_count) -> List<Definitio
     }
 
     definitions.append(candidate)
+    marked = with_random_marks(in_layers(random_model(seed, prefix: "D{seed}_"), seed), seed)
+    _ = render(marked, language) catch Refusal { reason: :direct_cycle, .. } { continue }
+    definitions.append(marked)
   }
 
   definitions

@@ -3,6 +3,8 @@
 
 import ../languages
 import ../model { Definition, Type, alias, field, int64, list, named, optional, parameter, record }
+import ../target { Target }
+import ../tests/marked_models { calls }
 import ../typedecl { Module, render, render_files }
 
 const count = 50_000
@@ -48,6 +50,33 @@ fn main() {
   check_wrapping()
   check_files(modules: 1000)
   check_files(modules: count)
+  check_marked_pairs()
+  check_marked_rings()
+}
+
+fn check_marked_pairs() {
+  pairs = count / 2
+  definitions = List.filled_by(pairs, n => n).flat_map(n => calls(suffix: "{n}"))
+  for language in [languages.c(), languages.cpp(), languages.rust()] {
+    check_in(language, "marked pairs", definitions, pointers: pairs)
+  }
+
+  for language in [languages.go("large"), languages.typescript()] {
+    check_in(language, "marked pairs", definitions, pointers: 0)
+  }
+}
+
+// Each record has a direct field for the next, and the last one's unmarked fields close the cycles.
+fn check_marked_rings() {
+  chain = List.filled_by(count - 1, n => {
+    record("R{n}", [field("also", next(n)), field("next", next(n), is_direct: true)])
+  })
+
+  last = "R{count - 1}"
+  ring = chain + [record(last, [field("first", named("R0"))])]
+  check("a marked ring", ring.reversed(), pointers: 1)
+  hub = record(last, List.filled_by(chain.size, n => field("f{n}", named("R{n}"))))
+  check("a marked ring with a hub", [hub] + chain, pointers: chain.size)
 }
 
 // Each record holds one from the module before, and the last module is defined first.
@@ -101,15 +130,18 @@ fn check(what: Str, definitions: [Definition], pointers: Int = 0) {
   // A target that declares only one kind forward takes another way to place its pointers.
   var forwards_records = languages.c()
   forwards_records.variants.forward = none
-  var targets = [languages.c(), languages.cpp(), languages.rust(), forwards_records]
-  for edit language in targets {
-    language.pointer = marked_pointer
-    started = Clock.monotonic()
-    rendering = render(definitions, language)
-    taken = Clock.monotonic() - started
-    Console.print("{what}: {rendering.table.size} declarations in {taken}")
-    if taken > time_limit { fail TooSlow { what } }
-    added = rendering.text.count("@")
-    if added != pointers { fail WrongCount { what, pointers: added } }
+  for language in [languages.c(), languages.cpp(), languages.rust(), forwards_records] {
+    check_in(language, what, definitions, pointers)
   }
+}
+
+fn check_in(take language: Target, what: Str, definitions: [Definition], pointers: Int) {
+  if language.pointer is not none { language.pointer = marked_pointer }
+  started = Clock.monotonic()
+  rendering = render(definitions, language)
+  taken = Clock.monotonic() - started
+  Console.print("{what}: {rendering.table.size} declarations in {taken}")
+  if taken > time_limit { fail TooSlow { what } }
+  added = rendering.text.count("@")
+  if added != pointers { fail WrongCount { what, pointers: added } }
 }

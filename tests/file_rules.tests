@@ -4,6 +4,7 @@ import random
 import ../model { Definition, named }
 import ../target { Import, Index, Modules, Target }
 import ../typedecl { FileRendering, Module, Refusal, Rendering, Source, render, render_files }
+import ./marked_models { with_random_marks, without_marks }
 import ./random_model { random_model }
 import ./random_modules { in_any_modules, in_layers }
 import ./random_tangle { random_tangle }
@@ -32,8 +33,9 @@ fn random_syntax(seed: Int) -> Modules {
 test "the files follow the rules, for random models and targets" {
   set_time_limit(120s)
   var refused = 0, on_cycles = 0, with_three_files = 0, with_moved_specializations = 0
-  for seed in 0..12_000 {
-    unsplit = if seed % 3 == 0 { random_tangle(seed) } else { random_model(seed) }
+  for seed in 0..14_000 {
+    unmarked = if seed % 3 == 0 { random_tangle(seed) } else { random_model(seed) }
+    unsplit = if seed < 12_000 { unmarked } else { with_random_marks(unmarked, seed) }
     model = if seed % 2 == 0 { in_any_modules(unsplit, seed) } else { in_layers(unsplit, seed) }
     syntax = random_syntax(seed)
     target = Target { ..random_target(seed), modules: syntax }
@@ -42,7 +44,7 @@ test "the files follow the rules, for random models and targets" {
       continue
     }
 
-    links = dependencies(model, target)
+    links = dependencies(without_marks(model), target)
     split = render_files(model, target) catch refusal {
       expect not syntax.allows_cycles
       check_cycle(refusal, links)

@@ -2,7 +2,9 @@
 // cycle matters to another. They never grow, but may have an alias of itself.
 
 import random { Rng }
-import ../model { Definition, Type, alias, case, field, list, named, parameter, record, variant }
+import ../model {
+  Definition, Type, alias, case, field, list, named, optional, parameter, record, variant,
+}
 
 const plain_count = 3
 const generic_count = 2
@@ -20,6 +22,40 @@ pub fn random_knot(seed: Int) -> List<Definition> {
   for n in 0..generic_count {
     held = if rng.chance(0.5) { generic(t, edit rng) } else { mention(edit rng) }
     model.push(shape("G{n}", [t, held], ["T"], edit rng))
+  }
+
+  rng.shuffle(edit model)
+  model
+}
+
+// Each type holds the next, round a ring, so many members could take a pointer.
+pub fn random_ring(seed: Int) -> List<Definition> {
+  var rng = random.new(seed), model = List<Definition>()
+  count = rng.between(plain_count, 6)
+  for n in 0..count {
+    next = named("P{(n + 1) % count}")
+    held = match rng.below(5) {
+      0 => optional(next)
+      1 => optional(:record([field("m0", next)]))
+      2 => generic(next, edit rng)
+      else => next
+    }
+
+    members: List<Type> = if rng.chance(0.4) { [held, mention(edit rng)] } else { [held] }
+    model.push(
+      if rng.chance(0.2) { alias("P{n}", held) } else { shape("P{n}", members, [], edit rng) }
+    )
+  }
+
+  t = parameter("T")
+  for n in 0..generic_count {
+    members = List.filled_by(rng.between(1, 2), _ => if rng.chance(0.5) {
+      copy t
+    } else {
+      generic(t, edit rng)
+    })
+
+    model.push(shape("G{n}", members, ["T"], edit rng))
   }
 
   rng.shuffle(edit model)

@@ -4,12 +4,14 @@ import ../model { Definition }
 import ../target { Target }
 import ../typedecl { Origin, Reason, Refusal, render }
 import ./layout { bare, can_forward, contains, held_by, holds_parts }
+import ./marked_models { with_harmless_marks }
 import ./random_knot { random_knot }
 import ./random_model { random_model }
 import ./random_target { one_sided_target, random_target, with_cycles_allowed }
 import ./reader { Line, Tree, read_model, read_text }
+import ./slow_marks { is_direct, with_builtins_marked }
 
-fn refusal_of(model: [Definition], target: Target) -> Refusal? {
+pub fn refusal_of(model: [Definition], target: Target) -> Refusal? {
   _ = render(model, target) catch refusal { return refusal }
   none
 }
@@ -70,25 +72,27 @@ test "the same goes for tightly knit models, where only one kind can be declared
   expect refused > 200
 }
 
-fn check_cycle_had_to_be_refused(refusal: Refusal, model: [Definition], target: Target) {
+pub fn check_cycle_had_to_be_refused(refusal: Refusal, model: [Definition], target: Target) {
   // This shows which declarations the model needs.
-  rendering = render(model, with_cycles_allowed(target))
-  lines = bare(read_text(rendering.text))
+  rendering = render(with_harmless_marks(model), with_cycles_allowed(target))
+  lines = with_builtins_marked(bare(read_text(rendering.text)))
+
+  // A pointer never makes a type harder to define, so no choice does better than all of them.
+  loosest = lines.map(line => {
+    Line { ..line, body: line.body.map(body => with_every_pointer(body, line, lines, target)) }
+  })
+
   culprits = if refusal.reason == :needs_pointer {
     expect target.pointer is none
     lines.filter(line => contains(line, line, lines, target))
+  } else if refusal.reason == :direct_cycle {
+    loosest.filter(line => {
+      contains(line, line, loosest, target)
+        and line.body is some(body)
+        and body.parts.any(is_direct)
+    })
   } else {
     expect refusal.reason == :needs_forward_declaration and target.visibility != :everywhere
-
-    // A pointer never makes a type harder to define, so no choice does better than all of them.
-    loosest = lines.map(line => {
-      body = line.body else panic("it's defined")
-      Line {
-        ..line,
-        body: if body.is_shape() { with_every_pointer(body, line, lines, target) } else { body },
-      }
-    })
-
     stuck = never_definable(loosest, target)
     loosest.filter(line => for_size_of(line, loosest, target).any(needed => stuck.has(needed)))
   }
@@ -98,15 +102,24 @@ fn check_cycle_had_to_be_refused(refusal: Refusal, model: [Definition], target: 
   })
 }
 
-// Points to each definition that a part of `holder` holds by value, and that contains `holder`.
-fn with_every_pointer(tree: Tree, holder: Line, lines: [Line], target: Target) -> Tree {
-  if lines.any(line => line.name == tree.label and contains(line, holder, lines, target)) {
+// Points to each definition that a part of `holder` holds by value, and that contains `holder`, if
+// it's in an unmarked member.
+fn with_every_pointer(
+  tree: Tree,
+  holder: Line,
+  lines: [Line],
+  target: Target,
+  in_unmarked: Bool = false,
+) -> Tree {
+  is_unmarked = if tree.label.ends_with(":") { not is_direct(tree) } else { in_unmarked }
+  if is_unmarked
+      and lines.any(line => line.name == tree.label and contains(line, holder, lines, target)) {
     return Tree { label: "*", parts: [tree] }
   }
 
   var parts = copy tree.parts
   for at in held_positions(tree, lines, target) {
-    parts[at] = with_every_pointer(tree.parts[at], holder, lines, target)
+    parts[at] = with_every_pointer(tree.parts[at], holder, lines, target, is_unmarked)
   }
 
   Tree { label: tree.label, parts }

@@ -11,6 +11,7 @@ import ./random_target { markers, one_sided_target, random_target }
 import ./reader {
   Line, Tree, read_builtins, read_model, read_text, read_type, stem, tree_of, unfold,
 }
+import ./slow_marks { has_pointer, is_direct }
 
 test "the rules hold for random models and targets" {
   set_time_limit(120s)
@@ -34,14 +35,7 @@ test "the rules hold for random models and targets" {
       continue
     }
 
-    lines = read_text(rendering.text)
-    check_sizes_are_finite(lines, target)
-    check_pointers_are_on_cycles(lines, target)
-    check_aliases_are_off_cycles(lines, target)
-    check_order(lines, target)
-    check_names(lines, target)
-    check_table(rendering, lines)
-    check_same_data(model, target, rendering, lines)
+    check_rules(model, target, rendering)
 
     accepted += 1
     if rendering.text.contains("*") { with_pointers += 1 }
@@ -75,6 +69,17 @@ test "pointers and order are right for tightly knit models, where one kind is de
   expect accepted > 5000
 }
 
+pub fn check_rules(model: [Definition], target: Target, rendering: Rendering) {
+  lines = read_text(rendering.text)
+  check_sizes_are_finite(lines, target)
+  check_pointers_are_on_cycles(lines, target)
+  check_aliases_are_off_cycles(lines, target)
+  check_order(lines, target)
+  check_names(lines, target)
+  check_table(rendering, lines)
+  check_same_data(model, target, rendering, lines)
+}
+
 fn check_sizes_are_finite(lines: [Line], target: Target) {
   for line in lines {
     body = line.body else continue
@@ -85,11 +90,12 @@ fn check_sizes_are_finite(lines: [Line], target: Target) {
 // Without any of the pointers, each one's owner would hold what it points to, and be held by it.
 fn check_pointers_are_on_cycles(lines: [Line], target: Target) {
   bare_lines = bare(lines)
+  has_marks = lines.any(line => line.body is some(body) and body.subtrees().any(is_direct))
   for line in lines {
     body = line.body else continue
     for pointer in body.subtrees().filter(tree => tree.label == "*") {
       pointee = without_pointers(pointer)
-      expect body.is_shape()
+      expect body.is_shape() or (has_marks and not has_pointer(body))
       expect held_by(without_pointers(body), bare_lines, target).has(pointee)
       expect held_by(pointee, bare_lines, target).any(held => held.label == line.name)
     }

@@ -1,0 +1,88 @@
+// Checks the rules for direct members on random models and targets.
+
+import ../model { Definition }
+import ../target { Target }
+import ../typedecl { Refusal, Rendering, Source, render }
+import ./marked_models { with_random_marks, without_marks }
+import ./random_knot { random_knot, random_ring }
+import ./random_model { random_model }
+import ./random_target { one_sided_target, random_target, with_cycles_allowed }
+import ./reader { Line, read_text }
+import ./refusals { check_cycle_had_to_be_refused, refusal_of }
+import ./rules { check_rules }
+import ./slow_marks { direct_members_with_pointers, is_direct }
+
+type Outcome = unchanged | named_a_shape | moved_a_pointer | refused_for_marks | refused_anyway
+
+test "the rules hold for random models with marks" {
+  set_time_limit(120s)
+  var outcomes = Map<Outcome, Int>()
+  for seed in 0..10_000 {
+    outcomes.increment(check(with_random_marks(random_model(seed), seed), random_target(seed)))
+  }
+
+  expect Outcome.all.all(outcome => outcomes[outcome] > 50)
+}
+
+test "the rules hold for tightly knit models with marks" {
+  set_time_limit(120s)
+  var outcomes = Map<Outcome, Int>()
+  for seed in 0..10_000 {
+    model = if seed % 5 == 0 { random_knot(seed) } else { random_ring(seed) }
+    target = if seed % 3 == 0 { one_sided_target(seed) } else { random_target(seed) }
+    outcomes.increment(check(with_random_marks(model, seed), target))
+  }
+
+  expect outcomes[:moved_a_pointer] > 300 and outcomes[:refused_for_marks] > 300
+}
+
+fn check(model: [Definition], target: Target) -> Outcome {
+  unmarked = without_marks(model)
+  rendering = render(model, target) catch refusal {
+    is_same = refusal_of(unmarked, target) == refusal
+    expect is_same or target.pointer is not none
+    if refusal.reason is :grows_endlessly | :alias_of_itself {
+      expect refusal_of(unmarked, target)?.reason == refusal.reason
+      return :refused_anyway
+    }
+
+    check_cycle_had_to_be_refused(
+      refusal,
+      if target.pointer is none { unmarked } else { model },
+      target,
+    )
+    return if is_same { :refused_anyway } else { :refused_for_marks }
+  }
+
+  lines = read_text(rendering.text)
+  check_rules(model, target, rendering)
+  expect direct_members_with_pointers(lines) == []
+  expect target.pointer is none or not nests_a_direct_member(lines)
+
+  // Naming a shape may even get a model accepted, since it can then be declared forward.
+  if target.pointer is not none
+      and names_a_marked_shape(rendering, render(unmarked, with_cycles_allowed(target))) {
+    return :named_a_shape
+  }
+
+  usual = render(unmarked, target)
+  if direct_members_with_pointers(read_text(usual.text)) != [] { return :moved_a_pointer }
+  expect rendering.text == usual.text and rendering.table == usual.table
+  :unchanged
+}
+
+fn nests_a_direct_member(lines: [Line]) -> Bool {
+  members = lines.filter_map(line => line.body).flat_map(body => body.parts)
+  members
+    .flat_map(member => member.parts)
+    .flat_map(held => held.subtrees())
+    .any(tree => { is_direct(tree) and tree.parts[0].label != "nothing" })
+}
+
+fn names_a_marked_shape(rendering: Rendering, usual: Rendering) -> Bool {
+  rendering.table.any(row => {
+    row.source.origin is :inline(_, _, _)
+      and row.members.any((name, _) => name.starts_with("direct"))
+      and usual.table.all(other => other.source != row.source)
+  })
+}
