@@ -17,7 +17,7 @@ import ./containment {
 import ./graphs { alias_graph, finishing_order, finishing_positions, positions_in }
 import ./marks { is_builtin }
 import ./ordering { all_needs, arrange }
-import ./rules { contains, sizes_are_finite }
+import ./rules { contains, has_direct_pointer, sizes_are_finite }
 import ./search { order_with_fixed_edges }
 import ./terms { Declaration, Term }
 
@@ -34,6 +34,13 @@ pub fn break_cycles(edit declarations: List<Declaration>, target: Target) fails 
     identical(declaration, Declaration { ..(old declarations)[id], body: declaration.body })
       and only_adds_pointers((old declarations)[id].body, declaration.body)
       and (target.pointer is not none or declaration.body == (old declarations)[id].body)
+  }
+
+  // No direct member gains a pointer.
+  claim every id, declaration in declarations {
+    if has_direct_pointer(declaration.body, false) {
+      has_direct_pointer((old declarations)[id].body, false)
+    }
   }
 
   containment = Containment.of(declarations, target)
@@ -61,16 +68,17 @@ pub fn break_cycles(edit declarations: List<Declaration>, target: Target) fails 
 fn check_no_cycle_is_left(declarations: [Declaration], target: Target) fails Refusal {
   claim if succeeds { sizes_are_finite(declarations, target) }
 
+  // A component's number is above those of all the others that it leads to.
   containment = Containment.of(declarations, target)
-  holds = containment.graph(declarations)
-  ranks = finishing_positions(holds)
+  components = containment.graph(declarations).strongly_connected_components()
+  ranks = components.labels.map(label => Int(label))
   for id, declaration in declarations {
     invariant every done in 0..id {
       holds_only_below(declarations[done].body, ranks[done], ranks, containment)
     }
 
     if containment.held_by(declaration.body).any(held => ranks[held] >= ranks[id]) {
-      fail direct_cycle(declarations, holds, containment)
+      fail direct_cycle(declarations, ranks, containment)
     }
 
     proof each_held_is_below(declaration.body, ranks[id], ranks, containment)
@@ -80,12 +88,9 @@ fn check_no_cycle_is_left(declarations: [Declaration], target: Target) fails Ref
 }
 
 // Names a definition that has a direct member on a cycle, and prefers the model's to a builtin.
-fn direct_cycle(declarations: [Declaration], holds: Graph, containment: Containment) -> Refusal {
-  cycles = holds.cycles()
-  on_cycles = direct_links(declarations, containment).keys().filter(((holder, held)) => {
-    cycles[holder] is not none and cycles[holder] == cycles[held]
-  })
-
+fn direct_cycle(declarations: [Declaration], cycles: [Int], containment: Containment) -> Refusal {
+  links = direct_links(declarations, containment).keys()
+  on_cycles = links.filter(((holder, held)) => cycles[holder] == cycles[held])
   (id, _) = on_cycles.min_by(((holder, _)) => is_builtin(declarations[holder].origin))
     else panic("any other cycle was broken")
   declarations[id].refusal(:direct_cycle)
@@ -259,6 +264,8 @@ fn with_pointers(
 ) -> Term {
   claim is_direct or term.has_marks() or holds_only_below(result, own_rank, ranks, containment)
   claim only_adds_pointers(term, result)
+  claim if has_direct_pointer(result, false) { has_direct_pointer(term, false) }
+  claim if is_direct and has_direct_pointer(result, true) { has_direct_pointer(term, true) }
   claim every owner: Int {
     if containment.lists_parameters_of(term, owner) {
       containment.lists_parameters_of(result, owner)

@@ -89,6 +89,21 @@ pub spec fn contains_parameter(
   }
 }
 
+// Whether a term has a pointer whose nearest member around it is direct. `in_direct` is whether
+// that goes for the term's own place.
+pub spec fn has_direct_pointer(term: Term, in_direct: Bool) -> Bool {
+  (in_direct and term.head is :pointer) or any at in 0..term.parts.size {
+    has_direct_pointer(
+      term.parts[at],
+      if term.head is :shape(shape) {
+        at < shape.marks.size and shape.marks[at]
+      } else {
+        in_direct
+      },
+    )
+  }
+}
+
 // Each declaration is defined exactly once, and no step is about anything else.
 pub spec fn defines_each_once(steps: [Step], count: Int) -> Bool {
   (every id in 0..count { is_defined(id, steps, steps.size) })
