@@ -32,7 +32,7 @@
 12. No direct member is emitted with an added pointer, around its type or inside it, whatever the
     order of the definitions.
 13. Apart from the shapes that they name, marks change nothing if no direct member would have had a
-    pointer. So they have no bearing on a model that has none.
+    pointer.
 
 ## Other rules
 - A name has ASCII letters, digits and underscores, with a letter first after any underscores. A

@@ -102,6 +102,38 @@ builtins that a target defines. An import also has the module's emitted `name` a
 | Rust | `users.rs`, and a last file `mod.rs` that has no module | Allowed |
 | TypeScript | `users.ts` | Allowed |
 
+## Direct members
+The order of the definitions decides which member of a cycle gets its pointer. To keep it off a
+field or a case, mark that with `is_direct: true`, and it goes on an unmarked member instead.
+
+```stet
+import yourname/typedecl { render }
+import yourname/typedecl/languages
+import yourname/typedecl/model { case, field, int64, named, record, variant }
+
+fn main() {
+  expr = variant("Expr", [case("num", int64), case("call", named("Call"))])
+  call = record("Call", [field("callee", named("Expr"), is_direct: true)])
+  Console.print(render([expr, call], languages.rust()).text)
+}
+```
+```text
+#[derive(Clone, Debug, PartialEq)]
+pub struct Call {
+    pub callee: Expr,
+}
+
+#[derive(Clone, Debug, PartialEq)]
+pub enum Expr {
+    Num(i64),
+    Call(Box<Call>),
+}
+```
+
+The mark covers the member's optionals and arguments too, even where C declares a struct for an
+optional. In a target that has pointers, an inline shape with a direct member is always named. If
+the marks leave a cycle with no member to take its pointer, the model is refused as `:direct_cycle`.
+
 ## Nested optionals
 TypeScript's `null` can't tell an optional from one that it directly holds, so the inner one is
 wrapped, also through aliases. A generic declaration doesn't change with its uses. If it puts a
@@ -154,7 +186,7 @@ type PageOfUuid struct {
 type Ids = PageOfUuid
 ```
 
-NOTES.md has the rules for names, aliases and modules.
+NOTES.md has the rules for names, aliases, marks and modules.
 
 ## Limits
 - The C++ is what g++ accepts. A recursive type may be in a `std::map` while it's incomplete, which
@@ -164,6 +196,9 @@ NOTES.md has the rules for names, aliases and modules.
   casing, add to `type_naming.reserved`.
 - Go's files each begin with their own `package` line, in place of the target's `preamble`. If you
   add a builtin such as `time.Time`, set `modules.preamble` to import it in the packages that use it.
+- Moving a pointer follows the chains of direct members on its cycle, which can take quadratic time.
+  The worst model found takes half a second for 10,000 types. In it, 5,000 types hold a chain of
+  5,000 direct members, whose last type has a direct field for each of them.
 
 ## What's proved
 These hold for every model and target, whenever `render` or `render_files` returns. They're proved of the table, and
@@ -171,8 +206,12 @@ of the declarations that go to the printer (passes/rules.stet). Writing those as
 tested, and a target is taken at its word about what it holds by value. That a valid model is
 accepted is only tested, too.
 - No type contains itself by value, whether directly, through others or as a generic type's
-  argument. Adding the pointers changes nothing else, and a target that has pointers is never
-  refused for lack of one.
+  argument. Adding the pointers changes nothing else. If there are no marks, a target that has
+  pointers is never refused for lack of one. With marks, the types are checked for cycles on every
+  call, and what's proved is that the check misses none.
+- The pass that adds pointers puts none around a direct member's type or inside it, apart from the
+  unmarked members of a nested shape. Carrying the model's marks to that pass, and into builtins
+  such as C's optional, is only tested.
 - Each declaration is defined exactly once, and has a row in the table. Choosing which declarations
   a model needs is only tested.
 - For a target that reads in order, every name in a definition is declared earlier, or is its own
@@ -202,7 +241,15 @@ define. That checks the rules above as they're written out, and these:
 - A model is refused for an alias of itself exactly when it has one. It's refused for a pointer or a
   forward declaration only if the declarations that it needs can't do without.
 
-The files of 12,000 random models and targets are compared with a slow model of the rules:
+Another 20,000 have random marks:
+- No direct member has a pointer, and no shape with a direct member is nested where the target has
+  pointers.
+- If no shape is newly named and no direct member would have had a pointer, the text and the table
+  are the same as without the marks.
+- A model is refused for its marks only if a pointer on every unmarked link of every cycle wouldn't
+  do. Sizes, pointers, order, names and data are checked as for the others.
+
+The files of 14,000 random models and targets are compared with a slow model of the rules:
 - They have the right order, declarations, imports and qualified names, and so have the lookups.
 - A cycle of modules is refused exactly where the target forbids it, and the refusal names a real
   one. Such a target's files only import earlier ones.
@@ -218,9 +265,9 @@ Apart from that:
 - An argument that an alias ignores makes no alias a record, and no type grow.
 - All targets agree on which models grow, and on which aliases become records.
 - No type or parameter takes a name that a builtin is spelled with.
-- gcc, g++, rustc and go compile the output for hundreds of random models, and for awkward names.
-  gcc and g++ also compile it with each macro of its includes as a name. TypeScript's is only
-  compared with examples.
+- gcc, g++, rustc and go compile the output for hundreds of random models, with and without marks,
+  and for awkward names. gcc and g++ also compile it with each macro of its includes as a name.
+  TypeScript's is only compared with examples.
 - Those four compile the files too, for random models and for some 150 risky names of modules. The random
   models' headers are compiled one by one, and together in three orders. Rust has no unused import.
 - Models of 50,000 types are rendered, as one text and in up to 50,000 files. Each takes under a
