@@ -201,31 +201,32 @@ NOTES.md has the rules for names, aliases, marks and modules.
   5,000 direct members, whose last type has a direct field for each of them.
 
 ## What's proved
-These hold for every model and target, whenever `render` or `render_files` returns. They're proved of the table, and
-of the declarations that go to the printer (passes/rules.stet). Writing those as text is only
-tested, and a target is taken at its word about what it holds by value. That a valid model is
-accepted is only tested, too.
+These hold for every model and target, whenever `render` or `render_files` returns. They're proved
+of the table, and of the declarations just before they're written as text (passes/rules.stet).
+Writing the text is only tested, and so is accepting every valid model. A target is taken at its
+word about what it holds by value, and which words it reserves.
 - No type contains itself by value, whether directly, through others or as a generic type's
-  argument. Adding the pointers changes nothing else. If there are no marks, a target that has
-  pointers is never refused for lack of one. With marks, the types are checked for cycles on every
-  call, and what's proved is that the check misses none.
-- The pass that adds pointers puts none around a direct member's type or inside it, apart from the
-  unmarked members of a nested shape. Carrying the model's marks to that pass, and into builtins
-  such as C's optional, is only tested.
-- Each declaration is defined exactly once, and has a row in the table. Choosing which declarations
-  a model needs is only tested.
-- For a target that reads in order, every name in a definition is declared earlier, or is its own
-  name where the target allows that, and a record or variant comes after all that it contains. The
-  order is checked against each type's needs on every call, and the model is refused if it falls
-  short. What's proved is that those needs are enough.
-- A forward declaration comes before its type's definition, and at most once. It's only made where
-  the target reads in order and can declare that kind of type forward.
+  argument. For a model with direct members, that's checked on every call, and the check is proved
+  to miss nothing.
+- Adding pointers changes nothing else. If the target has pointers and no member is direct, every
+  cycle gets one, so none is refused for lack of it.
+- No pointer is added where a direct member's type is written, except to the unmarked members of a
+  shape that's nested there. It's only tested that the model's marks reach that step, and that they
+  reach into a builtin with its own declaration, such as C's `OptionalOfExpr`. REVIEWS.md has a case
+  where that optional does get a pointer.
+- Each declaration is defined exactly once, and has a row in the table. It's only tested that these
+  are the declarations that the model needs, with no specialization repeated under another name.
+- If the target needs names declared before use, they are, though a type may use its own name where
+  the target allows that. There, a record or a variant also comes after all that it contains by
+  value. The order is checked on every call, and the model is refused if it's wrong. That check is
+  proved to miss nothing.
+- A forward declaration comes before its type's definition, and at most once. It's only made if the
+  target needs names declared before use, and can declare that kind of type forward.
 - No two rows of the table have the same name, and none has a reserved word. The same goes for the
-  names that are chosen for the members of one record or variant.
-- For files, the order above is the one text's. Each definition and forward declaration in it goes
-  to exactly one file, and keeps its order there. Which file that is, and its imports, are only
-  tested.
-- The names that are chosen for modules all differ, and none is a reserved word.
+  names that are chosen for the members of one record or variant, and for modules.
+- Each definition and forward declaration goes to exactly one file, in the order that it has in the
+  single text. Which file it goes to, the imports and the order of the files are only tested. So it
+  isn't proved that a file sees each name before it uses it.
 
 ## What's only tested
 The text and the table are read back for 10,000 random models and targets. The models' names clash,
