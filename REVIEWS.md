@@ -64,3 +64,74 @@ Each was seen. They follow from README.md or NOTES.md, or need a contrived model
   - A variant `E<T>` with a case for each of 50,000 records
     `Ni<T> = (e: list<E<T>>, a: Ni-1<T>, b: list<Ni+1<T>>)` takes 78 s in C++, and 2.4 s for 10,000.
     The first `a` is `optional<T>`, and the last `b` leads back to `N0`.
+
+## 2027-01-08, a second review, at 4df965d
+The code is the same as above, so bugs 1 and 2 are still open, and the numbers go on from there.
+
+### Tried
+All of this went through a separate caller.
+- Compiling models of 10 to 1,000 types that refer to each other, and measuring the emitted types.
+  That found bugs 3 and 5. Changing a language's casing found bug 4.
+- 100,000 random models in described targets, most with random defined builtins: forward, reversed
+  and as files. Nothing panicked. A new checker read back the 60,000 that were accepted, for data,
+  cycles, wrappers, `spelling_of` and imports, and found no fault. It couldn't unfold six of them.
+- 20,000 models without marks, against 53561d0, from before marks. Every answer was the same.
+- 1,203 ways for a type to reach itself through up to three wrappers, compiled in C++, Go and Rust
+  with code that uses the values. All compiled.
+- 10,000 TypeScript files, some with keywords as names. Node parsed all, but doesn't check types.
+- Dense cycles, hubs and many modules with up to 40,000 types, as files, with a lookup for each
+  type. Only contrived aliases were slow, such as a ring of 5,000 lists (18 s in C).
+
+### Bugs
+3. **Records that refer to each other come out exponentially large, so their users crash or don't
+   compile.**
+   - Input, to `languages.c()`, `cpp()` or `rust()`: n records with no marks, in this order. Each
+     refers to the next two, and the last ones lead back to `R0` and `R1`.
+     ```text
+     R0 = (id: int64, a: optional<R1>, b: optional<R2>)
+     R1 = (id: int64, a: optional<R2>, b: optional<R3>)
+     …
+     ```
+   - Right answer: types that compile and can be used, or a refusal. README.md gives no limit on
+     size. Every link is on a cycle, so SPEC.md allows a pointer on each. With those put in by hand,
+     `R0` has 24 bytes in Rust and 40 in C, and the programs below compile and run.
+   - What it did, with no warning: Rust got three pointers in all.
+     - With n = 30, `R0` has 42 MB in Rust, 63 MB in C and 70 MB in C++. Without optimization,
+       `Box::new(R0 { id: 1, a: None, b: None })` overflows the stack, and so does C's `R0 r = {0};`.
+     - With n = 90, gcc and g++ reject the text because `R6` "is too large", and rustc because `R8`
+       is "too big for the target architecture".
+   - It doesn't take a ring. Three random models were tried at each size, in which a record has an
+     id, a name, three optional references and a list, as tables with foreign keys might. Their
+     largest C struct had 0.3 to 0.4 MB for 50 records, 10 to 41 MB for 100, and 14 to 296 GB for 300.
+   - A model can't ask for a pointer. The ticket says that one with no marks renders as it does
+     today, so the owner has to agree to any fix that changes that.
+4. **With snake case for types, ordinary C and C++ don't compile.**
+   - Input: `languages.c()` with `type_naming.casing = :snake`, and
+     `Expr = num: int64 | lit: (i: int64 | s: string)`, or the ticket's case 6. Also
+     `languages.cpp()` with that casing, and `Address = (city: string)`, `User = (address: Address)`.
+   - Right answer: a header that compiles. README.md invites changing a target, and for another
+     casing only warns of macros. NOTES.md says "Where two names meet, the later gets a number".
+   - What it did: in C, the shape's type and its case's tag are both `expr_lit`, and gcc says
+     "redeclared as different kind of symbol". `:as_written` does the same with `Expr_lit`. In C++ it
+     wrote `address address;`, and g++ stops with "changes meaning of 'address'".
+5. **rustc rejects a model with a path through about 130 types.** This one is minor, like bug 2.
+   - Input, to `languages.rust()`: 129 records `Ri = (id: int64, next: list<Ri+1>)`, with the last
+     leading back to `R0`. A chain of 130 with no cycle does it too.
+   - Right answer: text that compiles, or a limit in README.md, which speaks of 50,000 types.
+   - What it did: rustc 1.95 stops with "overflow while adding drop-check rules". A ring of 128
+     compiles, and so does one of 200 if the crate sets `#![recursion_limit = "1024"]`. Of bug 3's
+     random models, two with 200 records and all with 300 or more went over rustc's depth limits.
+   - In C++, the header for a ring of 200 compiles, but `R0 r;` goes over g++'s template depth.
+
+### For the owner to decide
+Each was seen.
+- **Two models' C headers may not go in one program.** `A = (tags: list<string>)` and
+  `B = (tags: list<string>)`, rendered apart, each define `ListOfString`. gcc rejects a file that
+  includes both.
+- **The order of aliases can decide a refusal for marks,** which NOTES.md doesn't say. With
+  `Node<T> = (args: T, direct parent: optional<Expr>)`, C, C++ and Rust accept `Expr = Node<Args>`
+  before `Args = list<Expr>`, and refuse the other order as `direct_cycle`.
+- **A type before a colon in a builtin's pattern counts as a label.** With a dictionary like Swift's,
+  `[UUID: $1]`, a model's `UUID` keeps its name and hides the builtin's key, despite rule 6.
+- **Casing makes some common names hard to read.** `NOT_FOUND` is `NOTFOUND` in Rust and Go. In Rust,
+  `userIDs` is `user_i_ds`, and `IPv4` is `i_pv4`.
