@@ -1,15 +1,7 @@
 # Notes
 
 ## Open questions
-- **What if every member of a cycle is direct?** Taken as a refusal, `direct_cycle`, since a pointer
-  would break the mark and none would break rule 1. A target that needs no pointer there accepts it.
-- **Does a mark reach into a builtin that the target declares, such as C's `OptionalOfExpr`?** Taken
-  as yes: a pointer there is inside the member's optional, and a model can't mark a builtin. So C
-  refuses `Node = (direct next: optional<Node>)`, as Rust does. An unmarked member that shares the
-  declaration gets its pointer around it.
-- **May a generic type get a pointer for one of its uses?** Take `Expr = direct neg: Spanned<Expr>`,
-  with `Spanned<T> = (node: T)`. Taken as no, since `node: Box<T>` would break rule 2 for
-  `Spanned<int64>`. So Rust and C++ refuse it, while C puts the pointer in `SpannedOfExpr`.
+None.
 
 ## Rules that must always hold
 1. No emitted type contains itself by value.
@@ -87,6 +79,12 @@
   inline shape with a direct member is never nested, and is declared under its usual name.
 - A target's own way of writing a list, an optional or a case isn't an added pointer. Nor is one on
   a cycle of its builtins alone, as in a linked list.
+- A mark reaches into a builtin that the target declares, such as C's `OptionalOfExpr`. An unmarked
+  member that shares the declaration gets its pointer around it.
+- If every member of a cycle is direct, the model is refused as `direct_cycle`, unless the target
+  needs no pointer there.
+- A generic type gets no pointer for one of its uses. With `Spanned<T> = (node: T)`, Rust and C++
+  refuse `Expr = direct neg: Spanned<Expr>`, while C puts the pointer in `SpannedOfExpr`.
 - If direct members and aliases close a cycle, every unmarked link among the types that contain each
   other there gets a pointer, even in a shape that's nested in an alias. So does each on the own
   cycles of the generic types that they hold, which may then let go of their arguments. The model is
