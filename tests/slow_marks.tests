@@ -13,7 +13,7 @@ const holding_members: List<Text> = [
   "items:", "payload:", "present:", "head:", "keys:", "values:", "key:", "entry:",
 ]
 
-fn is_model_member(tree: Tree) -> Bool {
+pub fn is_model_member(tree: Tree) -> Bool {
   name = stem(tree.label)
   name.ends_with(":") and not holding_members.has(name) and name is not "more:" | "rest:"
 }
