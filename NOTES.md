@@ -25,6 +25,8 @@ None.
     order of the definitions.
 13. Apart from the shapes that they name, marks change nothing if no direct member would have had a
     pointer.
+14. No type holds more than 32 values of its group by value, unless marks force it to (but see Sizes
+    for a generic type's uses). A model that's within that bound gets no pointer for it.
 
 ## Other rules
 - A name has ASCII letters, digits and underscores, with a letter first after any underscores. A
@@ -60,17 +62,33 @@ None.
   lacks one may refuse a cycle of aliases in one order of the definitions, and accept it in another.
 - An alias that is just its parameter, or ignores one, is written out in every target. An alias
   that isn't declared has no row in the table, but `spelling_of` knows it.
-- A pointer goes in a record or a variant, and not in an alias (but see Marks). Which unmarked member
-  of a cycle gets it depends on the order of the definitions. If the target can declare only records
-  forward, or only variants, it goes where the cycle can then be declared. If that isn't enough,
-  every unmarked link of every cycle gets one, and the model is refused only if it can't be declared
-  even so.
+- A pointer goes in a record or a variant, and not in an alias (but see Marks and Sizes). Which
+  unmarked member of a cycle gets it depends on the order of the definitions. If the target can
+  declare only records forward, or only variants, it goes where the cycle can then be declared. If
+  that isn't enough, every unmarked link of every cycle gets one, and the model is refused only if it
+  can't be declared even so.
 - An alias that's written out has optionals wrapped as if its body had been written there. If a
   target defines `optional` as an alias of another builtin, that builtin counts as the optional. One
   that it defines as a record or a variant nests by itself, and gets no wrapper.
 - Rust gets a `PhantomData` member for an unused parameter, and C gets a `char` in an empty struct.
 - The C++ need only be what g++ accepts, which includes an incomplete type in a `std::map`.
 - C++ reserves `NZERO`, which is a macro from C++20 on.
+
+### Sizes
+- Each declared record or variant of the model counts as one value. That includes a specialization,
+  a named inline shape, an alias that became a record, and a use such as `Pair<Node>` if `Node` is in
+  the group. An alias, a builtin and a nested shape count only as what they hold.
+- A type doesn't count itself, and an alias doesn't count the one value that it stands for. In a
+  generic declaration, a parameter counts as nothing.
+- The pointer goes on the name of one of the group, as in `Option<Box<Node>>` and `Pair<Box<Node>>`.
+  It goes around a declared builtin or an alias, as in C's `OptionalOfNode*`, so their other users
+  don't change. A member whose builtin already has a pointer inside gets no second one.
+- If the type is still over, pointers also go around the uses of generic types in it. An alias that's
+  over even then gets them in its arguments and nested shapes, as far as the direct members that
+  mention it allow.
+- A use of a generic type that's over gets pointers on its arguments, and the type that it's written
+  in counts as over. It may still be over by the generic type's own members, which rule 2 keeps free
+  of pointers.
 
 ### Marks
 - A mark covers its own member. The model's records and variants that it mentions, and the members

@@ -102,6 +102,20 @@ builtins that a target defines. An import also has the module's emitted `name` a
 | Rust | `users.rs`, and a last file `mod.rs` that has no module | Allowed |
 | TypeScript | `users.ts` | Allowed |
 
+## Types that refer to each other
+A *group* is the types that would all contain each other by value. Once its cycles are broken, none
+of them may hold more than 32 of the group's records and variants by value. That's counted through
+every level, and only in a variant's fullest case. A use of a generic type counts as one, and so does
+an inline shape that's named.
+
+**A type that would hold more gets a pointer on each unmarked member that holds one of the group.**
+So do the types that it still holds, through direct members and aliases. Marks may keep a type over
+the bound, and that isn't a refusal.
+
+Take a ring of records that each have an optional of the next two. With 7, the first holds 32, and
+only the three links that close the ring have pointers. With 8 it would hold 53, so both of its own
+links get one too.
+
 ## Direct members
 The order of the definitions decides which member of a cycle gets its pointer. To keep it off a
 field or a case, mark that with `is_direct: true`, and it goes on an unmarked member instead.
@@ -186,9 +200,12 @@ type PageOfUuid struct {
 type Ids = PageOfUuid
 ```
 
-NOTES.md has the rules for names, aliases, marks and modules.
+NOTES.md has the rules for names, aliases, sizes, marks and modules.
 
 ## Limits
+- A link that's on no cycle never gets a pointer, so a chain of records that each hold the next twice
+  still doubles in size at each. In a target that has generics, that goes for such a chain of generic
+  types too, even if it's given an argument that leads back to it.
 - The C++ is what g++ accepts. A recursive type may be in a `std::map` while it's incomplete, which
   the standard doesn't promise to allow.
 - The macros that C and C++ reserve are a fixed list. It covers what the text's own includes define
@@ -250,6 +267,12 @@ Another 20,000 have random marks:
 - A model is refused for its marks only if a pointer on every unmarked link of every cycle wouldn't
   do. Sizes, pointers, order, names and data are checked as for the others.
 
+A slow model counts what each type holds, in 1,600 random models whose types refer to each other
+through generic types, aliases and inline shapes:
+- No type holds more than 32 of its group. With marks, a record or a variant only holds more if a
+  pointer on every unmarked link of the group wouldn't make it hold fewer.
+- A model within the bound has the same text as with no bound, and the bound causes no refusal.
+
 The files of 14,000 random models and targets are compared with a slow model of the rules:
 - They have the right order, declarations, imports and qualified names, and so have the lookups.
 - A cycle of modules is refused exactly where the target forbids it, and the refusal names a real
@@ -271,6 +294,7 @@ Apart from that:
   TypeScript's is only compared with examples.
 - Those four compile the files too, for random models and for some 150 risky names of modules. The random
   models' headers are compiled one by one, and together in three orders. Rust has no unused import.
+- gcc, g++ and rustc find no type over 2 KB in rings of 30 and 90 records.
 - Models of 50,000 types are rendered, as one text and in up to 50,000 files. Each takes under a
   second, and the test fails at 20. Specializations and their names are all written out, so a model
   that doubles either at each of many levels takes time and memory to match.

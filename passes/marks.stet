@@ -13,9 +13,10 @@ pub fn drop_marks(edit term: Term) {
 }
 
 // C declares a record for each optional, and a pointer in that would be inside each member that has
-// it. So this marks the members of the builtins that direct members are written with.
-pub fn mark_builtins(edit declarations: List<Declaration>, target: Target) {
-  if not declarations.any(each => each.body.has_marks()) { return }
+// it. So this marks the members of the builtins that direct members are written with. It returns
+// the ids of all that those mention, even by way of aliases and builtins.
+pub fn mark_builtins(edit declarations: List<Declaration>, target: Target) -> Set<Int> {
+  if not declarations.any(each => each.body.has_marks()) { return Set() }
   containment = Containment.of(declarations, target)
   cycles = containment.graph(declarations)
     .filter_edges((id, _) => is_builtin(declarations[id].origin))
@@ -34,6 +35,8 @@ pub fn mark_builtins(edit declarations: List<Declaration>, target: Target) {
       marker.mark(edit declarations[id].body, id, is_direct: true)
     }
   }
+
+  marker.mentioned
 }
 
 type Marker {

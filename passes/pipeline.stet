@@ -5,6 +5,7 @@ import ../model { Definition, Type }
 import ../refusal { Refusal }
 import ../target { Target }
 import ./aliases { Expansions, bypass_aliases_on_cycles, wrap_recursive_aliases, write_out_aliases }
+import ./census { Groups }
 import ./indirection { break_cycles }
 import ./instances { Instances }
 import ./lift { lift_from_recursive_aliases, lift_shapes }
@@ -16,6 +17,7 @@ import ./printer { Printer }
 import ./recursion { choose_records }
 import ./resolve { Scope, resolve }
 import ./rules { can_be_written }
+import ./sizes { bound_sizes, max_held }
 import ./terms { Declaration, Shape, Term }
 
 // Returns a declaration for each definition, then each defined builtin, then each named shape. They
@@ -34,11 +36,13 @@ pub fn prepare(model: [Definition], target: Target) -> (Scope, List<Declaration>
   (scope, lift_shapes(generic, target))
 }
 
-// Returns the declarations to emit, and the order to write them in.
+// Returns the declarations to emit, and the order to write them in. `limit` is how many values of
+// its own group a type may hold.
 pub fn plan(
   take scope: Scope,
   take generic: List<Declaration>,
   target: Target,
+  limit: Size = max_held,
 ) -> (List<Declaration>, List<Step>, Lookups) fails Refusal {
   claim if succeeds { can_be_written(result.1, result.0, target) }
   claim if succeeds { identical(result.2.printer.target, target) }
@@ -52,8 +56,10 @@ pub fn plan(
   }
 
   if not target.recurses_through_aliases { bypass_aliases_on_cycles(edit emitted) }
-  mark_builtins(edit emitted, target)
+  covered = mark_builtins(edit emitted, target)
+  groups = Groups.of(emitted, target)
   break_cycles(edit emitted, target)
+  bound_sizes(edit emitted, groups, covered, target, limit)
   steps = arrange(emitted, target)
 
   printer = Printer.new(emitted, target)

@@ -12,9 +12,11 @@ import ../target { Target }
 import ../tests/marked_models { calls, negations, sums, with_random_marks }
 import ../tests/random_model { random_model }
 import ../tests/random_modules { in_layers }
+import ../tests/random_web { random_web }
 import ../typedecl { Refusal, render }
 
 const model_count = 400
+const web_count = 100
 
 data Rejected { file: Path }
 
@@ -76,7 +78,8 @@ pub fn has_compiler(probe: exec.Command, file: Path) -> Bool {
 
 fn compile(language: Target, file: Path, probe: exec.Command, compiler: exec.Command) {
   if not has_compiler(probe, file) { return }
-  for definitions in [calls(), negations(), sums(), many_models(language)] {
+  webs = List.filled_by(web_count, seed => random_web(seed, prefix: "W{seed}_")).join([])
+  for definitions in [calls(), negations(), sums(), many_models(language), webs] {
     io.save(file, render(definitions, language).text)
     check_compiles(compiler, file)
   }

@@ -5,6 +5,7 @@ import ../languages
 import ../model { Definition, Type, alias, field, int64, list, named, optional, parameter, record }
 import ../target { Target }
 import ../tests/marked_models { calls }
+import ../tests/rings { double_ring }
 import ../typedecl { Module, render, render_files }
 
 const count = 50_000
@@ -42,8 +43,11 @@ fn main() {
 
   wide = record("Wide", List.filled_by(count, n => field("f{n}", list(:record([])))))
 
-  check("a ring", ring, pointers: 1)
-  check("a generic ring", generic_ring + [alias("Start", named("R0", [int64]))], pointers: 1)
+  // The last record's pointer breaks the cycle, and only the 32 before it need none.
+  check("a ring", ring, pointers: count - 32)
+  check("a generic ring", generic_ring + [alias("Start", named("R0", [int64]))], count - 32)
+  check_double_ring()
+  check_shared_chain()
   check("a chain of aliases", alias_chain + [cell, alias("Start", named("Cell", [named("R0")]))])
   check("a chain of ignored arguments", ignoring_chain + [alias("Start", named("R0", [int64]))])
   check("a wide record", [wide])
@@ -52,6 +56,31 @@ fn main() {
   check_files(modules: count)
   check_marked_pairs()
   check_marked_rings()
+}
+
+// Only the last seven records are within the bound, and they have three pointers. In C, two of
+// those are the one in OptionalOfR0.
+fn check_double_ring() {
+  ring = double_ring(count)
+  check_in(languages.c(), "a double ring", ring, pointers: 2 * (count - 7) + 2)
+  for language in [languages.cpp(), languages.rust()] {
+    check_in(language, "a double ring", ring, pointers: 2 * (count - 7) + 3)
+  }
+
+  for language in [languages.go("large"), languages.typescript()] {
+    check_in(language, "a double ring", ring, pointers: 0)
+  }
+}
+
+// Each record holds itself through the same long chain of generic aliases.
+fn check_shared_chain() {
+  t = parameter("T")
+  chain = List.filled_by(count, n => {
+    alias("R{n}", if n + 1 < count { next(n, [copy t]) } else { optional(t) }, ["T"])
+  })
+
+  users = List.filled_by(count, n => record("U{n}", [field("own", named("R0", [named("U{n}")]))]))
+  check_in(languages.rust(), "a shared chain", chain + users, pointers: count)
 }
 
 fn check_marked_pairs() {
@@ -67,6 +96,7 @@ fn check_marked_pairs() {
 }
 
 // Each record has a direct field for the next, and the last one's unmarked fields close the cycles.
+// The marks force the types over the bound, so each `also` gets a pointer too.
 fn check_marked_rings() {
   chain = List.filled_by(count - 1, n => {
     record("R{n}", [field("also", next(n)), field("next", next(n), is_direct: true)])
@@ -74,9 +104,9 @@ fn check_marked_rings() {
 
   last = "R{count - 1}"
   ring = chain + [record(last, [field("first", named("R0"))])]
-  check("a marked ring", ring.reversed(), pointers: 1)
+  check("a marked ring", ring.reversed(), pointers: chain.size + 1)
   hub = record(last, List.filled_by(chain.size, n => field("f{n}", named("R{n}"))))
-  check("a marked ring with a hub", [hub] + chain, pointers: chain.size)
+  check("a marked ring with a hub", [hub] + chain, pointers: 2 * chain.size)
 }
 
 // Each record holds one from the module before, and the last module is defined first.

@@ -22,7 +22,7 @@ fn direct(name: Str, member: Str, held: Type) -> Definition {
   record(name, [field(member, held, is_direct: true)])
 }
 
-fn check_lines(model: [Definition], target: Target, wanted: [Text]) {
+pub fn check_lines(model: [Definition], target: Target, wanted: [Text]) {
   text = render(model, target).text
   expect wanted.filter(line => text.lines().all(other => other.trim() != line)) == []
 }

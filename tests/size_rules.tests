@@ -1,6 +1,9 @@
 // Checks the bound on types that contain each other, on random models and targets.
 
-import ../typedecl { render }
+import ../model { Definition }
+import ../passes/pipeline { plan, prepare }
+import ../target { Target }
+import ../typedecl { Link, render }
 import ./marked_models { with_random_marks }
 import ./random_target { random_target, with_cycles_allowed }
 import ./random_web { random_web }
@@ -11,7 +14,7 @@ import ./slow_sizes { Holding, holdings }
 
 // An alias's count includes the value that it stands for.
 fn is_over(holding: Holding) -> Bool {
-  holding.count > (if holding.is_alias { 33 } else { 32 })
+  holding.count > (if holding.is_alias { 33 } else { 32 }) or holding.in_uses > 32
 }
 
 test "no type holds more than 32 values of its group" {
@@ -36,7 +39,7 @@ test "a record or a variant only holds more if its marks leave no way to hold fe
     }
 
     for holding in holdings(rendering.text, rendering.table, target).filter(is_over) {
-      expect holding.is_alias or holding.count == holding.least
+      expect holding.is_alias or holding.count <= max(32, holding.least)
       forced += 1
     }
 
@@ -46,4 +49,32 @@ test "a record or a variant only holds more if its marks leave no way to hold fe
   }
 
   expect accepted > 300 and forced > 0
+}
+
+pub const no_limit = 1 << 40
+
+// The text and the table, if a type could hold this many values of its group.
+pub fn with_limit(model: [Definition], target: Target, limit: Size) -> (Text, List<Link>) {
+  (scope, generic) = prepare(model, target)
+  (emitted, steps, lookups) = plan(scope, generic, target, limit)
+  (lookups.printer.text(steps, emitted), lookups.printer.table(steps, emitted))
+}
+
+test "a model within the bound only has the pointers that break its cycles" {
+  set_time_limit(120s)
+  var within = 0, over = 0
+  for seed in 0..600 {
+    model = if seed % 2 == 0 { random_web(seed) } else { with_random_marks(random_web(seed), seed) }
+    target = random_target(seed)
+    (text, table) = with_limit(model, target, no_limit) catch _ { continue }
+    bounded = render(model, target)  // So the bound causes no refusal.
+    if holdings(text, table, target).any(is_over) {
+      over += 1
+    } else {
+      expect bounded.text == text
+      within += 1
+    }
+  }
+
+  expect within > 100 and over > 100
 }

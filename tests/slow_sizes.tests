@@ -7,8 +7,15 @@ import ./layout { bare, held_by, holds_parts, without_pointers }
 import ./reader { Line, Tree, read_text, unfold }
 import ./slow_marks { is_direct, is_model_member }
 
-// `least` is what the count would be with a pointer on every unmarked link of the group.
-pub data Holding { name: Text, is_alias: Bool, count: Int, least: Int }
+pub data Holding {
+  name: Text,
+  is_alias: Bool,
+  count: Int,
+  // What the count would be with a pointer on every unmarked link of the group.
+  least: Int,
+  // The most that's held by a use of a generic type that it points to.
+  in_uses: Int,
+}
 
 // Leaves out the target's builtins.
 pub fn holdings(text: Str, table: [Link], target: Target) -> List<Holding> {
@@ -29,6 +36,7 @@ pub fn holdings(text: Str, table: [Link], target: Target) -> List<Holding> {
       is_alias: not body_of(line).is_shape(),
       count: counter.count_in(line, lines),
       least: counter.count_in(line, loosened),
+      in_uses: counter.count_in_uses(line, lines),
     }
   })
 }
@@ -62,6 +70,13 @@ fn Counter.count_in(edit self, line: Line, lines: [Line]) -> Int {
   @counts.clear()
   own = Tree { label: line.name, parts: line.parameters.map(label => Tree { label }) }
   @count(unfold(own, lines) else panic("it's a definition"), line.name, lines)
+}
+
+fn Counter.count_in_uses(edit self, line: Line, lines: [Line]) -> Int {
+  @counts.clear()
+  pointees = body_of(line).subtrees().filter(tree => tree.label == "*").map(tree => tree.parts[0])
+  uses = pointees.filter(tree => not tree.parts.is_empty())
+  uses.map(tree => @count(tree, line.name, lines) - 1).max() else 0
 }
 
 fn Counter.count(edit self, tree: Tree, owner: Str, lines: [Line]) -> Int {

@@ -1,0 +1,111 @@
+// Adds more pointers where a type would hold too many values of its own group. With only those that
+// break the cycles, sizes can double at each type along one.
+
+import ../target { Target }
+import ./census { Census, Groups }
+import ./marks { is_builtin }
+import ./terms { Declaration, Term }
+
+pub const max_held = 32
+
+// Where a pointer may go. Each adds to the one before, and is only for the types that are still
+// over.
+type Reach =
+  | names         // To a declaration of the group, as in Pair<*Node>.
+  | generic_uses  // To a type that's only in the group by its arguments, as in *Pair<Node>.
+  | aliases       // Inside an alias.
+
+// The declarations have no cycle left. `covered` has the aliases that direct members mention.
+pub fn bound_sizes(
+  edit declarations: List<Declaration>,
+  groups: Groups,
+  covered: Set<Int>,
+  target: Target,
+  limit: Size,
+) {
+  if groups.labels.all(label => label is none) { return }
+  for reach in Reach.all {
+    var census = Census.new(declarations, groups, target, limit)
+    var crowded = Set<Int>()
+    for id, declaration in declarations {
+      if groups.labels[id] is none or is_builtin(declaration.origin) { continue }
+      if has_excess(declaration.body, id, edit census) { crowded.put(id) }
+    }
+
+    if crowded.is_empty() { return }
+    for id, body in relieve(declarations, crowded, covered, reach, edit census) {
+      declarations[id].body = body
+    }
+  }
+}
+
+// Whether a term is over the limit, or one of the group that's written inside it is.
+fn has_excess(term: Term, owner: Int, edit census: Census) -> Bool {
+  for at, part in term.parts {
+    if part.parts.is_empty() or not census.groups.would_hold(term, at) { continue }
+    if has_excess(part, owner, edit census) { return true }
+  }
+
+  census.is_over(term, owner)
+}
+
+// Returns new bodies, by id, for the crowded types and for those of their groups that they still
+// hold.
+fn relieve(
+  declarations: [Declaration],
+  take crowded: Set<Int>,
+  covered: Set<Int>,
+  reach: Reach,
+  edit census: Census,
+) -> Map<Int, Term> {
+  var bodies = Map<Int, Term>()
+  while bodies.size < crowded.size {
+    id = crowded.key_at(bodies.size)
+    declaration = declarations[id]
+    body = if is_builtin(declaration.origin) or (declaration.is_alias() and reach != :aliases) {
+      declaration.body
+    } else {
+      // A pointer around an alias's whole body would make no type smaller.
+      is_direct = covered.has(id)
+      is_crowded = is_direct or not declaration.is_alias()
+      with_pointers(declaration.body, id, reach, edit census, is_direct, is_crowded)
+    }
+
+    crowded.extend(census.held_in_group(body, id))
+    bodies[id] = body
+  }
+
+  bodies
+}
+
+// `is_crowded` is whether the term is in a value that has to get smaller.
+fn with_pointers(
+  term: Term,
+  owner: Int,
+  reach: Reach,
+  edit census: Census,
+  is_direct: Bool,
+  is_crowded: Bool,
+) -> Term {
+  gets_pointer = is_crowded
+    and not is_direct
+    and term.head is :declared(id)
+    and (reach != :names or census.groups.labels[id] == census.groups.labels[owner])
+    and census.count(term, owner) > 0
+  is_pointed_to = gets_pointer or term.head is :pointer
+  are_crowded = (is_crowded and not is_pointed_to) or census.is_over(term, owner)
+  var parts = List<Term>()
+  for at, part in term.parts {
+    is_part_direct = term.head.is_part_direct(at, is_direct)
+    parts.push(
+      if census.groups.would_hold(term, at) {
+        with_pointers(part, owner, reach, edit census, is_part_direct, are_crowded)
+      } else {
+        part
+      }
+    )
+  }
+
+  changed = Term { head: term.head, parts }
+  if gets_pointer { Term { head: :pointer, parts: [changed] } } else { changed }
+}
