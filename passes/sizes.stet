@@ -1,9 +1,12 @@
 // Adds more pointers where a type would hold too many values of its own group. With only those that
 // break the cycles, sizes can double at each type along one.
 
+part proofs/sizes
+
 import ../target { Target }
 import ./census { Census, Groups }
 import ./marks { is_builtin }
+import ./rules { contains, contains_parameter, contains_part, has_direct_pointer, sizes_are_finite }
 import ./terms { Declaration, Term }
 
 pub const max_held = 32
@@ -15,7 +18,7 @@ type Reach =
   | generic_uses  // To a type that's only in the group by its arguments, as in *Pair<Node>.
   | aliases       // Inside an alias.
 
-// The declarations have no cycle left. `covered` has the aliases that direct members mention.
+// `covered` has the aliases that direct members mention.
 pub fn bound_sizes(
   edit declarations: List<Declaration>,
   groups: Groups,
@@ -23,8 +26,15 @@ pub fn bound_sizes(
   target: Target,
   limit: Size,
 ) {
+  proved require sizes_are_finite(declarations, target)
+  claim sizes_are_finite(declarations, target)
+  claim gains_pointers(old declarations, declarations)
+
   if groups.labels.all(label => label is none) { return }
   for reach in Reach.all {
+    invariant gains_pointers(old declarations, declarations)
+    invariant sizes_are_finite(declarations, target)
+
     var census = Census.new(declarations, groups, target, limit)
     var crowded = Set<Int>()
     for id, declaration in declarations {
@@ -33,10 +43,39 @@ pub fn bound_sizes(
     }
 
     if crowded.is_empty() { return }
-    for id, body in relieve(declarations, crowded, covered, reach, edit census) {
+    bodies = relieve(declarations, crowded, covered, reach, edit census)
+    spec before = declarations
+    for id, body in bodies {
+      invariant gains_pointers(old declarations, declarations)
+
+      proof pointers_add_up((old declarations)[id].body, before[id].body, body)
       declarations[id].body = body
     }
+
+    proof sizes_stay_finite(old declarations, declarations, target)
   }
+}
+
+// Whether nothing changes but that pointers are added, and none of them to a direct member.
+spec fn gains_pointers(before: [Declaration], after: [Declaration]) -> Bool {
+  after.size == before.size and every id, declaration in after {
+    identical(declaration, Declaration { ..before[id], body: declaration.body })
+      and adds_pointers(before[id].body, declaration.body)
+      and keeps_direct(before[id].body, declaration.body)
+  }
+}
+
+spec fn keeps_direct(before: Term, after: Term) -> Bool {
+  has_direct_pointer(before, false) or not has_direct_pointer(after, false)
+}
+
+// Unlike a pointer that breaks a cycle, one of these may have more inside what it points to.
+spec fn adds_pointers(before: Term, after: Term) -> Bool {
+  after == before
+    or (after.head is :pointer and after.parts.size == 1 and adds_pointers(before, after.parts[0]))
+    or (after.head == before.head
+      and after.parts.size == before.parts.size
+      and every at in 0..after.parts.size { adds_pointers(before.parts[at], after.parts[at]) })
 }
 
 // Whether a term is over the limit, or one of the group that's written inside it is.
@@ -58,6 +97,12 @@ fn relieve(
   reach: Reach,
   edit census: Census,
 ) -> Map<Int, Term> {
+  claim every id, body in result {
+    0 <= id < declarations.size
+      and adds_pointers(declarations[id].body, body)
+      and keeps_direct(declarations[id].body, body)
+  }
+
   var bodies = Map<Int, Term>()
   while bodies.size < crowded.size {
     id = crowded.key_at(bodies.size)
@@ -87,6 +132,9 @@ fn with_pointers(
   is_direct: Bool,
   is_crowded: Bool,
 ) -> Term {
+  claim adds_pointers(term, result) and keeps_direct(term, result)
+  claim if is_direct and has_direct_pointer(result, true) { has_direct_pointer(term, true) }
+
   gets_pointer = is_crowded
     and not is_direct
     and term.head is :declared(id)
