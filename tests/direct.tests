@@ -5,7 +5,7 @@ import ../model {
 }
 import ../target { Target }
 import ../typedecl { Refusal, render, render_files }
-import ./marked_models { calls, expr_with, negations, sums, without_marks }
+import ./marked_models { calls, expr_with, negations, optional_arguments, sums, without_marks }
 import ./plain { Ability, emitted, plain }
 
 const expr: Type = named("Expr")
@@ -73,6 +73,14 @@ test "a direct member has no pointer inside its optional" {
     in_every_order([expr_with("block", named("Block")), direct("Block", "last", optional(expr))])
   check_lines(model, languages.rust(), ["pub last: Option<Expr>,", "Block(Box<Block>),"])
   check_lines(model, languages.c(), ["OptionalOfExpr last;", "Expr value;", "Block* block;"])
+}
+
+test "a direct member has no pointer inside an optional that's an argument" {
+  model = in_every_order(optional_arguments()[each(0, 1)])
+  files = render_files(model, languages.c()).files
+  for text in [render(model, languages.c()).text, files.map(file => file.text).join("")] {
+    expect text.contains("    Expr value;") and not text.contains("* last;")
+  }
 }
 
 test "a direct member's alias has no pointer around it or in it" {

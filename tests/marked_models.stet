@@ -2,7 +2,8 @@
 
 import random
 import ../model {
-  Case, Definition, Type, case, field, int32, int64, list, named, parameter, record, variant,
+  Case, Definition, Type, case, field, int32, int64, list, named, optional, parameter, record,
+  string, variant,
 }
 
 // An expression is a number, or else the given case.
@@ -27,6 +28,25 @@ pub fn negations() -> List<Definition> {
 pub fn sums() -> List<Definition> {
   sides = ["left", "right"].map(name => field(name, named("Expr"), is_direct: true))
   [expr_with("add", :record(sides))]
+}
+
+// The optional in Block's direct field is an argument, of a record in the first and a variant in
+// the second.
+pub fn optional_arguments() -> List<List<Definition>> {
+  (t, tail) = (parameter("T"), optional(named("Expr")))
+  expr = expr_with("block", named("Block"))
+  [
+    [
+      expr,
+      record("Block", [field("last", named("Spanned", [tail]), is_direct: true)]),
+      record("Spanned", [field("node", t), field("line", int32)], ["T"]),
+    ],
+    [
+      expr,
+      record("Block", [field("last", named("Result", [tail, string]), is_direct: true)]),
+      variant("Result", [case("ok", t), case("err", parameter("E"))], ["T", "E"]),
+    ],
+  ]
 }
 
 // Each direct member's name is given the prefix "direct_", by which it can be found in the text.
