@@ -7,6 +7,7 @@ import ./marked_models { with_random_marks, without_marks }
 import ./random_knot { random_knot, random_ring }
 import ./random_model { random_model }
 import ./random_target { one_sided_target, random_target, with_cycles_allowed }
+import ./random_web { random_web }
 import ./reader { Line, read_text }
 import ./refusals { check_cycle_had_to_be_refused, refusal_of }
 import ./rules { check_rules }
@@ -36,6 +37,18 @@ test "the rules hold for tightly knit models with marks" {
   expect outcomes[:moved_a_pointer] > 300 and outcomes[:refused_for_marks] > 300
 }
 
+test "the rules hold for larger models with marks, whose arguments are often builtins" {
+  set_time_limit(120s)
+  var outcomes = Map<Outcome, Int>()
+  for seed in 0..600 {
+    var target = with_cycles_allowed(random_target(seed))
+    if seed % 4 > 0 { target.generics = none }
+    outcomes.increment(check(with_random_marks(random_web(seed), seed), target))
+  }
+
+  expect outcomes[:moved_a_pointer] > 100
+}
+
 fn check(model: [Definition], target: Target) -> Outcome {
   unmarked = without_marks(model)
   rendering = render(model, target) catch refusal {
@@ -56,7 +69,7 @@ fn check(model: [Definition], target: Target) -> Outcome {
 
   lines = read_text(rendering.text)
   check_rules(model, target, rendering)
-  expect direct_members_with_pointers(lines) == []
+  expect direct_members_with_pointers(model, rendering) == []
   expect target.pointer is none or not nests_a_direct_member(lines)
 
   // Naming a shape may even get a model accepted, since it can then be declared forward.
@@ -66,7 +79,7 @@ fn check(model: [Definition], target: Target) -> Outcome {
   }
 
   usual = render(unmarked, target)
-  if direct_members_with_pointers(read_text(usual.text)) != [] { return :moved_a_pointer }
+  if direct_members_with_pointers(model, usual) != [] { return :moved_a_pointer }
   expect rendering.text == usual.text and rendering.table == usual.table
   :unchanged
 }

@@ -8,7 +8,7 @@ import ./marked_models { with_harmless_marks }
 import ./random_knot { random_knot }
 import ./random_model { random_model }
 import ./random_target { one_sided_target, random_target, with_cycles_allowed }
-import ./reader { Line, Tree, read_model, read_text }
+import ./reader { Line, Tree, read_model }
 import ./slow_marks { is_direct, with_builtins_marked }
 
 pub fn refusal_of(model: [Definition], target: Target) -> Refusal? {
@@ -75,7 +75,7 @@ test "the same goes for tightly knit models, where only one kind can be declared
 pub fn check_cycle_had_to_be_refused(refusal: Refusal, model: [Definition], target: Target) {
   // This shows which declarations the model needs.
   rendering = render(with_harmless_marks(model), with_cycles_allowed(target))
-  lines = with_builtins_marked(bare(read_text(rendering.text)))
+  lines = bare(with_builtins_marked(model, rendering))
 
   // A pointer never makes a type harder to define, so no choice does better than all of them.
   loosest = lines.map(line => {

@@ -7,7 +7,6 @@ import ../typedecl { Link, render }
 import ./marked_models { with_random_marks }
 import ./random_target { random_target, with_cycles_allowed }
 import ./random_web { random_web }
-import ./reader { read_text }
 import ./rules { check_rules }
 import ./slow_marks { direct_members_with_pointers }
 import ./slow_sizes { Holding, holdings }
@@ -43,7 +42,7 @@ test "a record or a variant only holds more if its marks leave no way to hold fe
       forced += 1
     }
 
-    expect direct_members_with_pointers(read_text(rendering.text)) == []
+    expect direct_members_with_pointers(model, rendering) == []
     check_rules(model, target, rendering)
     accepted += 1
   }
