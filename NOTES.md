@@ -97,8 +97,9 @@ None.
   inline shape with a direct member is never nested, and is declared under its usual name.
 - A target's own way of writing a list, an optional or a case isn't an added pointer. Nor is one on
   a cycle of its builtins alone, as in a linked list.
-- A mark reaches into a builtin that the target declares, such as C's `OptionalOfExpr`. An unmarked
-  member that shares the declaration gets its pointer around it.
+- A mark reaches into a builtin that the target declares, such as C's `OptionalOfExpr`, even as a
+  generic type's argument, unless that type ignores it. An unmarked member that shares the
+  declaration gets its pointer around it, and that may be the specialization's own member.
 - If every member of a cycle is direct, the model is refused as `direct_cycle`, unless the target
   needs no pointer there.
 - A generic type gets no pointer for one of its uses. With `Spanned<T> = (node: T)`, Rust and C++

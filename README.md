@@ -229,8 +229,7 @@ word about what it holds by value, and which words it reserves.
   cycle gets one, so none is refused for lack of it.
 - No pointer is added where a direct member's type is written, except to the unmarked members of a
   shape that's nested there. It's only tested that the model's marks reach that step, and that they
-  reach into a builtin with its own declaration, such as C's `OptionalOfExpr`. REVIEWS.md has a case
-  where that optional does get a pointer.
+  reach into a builtin with its own declaration, such as C's `OptionalOfExpr`.
 - Each declaration is defined exactly once, and has a row in the table. It's only tested that these
   are the declarations that the model needs, with no specialization repeated under another name.
 - If the target needs names declared before use, they are, though a type may use its own name where

@@ -5,6 +5,7 @@ import ../links { Source }
 import ../target { Target }
 import ./aliases { Expansions }
 import ./growth { check_growth }
+import ./parameters { Parameter, reached_parameters }
 import ./terms { Declaration, Term }
 
 // `arguments` is empty unless this is a specialization.
@@ -81,6 +82,33 @@ pub fn Instances.declare_all(self) -> List<Declaration> {
       parameters: if @specializes { [] } else { generic.parameters },
       body: @translate(@body_of(instance)) else panic("all that an instance uses was found"),
     }
+  })
+}
+
+// For each specialization, the ids of the instances in the arguments that it's written with, apart
+// from those that it ignores. An inline shape is only written with any by way of an alias.
+pub fn Instances.written_arguments(self) -> List<List<Int>> {
+  used = reached_parameters(@declarations, (_, head, position) => match head {
+    :declared(declaration) => :through(Parameter { declaration, position })
+    else => :open
+  })
+
+  aliases =
+    Set.of(@declarations.filter_map(each => if each.is_alias() { each.origin } else { none }))
+  @found.map(instance => {
+    var ids = List<Int>()
+    declaration = instance.declaration
+    if @declarations[declaration].origin is :inline(owner, _, _) and not aliases.has(owner) {
+      return ids
+    }
+
+    for position, argument in instance.arguments {
+      if not used.has(Parameter { declaration, position }) { continue }
+      translated = @translate(argument) else panic("all that an instance uses was found")
+      ids.append(translated.mentions())
+    }
+
+    ids
   })
 }
 

@@ -3,6 +3,7 @@
 import ../links { Origin }
 import ../target { Target }
 import ./containment { Containment }
+import ./instances { Instances }
 import ./terms { Declaration, Shape, Term }
 
 pub fn drop_marks(edit term: Term) {
@@ -15,7 +16,11 @@ pub fn drop_marks(edit term: Term) {
 // C declares a record for each optional, and a pointer in that would be inside each member that has
 // it. So this marks the members of the builtins that direct members are written with. It returns
 // the ids of all that those mention, even by way of aliases and builtins.
-pub fn mark_builtins(edit declarations: List<Declaration>, target: Target) -> Set<Int> {
+pub fn mark_builtins(
+  edit declarations: List<Declaration>,
+  instances: Instances,
+  target: Target,
+) -> Set<Int> {
   if not declarations.any(each => each.body.has_marks()) { return Set() }
   containment = Containment.of(declarations, target)
   cycles = containment.graph(declarations)
@@ -27,10 +32,12 @@ pub fn mark_builtins(edit declarations: List<Declaration>, target: Target) -> Se
     marker.mark(edit declaration.body, id, is_direct: false)
   }
 
+  arguments = instances.written_arguments()
   var done = 0
   while done < marker.mentioned.size {
     id = marker.mentioned.key_at(done)
     done += 1
+    marker.mentioned.extend(arguments[id])
     if declarations[id].is_alias() or is_builtin(declarations[id].origin) {
       marker.mark(edit declarations[id].body, id, is_direct: true)
     }

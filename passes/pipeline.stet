@@ -56,7 +56,7 @@ pub fn plan(
   }
 
   if not target.recurses_through_aliases { bypass_aliases_on_cycles(edit emitted) }
-  covered = mark_builtins(edit emitted, target)
+  covered = mark_builtins(edit emitted, instances, target)
   groups = Groups.of(emitted, target)
   break_cycles(edit emitted, target)
   bound_sizes(edit emitted, groups, covered, target, limit)

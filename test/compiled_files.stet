@@ -9,10 +9,11 @@ import ../model {
   Definition, boolean, field, float64, in_module, int32, int64, map, parameter, record,
 }
 import ../target { Target }
+import ../tests/marked_models { optional_arguments }
 import ../tests/random_modules { in_any_modules }
 import ../tests/shop { cyclic_shop, modules_named, shop }
 import ../typedecl { File, render_files }
-import ./compilers { check_compiles, has_compiler, many_models }
+import ./compilers { check_compiles, every_order, has_compiler, many_models }
 
 // These are from the languages' own documents, and include many that turn out to be harmless.
 const risky_names = """
@@ -85,7 +86,9 @@ fn compile_headers(language: Target, folder: Path, probe: exec.Command, compiler
     }
   }
 
-  include(save_files(folder, risky_modules(), language), folder, compiler)
+  for definitions in optional_arguments().flat_map(every_order) + [risky_modules()] {
+    include(save_files(folder, definitions, language), folder, compiler)
+  }
 }
 
 fn include(headers: [File], folder: Path, compiler: exec.Command) {

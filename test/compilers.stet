@@ -9,7 +9,7 @@ import ../model {
   optional, parameter, record, string, variant,
 }
 import ../target { Target }
-import ../tests/marked_models { calls, negations, sums, with_random_marks }
+import ../tests/marked_models { calls, negations, optional_arguments, sums, with_random_marks }
 import ../tests/random_model { random_model }
 import ../tests/random_modules { in_layers }
 import ../tests/random_web { random_web }
@@ -79,10 +79,23 @@ pub fn has_compiler(probe: exec.Command, file: Path) -> Bool {
 fn compile(language: Target, file: Path, probe: exec.Command, compiler: exec.Command) {
   if not has_compiler(probe, file) { return }
   webs = List.filled_by(web_count, seed => random_web(seed, prefix: "W{seed}_")).join([])
-  for definitions in [calls(), negations(), sums(), many_models(language), webs] {
+  models = optional_arguments().flat_map(every_order)
+    + [calls(), negations(), sums(), many_models(language), webs]
+  for definitions in models {
     io.save(file, render(definitions, language).text)
     check_compiles(compiler, file)
   }
+}
+
+pub fn every_order(model: [Definition]) -> List<List<Definition>> {
+  var orders: List<List<Definition>> = [[]]
+  for next in model {
+    orders = orders.flat_map(order => {
+      List.filled_by(order.size + 1, at => order[..at] + [next] + order[at..])
+    })
+  }
+
+  orders
 }
 
 // The random ones come with and without marks, and are spread over modules that have no cycle.

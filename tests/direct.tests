@@ -83,6 +83,19 @@ test "a direct member has no pointer inside an optional that's an argument" {
   }
 }
 
+test "a mark doesn't reach an optional that its member isn't written with, or that's ignored" {
+  (held, argument) = each((optional(t), expr), (int64, optional(expr)))
+
+  model = in_every_order([
+    variant("Expr", [case("next", optional(expr)), case("block", named("Block"))]),
+    direct("Block", "last", named("Cell", [argument])),
+    record("Cell", [field("held", held)], ["T"]),
+  ])
+
+  expect render([variant("First", [case("a", expr)])] + model, languages.c()).text
+    .contains("Expr* value;")
+}
+
 test "a direct member's alias has no pointer around it or in it" {
   model = in_every_order([
     expr_with("block", named("Block")),
