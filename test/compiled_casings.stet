@@ -1,14 +1,36 @@
 // Has gcc and g++ judge the declarations in every casing, with code that uses the table's names.
 
+import exec
 import io
 import ../languages
-import ../model { Definition }
+import ../model { Case, Definition, alias, case, field, int32, named, parameter, record, variant }
 import ../target { Casing, Target }
 import ../tests/clashing_models { addresses, inline_literals, literals, orders, sizes }
+import ../tests/random_model { Vocabulary, random_model }
 import ../typedecl { Rendering, render }
-import ./compilers { check_compiles, has_compiler }
+import ./compilers { awkward_names, check_compiles, has_compiler }
 
 const unit: Path = "tmp/casings/unit"
+const model_count = 100
+
+// Types, members and parameters share these, so they often meet each other, and C's tags.
+const few_names: List<Text> = [
+  "a", "A", "b", "B", "a2", "a_b", "a_b2", "A_B", "b_a", "a_b_a", "kind", "value",
+]
+
+// These are from the languages' standards.
+const keywords = """
+  alignas alignof and and_eq asm auto bitand bitor bool break case catch char char8_t char16_t
+  char32_t class co_await co_return co_yield compl concept const const_cast consteval constexpr
+  constinit continue decltype default delete do double dynamic_cast else enum explicit export extern
+  false final float for friend goto if import inline int long module mutable namespace new noexcept
+  not not_eq nullptr operator or or_eq override private protected public register reinterpret_cast
+  requires restrict return short signed sizeof static static_assert static_cast struct switch
+  template this thread_local throw true try typedef typeid typename typeof typeof_unqual union
+  unsigned using virtual void volatile wchar_t while xor xor_eq
+  _Alignas _Alignof _Atomic _BitInt _Bool _Complex _Decimal128 _Decimal32 _Decimal64 _Generic
+  _Imaginary _Noreturn _Pragma _Static_assert _Thread_local
+  """
 
 type Language = c | cpp
 
@@ -19,12 +41,72 @@ fn main() {
 }
 
 fn check(language: Language) {
-  for types in [Casing.snake, Casing.camel, Casing.as_written] {
-    for definitions in [literals(), inline_literals(), orders(), sizes(), addresses()] {
-      language.compile(language.program(definitions, language.target(types, members: :snake)))
+  examples = [literals(), inline_literals(), orders(), sizes(), addresses(), awkward_names()]
+  vocabulary = Vocabulary { types: few_names, members: few_names, parameters: few_names }
+  random = List.filled_by(model_count, seed => random_model(seed, vocabulary: vocabulary))
+  models = examples[..] + random
+  borrowed = borrowed_names(language)
+  for types in Casing.all {
+    for members in Casing.all {
+      var target = language.target(types, members)
+      var text = language.program(render(borrowed, target))
+      target.preamble = ""
+      for at, definitions in models {
+        rendering = render(definitions, target) catch refusal {
+          if refusal.reason is :grows_endlessly | :alias_of_itself { continue }
+          fail refusal
+        }
+
+        // Each model has a scope of its own, so that one run of the compiler does for all.
+        scope = if language == :c { "void model{at}(void)" } else { "namespace model{at}" }
+        text += "{scope} \{\n{language.program(rendering)}}\n"
+      }
+
+      language.compile(text)
     }
   }
 }
+
+const name_gaps = ascii_set_where(c => not c.is_letter() and not c.is_digit() and c != '_')
+
+// Uses each keyword, and each word in the text's includes, as the name of a type, a field, a case
+// and a C tag. That leaves out the compiler's and the library's own, which begin with an
+// underscore.
+fn borrowed_names(language: Language) -> List<Definition> {
+  io.save(unit, language.target(:pascal, :snake).preamble)
+  included = match language {
+    :c => exec.output("gcc -x c -std=gnu2x -E -P -dD tmp/casings/unit")
+    :cpp => exec.output("g++ -x c++ -std=gnu++2b -E -P -dD tmp/casings/unit")
+  }
+
+  var words = Set<Text>.of(keywords.words().map(word => copy word))
+  for word in included.split_in(name_gaps) {
+    if is_ordinary(word) { words.add(word) }
+  }
+
+  var definitions = words.map(word => record(word, []))
+  var tags = Map<Text, List<Case>>()
+  for word in words {
+    if word.cut_last('_') is (start, some(end)) and is_ordinary(start) and is_ordinary(end) {
+      tags.get_or_insert(start, []).push(case(end))
+    }
+  }
+
+  definitions.retain(each => not tags.has(each.name))
+  definitions += tags.map((name, cases) => variant(name, cases))
+  for at, some_words in words.keys().chunks(500).list() {
+    definitions += [
+      record("Fields{at}", some_words.map(word => field(word, named(word)))),
+      variant("Cases{at}", some_words.map(word => case(word, parameter("T"))), ["T"]),
+      // An alias makes C declare the variant, and doesn't make g++ instantiate it, which is slow.
+      alias("Used{at}", named("Cases{at}", [copy int32])),
+    ]
+  }
+
+  definitions
+}
+
+fn is_ordinary(word: Str) -> Bool { word.get(0) is some(first) and first.is_letter() }
 
 fn Language.target(self, types: Casing, members: Casing) -> Target {
   var target = if self == :c { languages.c() } else { languages.cpp() }
@@ -50,8 +132,7 @@ fn Language.compile(self, text: Str) {
   }
 }
 
-fn Language.program(self, definitions: [Definition], target: Target) -> Text {
-  rendering = render(definitions, target)
+fn Language.program(self, rendering: Rendering) -> Text {
   rendering.text
     + @mentions(rendering)
       .map(each => {

@@ -149,7 +149,7 @@ pub fn check_compiles(compiler: exec.Command, file: Path) {
 }
 
 // Names that are reserved, or that meet each other or a generated name once they change case.
-fn awkward_names() -> List<Definition> {
+pub fn awkward_names() -> List<Definition> {
   names: List<Text> = [
     "self", "Self", "type", "class", "int", "String", "Box", "Option", "Vec", "NULL", "std",
     "errno", "tag", "as", "kind", "value", "_marker", "T", "a_b", "aB", "AB", "a", "b",

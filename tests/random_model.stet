@@ -15,12 +15,22 @@ const type_names: List<Text> = [
 const member_names: List<Text> = ["b", "B", "_b", "b2", "B2", "item", "type", "Type", "type_", "c"]
 const parameter_names: List<Text> = ["T", "t", "T2", "U", "A", "type"]
 
+pub data Vocabulary {
+  types: List<Text> = type_names,
+  members: List<Text> = member_names,
+  parameters: List<Text> = parameter_names,
+}
+
 // Each definition's name begins with the prefix, so that several models can be put together.
-pub fn random_model(seed: Int, prefix: Str = "") -> List<Definition> {
+pub fn random_model(
+  seed: Int,
+  prefix: Str = "",
+  vocabulary: Vocabulary = Vocabulary {},
+) -> List<Definition> {
   var rng = random.new(seed)
   arities = List.filled_by(rng.between(1, 6), _ => max(rng.between(-2, 2), 0))
-  names = some_of(type_names, arities.size, edit rng).map(name => "{prefix}{name}")
-  var maker = Maker { rng, names, arities }
+  names = some_of(vocabulary.types, arities.size, edit rng).map(name => "{prefix}{name}")
+  var maker = Maker { rng, vocabulary, names, arities }
   List.filled_by(arities.size, id => maker.definition(id))
 }
 
@@ -30,10 +40,10 @@ fn some_of(names: [Text], count: Size, edit rng: Rng) -> List<Text> {
   shuffled[..count]
 }
 
-type Maker { rng: Rng, names: List<Text>, arities: List<Int> }
+type Maker { rng: Rng, vocabulary: read Vocabulary, names: List<Text>, arities: List<Int> }
 
 fn Maker.definition(edit self, id: Int) -> Definition {
-  parameters = some_of(parameter_names, @arities[id], edit @rng)
+  parameters = some_of(@vocabulary.parameters, @arities[id], edit @rng)
   body = if @rng.chance(0.35) { @any_type(3, parameters) } else { @shape(3, parameters) }
   Definition { name: @names[id], parameters, body }
 }
@@ -73,11 +83,11 @@ fn Maker.leaf(edit self, parameters: [Text]) -> Type {
 
 fn Maker.shape(edit self, depth: Int, parameters: [Text]) -> Type {
   if @rng.chance(0.6) {
-    names = some_of(member_names, @rng.below(4), edit @rng)
+    names = some_of(@vocabulary.members, @rng.below(4), edit @rng)
     return :record(names.map(name => field(name, @any_type(depth, parameters))))
   }
 
-  names = some_of(member_names, @rng.between(1, 3), edit @rng)
+  names = some_of(@vocabulary.members, @rng.between(1, 3), edit @rng)
   :variant(names.map(name => {
     if @rng.chance(0.25) { case(name) } else { case(name, @any_type(depth, parameters)) }
   }))
