@@ -12,7 +12,8 @@ None.
 5. An emitted type holds the same data as its model type: no field, case or argument is lost or
    swapped. Values that differ in the model differ in the emitted type, in all five languages.
 6. No two types get the same name, nor two members of one type, and none gets a reserved word.
-   No type or parameter hides a builtin.
+   No type or parameter hides a builtin. In every casing, no C tag meets a type or another tag, and
+   no C++ member hides a type that its declaration uses.
 7. The table leads from a model type to the declaration that was emitted for it.
 8. Together the files declare exactly what the one text does, each type once, with the same names
    and pointers.
@@ -73,6 +74,15 @@ None.
 - Rust gets a `PhantomData` member for an unused parameter, and C gets a `char` in an empty struct.
 - The C++ need only be what g++ accepts, which includes an incomplete type in a `std::map`.
 - C++ reserves `NZERO`, which is a macro from C++20 on.
+
+### Members that meet types
+- In C, a case gets a number if its tag would be a type's name, a builtin's or an earlier variant's
+  tag, as in `expr_lit2` and `size_t2`. It gets an underscore if the tag is reserved for types.
+- In C++, a field gets a number if its record is written with a type of that name, as in
+  `address address2;`. A field or a case gets one if it meets a parameter.
+- In C++, `kind` and `value` are reserved for a variant's parameters, and for a type that a variant is
+  written with. `kind` is reserved for a variant too.
+- A member has the same name in all of a generic type's specializations.
 
 ### Sizes
 - Each declared record or variant of the model counts as one value. That includes a specialization,

@@ -171,6 +171,7 @@ A `Target` (target.stet) has an ability if you say how the language writes it.
 | `visibility: :everywhere` | Names are declared before use, by forward declarations on a cycle. |
 | `forward` | A cycle that needs a forward declaration is refused. |
 | `pointer` | A type that would contain itself by value is refused. |
+| `scoping` | A member's name is taken never to meet a type's. With it, one that would is changed, as for C's tags and C++'s fields. |
 | `modules` | `render_files` is refused. With it, you give the paths, the imports, and any preamble, qualified names or index file. |
 
 If the language's records or variants are references, say `storage: :indirect`, and they need no

@@ -31,6 +31,7 @@ pub data Target {
   pointer: (fn(Str) -> Text)? = none,
   visibility: Visibility = :after_its_end,
   type_naming: Naming = Naming {},
+  scoping: Scoping = Scoping {},
   // This goes around an optional that another holds directly, for a language where the two would
   // otherwise share one empty value. It's taken to hold the optional by value.
   optional_wrapper: Wrapper? = none,
@@ -102,6 +103,26 @@ pub fn scalar(spelling: Str) -> Builtin { :native(spelling, :by_value) }
 // A name that's reserved once it's in this casing gets an underscore after it.
 pub data Naming { casing: Casing = :as_written, reserved: Set<Text> = Set() }
 pub type Casing = as_written | pascal | camel | snake
+
+// How the name of a declared record's or variant's member can meet a type's. By default it can't.
+pub data Scoping {
+  // Each case may also have a tag, in the same scope as the types.
+  tags: Tags? = none,
+  // If this is true, a field can't have the name of a type that its record is written with, and no
+  // member can have a parameter's.
+  members_hide_types: Bool = false,
+  // The types and the fields that the target itself declares inside each variant. They'd hide a
+  // type that it's written with, and it can't have one of those types' names itself.
+  variant_types: List<Text> = [],
+  variant_fields: List<Text> = [],
+}
+
+// `reserved_payloads` are only reserved for the cases that hold something, since the others are
+// only written as tags.
+pub data Tags { pattern: TagPattern, reserved_payloads: Set<Text> = Set() }
+
+// A pattern in which $1 stands for a variant's name and $2 for a case's, as in "$1_$2".
+pub type TagPattern = Text where pattern.arity(it) == 2
 
 // The reserved words are separated by whitespace.
 pub fn naming(casing: Casing, reserved: Str = "") -> Naming {

@@ -1,8 +1,10 @@
 // A record is a struct, and a variant is a struct of a tag and a union.
 
 import ../model { Definition, Field, Type, boolean, builtin, field, parameter, record, string }
+import ../passes/pattern
 import ../target {
-  Builtin, Form, Heading, Import, Modules, Target, WrittenCase, WrittenField, naming, scalar,
+  Builtin, Form, Heading, Import, Modules, Scoping, Tags, Target, WrittenCase, WrittenField, naming,
+  scalar,
 }
 import ./layout { block }
 
@@ -18,6 +20,8 @@ pub const reserved_members = """
 // With its folder on the include path, a header would take the place of one that the preamble
 // needs.
 const system_headers = "features stdbool stddef stdint"
+
+const tag_pattern = "$1_$2"
 
 const preamble = """
   #pragma once
@@ -54,6 +58,7 @@ pub fn describe() -> Target {
     pointer,
     visibility: :after_its_end,
     type_naming: naming(:pascal, reserved_types),
+    scoping: Scoping { tags: Tags { pattern: tag_pattern } },
     modules: Modules {
       path: "$1.h",
       write_import: include,
@@ -77,7 +82,8 @@ fn members(fields: [WrittenField]) -> List<Text> {
 }
 
 fn declare_variant(heading: Heading, cases: [WrittenCase]) -> Text {
-  tag = "enum {block(cases.map(case => "{heading.name}_{case.name},"))} tag;"
+  tags = cases.map(case => pattern.fill(tag_pattern, [heading.name, case.name]) + ",")
+  tag = "enum {block(tags)} tag;"
   payloads = cases.filter_map(case => case.holds.map(payload => "{payload} {case.name};"))
   if payloads.is_empty() { return declare_struct(heading, [tag]) }
   declare_struct(heading, [tag, "union {block(payloads)} as;"])

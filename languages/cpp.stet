@@ -1,7 +1,9 @@
 // A record is a struct. A variant is a struct around a std::variant, with an enum that names its
 // indexes, since two cases may hold the same type.
 
-import ../target { Form, Heading, Modules, Target, WrittenCase, WrittenField, naming, scalar }
+import ../target {
+  Form, Heading, Modules, Scoping, Target, WrittenCase, WrittenField, naming, scalar,
+}
 import ./c
 import ./layout { angled, block }
 
@@ -63,6 +65,11 @@ pub fn describe() -> Target {
     pointer,
     visibility: :from_its_start,
     type_naming: naming(:pascal, "{c.reserved_types} {added_macros}"),
+    scoping: Scoping {
+      members_hide_types: true,
+      variant_types: ["kind"],
+      variant_fields: ["value"],
+    },
     modules: Modules { path: "$1.hpp", write_import: c.include, naming: naming(:snake) },
   }
 }

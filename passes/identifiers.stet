@@ -3,16 +3,24 @@
 import ../target { Casing, Naming }
 
 // Returns an identifier for each wanted name. Where two want the same one, the later gets a number.
-// `outer` has the identifiers of the enclosing scope, which these mustn't hide.
-pub fn assign(wanted: [Text], naming: Naming, outer: Set<Text> = Set()) -> List<Text> {
+// `outer` has the identifiers of the enclosing scope, which these mustn't hide. `also_reserved`
+// adds to the naming's reserved words.
+pub fn assign(
+  wanted: [Text],
+  naming: Naming,
+  outer: Set<Text> = Set(),
+  also_reserved: Set<Text> = Set(),
+) -> List<Text> {
   claim result.size == wanted.size
   claim every i in 0..result.size {
     every j in 0..i { result[i] != result[j] }
   }
 
-  claim every name in result { not naming.reserved.has(name) and not outer.has(name) }
+  claim every name in result {
+    not naming.reserved.has(name) and not also_reserved.has(name) and not outer.has(name)
+  }
 
-  first_choices = wanted.map(name => first_choice(name, naming))
+  first_choices = wanted.map(name => first_choice(name, naming, also_reserved))
   is_first_choice = Set.of(first_choices)
   var given = Set<Text>(), last_numbers = Map<Text, Int>(), names = List<Text>()
   for choice in first_choices {
@@ -23,6 +31,7 @@ pub fn assign(wanted: [Text], naming: Naming, outer: Set<Text> = Set()) -> List<
     // A numbered name mustn't be one that a later name would have had as it is.
     while given.has(name)
         or naming.reserved.has(name)
+        or also_reserved.has(name)
         or outer.has(name)
         or (name != choice and is_first_choice.has(name)) {
       edit number = last_numbers.get_or_insert(choice, 1)
@@ -42,9 +51,9 @@ fn numbered(name: Str, number: Int) -> Text {
   if name.bytes.last() is some('0'..='9') { "{name}_{number}" } else { "{name}{number}" }
 }
 
-fn first_choice(name: Str, naming: Naming) -> Text {
+fn first_choice(name: Str, naming: Naming, also_reserved: Set<Text>) -> Text {
   cased = in_casing(name, naming.casing)
-  if naming.reserved.has(cased) { "{cased}_" } else { cased }
+  if naming.reserved.has(cased) or also_reserved.has(cased) { "{cased}_" } else { cased }
 }
 
 fn in_casing(name: Str, casing: Casing) -> Text {

@@ -87,5 +87,5 @@ pub fn Lookups.emitted_term(self, written: Type) -> Term? {
 }
 
 pub fn Lookups.members_of(self, place: Origin) -> Map<Text, Text>? {
-  @printer.members(try @shapes.get(place))
+  @printer.members(try @shapes.get(place), place)
 }

@@ -7,6 +7,7 @@ import ./ordering { Step }
 import ./parameters { Parameter, used_parameters }
 import ./pattern
 import ./rules { can_be_written, defines_each_once, is_defined }
+import ./scopes { Avoided, avoided_by_members, hidden_by_variants, parameter_names }
 import ./terms { Declaration, Shape, Term }
 
 // A name's position in `names` is its declaration's id.
@@ -15,6 +16,7 @@ pub type Printer {
   pub readonly names: Set<Text>,
   // These are `names` and the builtins' names, none of which a parameter may hide.
   in_scope: Set<Text>,
+  avoided: Map<Origin, Avoided>,
   used: Set<Parameter>,
 }
   claim every name in @names { not @target.type_naming.reserved.has(name) }
@@ -27,8 +29,16 @@ pub fn Printer.new(declarations: [Declaration], take target: Target) -> Printer 
 
   wanted = declarations.map(declaration => wanted_name(declaration.origin, declaration.arguments))
   outer = builtin_names(target)
-  names = Set.of(identifiers.assign(wanted, target.type_naming, outer))
-  Printer { target, names, in_scope: names.union(outer), used: used_parameters(declarations) }
+  var chosen = identifiers.assign(wanted, target.type_naming, outer)
+  hidden = hidden_by_variants(declarations, chosen, target)
+  if not hidden.is_empty() {
+    chosen = identifiers.assign(wanted, target.type_naming, outer, hidden)
+  }
+
+  names = Set.of(chosen)
+  in_scope = names.union(outer)
+  avoided = avoided_by_members(declarations, names, in_scope, target)
+  Printer { target, names, in_scope, avoided, used: used_parameters(declarations) }
 }
 
 fn builtin_names(target: Target) -> Set<Text> {
@@ -103,9 +113,10 @@ fn Printer.definition(
     return declare(heading, @spell(body, site))
   }
 
+  names = @member_names(shape, declaration.origin)
   match shape.kind {
-    :record => @target.records.declare(heading, @fields(shape, body.parts, site))
-    :variant => @target.variants.declare(heading, @cases(shape, body.parts, site))
+    :record => @target.records.declare(heading, @fields(names, body.parts, site))
+    :variant => @target.variants.declare(heading, @cases(names, body.parts, site))
   }
 }
 
@@ -149,20 +160,25 @@ spec fn Printer.is_row_for(self, row: Link, id: Int, declaration: Declaration) -
 fn Printer.link(self, id: Int, declaration: Declaration) -> Link {
   claim @is_row_for(result, id, declaration)
 
-  members = if declaration.body.head is :shape(shape) { @members(shape) } else { Map<Text, Text>() }
+  members = if declaration.body.head is :shape(shape) {
+    @members(shape, declaration.origin)
+  } else {
+    Map<Text, Text>()
+  }
+
   source = Source { origin: declaration.origin, arguments: declaration.arguments }
   Link { source, name: @names.key_at(id), members }
 }
 
 // The emitted name of each field or case, by its name in the model.
-pub fn Printer.members(self, shape: Shape) -> Map<Text, Text> {
+pub fn Printer.members(self, shape: Shape, place: Origin) -> Map<Text, Text> {
   var members = Map<Text, Text>()
-  for at, name in @member_names(shape) { members[shape.members[at]] = name }
+  for at, name in @member_names(shape, place) { members[shape.members[at]] = name }
   members
 }
 
 fn Printer.heading(self, id: Int, declaration: Declaration) -> Heading {
-  parameters = @parameter_names(declaration)
+  parameters = parameter_names(declaration, @in_scope, @target)
   var unused_parameters = List<Text>()
   for position, name in parameters {
     if not @used.has(Parameter { declaration: id, position }) { unused_parameters.push(name) }
@@ -171,14 +187,13 @@ fn Printer.heading(self, id: Int, declaration: Declaration) -> Heading {
   Heading { name: @names.key_at(id), parameters, unused_parameters }
 }
 
-fn Printer.parameter_names(self, declaration: Declaration) -> List<Text> {
-  identifiers.assign(declaration.parameters, @target.type_naming, outer: @in_scope)
-}
-
 // The name of every type, parameter and builtin.
 pub fn Printer.names_in_types(self, declarations: [Declaration]) -> Set<Text> {
   var names = copy @in_scope
-  for declaration in declarations { names.extend(@parameter_names(declaration)) }
+  for declaration in declarations {
+    names.extend(parameter_names(declaration, @in_scope, @target))
+  }
+
   names
 }
 
@@ -209,27 +224,27 @@ fn Printer.spell_parts(self, term: Term, site: Site) -> List<Text> {
 }
 
 fn Printer.nested(self, shape: Shape, parts: [Term], site: Site) -> Text {
+  place = shape.place else panic("only an inline shape is nested")
+  names = @member_names(shape, place.value)
   match shape.kind {
-    :record if @target.records.nest is some(nest) => nest(@fields(shape, parts, site))
-    :variant if @target.variants.nest is some(nest) => nest(@cases(shape, parts, site))
+    :record if @target.records.nest is some(nest) => nest(@fields(names, parts, site))
+    :variant if @target.variants.nest is some(nest) => nest(@cases(names, parts, site))
     else => panic("a shape that can't be nested was given a declaration")
   }
 }
 
-fn Printer.fields(self, shape: Shape, parts: [Term], site: Site) -> List<WrittenField> {
-  names = @member_names(shape)
+fn Printer.fields(self, names: [Text], parts: [Term], site: Site) -> List<WrittenField> {
   List.filled_by(parts.size, at => WrittenField { name: names[at], holds: @spell(parts[at], site) })
 }
 
-fn Printer.cases(self, shape: Shape, parts: [Term], site: Site) -> List<WrittenCase> {
-  names = @member_names(shape)
+fn Printer.cases(self, names: [Text], parts: [Term], site: Site) -> List<WrittenCase> {
   List.filled_by(parts.size, at => WrittenCase {
     name: names[at],
     holds: if parts[at].head is :nothing { none } else { @spell(parts[at], site) },
   })
 }
 
-fn Printer.member_names(self, shape: Shape) -> List<Text> {
+fn Printer.member_names(self, shape: Shape, place: Origin) -> List<Text> {
   spec naming = if shape.kind == :record {
     @target.records.member_naming
   } else {
@@ -239,8 +254,6 @@ fn Printer.member_names(self, shape: Shape) -> List<Text> {
   claim result.size == shape.members.size
   claim every at, name in result { not naming.reserved.has(name) and not result[..at].has(name) }
 
-  match shape.kind {
-    :record => identifiers.assign(shape.members, @target.records.member_naming)
-    :variant => identifiers.assign(shape.members, @target.variants.member_naming)
-  }
+  if @avoided.get(place) is some(avoided) { return avoided.member_names(shape, @target) }
+  Avoided {}.member_names(shape, @target)
 }
