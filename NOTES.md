@@ -82,6 +82,7 @@ None.
   `address address2;`. A field or a case gets one if it meets a parameter.
 - In C++, `kind` and `value` are reserved for a variant's parameters, and for a type that a variant is
   written with. `kind` is reserved for a variant too.
+- C's macros in capitals, such as `NULL`, aren't reserved for a case that holds nothing.
 - A member has the same name in all of a generic type's specializations.
 
 ### Sizes

@@ -209,9 +209,11 @@ NOTES.md has the rules for names, aliases, sizes, marks and modules.
   types too, even if it's given an argument that leads back to it.
 - The C++ is what g++ accepts. A recursive type may be in a `std::map` while it's incomplete, which
   the standard doesn't promise to allow.
-- The macros that C and C++ reserve are a fixed list. It covers what the text's own includes define
-  with gcc 12 and glibc, in the casings that these targets come with. For another library, header or
-  casing, add to `type_naming.reserved`.
+- The macros and the library's names that C and C++ reserve are a fixed list. In every casing, it
+  covers what the text's own includes define with gcc 12 and glibc. It leaves out their private
+  names, such as `__off_t`, which begin with an underscore and so only matter `:as_written`. For
+  those, or for another library or header, add to `type_naming.reserved`, and for a macro to each
+  `member_naming.reserved` too.
 - Go's files each begin with their own `package` line, in place of the target's `preamble`. If you
   add a builtin such as `time.Time`, set `modules.preamble` to import it in the packages that use it.
 - Moving a pointer follows the chains of direct members on its cycle, which can take quadratic time.
@@ -294,6 +296,8 @@ Apart from that:
   TypeScript's is only compared with examples.
 - Those four compile the files too, for random models and for some 150 risky names of modules. The random
   models' headers are compiled one by one, and together in three orders. Rust has no unused import.
+- gcc and g++ compile all 16 casings of types and members, with code that uses the table's names.
+  The names come from random models, the keywords, and the words in the text's includes.
 - gcc, g++ and rustc find no type over 2 KB in rings of 30 and 90 records.
 - Models of 50,000 types are rendered, as one text and in up to 50,000 files. Each takes under a
   second, and the test fails at 20. Specializations and their names are all written out, so a model

@@ -3,18 +3,21 @@
 import ../model { Definition, Field, Type, boolean, builtin, field, parameter, record, string }
 import ../passes/pattern
 import ../target {
-  Builtin, Form, Heading, Import, Modules, Scoping, Tags, Target, WrittenCase, WrittenField, naming,
-  scalar,
+  Builtin, Form, Heading, Import, Modules, Naming, Scoping, Tags, Target, WrittenCase, WrittenField,
+  naming, scalar,
 }
+import ./c_names { globals, macros }
 import ./layout { block }
 
 // These have the keywords, and the macros that compilers and the usual headers define.
 pub const reserved_types = "BUFSIZ EOF FILE INFINITY NAN NULL"
-pub const reserved_members = """
+pub const reserved_words = """
   alignas alignof asm auto bool break case char const constexpr continue default do double else enum
   errno extern false float for goto if inline int linux long nullptr register restrict return short
   signed sizeof static static_assert stderr stdin stdout struct switch thread_local true typedef
   typeof typeof_unqual union unix unsigned void volatile while
+  _Alignas _Alignof _Atomic _BitInt _Bool _Complex _Decimal128 _Decimal32 _Decimal64 _Generic
+  _Imaginary _Noreturn _Pragma _Static_assert _Thread_local
   """
 
 // With its folder on the include path, a header would take the place of one that the preamble
@@ -32,7 +35,6 @@ const preamble = """
   """
 
 pub fn describe() -> Target {
-  member_naming = naming(:snake, reserved_members)
   (item, count) = (parameter("T"), field("count", builtin("size")))
   Target {
     preamble,
@@ -51,20 +53,39 @@ pub fn describe() -> Target {
         container("map", [field("keys", array(string)), field("values", array(item)), count]),
       ),
     ]),
-    records: Form { declare: declare_record, nest: nested_record, forward, member_naming },
+    records: Form {
+      declare: declare_record,
+      nest: nested_record,
+      forward,
+      member_naming: naming(:snake, "{reserved_words} {macros}"),
+    },
     // A variant isn't nested, since its tags are global and so need its name as a prefix.
-    variants: Form { declare: declare_variant, forward, member_naming },
+    variants: Form {
+      declare: declare_variant,
+      forward,
+      member_naming: naming(:snake, reserved_words),
+    },
     aliases: declare_alias,
     pointer,
     visibility: :after_its_end,
-    type_naming: naming(:pascal, reserved_types),
-    scoping: Scoping { tags: Tags { pattern: tag_pattern } },
+    type_naming: type_naming(builtins: "bool char double int32_t int64_t size_t"),
+    scoping: Scoping {
+      tags: Tags { pattern: tag_pattern, reserved_payloads: naming(:snake, macros).reserved },
+    },
     modules: Modules {
       path: "$1.h",
       write_import: include,
       naming: naming(:snake, system_headers),
     },
   }
+}
+
+// Reserves enough for any casing. The builtins' names are left out, since a type that meets one
+// gets a number.
+pub fn type_naming(builtins: Str, added: Str = "") -> Naming {
+  var types = naming(:pascal, "{reserved_types} {reserved_words} {macros} {globals} {added}")
+  for name in builtins.words() { _ = types.reserved.swap_remove(name) }
+  types
 }
 
 fn container(name: Str, fields: [Field]) -> Builtin { :defined(record(name, fields, ["T"])) }

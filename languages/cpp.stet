@@ -5,6 +5,8 @@ import ../target {
   Form, Heading, Modules, Scoping, Target, WrittenCase, WrittenField, naming, scalar,
 }
 import ./c
+import ./c_names
+import ./cpp_names
 import ./layout { angled, block }
 
 const added_keywords = """
@@ -12,24 +14,6 @@ const added_keywords = """
   concept const_cast consteval constinit decltype delete dynamic_cast explicit export friend mutable
   namespace new noexcept not not_eq operator or or_eq private protected public reinterpret_cast
   requires static_cast template this throw try typeid typename using virtual wchar_t xor xor_eq
-  """
-
-// The other macros that the preamble's includes define, with g++ 12 and glibc. One that takes
-// arguments does no harm, and a type's casing drops the underscores from the rest.
-const added_macros = """
-  CSIGNAL E2BIG EACCES EADDRINUSE EADDRNOTAVAIL EADV EAFNOSUPPORT EAGAIN EALREADY EBADE EBADF EBADFD
-  EBADMSG EBADR EBADRQC EBADSLT EBFONT EBUSY ECANCELED ECHILD ECHRNG ECOMM ECONNABORTED ECONNREFUSED
-  ECONNRESET EDEADLK EDEADLOCK EDESTADDRREQ EDOM EDOTDOT EDQUOT EEXIST EFAULT EFBIG EHOSTDOWN
-  EHOSTUNREACH EHWPOISON EIDRM EILSEQ EINPROGRESS EINTR EINVAL EIO EISCONN EISDIR EISNAM EKEYEXPIRED
-  EKEYREJECTED EKEYREVOKED EL2HLT EL2NSYNC EL3HLT EL3RST ELIBACC ELIBBAD ELIBEXEC ELIBMAX ELIBSCN
-  ELNRNG ELOOP EMEDIUMTYPE EMFILE EMLINK EMSGSIZE EMULTIHOP ENAMETOOLONG ENAVAIL ENETDOWN ENETRESET
-  ENETUNREACH ENFILE ENOANO ENOBUFS ENOCSI ENODATA ENODEV ENOENT ENOEXEC ENOKEY ENOLCK ENOLINK
-  ENOMEDIUM ENOMEM ENOMSG ENONET ENOPKG ENOPROTOOPT ENOSPC ENOSR ENOSTR ENOSYS ENOTBLK ENOTCONN
-  ENOTDIR ENOTEMPTY ENOTNAM ENOTRECOVERABLE ENOTSOCK ENOTSUP ENOTTY ENOTUNIQ ENXIO EOPNOTSUPP
-  EOVERFLOW EOWNERDEAD EPERM EPFNOSUPPORT EPIPE EPROTO EPROTONOSUPPORT EPROTOTYPE ERANGE EREMCHG
-  EREMOTE EREMOTEIO ERESTART ERFKILL EROFS ESHUTDOWN ESOCKTNOSUPPORT ESPIPE ESRCH ESRMNT ESTALE
-  ESTRPIPE ETIME ETIMEDOUT ETOOMANYREFS ETXTBSY EUCLEAN EUNATCH EUSERS EWOULDBLOCK EXDEV EXFULL
-  NFDBITS NZERO WCONTINUED WEOF WEXITED WNOHANG WNOWAIT WSTOPPED WUNTRACED
   """
 
 const preamble = """
@@ -45,7 +29,8 @@ const preamble = """
   """
 
 pub fn describe() -> Target {
-  member_naming = naming(:snake, "{c.reserved_members} {added_keywords}")
+  member_naming =
+    naming(:snake, "{c.reserved_words} {added_keywords} {c_names.macros} {cpp_names.macros}")
   Target {
     preamble,
     builtins: Map.of_pairs([
@@ -64,7 +49,10 @@ pub fn describe() -> Target {
     generics: angled,
     pointer,
     visibility: :from_its_start,
-    type_naming: naming(:pascal, "{c.reserved_types} {added_macros}"),
+    type_naming: c.type_naming(
+      builtins: "bool double std",
+      added: "{added_keywords} {cpp_names.macros} {cpp_names.globals}",
+    ),
     scoping: Scoping {
       members_hide_types: true,
       variant_types: ["kind"],

@@ -49,8 +49,7 @@ fn check(language: Language) {
   for types in Casing.all {
     for members in Casing.all {
       var target = language.target(types, members)
-      var text = language.program(render(borrowed, target))
-      target.preamble = ""
+      var text = replace(edit target.preamble, "") + "\n"
       for at, definitions in models {
         rendering = render(definitions, target) catch refusal {
           if refusal.reason is :grows_endlessly | :alias_of_itself { continue }
@@ -62,7 +61,8 @@ fn check(language: Language) {
         text += "{scope} \{\n{language.program(rendering)}}\n"
       }
 
-      language.compile(text)
+      // This one shares the includes' scope, and comes last so that the others can't see it.
+      language.compile(text + language.program(render(borrowed, target)))
     }
   }
 }

@@ -76,3 +76,21 @@ test "nothing changes in the casings that the targets come with" {
   expect names(literals() + sizes() + addresses(), target, :pascal)
     == ["Address(city)", "Expr(num lit)", "ExprLit(s)", "Size(s t)", "User(address)"]
 }
+
+test "a keyword or a library's name gets an underscore, and a builtin's gets a number" {
+  model = ["Bool", "Int", "Time"].map(name => record(name, [])) + [variant("Int8", [case("t")])]
+  expect names(model, languages.c()) == ["bool2()", "int8(t_)", "int_()", "time()"]
+  expect names(model, languages.cpp()) == ["bool2()", "int8(t)", "int_()", "time_()"]
+}
+
+test "a macro is reserved for a member, unless it's only part of a tag" {
+  model = [
+    variant("A", [case("NULL")]),
+    variant("B", [case("NULL", int64)]),
+    record("C", [field("NULL", int64), field("FILE", int64)]),
+  ]
+
+  expect names(model, languages.c(), :pascal, :pascal) == ["A(NULL)", "B(NULL_)", "C(NULL_ FILE)"]
+  expect names(model, languages.cpp(), :pascal, :pascal)
+    == ["A(NULL_)", "B(NULL_)", "C(NULL_ FILE)"]
+}
