@@ -2,7 +2,7 @@ import ../languages
 import ../model { Definition, field, in_module, named, parameter, record }
 import ../target { Index, Target, scalar }
 import ../typedecl { render_files }
-import ./shop { modules_named }
+import ./shop { modules_named, stamps }
 
 const awkward: List<Text> = ["type", "string", "main", "UserData", "user_data"]
 
@@ -58,4 +58,12 @@ test "no module takes the index's path" {
   expect paths(modules_named(["index", "Index"]), with_index("index.ts"))
     == "index_.ts index_2.ts last.ts index.ts"
   expect paths(modules_named(["a", "A"]), with_index("a2.ts")) == "a.ts a3.ts last.ts a2.ts"
+}
+
+test "a module named time doesn't hide C's header" {
+  files = render_files(stamps(), languages.c()).files
+  expect files.map(file => file.path) == ["time_.h", "users.h"]
+  expect files[1].text.contains("#include \"time_.h\"")
+  expect paths(stamps(), languages.cpp()) == "time.hpp users.hpp"
+  expect paths(stamps(), languages.rust()) == "time.rs users.rs mod.rs"
 }

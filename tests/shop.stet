@@ -34,3 +34,9 @@ pub fn modules_named(names: [Text]) -> List<Definition> {
   ids.flat_map(at => in_module(names[at], [record("R{at}", [field("text", copy string)])]))
     + in_module("last", [last])
 }
+
+// The first module has the name of a standard C header.
+pub fn stamps() -> List<Definition> {
+  in_module("time", [record("Stamp", [field("at", int64)])])
+    + in_module("users", [record("User", [field("seen", named("Stamp"))])])
+}
