@@ -11,7 +11,7 @@ import ../model {
 import ../target { Target }
 import ../tests/marked_models { optional_arguments }
 import ../tests/random_modules { in_any_modules }
-import ../tests/shop { cyclic_shop, modules_named, shop }
+import ../tests/shop { cyclic_shop, modules_named, shop, stamps }
 import ../typedecl { File, render_files }
 import ./compilers { check_compiles, every_order, has_compiler, many_models }
 
@@ -31,6 +31,15 @@ const risky_names = """
   cstdint errno features memory optional stdbool stddef stdint stdio types variant vector wchar
   """
 
+// These are all that C23 has, from its section 7.1.2.
+const standard_headers = """
+  assert complex ctype errno fenv float inttypes iso646 limits locale math setjmp signal stdalign
+  stdarg stdatomic stdbit stdbool stdckdint stddef stdint stdio stdlib stdnoreturn string tgmath
+  threads time uchar wchar wctype
+  """
+
+data HidesHeader { included: Text }
+
 fn main() {
   io.remove_tree("tmp/files")
   compile_headers(
@@ -45,6 +54,7 @@ fn main() {
     "g++ --version",
     "g++ -x c++ -std=c++17 -pedantic-errors -fsyntax-only -I tmp/files/cpp tmp/files/cpp/unit",
   )
+  include_standard_headers()
   compile_rust()
   compile_go()
 }
@@ -94,6 +104,28 @@ fn compile_headers(language: Target, folder: Path, probe: exec.Command, compiler
 fn include(headers: [File], folder: Path, compiler: exec.Command) {
   io.save("{folder}/unit", headers.map(file => "#include \"{file.path}\"\n").join(""))
   check_compiles(compiler, folder)
+}
+
+// A program that includes the standard headers mustn't be given any of the model's in their place.
+fn include_standard_headers() {
+  if not has_compiler("gcc --version", "tmp/files/c") { return }
+  names = standard_headers.words().map(name => copy name)
+  _ = save_files("tmp/files/c", modules_named(names), languages.c())
+  includes = names.map(name => "#if __has_include(<{name}.h>)\n#include <{name}.h>\n#endif\n")
+  io.save("tmp/files/program.c", includes.join(""))
+  included = exec.output("gcc -std=c2x -MM -I tmp/files/c tmp/files/program.c")
+  if included.contains("tmp/files/c/") { fail HidesHeader { included } }
+
+  _ = save_files("tmp/files/c", stamps(), languages.c())
+  io.save(
+    "tmp/files/program.c",
+    """
+      #include <time.h>
+      #include "users.h"
+      time_t last_seen(User user) \{ return (time_t)user.seen.at; }
+      """,
+  )
+  check_compiles("gcc -std=c99 -fsyntax-only -I tmp/files/c tmp/files/program.c", "tmp/files/c")
 }
 
 fn compile_rust() {
