@@ -144,6 +144,6 @@ None.
   later gets the number, and the generated `builtins` is last of all. A module that meets a type, a
   parameter or a builtin gets a number too, if the target writes it before types. A name whose path
   would be the index file's counts as reserved.
-- A module's name is reserved even if it only fails in some builds: `stdint`, `stddef`, `stdbool` and
+- A module's name is reserved even if it only fails in some builds: the standard headers and
   `features` in C, and `vendor` in Go. Go's `internal` compiles, so it stays.
 - An index file, such as Rust's `mod.rs`, is written even if there are no others.

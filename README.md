@@ -102,6 +102,25 @@ builtins that a target defines. An import also has the module's emitted `name` a
 | Rust | `users.rs`, and a last file `mod.rs` that has no module | Allowed |
 | TypeScript | `users.ts` | Allowed |
 
+In C, the name of each standard header is reserved, so the module `time` is in `time_.h`, and can't
+hide `<time.h>`. To keep clear of other headers, such as POSIX's, reserve their names too:
+
+```stet
+import yourname/typedecl { render_files }
+import yourname/typedecl/languages
+import yourname/typedecl/model { in_module, record }
+
+fn main() {
+  var c = languages.c()
+  if edit c.modules is some(modules) { modules.naming.reserved.add("poll") }
+  rendering = render_files(in_module("poll", [record("Vote", [])]), c)
+  Console.print(rendering.files[0].path)
+}
+```
+```text
+poll_.h
+```
+
 ## Types that refer to each other
 A *group* is the types that would all contain each other by value. Once its cycles are broken, none
 of them may hold more than 32 of the group's records and variants by value. That's counted through

@@ -20,9 +20,14 @@ pub const reserved_words = """
   _Imaginary _Noreturn _Pragma _Static_assert _Thread_local
   """
 
-// With its folder on the include path, a header would take the place of one that the preamble
-// needs.
-const system_headers = "features stdbool stddef stdint"
+// With its folder on the include path, a header would take the place of one of these. They're
+// the standard ones up to C23, and the one of glibc's that the preamble needs.
+const system_headers = """
+  assert complex ctype errno fenv float inttypes iso646 limits locale math setjmp signal stdalign
+  stdarg stdatomic stdbit stdbool stdckdint stddef stdint stdio stdlib stdnoreturn string tgmath
+  threads time uchar wchar wctype
+  features
+  """
 
 const tag_pattern = "$1_$2"
 
