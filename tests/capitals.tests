@@ -1,6 +1,10 @@
 import ../languages
 import ../model { Definition, case, field, int64, record, string, variant }
+import ../target { Casing }
+import ../typedecl { render }
 import ./direct { check_lines }
+import ./random_model { Vocabulary, random_model }
+import ./random_target { random_target }
 
 test "a name in capitals keeps its words" {
   missing = case("NOT_FOUND", :record([field("path", string)]))
@@ -14,4 +18,33 @@ test "a name in capitals keeps its words" {
   check_lines(model, languages.cpp(), ["struct CodeNotFound \{"])
   check_lines(model, languages.c(), ["Code_not_found,", "Code_http_2_error,", "int64_t user_id;"])
   check_lines(model, languages.typescript(), [`| { kind: "HTTP_2_ERROR" };`, "USER_ID: bigint;"])
+}
+
+const with_capitals: List<Text> = [
+  "NOT_FOUND", "HTTP_2_ERROR", "_USER__ID_", "V2X_API", "UTF_8", "URL", "notFound",
+]
+
+const in_lowercase: List<Text> = [
+  "not_found", "http_2_error", "_user__id_", "v2x_api", "utf_8", "URL", "notFound",
+]
+
+fn model_with(names: [Text], seed: Int) -> List<Definition> {
+  random_model(seed, vocabulary: Vocabulary { types: names, members: names, parameters: names })
+}
+
+test "in pascal and camel case, words in capitals give the same text as in lowercase, wherever they are" {
+  set_time_limit(120s)
+  casings = [Casing.pascal, Casing.camel]
+  var accepted = 0
+  for seed in 0..2000 {
+    var target = random_target(seed)
+    target.type_naming.casing = casings[seed % 2]
+    target.records.member_naming.casing = casings[seed / 2 % 2]
+    target.variants.member_naming.casing = casings[seed / 4 % 2]
+    wanted = render(model_with(in_lowercase, seed), target) catch _ { continue }
+    expect render(model_with(with_capitals, seed), target).text == wanted.text
+    accepted += 1
+  }
+
+  expect accepted > 1000
 }
