@@ -32,6 +32,9 @@ None.
 ## Other rules
 - A name has ASCII letters, digits and underscores, with a letter first after any underscores. A
   variant needs a case, and a record may be empty.
+- In pascal and camel case, a name that has no lowercase letter, and two or more words between
+  underscores, is cased as its lowercase form is. A number counts as a word. In a generated name,
+  that goes for each of the model's names by itself, so the shape in `API.URL` is `APIURL`.
 - A reserved word gets an underscore after it. Where two names meet, the later gets a number, and
   the model's names come before generated ones. The names in a target's builtins and its
   `optional_wrapper` come first of all, unless they're labels or are qualified, as `Time` is in

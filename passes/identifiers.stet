@@ -5,11 +5,13 @@ import ../target { Casing, Naming }
 // Returns an identifier for each wanted name. Where two want the same one, the later gets a number.
 // `outer` has the identifiers of the enclosing scope, which these mustn't hide. `also_reserved`
 // adds to the naming's reserved words.
+// `are_joined` says that each is made of names that `keep_words` has already been given.
 pub fn assign(
   wanted: [Text],
   naming: Naming,
   outer: Set<Text> = Set(),
   also_reserved: Set<Text> = Set(),
+  are_joined: Bool = false,
 ) -> List<Text> {
   claim result.size == wanted.size
   claim every i in 0..result.size {
@@ -20,7 +22,14 @@ pub fn assign(
     not naming.reserved.has(name) and not also_reserved.has(name) and not outer.has(name)
   }
 
-  first_choices = wanted.map(name => first_choice(name, naming, also_reserved))
+  first_choices = wanted.map(name => {
+    first_choice(
+      if are_joined { name } else { keep_words(name, naming.casing) },
+      naming,
+      also_reserved,
+    )
+  })
+
   is_first_choice = Set.of(first_choices)
   var given = Set<Text>(), last_numbers = Map<Text, Int>(), names = List<Text>()
   for choice in first_choices {
@@ -44,6 +53,15 @@ pub fn assign(
   }
 
   names
+}
+
+// Pascal and camel case drop underscores, so they'd run the words of NOT_FOUND together. This is
+// for one of the model's names, since in a generated one such as API_URL, each name stays as it is.
+pub fn keep_words(name: Str, casing: Casing) -> Text {
+  would_lose_them = casing is :pascal | :camel
+    and name.bytes.all(c => c is not 'a'..='z')
+    and name.trim_chars("_").has('_')
+  if would_lose_them { name.lower_ascii() } else { name }
 }
 
 // The second "Int64" is "Int64_2", since "Int642" would mislead.

@@ -1,7 +1,7 @@
 // Chooses each declaration's name, and writes it in the target's syntax.
 
 import ../links { Link, Origin, Source }
-import ../target { Heading, Target, WrittenCase, WrittenField }
+import ../target { Casing, Heading, Target, WrittenCase, WrittenField }
 import ./identifiers
 import ./ordering { Step }
 import ./parameters { Parameter, used_parameters }
@@ -27,12 +27,13 @@ pub data Site { parameters: [Text], qualified: read Map<Int, Text> }
 pub fn Printer.new(declarations: [Declaration], take target: Target) -> Printer {
   claim identical(result.target, target) and result.names.size == declarations.size
 
-  wanted = declarations.map(declaration => wanted_name(declaration.origin, declaration.arguments))
+  naming = target.type_naming
+  wanted = declarations.map(each => wanted_name(each.origin, each.arguments, naming.casing))
   outer = builtin_names(target)
-  var chosen = identifiers.assign(wanted, target.type_naming, outer)
+  var chosen = identifiers.assign(wanted, naming, outer, are_joined: true)
   hidden = hidden_by_variants(declarations, chosen, target)
   if not hidden.is_empty() {
-    chosen = identifiers.assign(wanted, target.type_naming, outer, hidden)
+    chosen = identifiers.assign(wanted, naming, outer, hidden, are_joined: true)
   }
 
   names = Set.of(chosen)
@@ -51,16 +52,17 @@ fn builtin_names(target: Target) -> Set<Text> {
   names
 }
 
-fn wanted_name(origin: Origin, arguments: [Source]) -> Text {
-  if arguments.is_empty() { return base_name(origin) }
-  names = arguments.map(argument => wanted_name(argument.origin, argument.arguments))
-  "{base_name(origin)}_of_{names.join("_and_")}"
+fn wanted_name(origin: Origin, arguments: [Source], casing: Casing) -> Text {
+  if arguments.is_empty() { return base_name(origin, casing) }
+  names = arguments.map(argument => wanted_name(argument.origin, argument.arguments, casing))
+  "{base_name(origin, casing)}_of_{names.join("_and_")}"
 }
 
-fn base_name(origin: Origin) -> Text {
+fn base_name(origin: Origin, casing: Casing) -> Text {
   match origin {
-    :definition(name) | :builtin(name) => name
-    :inline(owner, member, _) => "{base_name(owner)}_{member}"
+    :definition(name) | :builtin(name) => identifiers.keep_words(name, casing)
+    :inline(owner, member, _) =>
+      "{base_name(owner, casing)}_{identifiers.keep_words(member, casing)}"
   }
 }
 

@@ -20,6 +20,14 @@ test "a name in capitals keeps its words" {
   check_lines(model, languages.typescript(), [`| { kind: "HTTP_2_ERROR" };`, "USER_ID: bigint;"])
 }
 
+test "all other names stay, even once they're joined" {
+  names: List<Text> = ["URL", "userIDs", "_ID_", "HTTP_Server", "V2X"]
+  model = [record("API", names.map(name => field(name, :record([]))))]
+  expect render(model, languages.rust()).table.map(row => row.name)
+    == ["APIURL", "APIUserIDs", "APIID", "APIHTTPServer", "APIV2X", "API"]
+  check_lines([record("A", [field("V2X_API", int64)])], languages.rust(), ["pub v2_x_api: i64,"])
+}
+
 const with_capitals: List<Text> = [
   "NOT_FOUND", "HTTP_2_ERROR", "_USER__ID_", "V2X_API", "UTF_8", "URL", "notFound",
 ]
