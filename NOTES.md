@@ -1,7 +1,10 @@
 # Notes
 
 ## Open questions
-None.
+- **May a use of a generic type stay over the bound?** Take `D0<T> = (a: T, b: T)`,
+  `Dn<T> = (a: Dn-1<T>, b: Dn-1<T>)` and `R = (x: optional<D9<R>>)`. Taken as yes: in Rust and C++,
+  `R` only points to `D9<Box<R>>`, but that holds over 1,000 values. Pointers in `D9` itself would
+  break rule 2 for `D9<int64>`. C specializes it, and stays within the bound.
 
 ## Rules that must always hold
 1. No emitted type contains itself by value.
@@ -39,10 +42,10 @@ None.
   the model's names come before generated ones. The names in a target's builtins and its
   `optional_wrapper` come first of all, unless they're labels or are qualified, as `Time` is in
   `time.Time`.
-- An inline shape is known by its place, so two that look alike get two declarations. One in an alias
-  is named as its item, as in `RowsItem`. It takes only the parameters that it mentions, and not
-  those that it only gives to an alias that ignores them. That goes for a recursive alias's shape
-  too, even if nothing would grow.
+- An inline shape is known by its place, so two that look alike get two declarations. One in an
+  alias is named as its item, as in `RowsItem`. It takes only the parameters that it mentions, and
+  not those that it only gives to an alias that ignores them. That goes for a recursive alias's
+  shape too, even if nothing would grow.
 - A nested shape has no row in the table. A shape in an alias keeps its place there, even where the
   alias is written out. An alias's own place has members only if its row does.
 - A target that can nest shapes still has one named if it may be a specialization's argument, or is
@@ -69,8 +72,8 @@ None.
 - A pointer goes in a record or a variant, and not in an alias (but see Marks and Sizes). Which
   unmarked member of a cycle gets it depends on the order of the definitions. If the target can
   declare only records forward, or only variants, it goes where the cycle can then be declared. If
-  that isn't enough, every unmarked link of every cycle gets one, and the model is refused only if it
-  can't be declared even so.
+  that isn't enough, every unmarked link of every cycle gets one, and the model is refused only if
+  it can't be declared even so.
 - An alias that's written out has optionals wrapped as if its body had been written there. If a
   target defines `optional` as an alias of another builtin, that builtin counts as the optional. One
   that it defines as a record or a variant nests by itself, and gets no wrapper.
@@ -83,30 +86,31 @@ None.
   tag, as in `expr_lit2` and `size_t2`. It gets an underscore if the tag is reserved for types.
 - In C++, a field gets a number if its record is written with a type of that name, as in
   `address address2;`. A field or a case gets one if it meets a parameter.
-- In C++, `kind` and `value` are reserved for a variant's parameters, and for a type that a variant is
-  written with. `kind` is reserved for a variant too.
+- In C++, `kind` and `value` are reserved for a variant's parameters, and for a type that a variant
+  is written with. `kind` is reserved for a variant too.
 - C's macros in capitals, such as `NULL`, aren't reserved for a case that holds nothing.
 - A member has the same name in all of a generic type's specializations.
 
 ### Sizes
 - Each declared record or variant of the model counts as one value. That includes a specialization,
-  a named inline shape, an alias that became a record, and a use such as `Pair<Node>` if `Node` is in
-  the group. An alias, a builtin and a nested shape count only as what they hold.
+  a named inline shape, an alias that became a record, and a use such as `Pair<Node>` if `Node` is
+  in the group. An alias, a builtin and a nested shape count only as what they hold.
 - A type doesn't count itself, and an alias doesn't count the one value that it stands for. In a
   generic declaration, a parameter counts as nothing.
 - The pointer goes on the name of one of the group, as in `Option<Box<Node>>` and `Pair<Box<Node>>`.
   It goes around a declared builtin or an alias, as in C's `OptionalOfNode*`, so their other users
   don't change. A member whose builtin already has a pointer inside gets no second one.
-- If the type is still over, pointers also go around the uses of generic types in it. An alias that's
-  over even then gets them in its arguments and nested shapes, as far as the direct members that
-  mention it allow.
+- If the type is still over, pointers also go around the uses of generic types in it. An alias
+  that's over even then gets them in its arguments and nested shapes, as far as the direct members
+  that mention it allow.
 - A use of a generic type that's over gets pointers on its arguments, and the type that it's written
   in counts as over. It may still be over by the generic type's own members, which rule 2 keeps free
   of pointers.
 
 ### Marks
 - A mark covers its own member. The model's records and variants that it mentions, and the members
-  of an inline shape in it, go by their own marks. One in a generic type holds in each specialization.
+  of an inline shape in it, go by their own marks. One in a generic type holds in each
+  specialization.
 - A mark is ignored on a case that holds nothing, and in a target that has no pointers. Otherwise an
   inline shape with a direct member is never nested, and is declared under its usual name.
 - A target's own way of writing a list, an optional or a case isn't an added pointer. Nor is one on

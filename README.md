@@ -124,8 +124,8 @@ poll_.h
 ## Types that refer to each other
 A *group* is the types that would all contain each other by value. Once its cycles are broken, none
 of them may hold more than 32 of the group's records and variants by value. That's counted through
-every level, and only in a variant's fullest case. A use of a generic type counts as one, and so does
-an inline shape that's named.
+every level, and only in a variant's fullest case. A use of a generic type counts as one, and so
+does an inline shape that's named.
 
 **A type that would hold more gets a pointer on each unmarked member that holds one of the group.**
 So do the types that it still holds, through direct members and aliases. Marks may keep a type over
@@ -223,9 +223,9 @@ type Ids = PageOfUuid
 NOTES.md has the rules for names, aliases, sizes, marks and modules.
 
 ## Limits
-- A link that's on no cycle never gets a pointer, so a chain of records that each hold the next twice
-  still doubles in size at each. In a target that has generics, that goes for such a chain of generic
-  types too, even if it's given an argument that leads back to it.
+- A link that's on no cycle never gets a pointer, so a chain of records that each hold the next
+  twice still doubles in size at each. In a target that has generics, that goes for such a chain of
+  generic types too, even if it's given an argument that leads back to it.
 - The C++ is what g++ accepts. A recursive type may be in a `std::map` while it's incomplete, which
   the standard doesn't promise to allow.
 - The macros and the library's names that C and C++ reserve are a fixed list. In every casing, it
@@ -234,7 +234,8 @@ NOTES.md has the rules for names, aliases, sizes, marks and modules.
   those, or for another library or header, add to `type_naming.reserved`, and for a macro to each
   `member_naming.reserved` too.
 - Go's files each begin with their own `package` line, in place of the target's `preamble`. If you
-  add a builtin such as `time.Time`, set `modules.preamble` to import it in the packages that use it.
+  add a builtin such as `time.Time`, set `modules.preamble` to import it in the packages that use
+  it.
 - Moving a pointer follows the chains of direct members on its cycle, which can take quadratic time.
   The worst model found takes half a second for 10,000 types. In it, 5,000 types hold a chain of
   5,000 direct members, whose last type has a direct field for each of them.
@@ -248,7 +249,7 @@ word about what it holds by value, and which words it reserves.
   argument. For a model with direct members, that's checked on every call, and the check is proved
   to miss nothing.
 - Adding pointers changes nothing else. If the target has pointers and no member is direct, every
-  cycle gets one, so none is refused for lack of it.
+  cycle gets one, so none is refused for lack of it. The bound of 32 is only tested.
 - No pointer is added where a direct member's type is written, except to the unmarked members of a
   shape that's nested there. It's only tested that the model's marks reach that step, and that they
   reach into a builtin with its own declaration, such as C's `OptionalOfExpr`.
@@ -261,7 +262,8 @@ word about what it holds by value, and which words it reserves.
 - A forward declaration comes before its type's definition, and at most once. It's only made if the
   target needs names declared before use, and can declare that kind of type forward.
 - No two rows of the table have the same name, and none has a reserved word. The same goes for the
-  names that are chosen for the members of one record or variant, and for modules.
+  names that are chosen for the members of one record or variant, and for modules. It's only tested
+  that C's tags and C++'s members keep clear of the types' names.
 - Each definition and forward declaration goes to exactly one file, in the order that it has in the
   single text. Which file it goes to, the imports and the order of the files are only tested. So it
   isn't proved that a file sees each name before it uses it.
@@ -280,7 +282,7 @@ define. That checks the rules above as they're written out, and these:
 - A model is refused for an alias of itself exactly when it has one. It's refused for a pointer or a
   forward declaration only if the declarations that it needs can't do without.
 
-Another 20,000 have random marks:
+Another 20,600 have random marks:
 - No direct member has a pointer, and no shape with a direct member is nested where the target has
   pointers.
 - If no shape is newly named and no direct member would have had a pointer, the text and the table
@@ -288,8 +290,8 @@ Another 20,000 have random marks:
 - A model is refused for its marks only if a pointer on every unmarked link of every cycle wouldn't
   do. Sizes, pointers, order, names and data are checked as for the others.
 
-A slow model counts what each type holds, in 1,600 random models whose types refer to each other
-through generic types, aliases and inline shapes:
+A slow model counts what each type holds, in 1,600 renderings of random models whose types refer to
+each other through generic types, aliases and inline shapes:
 - No type holds more than 32 of its group. With marks, a record or a variant only holds more if a
   pointer on every unmarked link of the group wouldn't make it hold fewer.
 - A model within the bound has the same text as with no bound, and the bound causes no refusal.
@@ -313,8 +315,9 @@ Apart from that:
 - gcc, g++, rustc and go compile the output for hundreds of random models, with and without marks,
   and for awkward names. gcc and g++ also compile it with each macro of its includes as a name.
   TypeScript's is only compared with examples.
-- Those four compile the files too, for random models and for some 150 risky names of modules. The random
-  models' headers are compiled one by one, and together in three orders. Rust has no unused import.
+- Those four compile the files too, for random models and for some 150 risky names of modules. The
+  random models' headers are compiled one by one, and together in three orders. Rust has no unused
+  import.
 - gcc and g++ compile all 16 casings of types and members, with code that uses the table's names.
   The names come from random models, the keywords, and the words in the text's includes.
 - gcc, g++ and rustc find no type over 2 KB in rings of 30 and 90 records.

@@ -1,4 +1,6 @@
 # Reviews
+Bugs 1, 3 and 4 have since been fixed, and so have C's module `time` and the casing of `NOT_FOUND`.
+The other findings stand.
 
 ## 2027-01-08, at 54316a7
 Here `(a: X)` is a record, and `a: X | b: Y` is a variant.

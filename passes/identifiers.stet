@@ -4,8 +4,8 @@ import ../target { Casing, Naming }
 
 // Returns an identifier for each wanted name. Where two want the same one, the later gets a number.
 // `outer` has the identifiers of the enclosing scope, which these mustn't hide. `also_reserved`
-// adds to the naming's reserved words.
-// `are_joined` says that each is made of names that `keep_words` has already been given.
+// adds to the naming's reserved words. `are_joined` says that each wanted name is made of others,
+// which have each been through `keep_words`.
 pub fn assign(
   wanted: [Text],
   naming: Naming,
