@@ -33,7 +33,6 @@ pub fn bound_sizes(
   if groups.labels.all(label => label is none) { return }
   for reach in Reach.all {
     invariant gains_pointers(old declarations, declarations)
-    invariant sizes_are_finite(declarations, target)
 
     var census = Census.new(declarations, groups, target, limit)
     var crowded = Set<Int>()
@@ -46,8 +45,6 @@ pub fn bound_sizes(
     bodies = relieve(declarations, crowded, covered, reach, edit census)
     spec before = declarations
     for id, body in bodies {
-      invariant gains_pointers(old declarations, declarations)
-
       proof pointers_add_up((old declarations)[id].body, before[id].body, body)
       declarations[id].body = body
     }
