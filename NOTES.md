@@ -1,10 +1,5 @@
 # Notes
-
-## Open questions
-- **May a use of a generic type stay over the bound?** Take `D0<T> = (a: T, b: T)`,
-  `Dn<T> = (a: Dn-1<T>, b: Dn-1<T>)` and `R = (x: optional<D9<R>>)`. Taken as yes: in Rust and C++,
-  `R` only points to `D9<Box<R>>`, but that holds over 1,000 values. Pointers in `D9` itself would
-  break rule 2 for `D9<int64>`. C specializes it, and stays within the bound.
+README.md explains the terms that are used here. No question about the spec is open.
 
 ## Rules that must always hold
 1. No emitted type contains itself by value.
@@ -29,97 +24,98 @@
     order of the definitions.
 13. Apart from the shapes that they name, marks change nothing if no direct member would have had a
     pointer.
-14. No type holds more than 32 values of its group by value, unless marks force it to (but see Sizes
-    for a generic type's uses). A model that's within that bound gets no pointer for it.
+14. No type holds more than 32 values of its group by value, unless marks force it to. A use of a
+    generic type may stay over that bound by the generic type's own members, since a pointer is only
+    added on a cycle. A model that's within the bound gets no pointer for it.
 
 ## Other rules
-- A name has ASCII letters, digits and underscores, with a letter first after any underscores. A
-  variant needs a case, and a record may be empty.
+
+### Models
+- A name has ASCII letters, digits and underscores, with a letter first after any underscores. Type
+  names are unique across the model. Only `render_files` checks the names of modules.
+- A variant needs a case, and a record may be empty.
+- Rust gets a `PhantomData` member for an unused parameter, and C gets a `char` in an empty struct.
+
+### Names
 - In pascal and camel case, a name that has no lowercase letter, and two or more words between
   underscores, is cased as its lowercase form is. A number counts as a word. In a generated name,
   that goes for each of the model's names by itself, so the shape in `API.URL` is `APIURL`.
-- A reserved word gets an underscore after it. Where two names meet, the later gets a number, and
-  the model's names come before generated ones. The names in a target's builtins and its
-  `optional_wrapper` come first of all, unless they're labels or are qualified, as `Time` is in
-  `time.Time`.
-- An inline shape is known by its place, so two that look alike get two declarations. One in an
-  alias is named as its item, as in `RowsItem`. It takes only the parameters that it mentions, and
-  not those that it only gives to an alias that ignores them. That goes for a recursive alias's
-  shape too, even if nothing would grow.
-- A nested shape has no row in the table. A shape in an alias keeps its place there, even where the
-  alias is written out. An alias's own place has members only if its row does.
-- A target that can nest shapes still has one named if it may be a specialization's argument, or is
-  in a recursive alias. If the target reads in order, so is one that isn't held by value.
-- Without generics, a generic type that nothing uses isn't emitted. An alias of it counts as a use.
-- An alias doesn't make a specialization distinct: if `UserId` is an alias of `int64`, then
-  `Page<UserId>` and `Page<int64>` are one.
-- A specialization's name spells out every argument, and has no limit.
-- A growing type is refused in every target, even one that has generics.
-- A type counts as growing if it mentions ever larger ones, even if nothing uses it, or they're only
-  arguments that another type ignores. An argument that an alias ignores doesn't count.
-- An alias that leads back to itself through no record or variant, as `Forest = list<Forest>` does,
-  becomes a record with the one field `value`, in every target. If several are on a cycle, which
-  of them do depends on the model and its order, and never on the target. Aliases that only name
-  each other are refused, and so is `A = Same<A>`, where `Same<T> = T`.
-- An argument that an alias ignores doesn't lead back. Records and variants keep their arguments,
-  and so does an alias that becomes a record. In an alias's body, so does a builtin that a target
-  defines as an alias, since all targets have to agree.
-- An ignored argument may still decide which alias of a real cycle becomes the record.
-- Which aliases become records can decide whether a forward declaration is needed. So a target that
-  lacks one may refuse a cycle of aliases in one order of the definitions, and accept it in another.
-- An alias that is just its parameter, or ignores one, is written out in every target. An alias
-  that isn't declared has no row in the table, but `spelling_of` knows it.
-- A pointer goes in a record or a variant, and not in an alias (but see Marks and Sizes). Which
-  unmarked member of a cycle gets it depends on the order of the definitions. If the target can
-  declare only records forward, or only variants, it goes where the cycle can then be declared. If
-  that isn't enough, every unmarked link of every cycle gets one, and the model is refused only if
-  it can't be declared even so.
-- An alias that's written out has optionals wrapped as if its body had been written there. If a
-  target defines `optional` as an alias of another builtin, that builtin counts as the optional. One
-  that it defines as a record or a variant nests by itself, and gets no wrapper.
-- Rust gets a `PhantomData` member for an unused parameter, and C gets a `char` in an empty struct.
-- The C++ need only be what g++ accepts, which includes an incomplete type in a `std::map`.
-- C++ reserves `NZERO`, which is a macro from C++20 on.
-
-### Members that meet types
+- The names in a target's builtins and its `optional_wrapper` come before even the model's, unless
+  they're labels or are qualified, as `Time` is in `time.Time`.
+- A word is reserved even if it only fails in some builds, as the macro `NZERO` does from C++20 on,
+  the module `features` in C, and the module `vendor` in Go.
+- A member has the same name in all of a generic type's specializations.
 - In C, a case gets a number if its tag would be a type's name, a builtin's or an earlier variant's
   tag, as in `expr_lit2` and `size_t2`. It gets an underscore if the tag is reserved for types.
+  Macros in capitals, such as `NULL`, aren't reserved for a case that holds nothing.
 - In C++, a field gets a number if its record is written with a type of that name, as in
   `address address2;`. A field or a case gets one if it meets a parameter.
 - In C++, `kind` and `value` are reserved for a variant's parameters, and for a type that a variant
   is written with. `kind` is reserved for a variant too.
-- C's macros in capitals, such as `NULL`, aren't reserved for a case that holds nothing.
-- A member has the same name in all of a generic type's specializations.
 
-### Sizes
-- Each declared record or variant of the model counts as one value. That includes a specialization,
-  a named inline shape, an alias that became a record, and a use such as `Pair<Node>` if `Node` is
-  in the group. An alias, a builtin and a nested shape count only as what they hold.
-- A type doesn't count itself, and an alias doesn't count the one value that it stands for. In a
-  generic declaration, a parameter counts as nothing.
-- The pointer goes on the name of one of the group, as in `Option<Box<Node>>` and `Pair<Box<Node>>`.
-  It goes around a declared builtin or an alias, as in C's `OptionalOfNode*`, so their other users
-  don't change. A member whose builtin already has a pointer inside gets no second one.
-- If the type is still over, pointers also go around the uses of generic types in it. An alias
-  that's over even then gets them in its arguments and nested shapes, as far as the direct members
-  that mention it allow.
+### Inline shapes
+- An inline shape is known by its place, so two that look alike get two declarations. One in an
+  alias is named as its item, as in `RowsItem`, and keeps that place even where the alias is written
+  out. An alias's own place has members only if its row does.
+- A named shape takes only the parameters that it mentions, and not those that it only gives to an
+  alias that ignores them. That goes for a recursive alias's shape too, even if nothing would grow.
+- A target that can nest shapes still has one named if it may be a specialization's argument, or is
+  in a recursive alias. If the target reads in order, so is one that isn't held by value.
+
+### Generic types
+- Without generics, a generic type that nothing uses isn't emitted. An alias of it counts as a use.
+- An alias doesn't make a specialization distinct: if `UserId` is an alias of `int64`, then
+  `Page<UserId>` and `Page<int64>` are one.
+- A type that mentions ever larger ones is refused in every target, even one that has generics. That
+  holds if nothing uses it, or they're only arguments that a record or a variant ignores.
+
+### Aliases
+- An alias that leads back to itself through no record or variant, as `Forest = list<Forest>` does,
+  becomes a record with the one field `value`, in every target. Aliases that only name each other
+  are refused, and so is `A = Same<A>`, where `Same<T> = T`.
+- If several aliases are on a cycle, which become records depends on the model and its order, and
+  never on the target. So their order can decide whether a model is refused for growth, for its
+  marks, or for lack of a forward declaration.
+- An argument that an alias ignores doesn't lead back, grow or link two modules, though it may still
+  decide which alias of a real cycle becomes the record. Records and variants keep their arguments,
+  and so does an alias that becomes a record. In an alias's body, so does a builtin that a target
+  defines as an alias, since all targets have to agree.
+- An alias that is just its parameter, or ignores one, is written out in every target. An alias
+  that isn't declared has no row in the table, but `spelling_of` knows it.
+- An alias that's written out has optionals wrapped as if its body had been written there. If a
+  target defines `optional` as an alias of another builtin, that builtin counts as the optional. One
+  that it defines as a record or a variant nests by itself, and gets no wrapper.
+
+### Pointers and sizes
+- A pointer goes in a record or a variant. It only goes in an alias as a last resort, for the bound
+  or for marks.
+- If the target can declare only records forward, or only variants, a cycle's pointer goes where the
+  cycle can then be declared. If that isn't enough, every unmarked link of every cycle gets one, and
+  the model is refused only if it can't be declared even so.
+- For the bound, each declared record or variant of the model counts as one value. That includes a
+  specialization, a named inline shape, an alias that became a record, and a use such as
+  `Pair<Node>` if `Node` is in the group. An alias, a builtin and a nested shape count only as what
+  they hold, and a parameter as nothing. A type doesn't count itself, and an alias doesn't count the
+  one value that it stands for.
+- A pointer for the bound goes on the name of one of the group, as in `Option<Box<Node>>` and
+  `Pair<Box<Node>>`. It goes around a declared builtin or an alias, as in C's `OptionalOfNode*`, so
+  their other users don't change. A member whose builtin has a pointer inside gets no second one.
 - A use of a generic type that's over gets pointers on its arguments, and the type that it's written
-  in counts as over. It may still be over by the generic type's own members, which rule 2 keeps free
-  of pointers.
+  in counts as over.
+- If a type is still over, pointers also go around the uses of generic types in it. An alias that's
+  over even then gets them in its arguments and nested shapes, as far as the direct members that
+  mention it allow.
 
 ### Marks
 - A mark covers its own member. The model's records and variants that it mentions, and the members
   of an inline shape in it, go by their own marks. One in a generic type holds in each
   specialization.
-- A mark is ignored on a case that holds nothing, and in a target that has no pointers. Otherwise an
-  inline shape with a direct member is never nested, and is declared under its usual name.
+- A mark is ignored on a case that holds nothing, and in a target that has no pointers.
 - A target's own way of writing a list, an optional or a case isn't an added pointer. Nor is one on
   a cycle of its builtins alone, as in a linked list.
 - A mark reaches into a builtin that the target declares, such as C's `OptionalOfExpr`, even as a
   generic type's argument, unless that type ignores it. An unmarked member that shares the
   declaration gets its pointer around it, and that may be the specialization's own member.
-- If every member of a cycle is direct, the model is refused as `direct_cycle`, unless the target
-  needs no pointer there.
 - A generic type gets no pointer for one of its uses. With `Spanned<T> = (node: T)`, Rust and C++
   refuse `Expr = direct neg: Spanned<Expr>`, while C puts the pointer in `SpannedOfExpr`.
 - If direct members and aliases close a cycle, every unmarked link among the types that contain each
@@ -128,22 +124,20 @@
   refused only if a type contains itself even so. The refusal names a definition with a mark there.
 
 ### Modules
-- A definition that names no module is in `types`. Type names are unique across the model. One text
-  ignores modules, even those with invalid names.
 - A module depends on each other module whose definitions its own mention, even an alias that's
-  written out or a generic type that isn't emitted. An argument that an alias ignores doesn't count.
+  written out or a generic type that isn't emitted.
 - Of the modules whose dependencies have all come, the one with the earliest definition comes next.
-  If the target allows cycles, a cycle's modules come together, by their earliest definitions.
-- Otherwise a cycle is refused. Each module in the refusal depends on the next, and the last on the
-  first. Its definition is in the first, and mentions the second.
+  If the target allows cycles, a cycle's modules come together, by their earliest definitions. If it
+  also reads in order, it's taken at its word, and an import counts as defining its names.
+- In the refusal of a cycle, each module depends on the next, and the last on the first. Its
+  definition is in the first, and mentions the second.
 - A named inline shape goes with its owner. A specialization goes in whichever comes last, of its
   generic type's module and those of the types in its arguments, with aliases written out.
-- A builtin that the target defines is in the generated module `builtins`, which comes first,
-  whatever module its definition names. If a builtin mentions one of the model's types, `builtins`
+- The generated module `builtins` has the builtins that the target defines, whatever module their
+  definitions name, and it comes first. If a builtin mentions one of the model's types, `builtins`
   comes as soon as its dependencies have, and may be on a cycle like any module.
-- A module with nothing to declare has no file, and takes no name.
-- A target that reads in order but allows cycles of modules is taken at its word, and an import
-  counts as defining its names.
+- A module with nothing to declare has no file, and takes no name. An index file, such as Rust's
+  `mod.rs`, is written even if there are no others.
 - A file has its preamble, its imports, and then its declarations in the order of the one text. It
   imports just the modules and names that it writes, with modules in the files' order and names in
   ASCII order.
@@ -151,6 +145,3 @@
   later gets the number, and the generated `builtins` is last of all. A module that meets a type, a
   parameter or a builtin gets a number too, if the target writes it before types. A name whose path
   would be the index file's counts as reserved.
-- A module's name is reserved even if it only fails in some builds: the standard headers and
-  `features` in C, and `vendor` in Go. Go's `internal` compiles, so it stays.
-- An index file, such as Rust's `mod.rs`, is written even if there are no others.
