@@ -1,4 +1,4 @@
-import ./model { Definition, case, field, int64, list, named, parameter, record, variant }
+import ./model { Definition, case, field, int64, list, map, named, parameter, record, variant }
 import ./typedecl { render }
 
 const sum: List<Definition> = [
@@ -39,6 +39,12 @@ test "Rust marks a parameter that's ignored or only recursive, and not one that'
   expect text.contains("id: i64,\n    pub _marker: std::marker::PhantomData<T>,\n}")
   expect text.contains("trees: Vec<Tree<T>>,\n    pub _marker")
   expect text.contains("key: Id<T>,\n}")
+}
+
+test "Rust marks a variant's unused parameters with a last case that can't be made" {
+  tag = variant("Tag", [case("on"), case("off")], ["T", "U"])
+  expect render([tag], rust()).text
+    .ends_with("    _Marker(std::convert::Infallible, std::marker::PhantomData<(T, U)>),\n}\n")
 }
 
 test "Rust doesn't mark a parameter that any one type on its cycle uses" {
@@ -99,6 +105,26 @@ test "C declares the lists that it lacks" {
     struct Tree \{
         ListOfTree children;
     };
+
+    """
+}
+
+test "C fills an empty struct, and declares the maps that it lacks" {
+  model = [record("Empty", []), record("Scores", [field("by_name", map(int64))])]
+  expect render(model, Target { ..c(), preamble: "" }).text == """
+    typedef struct Empty \{
+        char unused;
+    } Empty;
+
+    typedef struct MapOfInt64 \{
+        char** keys;
+        int64_t* values;
+        size_t count;
+    } MapOfInt64;
+
+    typedef struct Scores \{
+        MapOfInt64 by_name;
+    } Scores;
 
     """
 }

@@ -20,6 +20,19 @@ test "a name in capitals keeps its words" {
   check_lines(model, languages.typescript(), [`| { kind: "HTTP_2_ERROR" };`, "USER_ID: bigint;"])
 }
 
+test "a name in capitals meets the same words in another casing" {
+  model = [variant("Code", [case("NOT_FOUND"), case("NotFound"), case("not_found")])]
+  rust = render(model, languages.rust())
+  expect rust.text.contains("\{\n    NotFound,\n    NotFound2,\n    NotFound3,\n}")
+  expect rust.members_of(:definition("Code")) == Map.of_pairs([
+    ("NOT_FOUND", "NotFound"),
+    ("NotFound", "NotFound2"),
+    ("not_found", "NotFound3"),
+  ])
+
+  check_lines(model, languages.c(), ["Code_not_found,", "Code_not_found2,", "Code_not_found3,"])
+}
+
 test "all other names stay, even once they're joined" {
   names: List<Text> = ["URL", "userIDs", "_ID_", "HTTP_Server", "V2X"]
   model = [record("API", names.map(name => field(name, :record([]))))]

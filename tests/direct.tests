@@ -7,6 +7,7 @@ import ../target { Target }
 import ../typedecl { Refusal, render, render_files }
 import ./marked_models { calls, expr_with, negations, optional_arguments, sums, without_marks }
 import ./plain { Ability, emitted, plain }
+import ./refusals { refusal_of }
 
 const expr: Type = named("Expr")
 const t: Type = parameter("T")
@@ -191,6 +192,15 @@ test "a cycle of direct members is refused, where it needs a pointer" {
   expect emitted(model, without: [:pointers]) fails Refusal { reason: :needs_pointer, .. }
   check_marks_change_nothing(model, languages.go("ast"))
   check_marks_change_nothing(model, languages.typescript())
+}
+
+test "the order of recursive aliases can decide a refusal for marks" {
+  node = record("Node", [field("args", t), field("parent", optional(expr), is_direct: true)], ["T"])
+  (whole, args) = (alias("Expr", named("Node", [named("Args")])), alias("Args", list(expr)))
+  target = each(languages.c(), languages.cpp(), languages.rust())
+  expect refusal_of([node, whole, args], target) is none
+  expect refusal_of([node, args, whole], target)
+    == Refusal { definition: "Node", reason: :direct_cycle }
 }
 
 test "a specialization can take a direct member's pointer, but a generic type can't" {

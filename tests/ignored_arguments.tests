@@ -9,6 +9,7 @@ import ./plain { emitted, plain }
 import ./random_tangle { random_tangle }
 import ./random_target { random_target }
 import ./reader { is_recursive_alias, read_model, read_text }
+import ./refusals { refusal_of }
 
 const t: Type = parameter("T")
 const id: Definition = alias("Id", int64, ["T"])
@@ -95,6 +96,18 @@ test "a cycle's record is the alias that's reached first, even through an ignore
   cycle = [alias("A", list(named("B"))), alias("B", list(named("A")))]
   expect emitted([id, alias("Key", id_of(named("B")))] + cycle).sorted()
     == ["A = list<B>", "B = (value: list<A>)", "Key = int64"]
+}
+
+test "the order of recursive aliases can decide a refusal for growth" {
+  (b, d) = (alias("B", list(named("D")), ["T"]), alias("D", named("B", [int64])))
+  a = record("A", [field("next", list(named("A", [named("B", [t])])))], ["T"])
+  target = each_language()
+  expect render([b, d, a], target) fails Refusal { definition: "A", reason: :grows_endlessly }
+  expect refusal_of([d, b, a], target) is none
+
+  rust = render([d, b, a], languages.rust()).text
+  expect rust.contains("pub struct D \{\n    pub value: Vec<D>,\n")
+  expect rust.contains("pub struct A<T> \{\n    pub next: Vec<A<Vec<D>>>,\n")
 }
 
 test "how a target defines a builtin doesn't decide which aliases become records" {

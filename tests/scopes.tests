@@ -1,7 +1,9 @@
 import ../languages
-import ../model { Definition, alias, case, field, int64, named, parameter, record, string, variant }
+import ../model {
+  Definition, alias, case, field, in_module, int64, named, parameter, record, string, variant,
+}
 import ../target { Casing, Target }
-import ../typedecl { render }
+import ../typedecl { render, render_files }
 import ./clashing_models { addresses, inline_literals, literals, orders, sizes }
 
 // Each row's name and its members', which have to be those that `members_of` gives.
@@ -29,6 +31,17 @@ test "a C case gets a number if its tag meets a type, an earlier tag or a builti
   expect names(inline_literals(), c, :as_written) == ["Expr(num lit2)", "Expr_lit(i s)"]
   expect names(orders(), c) == ["order(item_added paid)", "order_item(added2 removed)"]
   expect names(sizes(), c) == ["size(s t2)"]
+}
+
+test "a C case gets its number even if the type that its tag meets is in another file" {
+  var c = languages.c()
+  c.type_naming.casing = :snake
+  split = render_files(in_module("math", literals()[..1]) + in_module("string", literals()[1..]), c)
+  expect split.files.map(file => file.path) == ["string_.h", "math_.h"]
+  expect split.files[1].text.contains(
+    each("#include \"string_.h\"", " expr_lit2,", " expr_lit lit2;")
+  )
+  expect split.members_of(:definition("Expr")) == Map.of_pairs([("num", "num"), ("lit", "lit2")])
 }
 
 test "a numbered tag doesn't take one that a later variant has as it is" {

@@ -88,6 +88,19 @@ test "a generic type that's nested in itself can't grow" {
   expect pointers(model) == ["Node = (x: *Two<*Two<*Two<Two<Two<Two<Two<*Node>>>>>>>)"]
 }
 
+test "a use of a generic type may stay over the bound, since its members are on no cycle" {
+  t = parameter("T")
+  doubling = List.filled_by(10, n => {
+    held = if n == 0 { copy t } else { named("D{n - 1}", [t]) }
+    record("D{n}", [field("a", held), field("b", held)], ["T"])
+  })
+
+  user = record("R", [field("x", optional(named("D9", [named("R")])))])
+  text = render(doubling + [user], languages.rust()).text
+  expect text.lines().filter(line => line.contains("Box"))
+    == ["    pub x: Option<Box<D9<Box<R>>>>,"]
+}
+
 test "an alias only gets a pointer if nothing else will do, and no direct member mentions it" {
   chain = List.filled_by(5, n => alias("A{n}", two(if n == 0 { node } else { named("A{n - 1}") })))
   model = [define_two(), record("Node", [field("x", named("A4"))])] + chain
