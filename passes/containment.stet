@@ -5,7 +5,7 @@ part proofs/containment
 import graph { Graph }
 import ../target { Storage, Target }
 import ./parameters { Parameter, Passage, reached_parameters }
-import ./rules { contains, contains_parameter, contains_part }
+import ./rules { contains, contains_parameter, contains_part, sizes_are_finite }
 import ./terms { Declaration, Head, Shape, Term }
 
 // A generic type holds an argument by value if that parameter is in `held_parameters`.
@@ -113,7 +113,7 @@ pub fn Containment.held_by(self, term: Term) -> List<Int> {
 }
 
 // The same, but only those that are held in a direct member.
-pub fn Containment.held_directly_by(self, term: Term, is_direct: Bool = false) -> List<Int> {
+fn Containment.held_directly_by(self, term: Term, is_direct: Bool = false) -> List<Int> {
   var ids = List<Int>()
   if is_direct and term.head is :declared(id) { ids.push(id) }
   for at, part in term.parts {
@@ -123,6 +123,16 @@ pub fn Containment.held_directly_by(self, term: Term, is_direct: Bool = false) -
   }
 
   ids
+}
+
+// The ids of each declaration and each one that it holds by value in a direct member.
+pub fn Containment.direct_links(self, declarations: [Declaration]) -> Set<(Int, Int)> {
+  var links = Set<(Int, Int)>()
+  for id, declaration in declarations {
+    for held in @held_directly_by(declaration.body) { links.put((id, held)) }
+  }
+
+  links
 }
 
 // Has an edge from each declaration to each one that it holds by value.

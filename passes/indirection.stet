@@ -6,18 +6,14 @@
 // A direct member is left alone whatever the ranks are. So they're chosen to suit the marks, and a
 // model that has marks is checked for cycles afterward.
 
-part proofs/indirection
-
 import graph { Graph }
 import ../refusal { Refusal }
 import ../target { Target }
-import ./containment {
-  Containment, contained_is_below, each_held_is_below, holds_only_below, ranks_fall,
-}
+import ./containment { Containment, holds_only_below, ranks_rule_out_cycles }
+import ./direct_cycles { check_no_cycle_is_left }
 import ./graphs { alias_graph, finishing_order, finishing_positions, positions_in }
-import ./marks { is_builtin }
 import ./ordering { all_needs, arrange }
-import ./rules { contains, has_direct_pointer, sizes_are_finite }
+import ./rules { has_direct_pointer, sizes_are_finite }
 import ./search { order_with_fixed_edges }
 import ./terms { Declaration, Term }
 
@@ -65,47 +61,6 @@ pub fn break_cycles(edit declarations: List<Declaration>, target: Target) fails 
   proof ranks_rule_out_cycles(declarations, ranks, containment, target)
 }
 
-fn check_no_cycle_is_left(declarations: [Declaration], target: Target) fails Refusal {
-  claim if succeeds { sizes_are_finite(declarations, target) }
-
-  // A component's number is above those of all the others that it leads to.
-  containment = Containment.of(declarations, target)
-  components = containment.graph(declarations).strongly_connected_components()
-  ranks = components.labels.map(label => Int(label))
-  for id, declaration in declarations {
-    invariant every done in 0..id {
-      holds_only_below(declarations[done].body, ranks[done], ranks, containment)
-    }
-
-    if containment.held_by(declaration.body).any(held => ranks[held] >= ranks[id]) {
-      fail direct_cycle(declarations, ranks, containment)
-    }
-
-    proof each_held_is_below(declaration.body, ranks[id], ranks, containment)
-  }
-
-  proof ranks_rule_out_cycles(declarations, ranks, containment, target)
-}
-
-// Names a definition that has a direct member on a cycle, and prefers the model's to a builtin.
-fn direct_cycle(declarations: [Declaration], cycles: [Int], containment: Containment) -> Refusal {
-  links = direct_links(declarations, containment).keys()
-  on_cycles = links.filter(((holder, held)) => cycles[holder] == cycles[held])
-  (id, _) = on_cycles.min_by(((holder, _)) => is_builtin(declarations[holder].origin))
-    else panic("any other cycle was broken")
-  declarations[id].refusal(:direct_cycle)
-}
-
-// The ids of each declaration and each one that it holds by value in a direct member.
-fn direct_links(declarations: [Declaration], containment: Containment) -> Set<(Int, Int)> {
-  var links = Set<(Int, Int)>()
-  for id, declaration in declarations {
-    for held in containment.held_directly_by(declaration.body) { links.put((id, held)) }
-  }
-
-  links
-}
-
 fn choose_ranks(
   declarations: [Declaration],
   containment: Containment,
@@ -116,7 +71,7 @@ fn choose_ranks(
   holds = containment.graph(declarations)
   searched = ranks_from(finishing_positions(holds), declarations, holds)
   usual = declarable(searched, Set(), declarations, holds, containment, target)
-  direct = direct_links(declarations, containment)
+  direct = containment.direct_links(declarations)
   if direct.all(((holder, held)) => usual[held] < usual[holder]) { return usual }
 
   // These are the links of cycles that a direct member or an alias makes.
