@@ -13,9 +13,10 @@ import ./containment { Containment, holds_only_below, ranks_rule_out_cycles }
 import ./direct_cycles { check_no_cycle_is_left }
 import ./graphs { alias_graph, finishing_order, finishing_positions, positions_in }
 import ./ordering { all_needs, arrange }
-import ./rules { has_direct_pointer, sizes_are_finite }
+import ./pointers { with_pointers }
+import ./rules { adds_unnested_pointers, has_direct_pointer, sizes_are_finite }
 import ./search { order_with_fixed_edges }
-import ./terms { Declaration, Term }
+import ./terms { Declaration }
 
 pub fn break_cycles(edit declarations: List<Declaration>, target: Target) fails Refusal {
   claim if succeeds { sizes_are_finite(declarations, target) }
@@ -28,7 +29,7 @@ pub fn break_cycles(edit declarations: List<Declaration>, target: Target) fails 
   claim declarations.size == (old declarations).size
   claim every id, declaration in declarations {
     identical(declaration, Declaration { ..(old declarations)[id], body: declaration.body })
-      and only_adds_pointers((old declarations)[id].body, declaration.body)
+      and adds_unnested_pointers((old declarations)[id].body, declaration.body)
       and (target.pointer is not none or declaration.body == (old declarations)[id].body)
   }
 
@@ -48,8 +49,9 @@ pub fn break_cycles(edit declarations: List<Declaration>, target: Target) fails 
       holds_only_below(declarations[done].body, ranks[done], ranks, containment)
     }
 
-    // Marks can keep an alias from ranking above what it holds, so then its body counts as direct.
-    body = with_pointers(declarations[id].body, ranks[id], ranks, containment, is_direct: has_marks)
+    // Ranks alone keep pointers out of aliases, unless marks stop one ranking above what it holds.
+    allows_pointer = not (has_marks and declarations[id].is_alias())
+    body = with_pointers(declarations[id].body, ranks[id], ranks, containment, allows_pointer)
     if target.pointer is none and body != declarations[id].body {
       fail declarations[id].refusal(:needs_pointer)
     }
@@ -208,51 +210,4 @@ fn definable_order(
     firm.postorder(finishing_order(ranked)).map(node => Int(node)).filter(node => node < count)
   order.sort_by(id => cycles[id])  // So a type that's held off a cycle always ranks lower.
   order
-}
-
-fn with_pointers(
-  term: Term,
-  own_rank: Int,
-  ranks: [Int],
-  containment: Containment,
-  is_direct: Bool = false,
-) -> Term {
-  claim is_direct or term.has_marks() or holds_only_below(result, own_rank, ranks, containment)
-  claim only_adds_pointers(term, result)
-  claim if has_direct_pointer(result, false) { has_direct_pointer(term, false) }
-  claim if is_direct and has_direct_pointer(result, true) { has_direct_pointer(term, true) }
-  claim every owner: Int {
-    if containment.lists_parameters_of(term, owner) {
-      containment.lists_parameters_of(result, owner)
-    }
-  }
-
-  if term.head is :declared(id) and ranks[id] >= own_rank and not is_direct {
-    return Term { head: :pointer, parts: [term] }
-  }
-
-  var parts = List<Term>()
-  for at, part in term.parts {
-    is_held = containment.holds_part(term.head, at)
-    is_part_direct = term.head.is_part_direct(at, is_direct)
-    parts.push(
-      if is_held {
-        with_pointers(part, own_rank, ranks, containment, is_part_direct)
-      } else {
-        part
-      }
-    )
-  }
-
-  Term { head: term.head, parts }
-}
-
-spec fn only_adds_pointers(before: Term, after: Term) -> Bool {
-  after == before
-    or (after.head is :pointer and after.parts.size == 1 and after.parts[0] == before)
-    or (after.head == before.head
-      and after.parts.size == before.parts.size
-      and every at in 0..before.parts.size {
-        only_adds_pointers(before.parts[at], after.parts[at])
-      })
 }

@@ -104,6 +104,44 @@ pub spec fn has_direct_pointer(term: Term, in_direct: Bool) -> Bool {
   }
 }
 
+// No direct member gains a pointer.
+pub spec fn keeps_direct(before: Term, after: Term) -> Bool {
+  has_direct_pointer(before, false) or not has_direct_pointer(after, false)
+}
+
+// Nothing changes but that pointers are added, and none of those is inside another.
+pub spec fn adds_unnested_pointers(before: Term, after: Term) -> Bool {
+  after == before
+    or (after.head is :pointer and after.parts.size == 1 and after.parts[0] == before)
+    or (after.head == before.head
+      and after.parts.size == before.parts.size
+      and every at in 0..before.parts.size {
+        adds_unnested_pointers(before.parts[at], after.parts[at])
+      })
+}
+
+// The same, but an added pointer may have more inside what it points to.
+pub spec fn adds_nestable_pointers(before: Term, after: Term) -> Bool {
+  after == before
+    or (after.head is :pointer
+      and after.parts.size == 1
+      and adds_nestable_pointers(before, after.parts[0]))
+    or (after.head == before.head
+      and after.parts.size == before.parts.size
+      and every at in 0..after.parts.size {
+        adds_nestable_pointers(before.parts[at], after.parts[at])
+      })
+}
+
+// No declaration changes but that pointers are added, and none of them to a direct member.
+pub spec fn differ_by_pointers(before: [Declaration], after: [Declaration]) -> Bool {
+  after.size == before.size and every id, declaration in after {
+    identical(declaration, Declaration { ..before[id], body: declaration.body })
+      and adds_nestable_pointers(before[id].body, declaration.body)
+      and keeps_direct(before[id].body, declaration.body)
+  }
+}
+
 // Each declaration is defined exactly once, and no step is about anything else.
 pub spec fn defines_each_once(steps: [Step], count: Int) -> Bool {
   (every id in 0..count { is_defined(id, steps, steps.size) })

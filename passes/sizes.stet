@@ -6,7 +6,10 @@ part proofs/sizes
 import ../target { Target }
 import ./census { Census, Groups }
 import ./marks { is_builtin }
-import ./rules { contains, contains_parameter, contains_part, has_direct_pointer, sizes_are_finite }
+import ./rules {
+  adds_nestable_pointers, contains, contains_parameter, contains_part, differ_by_pointers,
+  has_direct_pointer, keeps_direct, sizes_are_finite,
+}
 import ./terms { Declaration, Term }
 
 pub const max_held = 32
@@ -28,11 +31,11 @@ pub fn bound_sizes(
 ) {
   proved require sizes_are_finite(declarations, target)
   claim sizes_are_finite(declarations, target)
-  claim gains_pointers(old declarations, declarations)
+  claim differ_by_pointers(old declarations, declarations)
 
   if groups.labels.all(label => label is none) { return }
   for reach in Reach.all {
-    invariant gains_pointers(old declarations, declarations)
+    invariant differ_by_pointers(old declarations, declarations)
 
     var census = Census.new(declarations, groups, target, limit)
     var crowded = Set<Int>()
@@ -51,28 +54,6 @@ pub fn bound_sizes(
 
     proof sizes_stay_finite(old declarations, declarations, target)
   }
-}
-
-// Whether nothing changes but that pointers are added, and none of them to a direct member.
-spec fn gains_pointers(before: [Declaration], after: [Declaration]) -> Bool {
-  after.size == before.size and every id, declaration in after {
-    identical(declaration, Declaration { ..before[id], body: declaration.body })
-      and adds_pointers(before[id].body, declaration.body)
-      and keeps_direct(before[id].body, declaration.body)
-  }
-}
-
-spec fn keeps_direct(before: Term, after: Term) -> Bool {
-  has_direct_pointer(before, false) or not has_direct_pointer(after, false)
-}
-
-// Unlike a pointer that breaks a cycle, one of these may have more inside what it points to.
-spec fn adds_pointers(before: Term, after: Term) -> Bool {
-  after == before
-    or (after.head is :pointer and after.parts.size == 1 and adds_pointers(before, after.parts[0]))
-    or (after.head == before.head
-      and after.parts.size == before.parts.size
-      and every at in 0..after.parts.size { adds_pointers(before.parts[at], after.parts[at]) })
 }
 
 // Whether a term is over the limit, or one of the group that's written inside it is.
@@ -96,7 +77,7 @@ fn relieve(
 ) -> Map<Int, Term> {
   claim every id, body in result {
     0 <= id < declarations.size
-      and adds_pointers(declarations[id].body, body)
+      and adds_nestable_pointers(declarations[id].body, body)
       and keeps_direct(declarations[id].body, body)
   }
 
@@ -129,7 +110,7 @@ fn with_pointers(
   is_direct: Bool,
   is_crowded: Bool,
 ) -> Term {
-  claim adds_pointers(term, result) and keeps_direct(term, result)
+  claim adds_nestable_pointers(term, result) and keeps_direct(term, result)
   claim if is_direct and has_direct_pointer(result, true) { has_direct_pointer(term, true) }
 
   gets_pointer = is_crowded

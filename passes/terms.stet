@@ -49,6 +49,11 @@ pub fn Head.is_part_direct(self, position: Int, is_direct: Bool) -> Bool {
   if self is :shape(shape) { shape.is_direct(position) } else { is_direct }
 }
 
+// Whether the part at this position can take a pointer, given whether the whole term can.
+pub fn Head.part_allows_pointer(self, position: Int, allows_pointer: Bool) -> Bool {
+  if self is :shape(shape) { not shape.is_direct(position) } else { allows_pointer }
+}
+
 pub fn Declaration.is_alias(self) -> Bool { @body.head is not :shape(_) }
 
 // How the target declares this ahead of its definition, if it can. No target can for an alias.

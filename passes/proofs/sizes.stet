@@ -3,25 +3,29 @@
 part of sizes
 
 proof fn pointers_add_up(first: Term, second: Term, third: Term) {
-  require adds_pointers(first, second), adds_pointers(second, third)
-  claim adds_pointers(first, third)
+  require adds_nestable_pointers(first, second), adds_nestable_pointers(second, third)
+  claim adds_nestable_pointers(first, third)
 
   if first == second or second == third { return }
-  if third.head is :pointer and third.parts.size == 1 and adds_pointers(second, third.parts[0]) {
+  if third.head is :pointer
+      and third.parts.size == 1
+      and adds_nestable_pointers(second, third.parts[0]) {
     pointers_add_up(first, second, third.parts[0])
   } else if second.head is :pointer
       and second.parts.size == 1
-      and adds_pointers(first, second.parts[0]) {
+      and adds_nestable_pointers(first, second.parts[0]) {
     pointers_add_up(first, second.parts[0], third.parts[0])
   } else {
-    prove every at in 0..third.parts.size { adds_pointers(first.parts[at], third.parts[at]) } by {
+    prove every at in 0..third.parts.size {
+      adds_nestable_pointers(first.parts[at], third.parts[at])
+    } by {
       pointers_add_up(first.parts[at], second.parts[at], third.parts[at])
     }
   }
 }
 
 proof fn sizes_stay_finite(before: [Declaration], after: [Declaration], target: Target) {
-  require gains_pointers(before, after), sizes_are_finite(before, target)
+  require differ_by_pointers(before, after), sizes_are_finite(before, target)
   claim sizes_are_finite(after, target)
 
   prove every id, declaration in after {
@@ -40,7 +44,7 @@ proof fn contains_no_more(
   target: Target,
   depth: Int,
 ) {
-  require gains_pointers(before, after), adds_pointers(term, changed)
+  require differ_by_pointers(before, after), adds_nestable_pointers(term, changed)
   decreases depth
   claim if contains(changed, id, after, target, depth) { contains(term, id, before, target, depth) }
 
@@ -70,7 +74,7 @@ proof fn no_more_parts(
   target: Target,
   depth: Int,
 ) {
-  require gains_pointers(before, after), changed.head == term.head
+  require differ_by_pointers(before, after), changed.head == term.head
   decreases depth
   claim if contains_part(changed, at, after, target, depth) {
     contains_part(term, at, before, target, depth)
@@ -90,7 +94,7 @@ proof fn no_more_parameters(
   target: Target,
   depth: Int,
 ) {
-  require gains_pointers(before, after), adds_pointers(term, changed)
+  require differ_by_pointers(before, after), adds_nestable_pointers(term, changed)
   decreases depth
   claim if contains_parameter(changed, position, after, target, depth) {
     contains_parameter(term, position, before, target, depth)
