@@ -3,7 +3,6 @@
 
 import ../target { Target }
 import ./containment { Containment }
-import ./marks { is_builtin }
 import ./terms { Declaration, Shape, Term }
 
 // `labels` numbers each declaration's group, if it's in one.
@@ -130,6 +129,6 @@ fn Census.tally(self, term: Term, use: Use, edit missing: List<Use>) -> Int {
     return 0
   }
 
-  is_counted = not @declarations[id].is_alias() and not is_builtin(@declarations[id].origin)
+  is_counted = not @declarations[id].is_alias() and not @declarations[id].is_builtin()
   min(if is_counted { held + 1 } else { held }, @limit + 2)
 }

@@ -3,7 +3,6 @@
 import ../refusal { Refusal }
 import ../target { Target }
 import ./containment { Containment, each_held_is_below, holds_only_below, ranks_rule_out_cycles }
-import ./marks { is_builtin }
 import ./rules { sizes_are_finite }
 import ./terms { Declaration }
 
@@ -37,7 +36,7 @@ fn direct_cycle(
 ) -> Refusal {
   links = containment.direct_links(declarations).keys()
   on_cycles = links.filter(((holder, held)) => components[holder] == components[held])
-  (id, _) = on_cycles.min_by(((holder, _)) => is_builtin(declarations[holder].origin))
+  (id, _) = on_cycles.min_by(((holder, _)) => declarations[holder].is_builtin())
     else panic("any other cycle was broken")
   declarations[id].refusal(:direct_cycle)
 }

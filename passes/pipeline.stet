@@ -9,7 +9,7 @@ import ./census { Groups }
 import ./indirection { break_cycles }
 import ./instances { Instances }
 import ./lift { lift_from_recursive_aliases, lift_shapes }
-import ./marks { drop_marks, mark_builtins }
+import ./marks { drop_marks, find_covered, mark_builtins }
 import ./optionals { Optionals }
 import ./ordering { Step, arrange }
 import ./places { mark_places, shapes_by_place }
@@ -56,7 +56,8 @@ pub fn plan(
   }
 
   if not target.recurses_through_aliases { bypass_aliases_on_cycles(edit emitted) }
-  covered = mark_builtins(edit emitted, instances, target)
+  covered = find_covered(emitted, instances)
+  mark_builtins(edit emitted, covered, target)
   groups = Groups.of(emitted, target)
   break_cycles(edit emitted, target)
   bound_sizes(edit emitted, groups, covered, target, limit)

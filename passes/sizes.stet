@@ -5,7 +5,7 @@ part proofs/sizes
 
 import ../target { Target }
 import ./census { Census, Groups }
-import ./marks { is_builtin }
+import ./marks { Covered }
 import ./rules {
   adds_nestable_pointers, contains, contains_parameter, contains_part, differ_by_pointers,
   has_direct_pointer, keeps_direct, sizes_are_finite,
@@ -21,11 +21,10 @@ type Reach =
   | generic_uses  // To a type that's only in the group by its arguments, as in *Pair<Node>.
   | aliases       // Inside an alias.
 
-// `covered` has the aliases that direct members mention.
 pub fn bound_sizes(
   edit declarations: List<Declaration>,
   groups: Groups,
-  covered: Set<Int>,
+  covered: Covered,
   target: Target,
   limit: Size,
 ) {
@@ -40,7 +39,7 @@ pub fn bound_sizes(
     var census = Census.new(declarations, groups, target, limit)
     var crowded = Set<Int>()
     for id, declaration in declarations {
-      if groups.labels[id] is none or is_builtin(declaration.origin) { continue }
+      if groups.labels[id] is none or declaration.is_builtin() { continue }
       if has_excess(declaration.body, id, edit census) { crowded.put(id) }
     }
 
@@ -71,7 +70,7 @@ fn has_excess(term: Term, owner: Int, edit census: Census) -> Bool {
 fn relieve(
   declarations: [Declaration],
   take crowded: Set<Int>,
-  covered: Set<Int>,
+  covered: Covered,
   reach: Reach,
   edit census: Census,
 ) -> Map<Int, Term> {
@@ -85,7 +84,7 @@ fn relieve(
   while bodies.size < crowded.size {
     id = crowded.key_at(bodies.size)
     declaration = declarations[id]
-    body = if is_builtin(declaration.origin) or (declaration.is_alias() and reach != :aliases) {
+    body = if declaration.is_builtin() or (declaration.is_alias() and reach != :aliases) {
       declaration.body
     } else {
       // A pointer around an alias's whole body would make no type smaller.

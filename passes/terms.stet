@@ -56,6 +56,17 @@ pub fn Head.part_allows_pointer(self, position: Int, allows_pointer: Bool) -> Bo
 
 pub fn Declaration.is_alias(self) -> Bool { @body.head is not :shape(_) }
 
+// Whether this is a builtin that the target defines, or an inline shape from one.
+pub fn Declaration.is_builtin(self) -> Bool { belongs_to_builtin(@origin) }
+
+pub fn Shape.is_inline_in_model(self) -> Bool {
+  @place is some(place) and not belongs_to_builtin(place.value)
+}
+
+fn belongs_to_builtin(origin: Origin) -> Bool {
+  if origin is :inline(owner, _, _) { belongs_to_builtin(owner) } else { origin is :builtin(_) }
+}
+
 // How the target declares this ahead of its definition, if it can. No target can for an alias.
 pub fn Declaration.forward_syntax(self, target: Target) -> (fn(Heading) -> Text)? {
   :shape(shape) = @body.head else return none
