@@ -49,7 +49,8 @@ pub type Census {
   pub readonly groups: read Groups,
   declarations: [Declaration],
   containment: Containment,
-  limit: Size,
+  // The lowest count that's over the bound. Counts stop there, or they could double at each type.
+  too_many: Int,
   counts: Map<Use, Int>,
 }
 
@@ -58,10 +59,11 @@ pub fn Census.new(
   declarations: [Declaration],
   groups: Groups,
   target: Target,
-  limit: Size,
+  max_held: Size,
 ) -> Census {
   containment = Containment.of(declarations, target)
-  Census { groups, declarations, containment, limit, counts: Map() }
+  too_many = max_held + 2  // That's the value itself, and one more than it may hold.
+  Census { groups, declarations, containment, too_many, counts: Map() }
 }
 
 // The ids of the declarations of the owner's group that a term holds by value.
@@ -69,12 +71,14 @@ pub fn Census.held_in_group(self, term: Term, owner: Int) -> List<Int> {
   @containment.held_by(term).filter(id => @groups.labels[id] == @groups.labels[owner])
 }
 
-// Whether a term in the owner's body holds too many. A name's count includes its own value.
+// Whether a term in the owner's body holds too many.
 pub fn Census.is_over(edit self, term: Term, owner: Int) -> Bool {
-  @count(term, owner) > if term.head is :shape(_) { @limit } else { @limit + 1 }
+  // A value is counted where it's named, so a shape's count lacks its own.
+  uncounted = if term.head is :shape(_) { 1 } else { 0 }
+  @count(term, owner) + uncounted >= @too_many
 }
 
-// How many values of the owner's group are in one of this term. It stops a little past the limit.
+// How many values of the owner's group are in one of this term. It's exact below `too_many`.
 pub fn Census.count(edit self, term: Term, owner: Int) -> Int {
   arguments: List<Int?> = @declarations[owner].parameters.map(_ => none)
   use = Use { id: owner, group: @groups.labels[owner], arguments }
@@ -130,5 +134,5 @@ fn Census.tally(self, term: Term, use: Use, edit missing: List<Use>) -> Int {
   }
 
   is_counted = not @declarations[id].is_alias() and not @declarations[id].is_builtin()
-  min(if is_counted { held + 1 } else { held }, @limit + 2)
+  min(if is_counted { held + 1 } else { held }, @too_many)
 }

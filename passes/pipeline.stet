@@ -17,7 +17,7 @@ import ./printer { Printer }
 import ./recursion { choose_records }
 import ./resolve { Scope, resolve }
 import ./rules { can_be_written }
-import ./sizes { bound_sizes, max_held }
+import ./sizes { bound_sizes, usual_max_held }
 import ./terms { Declaration, Shape, Term }
 
 // Returns a declaration for each definition, then each defined builtin, then each named shape. They
@@ -36,13 +36,13 @@ pub fn prepare(model: [Definition], target: Target) -> (Scope, List<Declaration>
   (scope, lift_shapes(generic, target))
 }
 
-// Returns the declarations to emit, and the order to write them in. `limit` is how many values of
-// its own group a type may hold.
+// Returns the declarations to emit, and the order to write them in. `max_held` is how many values
+// of its own group a type may hold. Only tests change it, to see a model as it is with no bound.
 pub fn plan(
   take scope: Scope,
   take generic: List<Declaration>,
   target: Target,
-  limit: Size = max_held,
+  max_held: Size = usual_max_held,
 ) -> (List<Declaration>, List<Step>, Lookups) fails Refusal {
   claim if succeeds { can_be_written(result.1, result.0, target) }
   claim if succeeds { identical(result.2.printer.target, target) }
@@ -60,7 +60,7 @@ pub fn plan(
   mark_builtins(edit emitted, covered, target)
   groups = Groups.of(emitted, target)
   break_cycles(edit emitted, target)
-  bound_sizes(edit emitted, groups, covered, target, limit)
+  bound_sizes(edit emitted, groups, covered, target, max_held)
   steps = arrange(emitted, target)
 
   printer = Printer.new(emitted, target)

@@ -12,7 +12,7 @@ import ./rules {
 }
 import ./terms { Declaration, Term }
 
-pub const max_held = 32
+pub const usual_max_held = 32
 
 // Where a pointer may go. Each adds to the one before, and is only for the types that are still
 // over.
@@ -26,7 +26,7 @@ pub fn bound_sizes(
   groups: Groups,
   covered: Covered,
   target: Target,
-  limit: Size,
+  max_held: Size,
 ) {
   proved require sizes_are_finite(declarations, target)
   claim sizes_are_finite(declarations, target)
@@ -36,15 +36,12 @@ pub fn bound_sizes(
   for reach in Reach.all {
     invariant differ_by_pointers(old declarations, declarations)
 
-    var census = Census.new(declarations, groups, target, limit)
-    var crowded = Set<Int>()
-    for id, declaration in declarations {
-      if groups.labels[id] is none or declaration.is_builtin() { continue }
-      if has_excess(declaration.body, id, edit census) { crowded.put(id) }
-    }
+    var census = Census.new(declarations, groups, target, max_held)
+    oversized = find_oversized(declarations, edit census)
+    if oversized.is_empty() { return }
 
-    if crowded.is_empty() { return }
-    bodies = relieve(declarations, crowded, covered, reach, edit census)
+    var shrinker = Shrinker { census, covered, reach }
+    bodies = shrinker.shrink_all(declarations, oversized)
     spec before = declarations
     for id, body in bodies {
       proof pointers_add_up((old declarations)[id].body, before[id].body, body)
@@ -55,7 +52,18 @@ pub fn bound_sizes(
   }
 }
 
-// Whether a term is over the limit, or one of the group that's written inside it is.
+// The ids of the model's types that are over the bound.
+fn find_oversized(declarations: [Declaration], edit census: Census) -> Set<Int> {
+  var ids = Set<Int>()
+  for id, declaration in declarations {
+    if census.groups.labels[id] is none or declaration.is_builtin() { continue }
+    if has_excess(declaration.body, id, edit census) { ids.put(id) }
+  }
+
+  ids
+}
+
+// Whether a term is over the bound, or one of the group that's written inside it is.
 fn has_excess(term: Term, owner: Int, edit census: Census) -> Bool {
   for at, part in term.parts {
     if part.parts.is_empty() or not census.groups.would_hold(term, at) { continue }
@@ -65,14 +73,22 @@ fn has_excess(term: Term, owner: Int, edit census: Census) -> Bool {
   census.is_over(term, owner)
 }
 
-// Returns new bodies, by id, for the crowded types and for those of their groups that they still
-// hold.
-fn relieve(
+type Shrinker { census: Census, covered: read Covered, reach: Reach }
+
+// Where a term is written, in the body of the declaration whose id is `owner`.
+data Slot {
+  owner: Int,
+  // This is false in a direct member, and in an alias that one is written with.
+  allows_pointer: Bool,
+  // Whether the term is part of a value that has to get smaller.
+  must_shrink: Bool,
+}
+
+// Returns new bodies, by id, for these types and for those of their groups that they still hold.
+fn Shrinker.shrink_all(
+  edit self,
   declarations: [Declaration],
-  take crowded: Set<Int>,
-  covered: Covered,
-  reach: Reach,
-  edit census: Census,
+  take ids: Set<Int>,
 ) -> Map<Int, Term> {
   claim every id, body in result {
     0 <= id < declarations.size
@@ -81,56 +97,59 @@ fn relieve(
   }
 
   var bodies = Map<Int, Term>()
-  while bodies.size < crowded.size {
-    id = crowded.key_at(bodies.size)
-    declaration = declarations[id]
-    body = if declaration.is_builtin() or (declaration.is_alias() and reach != :aliases) {
-      declaration.body
-    } else {
-      // A pointer around an alias's whole body would make no type smaller.
-      is_direct = covered.has(id)
-      is_crowded = is_direct or not declaration.is_alias()
-      with_pointers(declaration.body, id, reach, edit census, is_direct, is_crowded)
-    }
-
-    crowded.extend(census.held_in_group(body, id))
+  while bodies.size < ids.size {
+    id = ids.key_at(bodies.size)
+    body = @shrink_body(declarations[id], id)
+    ids.extend(@census.held_in_group(body, id))
     bodies[id] = body
   }
 
   bodies
 }
 
-// `is_crowded` is whether the term is in a value that has to get smaller.
-fn with_pointers(
-  term: Term,
-  owner: Int,
-  reach: Reach,
-  edit census: Census,
-  is_direct: Bool,
-  is_crowded: Bool,
-) -> Term {
-  claim adds_nestable_pointers(term, result) and keeps_direct(term, result)
-  claim if is_direct and has_direct_pointer(result, true) { has_direct_pointer(term, true) }
+fn Shrinker.shrink_body(edit self, declaration: Declaration, owner: Int) -> Term {
+  claim adds_nestable_pointers(declaration.body, result) and keeps_direct(declaration.body, result)
 
-  gets_pointer = is_crowded
-    and not is_direct
-    and term.head is :declared(id)
-    and (reach != :names or census.groups.labels[id] == census.groups.labels[owner])
-    and census.count(term, owner) > 0
-  is_pointed_to = gets_pointer or term.head is :pointer
-  are_crowded = (is_crowded and not is_pointed_to) or census.is_over(term, owner)
-  var parts = List<Term>()
-  for at, part in term.parts {
-    is_part_direct = term.head.is_part_direct(at, is_direct)
-    parts.push(
-      if census.groups.would_hold(term, at) {
-        with_pointers(part, owner, reach, edit census, is_part_direct, are_crowded)
-      } else {
-        part
-      }
-    )
+  body = declaration.body
+  if declaration.is_builtin() or (declaration.is_alias() and @reach != :aliases) { return body }
+  slot = if not declaration.is_alias() {
+    Slot { owner, allows_pointer: true, must_shrink: true }
+  } else if @covered.has(owner) {
+    // Only the members of its nested shapes can take pointers.
+    Slot { owner, allows_pointer: false, must_shrink: true }
+  } else {
+    // A pointer around an alias's whole body would make no type smaller.
+    Slot { owner, allows_pointer: true, must_shrink: false }
   }
 
-  changed = Term { head: term.head, parts }
-  if gets_pointer { Term { head: :pointer, parts: [changed] } } else { changed }
+  @shrink(body, slot)
+}
+
+fn Shrinker.shrink(edit self, term: Term, slot: Slot) -> Term {
+  claim adds_nestable_pointers(term, result) and keeps_direct(term, result)
+  claim if not slot.allows_pointer and has_direct_pointer(result, true) {
+    has_direct_pointer(term, true)
+  }
+
+  gets_pointer = slot.must_shrink and slot.allows_pointer and @is_worth_a_pointer(term, slot.owner)
+
+  // Behind a pointer, a term adds nothing to the value around it, so only its own size matters.
+  is_behind_pointer = gets_pointer or term.head is :pointer
+  must_shrink = (slot.must_shrink and not is_behind_pointer) or @census.is_over(term, slot.owner)
+  var parts = List<Term>()
+  for at, part in term.parts {
+    allows_pointer = term.head.part_allows_pointer(at, slot.allows_pointer)
+    inner = Slot { owner: slot.owner, allows_pointer, must_shrink }
+    parts.push(if @census.groups.would_hold(term, at) { @shrink(part, inner) } else { part })
+  }
+
+  shrunk = Term { head: term.head, parts }
+  if gets_pointer { Term { head: :pointer, parts: [shrunk] } } else { shrunk }
+}
+
+// Whether a term is a name that's within reach, and that holds or is one of the owner's group.
+fn Shrinker.is_worth_a_pointer(edit self, term: Term, owner: Int) -> Bool {
+  term.head is :declared(id)
+    and (@reach != :names or @census.groups.labels[id] == @census.groups.labels[owner])
+    and @census.count(term, owner) > 0
 }
