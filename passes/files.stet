@@ -3,7 +3,7 @@
 import ../links { File, Import, Module, Origin, Source, Spelling }
 import ../target { Modules }
 import ./graphs { positions_in }
-import ./identifiers
+import ./naming/identifiers
 import ./modules { ModuleOrder }
 import ./ordering { Step }
 import ./pattern

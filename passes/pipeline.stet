@@ -12,7 +12,7 @@ import ./lift { lift_from_recursive_aliases, lift_shapes }
 import ./marks { drop_marks, find_covered, mark_builtins }
 import ./optionals { Optionals }
 import ./ordering { Step, arrange }
-import ./places { mark_places, shapes_by_place }
+import ./places { assign_places, shapes_by_place }
 import ./printer { Printer }
 import ./recursion { choose_records }
 import ./resolve { Scope, resolve }
@@ -29,7 +29,7 @@ pub fn prepare(model: [Definition], target: Target) -> (Scope, List<Declaration>
     for edit declaration in generic { drop_marks(edit declaration.body) }
   }
 
-  mark_places(edit generic)
+  assign_places(edit generic)
   records = choose_records(edit generic)
   lift_from_recursive_aliases(edit generic)
   wrap_recursive_aliases(edit generic, records)

@@ -5,34 +5,34 @@ import ../links { Origin }
 import ./pattern
 import ./terms { Declaration, Shape, Term }
 
-pub fn mark_places(edit declarations: List<Declaration>) {
+pub fn assign_places(edit declarations: List<Declaration>) {
   for edit declaration in declarations {
     if declaration.body.head is :shape(shape) {
-      mark_members(edit declaration.body.parts, shape.members, declaration.origin)
+      place_members(edit declaration.body.parts, shape.members, declaration.origin)
     } else {
       var shapes_seen = 0
-      mark(edit declaration.body, declaration.origin, "item", edit shapes_seen)
+      place_shapes(edit declaration.body, declaration.origin, "item", edit shapes_seen)
     }
   }
 }
 
-fn mark_members(edit parts: [Term], members: [Text], owner: Origin) {
+fn place_members(edit parts: [Term], members: [Text], owner: Origin) {
   for at, edit part in parts {
     var shapes_seen = 0
 
     // allow(may-not-terminate): each call is on a part of the term.
-    mark(edit part, owner, members[at], edit shapes_seen)
+    place_shapes(edit part, owner, members[at], edit shapes_seen)
   }
 }
 
-fn mark(edit term: Term, owner: Origin, member: Str, edit shapes_seen: Int) {
+fn place_shapes(edit term: Term, owner: Origin, member: Str, edit shapes_seen: Int) {
   if edit term.head is :shape(shape) {
     shapes_seen += 1
     place = Origin.inline(copy owner, member, shapes_seen)
-    mark_members(edit term.parts, shape.members, place)
+    place_members(edit term.parts, shape.members, place)
     shape.place = Frozen.of(place)
   } else {
-    for edit part in term.parts { mark(edit part, owner, member, edit shapes_seen) }
+    for edit part in term.parts { place_shapes(edit part, owner, member, edit shapes_seen) }
   }
 }
 

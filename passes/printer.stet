@@ -2,12 +2,12 @@
 
 import ../links { Link, Origin, Source }
 import ../target { Casing, Heading, Target, WrittenCase, WrittenField }
-import ./identifiers
+import ./naming/identifiers
 import ./ordering { Step }
 import ./parameters { Parameter, used_parameters }
 import ./pattern
 import ./rules { can_be_written, defines_each_once, is_defined }
-import ./scopes { Avoided, avoided_by_members, hidden_by_variants, parameter_names }
+import ./naming/clashes { Avoided, avoided_by_members, hidden_by_variants, parameter_names }
 import ./terms { Declaration, Shape, Term }
 
 // A name's position in `names` is its declaration's id.

@@ -1,10 +1,10 @@
 // Keeps the names of types and members apart, in a target where they can meet.
 
-import ../links { Origin }
-import ../target { Naming, Tags, Target }
+import ../../links { Origin }
+import ../../target { Naming, Tags, Target }
 import ./identifiers
-import ./pattern
-import ./terms { Declaration, Shape, ShapeKind }
+import ../pattern
+import ../terms { Declaration, Shape, ShapeKind }
 
 fn member_naming(kind: ShapeKind, target: Target) -> read Naming {
   match kind {
@@ -79,14 +79,14 @@ pub fn avoided_by_members(
   }
 
   if target.scoping.tags is some(tags) {
-    var scope = TagScope { declarations, names, in_scope, target, tags }
-    scope.keep_tags_apart(edit avoided)
+    var registry = TagRegistry { declarations, names, in_scope, target, tags }
+    registry.keep_tags_apart(edit avoided)
   }
 
   avoided
 }
 
-type TagScope {
+type TagRegistry {
   declarations: [Declaration],
   names: read Set<Text>,
   in_scope: read Set<Text>,
@@ -96,7 +96,7 @@ type TagScope {
   owners: Map<Text, Int> = Map(),
 }
 
-fn TagScope.keep_tags_apart(edit self, edit avoided: Map<Origin, Avoided>) {
+fn TagRegistry.keep_tags_apart(edit self, edit avoided: Map<Origin, Avoided>) {
   // The usual tags are given out first, so that a numbered one doesn't take any of them.
   var variants = Map<Origin, List<Int>>()
   for id, declaration in @declarations {
@@ -116,7 +116,7 @@ fn TagScope.keep_tags_apart(edit self, edit avoided: Map<Origin, Avoided>) {
 
 // Names the cases that these variants share, and avoids each name that won't do. Returns whether
 // there were any.
-fn TagScope.avoid_clashes(edit self, ids: [Int], edit avoided: Avoided) -> Bool {
+fn TagRegistry.avoid_clashes(edit self, ids: [Int], edit avoided: Avoided) -> Bool {
   body = @declarations[ids[0]].body
   :shape(shape) = body.head else panic("it's a variant")
   var has_clash = false
@@ -134,11 +134,11 @@ fn TagScope.avoid_clashes(edit self, ids: [Int], edit avoided: Avoided) -> Bool 
   has_clash
 }
 
-fn TagScope.tag(self, id: Int, case: Str) -> Text {
+fn TagRegistry.tag(self, id: Int, case: Str) -> Text {
   pattern.fill(@tags.pattern, [@names.key_at(id), case])
 }
 
 // Gives a tag to a variant, and returns false if something else has that name.
-fn TagScope.acquire(edit self, tag: Str, id: Int) -> Bool {
+fn TagRegistry.acquire(edit self, tag: Str, id: Int) -> Bool {
   not @in_scope.has(tag) and @owners.get_or_insert(tag, id) == id
 }

@@ -1,6 +1,6 @@
 // Turns the names that are wanted in one scope into identifiers that the target accepts.
 
-import ../target { Casing, Naming }
+import ../../target { Casing, Naming }
 
 // Returns an identifier for each wanted name. Where two want the same one, the later gets a number.
 // `outer` has the identifiers of the enclosing scope, which these mustn't hide. `also_reserved`

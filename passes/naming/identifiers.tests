@@ -1,4 +1,4 @@
-import ../target { naming }
+import ../../target { naming }
 
 fn in_each_casing(name: Str) -> Text { Casing.all.map(casing => in_casing(name, casing)).join(" ") }
 
