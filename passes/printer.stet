@@ -1,7 +1,8 @@
 // Chooses each declaration's name, and writes it in the target's syntax.
 
 import ../links { Link, Origin, Source }
-import ../target { Casing, Heading, Target, WrittenCase, WrittenField }
+import ../target { Heading, Target, WrittenCase, WrittenField }
+import ./naming/casing { joined }
 import ./naming/identifiers
 import ./ordering { Step }
 import ./parameters { Parameter, used_parameters }
@@ -28,12 +29,12 @@ pub fn Printer.new(declarations: [Declaration], take target: Target) -> Printer 
   claim identical(result.target, target) and result.names.size == declarations.size
 
   naming = target.type_naming
-  wanted = declarations.map(each => wanted_name(each.origin, each.arguments, naming.casing))
+  wanted = declarations.map(each => joined(name_parts(each.origin, each.arguments), naming.casing))
   outer = builtin_names(target)
-  var chosen = identifiers.assign(wanted, naming, outer, are_joined: true)
+  var chosen = identifiers.make_distinct(wanted, naming, outer)
   hidden = hidden_by_variants(declarations, chosen, target)
   if not hidden.is_empty() {
-    chosen = identifiers.assign(wanted, naming, outer, hidden, are_joined: true)
+    chosen = identifiers.make_distinct(wanted, naming, outer, hidden)
   }
 
   names = Set.of(chosen)
@@ -52,18 +53,19 @@ fn builtin_names(target: Target) -> Set<Text> {
   names
 }
 
-fn wanted_name(origin: Origin, arguments: [Source], casing: Casing) -> Text {
-  if arguments.is_empty() { return base_name(origin, casing) }
-  names = arguments.map(argument => wanted_name(argument.origin, argument.arguments, casing))
-  "{base_name(origin, casing)}_of_{names.join("_and_")}"
-}
-
-fn base_name(origin: Origin, casing: Casing) -> Text {
-  match origin {
-    :definition(name) | :builtin(name) => identifiers.keep_words(name, casing)
-    :inline(owner, member, _) =>
-      "{base_name(owner, casing)}_{identifiers.keep_words(member, casing)}"
+// The names that a type's name is made of, such as Page, of and User.
+fn name_parts(origin: Origin, arguments: [Source] = []) -> List<Str> {
+  var parts: List<Str> = match origin {
+    :definition(name) | :builtin(name) => [name]
+    :inline(owner, member, _) => name_parts(owner) + [member]
   }
+
+  for at, argument in arguments {
+    parts.push(if at == 0 { "of" } else { "and" })
+    parts.append(name_parts(argument.origin, argument.arguments))
+  }
+
+  parts
 }
 
 pub fn Printer.text(self, steps: [Step], declarations: [Declaration]) -> Text {

@@ -1,7 +1,7 @@
 // States the rules that are claimed of the passes. It calls none of their code, so a slip there
 // can't change what a rule means.
 
-import ../target { Target }
+import ../target { Naming, Target }
 import ./ordering { Step }
 import ./terms { Declaration, Term }
 
@@ -211,4 +211,19 @@ pub spec fn is_declared(id: Int, steps: [Step], end: Int) -> Bool {
 
 pub spec fn is_defined(id: Int, steps: [Step], end: Int) -> Bool {
   any at, step in steps { at < end and step.id == id and not step.is_forward }
+}
+
+// No two of the names are the same, and none is reserved or taken.
+pub spec fn names_are_free(
+  names: [Text],
+  naming: Naming,
+  taken: Set<Text>,
+  also_reserved: Set<Text>,
+) -> Bool {
+  (every i in 0..names.size {
+    every j in 0..i { names[i] != names[j] }
+  })
+    and every name in names {
+      not naming.reserved.has(name) and not also_reserved.has(name) and not taken.has(name)
+    }
 }
