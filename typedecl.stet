@@ -92,7 +92,7 @@ pub fn render_files(model: [Definition], target: Target) -> FileRendering fails 
 pub fn FileRendering.file_of(self, row: Link) -> read File? {
   from self
 
-  id = try @lookups.printer.names.position(row.name)
+  id = try @lookups.printer.names.types.position(row.name)
   @files[@placement.homes[id]]
 }
 

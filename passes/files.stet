@@ -3,7 +3,7 @@
 import ../links { File, Import, Module, Origin, Source, Spelling }
 import ../target { Modules }
 import ./graphs { positions_in }
-import ./naming/identifiers
+import ./naming/names { module_names }
 import ./modules { ModuleOrder }
 import ./ordering { Step }
 import ./pattern
@@ -38,9 +38,14 @@ pub fn Placement.of(
   in_order = Set.of(sorted.order.filter(id => has_file.has(id)))
   by_priority = in_order.keys().sorted_by(id => (sorted.modules.key_at(id) is :builtins, id))
   wanted = by_priority.map(id => sorted.modules.key_at(id).wanted_name())
-  outer = if syntax.qualify is none { Set<Text>() } else { printer.names_in_types(declarations) }
+  taken = if syntax.qualify is none {
+    Set<Text>()
+  } else {
+    printer.names.in_types(declarations, printer.target)
+  }
+
   var names = Map<Int, Text>()
-  for at, name in choose_names(wanted, syntax, outer) { names[by_priority[at]] = name }
+  for at, name in module_names(wanted, syntax, taken) { names[by_priority[at]] = name }
 
   Placement {
     syntax,
@@ -49,22 +54,6 @@ pub fn Placement.of(
     names: in_order.map(id => names[id]),
     homes: owners.map(id => in_order.position(id) else panic("each owner has a file")),
   }
-}
-
-fn choose_names(wanted: [Text], syntax: Modules, outer: Set<Text>) -> List<Text> {
-  claim result.size == wanted.size
-  claim every at, name in result {
-    not syntax.naming.reserved.has(name) and not outer.has(name) and not result[..at].has(name)
-  }
-
-  names = identifiers.assign(wanted, syntax.naming, outer)
-
-  // At most one name has the index's path, so one more try is enough.
-  taken = names.first_where(name => syntax.index?.path == pattern.fill(syntax.path, [name]))
-    else return names
-  var naming = syntax.naming
-  naming.reserved.add(taken)
-  identifiers.assign(wanted, naming, outer)
 }
 
 // The id of whichever comes last, of a type's module and those of its arguments.
@@ -158,7 +147,7 @@ fn Placement.add_foreign(self, edit ids: Set<Int>, term: Term, file: Int?) {
 fn Placement.imports(self, ids: Set<Int>, printer: Printer) -> List<Import> {
   var types = Map<Int, List<Text>>()
   for id in ids {
-    types.get_or_insert(@homes[id], []).push(printer.names.key_at(id))
+    types.get_or_insert(@homes[id], []).push(printer.names.types.key_at(id))
   }
 
   types.keys().sorted().map(file => Import {
@@ -171,7 +160,7 @@ fn Placement.imports(self, ids: Set<Int>, printer: Printer) -> List<Import> {
 
 fn Placement.qualified(self, ids: Set<Int>, printer: Printer) -> Map<Int, Text> {
   qualify = @syntax.qualify else return Map()
-  Map.of(ids.keys(), id => (id, qualify(@names[@homes[id]], printer.names.key_at(id))))
+  Map.of(ids.keys(), id => (id, qualify(@names[@homes[id]], printer.names.types.key_at(id))))
 }
 
 fn Placement.path(self, file: Int) -> Text { pattern.fill(@syntax.path, [@names[file]]) }

@@ -1,71 +1,25 @@
-// Chooses each declaration's name, and writes it in the target's syntax.
+// Writes declarations in the target's syntax, with the names that were chosen for them.
 
 import ../links { Link, Origin, Source }
 import ../target { Heading, Target, WrittenCase, WrittenField }
-import ./naming/casing { joined }
-import ./naming/identifiers
+import ./naming/names { Names }
 import ./ordering { Step }
 import ./parameters { Parameter, used_parameters }
 import ./pattern
 import ./rules { can_be_written, defines_each_once, is_defined }
-import ./naming/clashes { Avoided, avoided_by_members, hidden_by_variants, parameter_names }
 import ./terms { Declaration, Shape, Term }
 
-// A name's position in `names` is its declaration's id.
-pub type Printer {
-  pub readonly target: Target,
-  pub readonly names: Set<Text>,
-  // These are `names` and the builtins' names, none of which a parameter may hide.
-  in_scope: Set<Text>,
-  avoided: Map<Origin, Avoided>,
-  used: Set<Parameter>,
-}
-  claim every name in @names { not @target.type_naming.reserved.has(name) }
+pub type Printer { pub readonly target: Target, pub readonly names: Names, used: Set<Parameter> }
+  claim every name in @names.types { not @target.type_naming.reserved.has(name) }
 
 // Where a type is written. `qualified` has the names that need their module's before them, by id.
 pub data Site { parameters: [Text], qualified: read Map<Int, Text> }
 
 pub fn Printer.new(declarations: [Declaration], take target: Target) -> Printer {
-  claim identical(result.target, target) and result.names.size == declarations.size
+  claim identical(result.target, target) and result.names.types.size == declarations.size
 
-  naming = target.type_naming
-  wanted = declarations.map(each => joined(name_parts(each.origin, each.arguments), naming.casing))
-  outer = builtin_names(target)
-  var chosen = identifiers.make_distinct(wanted, naming, outer)
-  hidden = hidden_by_variants(declarations, chosen, target)
-  if not hidden.is_empty() {
-    chosen = identifiers.make_distinct(wanted, naming, outer, hidden)
-  }
-
-  names = Set.of(chosen)
-  in_scope = names.union(outer)
-  avoided = avoided_by_members(declarations, names, in_scope, target)
-  Printer { target, names, in_scope, avoided, used: used_parameters(declarations) }
-}
-
-fn builtin_names(target: Target) -> Set<Text> {
-  var names = Set<Text>()
-  for _, builtin in target.builtins {
-    if builtin is :native(spelling, _) { names.extend(pattern.names(spelling)) }
-  }
-
-  if target.optional_wrapper is some(wrapper) { names.extend(pattern.names(wrapper)) }
-  names
-}
-
-// The names that a type's name is made of, such as Page, of and User.
-fn name_parts(origin: Origin, arguments: [Source] = []) -> List<Str> {
-  var parts: List<Str> = match origin {
-    :definition(name) | :builtin(name) => [name]
-    :inline(owner, member, _) => name_parts(owner) + [member]
-  }
-
-  for at, argument in arguments {
-    parts.push(if at == 0 { "of" } else { "and" })
-    parts.append(name_parts(argument.origin, argument.arguments))
-  }
-
-  parts
+  names = Names.choose(declarations, target)
+  Printer { target, names, used: used_parameters(declarations) }
 }
 
 pub fn Printer.text(self, steps: [Step], declarations: [Declaration]) -> Text {
@@ -117,7 +71,7 @@ fn Printer.definition(
     return declare(heading, @spell(body, site))
   }
 
-  names = @member_names(shape, declaration.origin)
+  names = @names.members(shape, declaration.origin, @target)
   match shape.kind {
     :record => @target.records.declare(heading, @fields(names, body.parts, site))
     :variant => @target.variants.declare(heading, @cases(names, body.parts, site))
@@ -139,7 +93,9 @@ pub fn Printer.table(self, steps: [Step], declarations: [Declaration]) -> List<L
   var rows = List<Link>()
   for at, step in steps {
     invariant every row in rows {
-      any id in 0..@names.size { is_defined(id, steps, at) and row.name == @names.key_at(id) }
+      any id in 0..@names.types.size {
+        is_defined(id, steps, at) and row.name == @names.types.key_at(id)
+      }
     }
 
     invariant every id, declaration in declarations {
@@ -155,8 +111,8 @@ pub fn Printer.table(self, steps: [Step], declarations: [Declaration]) -> List<L
 }
 
 spec fn Printer.is_row_for(self, row: Link, id: Int, declaration: Declaration) -> Bool {
-  0 <= id < @names.size
-    and row.name == @names.key_at(id)
+  0 <= id < @names.types.size
+    and row.name == @names.types.key_at(id)
     and row.source.origin == declaration.origin
     and row.source.arguments == declaration.arguments
 }
@@ -171,34 +127,24 @@ fn Printer.link(self, id: Int, declaration: Declaration) -> Link {
   }
 
   source = Source { origin: declaration.origin, arguments: declaration.arguments }
-  Link { source, name: @names.key_at(id), members }
+  Link { source, name: @names.types.key_at(id), members }
 }
 
 // The emitted name of each field or case, by its name in the model.
 pub fn Printer.members(self, shape: Shape, place: Origin) -> Map<Text, Text> {
   var members = Map<Text, Text>()
-  for at, name in @member_names(shape, place) { members[shape.members[at]] = name }
+  for at, name in @names.members(shape, place, @target) { members[shape.members[at]] = name }
   members
 }
 
 fn Printer.heading(self, id: Int, declaration: Declaration) -> Heading {
-  parameters = parameter_names(declaration, @in_scope, @target)
+  parameters = @names.parameters(declaration, @target)
   var unused_parameters = List<Text>()
   for position, name in parameters {
     if not @used.has(Parameter { declaration: id, position }) { unused_parameters.push(name) }
   }
 
-  Heading { name: @names.key_at(id), parameters, unused_parameters }
-}
-
-// The name of every type, parameter and builtin.
-pub fn Printer.names_in_types(self, declarations: [Declaration]) -> Set<Text> {
-  var names = copy @in_scope
-  for declaration in declarations {
-    names.extend(parameter_names(declaration, @in_scope, @target))
-  }
-
-  names
+  Heading { name: @names.types.key_at(id), parameters, unused_parameters }
 }
 
 pub fn Printer.spell(self, term: Term, site: Site) -> Text {
@@ -220,7 +166,7 @@ pub fn Printer.spell(self, term: Term, site: Site) -> Text {
 }
 
 fn Printer.name_at(self, site: Site, id: Int) -> Text {
-  site.qualified.get(id) else @names.key_at(id)
+  site.qualified.get(id) else @names.types.key_at(id)
 }
 
 fn Printer.spell_parts(self, term: Term, site: Site) -> List<Text> {
@@ -229,7 +175,7 @@ fn Printer.spell_parts(self, term: Term, site: Site) -> List<Text> {
 
 fn Printer.nested(self, shape: Shape, parts: [Term], site: Site) -> Text {
   place = shape.place else panic("only an inline shape is nested")
-  names = @member_names(shape, place.value)
+  names = @names.members(shape, place.value, @target)
   match shape.kind {
     :record if @target.records.nest is some(nest) => nest(@fields(names, parts, site))
     :variant if @target.variants.nest is some(nest) => nest(@cases(names, parts, site))
@@ -246,18 +192,4 @@ fn Printer.cases(self, names: [Text], parts: [Term], site: Site) -> List<Written
     name: names[at],
     holds: if parts[at].head is :nothing { none } else { @spell(parts[at], site) },
   })
-}
-
-fn Printer.member_names(self, shape: Shape, place: Origin) -> List<Text> {
-  spec naming = if shape.kind == :record {
-    @target.records.member_naming
-  } else {
-    @target.variants.member_naming
-  }
-
-  claim result.size == shape.members.size
-  claim every at, name in result { not naming.reserved.has(name) and not result[..at].has(name) }
-
-  if @avoided.get(place) is some(avoided) { return avoided.member_names(shape, @target) }
-  Avoided {}.member_names(shape, @target)
 }

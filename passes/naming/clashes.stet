@@ -1,4 +1,4 @@
-// Keeps the names of types and members apart, in a target where they can meet.
+// Keeps the names of types, parameters and members apart, in a target where they can meet.
 
 import ../../links { Origin }
 import ../../target { Naming, Tags, Target }
@@ -30,14 +30,10 @@ pub fn hidden_by_variants(declarations: [Declaration], names: [Text], target: Ta
   hidden
 }
 
-// `in_scope` has the names of the types and the builtins.
-pub fn parameter_names(
-  declaration: Declaration,
-  in_scope: Set<Text>,
-  target: Target,
-) -> List<Text> {
+// `taken` has the names of the types and the builtins.
+pub fn parameter_names(declaration: Declaration, taken: Set<Text>, target: Target) -> List<Text> {
   hidden = if is_variant(declaration) { own_names_of_variants(target) } else { Set<Text>() }
-  identifiers.assign(declaration.parameters, target.type_naming, in_scope, hidden)
+  identifiers.assign(declaration.parameters, target.type_naming, taken, hidden)
 }
 
 fn own_names_of_variants(target: Target) -> Set<Text> {
@@ -59,17 +55,17 @@ pub fn Avoided.member_names(self, shape: Shape, target: Target) -> List<Text> {
 // A generic type's specializations share an origin, so their members all get the same names.
 pub fn avoided_by_members(
   declarations: [Declaration],
-  names: Set<Text>,
-  in_scope: Set<Text>,
+  types: Set<Text>,
+  taken: Set<Text>,
   target: Target,
 ) -> Map<Origin, Avoided> {
   var avoided = Map<Origin, Avoided>()
   if target.scoping.members_hide_types {
     for declaration in declarations {
       if declaration.is_alias() { continue }
-      var used = parameter_names(declaration, in_scope, target)
+      var used = parameter_names(declaration, taken, target)
       if not is_variant(declaration) {
-        used += declaration.body.mentions().map(id => names.key_at(id))
+        used += declaration.body.mentions().map(id => types.key_at(id))
       }
 
       if not used.is_empty() {
@@ -79,7 +75,7 @@ pub fn avoided_by_members(
   }
 
   if target.scoping.tags is some(tags) {
-    var registry = TagRegistry { declarations, names, in_scope, target, tags }
+    var registry = TagRegistry { declarations, types, taken, target, tags }
     registry.keep_tags_apart(edit avoided)
   }
 
@@ -88,8 +84,8 @@ pub fn avoided_by_members(
 
 type TagRegistry {
   declarations: [Declaration],
-  names: read Set<Text>,
-  in_scope: read Set<Text>,
+  types: read Set<Text>,
+  taken: read Set<Text>,
   target: read Target,
   tags: read Tags,
   // The id of the first variant to want each tag.
@@ -135,10 +131,10 @@ fn TagRegistry.avoid_clashes(edit self, ids: [Int], edit avoided: Avoided) -> Bo
 }
 
 fn TagRegistry.tag(self, id: Int, case: Str) -> Text {
-  pattern.fill(@tags.pattern, [@names.key_at(id), case])
+  pattern.fill(@tags.pattern, [@types.key_at(id), case])
 }
 
 // Gives a tag to a variant, and returns false if something else has that name.
 fn TagRegistry.acquire(edit self, tag: Str, id: Int) -> Bool {
-  not @in_scope.has(tag) and @owners.get_or_insert(tag, id) == id
+  not @taken.has(tag) and @owners.get_or_insert(tag, id) == id
 }
