@@ -53,18 +53,21 @@ fn type_names(declarations: [Declaration], target: Target, taken: Set<Text>) -> 
 }
 
 // The names that a type's name is made of, such as Page, of and User.
-fn name_parts(origin: Origin, arguments: [Source] = []) -> List<Str> {
-  var parts: List<Str> = match origin {
-    :definition(name) | :builtin(name) => [name]
-    :inline(owner, member, _) => name_parts(owner) + [member]
-  }
-
+fn name_parts(origin: Origin, arguments: [Source]) -> List<Str> {
+  var parts = path_to(origin)
   for at, argument in arguments {
     parts.push(if at == 0 { "of" } else { "and" })
     parts.append(name_parts(argument.origin, argument.arguments))
   }
 
   parts
+}
+
+fn path_to(origin: Origin) -> List<Str> {
+  match origin {
+    :definition(name) | :builtin(name) => [name]
+    :inline(owner, member, _) => path_to(owner) + [member]
+  }
 }
 
 pub fn Names.parameters(self, declaration: Declaration, target: Target) -> List<Text> {
