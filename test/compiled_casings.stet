@@ -5,10 +5,12 @@ import io
 import ../languages
 import ../model { Case, Definition, alias, case, field, int32, named, parameter, record, variant }
 import ../target { Casing, Target }
-import ../tests/clashing_models { addresses, inline_literals, literals, orders, sizes }
+import ../tests/clashing_models {
+  addresses, awkward_names, inline_literals, literals, orders, sizes,
+}
 import ../tests/random_model { Vocabulary, random_model }
 import ../typedecl { Rendering, render }
-import ./compilers { awkward_names, check_compiles, has_compiler }
+import ./compilers { check_compiles, has_compiler }
 
 const unit: Path = "tmp/casings/unit"
 const model_count = 100

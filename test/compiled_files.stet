@@ -9,11 +9,13 @@ import ../model {
   Definition, boolean, field, float64, in_module, int32, int64, map, parameter, record,
 }
 import ../target { Target }
+import ../tests/many_models { many_models }
 import ../tests/marked_models { optional_arguments }
+import ../tests/orders { every_order }
 import ../tests/random_modules { in_any_modules }
 import ../tests/shop { cyclic_shop, modules_named, shop, stamps }
 import ../typedecl { File, render_files }
-import ./compilers { check_compiles, every_order, has_compiler, many_models }
+import ./compilers { check_compiles, has_compiler }
 
 // These are from the languages' own documents, and include many that turn out to be harmless.
 const risky_names = """

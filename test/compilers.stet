@@ -4,18 +4,14 @@
 import exec
 import io
 import ../languages
-import ../model {
-  Definition, Type, alias, boolean, case, field, float64, in_module, int32, int64, list, map, named,
-  optional, parameter, record, string, variant,
-}
+import ../model { Definition, case, field, int32, named, record, variant }
 import ../target { Target }
-import ../tests/marked_models { calls, negations, optional_arguments, sums, with_random_marks }
-import ../tests/random_model { random_model }
-import ../tests/random_modules { in_layers }
+import ../tests/many_models { many_models }
+import ../tests/marked_models { calls, negations, optional_arguments, sums }
+import ../tests/orders { every_order }
 import ../tests/random_web { random_web }
-import ../typedecl { Refusal, render }
+import ../typedecl { render }
 
-const model_count = 400
 const web_count = 100
 
 data Rejected { file: Path }
@@ -87,36 +83,6 @@ fn compile(language: Target, file: Path, probe: exec.Command, compiler: exec.Com
   }
 }
 
-pub fn every_order(model: [Definition]) -> List<List<Definition>> {
-  var orders: List<List<Definition>> = [[]]
-  for next in model {
-    orders = orders.flat_map(order => {
-      List.filled_by(order.size + 1, at => order[..at] + [next] + order[at..])
-    })
-  }
-
-  orders
-}
-
-// The random ones come with and without marks, and are spread over modules that have no cycle.
-pub fn many_models(language: Target, count: Int = model_count) -> List<Definition> {
-  var definitions = in_module("awkward", awkward_names())
-  for seed in 0..count {
-    candidate = in_layers(random_model(seed, prefix: "M{seed}_"), seed)
-    _ = render(candidate, language) catch refusal {
-      if refusal.reason is :grows_endlessly | :alias_of_itself { continue }
-      fail refusal
-    }
-
-    definitions.append(candidate)
-    marked = with_random_marks(in_layers(random_model(seed, prefix: "D{seed}_"), seed), seed)
-    _ = render(marked, language) catch Refusal { reason: :direct_cycle, .. } { continue }
-    definitions.append(marked)
-  }
-
-  definitions
-}
-
 // Uses each macro that the text's includes define as the name of a type, a field and a case.
 fn compile_macro_names(
   language: Target,
@@ -146,33 +112,4 @@ pub fn check_compiles(compiler: exec.Command, file: Path) {
     Console.print(run.error.utf8_lossy().first_bytes(3000))
     fail Rejected { file }
   }
-}
-
-// Names that are reserved, or that meet each other or a generated name once they change case.
-pub fn awkward_names() -> List<Definition> {
-  names: List<Text> = [
-    "self", "Self", "type", "class", "int", "String", "Box", "Option", "Vec", "NULL", "std",
-    "errno", "tag", "as", "kind", "value", "_marker", "T", "a_b", "aB", "AB", "a", "b",
-    "ListOfString",
-  ]
-
-  holds: List<Type> = [
-    boolean,
-    int32,
-    int64,
-    float64,
-    list(string),
-    map(named("everything")),
-    optional(named("T")),
-  ]
-  fields = List.filled_by(names.size, at => field(names[at], holds[at % holds.size]))
-  names.map(name => variant(name, names.map(each => case(each, int32)))) + [
-    record("everything", fields),
-    record(
-      "generic",
-      names.map(name => field(name, named(name))) + [field("own", parameter("T"))],
-      ["T", "self"],
-    ),
-    alias("used", named("generic", [string, int64])),
-  ]
 }

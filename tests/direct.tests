@@ -6,17 +6,12 @@ import ../model {
 import ../target { Target }
 import ../typedecl { Refusal, render, render_files }
 import ./marked_models { calls, expr_with, negations, optional_arguments, sums, without_marks }
+import ./orders { every_order }
 import ./plain { Ability, emitted, plain }
 import ./refusals { refusal_of }
 
 const expr: Type = named("Expr")
 const t: Type = parameter("T")
-
-fn in_every_order(definitions: [Definition]) -> List<Definition> {
-  var ordered = List<Definition>()
-  for at, definition in definitions { ordered.insert(each(0..at + 1), definition) }
-  ordered
-}
 
 // A record of one direct field.
 fn direct(name: Str, member: Str, held: Type) -> Definition {
@@ -34,7 +29,7 @@ fn check_marks_change_nothing(model: [Definition], target: Target) {
 }
 
 test "a direct field's pointer goes on the case that holds it" {
-  model = in_every_order(calls())
+  model = each(every_order(calls()))
   check_lines(model, languages.rust(), [
     "pub callee: Expr,",
     "pub args: Vec<Expr>,",
@@ -46,10 +41,10 @@ test "a direct field's pointer goes on the case that holds it" {
 }
 
 test "a direct case's pointer goes on the field, and Go writes a case in its own way" {
-  model = in_every_order([
+  model = each(every_order([
     expr_with("call", named("Call"), is_direct: true),
     record("Call", [field("callee", expr), field("args", list(expr))]),
-  ])
+  ]))
 
   check_lines(model, languages.rust(), ["Call(Call),", "pub callee: Box<Expr>,"])
   check_lines(model, languages.cpp(), ["std::unique_ptr<Expr> callee;"])
@@ -57,10 +52,12 @@ test "a direct case's pointer goes on the field, and Go writes a case in its own
 }
 
 test "the one unmarked member of a cycle gets its pointer, as one text and as files" {
-  model = in_every_order(
-    in_module("a", [direct("A", "b", named("B"))])
-      + in_module("b", [direct("B", "c", named("C"))])
-      + in_module("c", [record("C", [field("a", optional(named("A")))])])
+  model = each(
+    every_order(
+      in_module("a", [direct("A", "b", named("B"))])
+        + in_module("b", [direct("B", "c", named("C"))])
+        + in_module("c", [record("C", [field("a", optional(named("A")))])])
+    )
   )
 
   files = render_files(model, languages.rust()).files
@@ -71,13 +68,13 @@ test "the one unmarked member of a cycle gets its pointer, as one text and as fi
 
 test "a direct member has no pointer inside its optional" {
   model =
-    in_every_order([expr_with("block", named("Block")), direct("Block", "last", optional(expr))])
+    each(every_order([expr_with("block", named("Block")), direct("Block", "last", optional(expr))]))
   check_lines(model, languages.rust(), ["pub last: Option<Expr>,", "Block(Box<Block>),"])
   check_lines(model, languages.c(), ["OptionalOfExpr last;", "Expr value;", "Block* block;"])
 }
 
 test "a direct member has no pointer inside an optional that's an argument" {
-  model = in_every_order(optional_arguments()[each(0, 1)])
+  model = each(every_order(optional_arguments()[each(0, 1)]))
   files = render_files(model, languages.c()).files
   for text in [render(model, languages.c()).text, files.map(file => file.text).join("")] {
     expect text.contains("    Expr value;") and not text.contains("* last;")
@@ -87,22 +84,22 @@ test "a direct member has no pointer inside an optional that's an argument" {
 test "a mark doesn't reach an optional that its member isn't written with, or that's ignored" {
   (held, argument) = each((optional(t), expr), (int64, optional(expr)))
 
-  model = in_every_order([
+  model = each(every_order([
     variant("Expr", [case("next", optional(expr)), case("block", named("Block"))]),
     direct("Block", "last", named("Cell", [argument])),
     record("Cell", [field("held", held)], ["T"]),
-  ])
+  ]))
 
   expect render([variant("First", [case("a", expr)])] + model, languages.c()).text
     .contains("Expr* value;")
 }
 
 test "a direct member's alias has no pointer around it or in it" {
-  model = in_every_order([
+  model = each(every_order([
     expr_with("block", named("Block")),
     direct("Block", "last", named("Tail")),
     alias("Tail", optional(expr)),
-  ])
+  ]))
 
   check_lines(model, languages.rust(), [
     "pub last: Tail,",
@@ -114,7 +111,7 @@ test "a direct member's alias has no pointer around it or in it" {
 }
 
 test "a generic type's mark holds in its specialization, and doesn't cover its argument" {
-  model = in_every_order(negations())
+  model = each(every_order(negations()))
   expect render(model, languages.c()).text.contains("struct SpannedOfExpr \{\n    Expr node;")
   check_lines(model, languages.c(), ["SpannedOfExpr* neg;"])
   check_lines(model, languages.rust(), ["pub node: T,", "Neg(Spanned<Box<Expr>>),"])
@@ -133,14 +130,14 @@ test "an inline shape of direct members is pointed to by its name" {
 
 test "marks change nothing where there would be no pointer" {
   node = named("Node")
-  model = in_every_order([
+  model = each(every_order([
     record("Node", [
       field("id", int64, is_direct: true),
       field("children", list(node), is_direct: true),
       field("next", optional(node)),
     ]),
     variant("Color", [case("red", is_direct: true), case("green")]),
-  ])
+  ]))
 
   go = languages.go("ast")
   for language in [languages.c(), languages.cpp(), go, languages.rust(), languages.typescript()] {
@@ -156,33 +153,33 @@ test "the members of an inline shape go by their own marks" {
 }
 
 test "a pointer that moves leaves no second one on its cycle" {
-  model = in_every_order([
+  model = each(every_order([
     variant("Expr", [case("if", named("If")), case("block", named("Block"))]),
     record("If", [field("test", expr, is_direct: true), field("else", named("Else"))]),
     record("Else", [field("block", named("Block"))]),
     direct("Block", "last", optional(expr)),
-  ])
+  ]))
 
   expect emitted(model).filter(line => line.has('*')) == ["Expr = [if: *If, block: *Block]"]
 }
 
 test "a pointer that moves leaves those of other cycles where they were" {
-  model = in_every_order([
+  model = each(every_order([
     variant("Expr", [case("a", named("A")), case("call", named("Call"))]),
     record("Call", [field("b", named("B")), field("callee", expr, is_direct: true)]),
     record("A", [field("b", named("B"))]),
     record("B", [field("a", optional(named("A")))]),
-  ])
+  ]))
 
   expect emitted(model).sorted()[..2] == emitted(without_marks(model)).sorted()[..2]
 }
 
 test "a cycle of direct members is refused, where it needs a pointer" {
-  model = in_every_order([
+  model = each(every_order([
     direct("User", "node", named("Node")),
     direct("Node", "next", named("Next")),
     alias("Next", optional(named("Node"))),
-  ])
+  ]))
 
   for language in [languages.c(), languages.rust()] {
     expect render(model, language) fails Refusal { definition: "Node", reason: :direct_cycle }
@@ -204,10 +201,10 @@ test "the order of recursive aliases can decide a refusal for marks" {
 }
 
 test "a specialization can take a direct member's pointer, but a generic type can't" {
-  model = in_every_order([
+  model = each(every_order([
     expr_with("neg", named("Spanned", [expr]), is_direct: true),
     record("Spanned", [field("node", t)], ["T"]),
-  ])
+  ]))
 
   check_lines(model, languages.c(), ["SpannedOfExpr neg;", "Expr* node;"])
   expect render(model, languages.rust()) fails Refusal { definition: "Expr", reason: :direct_cycle }
@@ -215,10 +212,10 @@ test "a specialization can take a direct member's pointer, but a generic type ca
 
 test "an optional that C shares with a direct member has its pointer around it" {
   next = optional(named("Node"))
-  model = in_every_order([
+  model = each(every_order([
     direct("Queue", "first", each(next, list(next))),
     record("Node", [field("next", next)]),
-  ])
+  ]))
 
   check_lines(model, languages.c(), ["Node value;", "OptionalOfNode* next;"])
 }
@@ -229,7 +226,7 @@ test "a builtin's nested shape takes no pointer for a direct member" {
     :defined(alias("optional", builtin("nullable", [:record([field("value", t)])]), ["T"]))
   target.builtins["nullable"] = :native("$1?", :by_value)
   model =
-    in_every_order([expr_with("block", named("Block")), direct("Block", "last", optional(expr))])
+    each(every_order([expr_with("block", named("Block")), direct("Block", "last", optional(expr))]))
   text = render(model, target).text
   expect text.contains("block: *Block") and text.count("*") == 1
 }
@@ -238,7 +235,8 @@ test "a linked list keeps its own pointer in a direct member" {
   var target = plain(without: [:generics])
   more = Type.record([field("head", t), field("rest", list(t))])
   target.builtins["list"] = :defined(variant("list", [case("empty"), case("more", more)], ["T"]))
-  model = in_every_order([expr_with("block", named("Block")), direct("Block", "all", list(expr))])
+  model =
+    each(every_order([expr_with("block", named("Block")), direct("Block", "all", list(expr))]))
   check_lines(model, target, [
     "ListOfExpr = [empty: nothing, more: (head: Expr, rest: *ListOfExpr)]",
     "Block = (all: ListOfExpr)",
@@ -247,11 +245,11 @@ test "a linked list keeps its own pointer in a direct member" {
 }
 
 test "a generic type's own pointer can stand in for a direct member's" {
-  model = in_every_order([
+  model = each(every_order([
     expr_with("call", named("Chain", [expr]), is_direct: true),
     variant("Chain", [case("end"), case("link", named("Link", [t]))], ["T"]),
     record("Link", [field("head", t), field("rest", named("Chain", [t]), is_direct: true)], ["T"]),
-  ])
+  ]))
 
   expect emitted(model).filter(line => line.has('*'))
     == ["Chain<T> = [end: nothing, link: *Link<T>]"]
@@ -259,10 +257,10 @@ test "a generic type's own pointer can stand in for a direct member's" {
 
 test "a member that's nested in an alias takes the pointer only if no other can" {
   is_direct = each(false, true)
-  model = in_every_order([
+  model = each(every_order([
     expr_with("last", named("Tail"), is_direct),
     alias("Tail", optional(:record([field("of", expr)]))),
-  ])
+  ]))
 
   expect emitted(model).filter(line => line.has('*'))
     == [if is_direct { "Tail = optional<(of: *Expr)>" } else { "Expr = [num: int64, last: *Tail]" }]
