@@ -1,8 +1,5 @@
 // Has gcc and g++ judge the declarations in every casing, with code that uses the table's names.
 
-import exec
-import io
-import ../languages
 import ../model { Case, Definition, alias, case, field, int32, named, parameter, record, variant }
 import ../target { Casing, Target }
 import ../tests/clashing_models {
@@ -10,9 +7,8 @@ import ../tests/clashing_models {
 }
 import ../tests/random_model { Vocabulary, random_model }
 import ../typedecl { Rendering, render }
-import ./compilers { check_compiles, has_compiler }
+import ./support/compiler { Compiler, Dialect, Language }
 
-const unit: Path = "tmp/casings/unit"
 const model_count = 100
 
 // Types, members and parameters share these, so they often meet each other, and C's tags.
@@ -34,23 +30,22 @@ const keywords = """
   _Imaginary _Noreturn _Pragma _Static_assert _Thread_local
   """
 
-type Language = c | cpp
-
 fn main() {
-  io.make_folders("tmp/casings")
-  if has_compiler("gcc --version", unit) { check(:c) }
-  if has_compiler("g++ --version", unit) { check(:cpp) }
+  for dialect in [Dialect.gnu_c23, :gnu_cpp23] {
+    if Compiler.find(dialect, "tmp/casings") is some(found) { check_casings(found) }
+  }
 }
 
-fn check(language: Language) {
+fn check_casings(compiler: Compiler) {
+  language = compiler.language()
   examples = [literals(), inline_literals(), orders(), sizes(), addresses(), awkward_names()]
   vocabulary = Vocabulary { types: few_names, members: few_names, parameters: few_names }
   random = List.filled_by(model_count, seed => random_model(seed, vocabulary: vocabulary))
   models = examples[..] + random
-  borrowed = borrowed_names(language)
+  borrowed = borrowed_names(compiler)
   for types in Casing.all {
     for members in Casing.all {
-      var target = language.target(types, members)
+      var target = in_casings(compiler.target(), types, members)
       var text = replace(edit target.preamble, "") + "\n"
       for at, definitions in models {
         rendering = render(definitions, target) catch refusal {
@@ -60,11 +55,11 @@ fn check(language: Language) {
 
         // Each model has a scope of its own, so that one run of the compiler does for all.
         scope = if language == :c { "void model{at}(void)" } else { "namespace model{at}" }
-        text += "{scope} \{\n{language.program(rendering)}}\n"
+        text += "{scope} \{\n{program(rendering, compiler)}}\n"
       }
 
       // This one shares the includes' scope, and comes last so that the others can't see it.
-      language.compile(text + language.program(render(borrowed, target)))
+      compiler.check(text + program(render(borrowed, target), compiler))
     }
   }
 }
@@ -74,13 +69,8 @@ const name_gaps = ascii_set_where(c => not c.is_letter() and not c.is_digit() an
 // Uses each keyword, and each word in the text's includes, as the name of a type, a field, a case
 // and a C tag. That leaves out the compiler's and the library's own, which begin with an
 // underscore.
-fn borrowed_names(language: Language) -> List<Definition> {
-  io.save(unit, language.target(:pascal, :snake).preamble)
-  included = match language {
-    :c => exec.output("gcc -x c -std=gnu2x -E -P -dD tmp/casings/unit")
-    :cpp => exec.output("g++ -x c++ -std=gnu++2b -E -P -dD tmp/casings/unit")
-  }
-
+fn borrowed_names(compiler: Compiler) -> List<Definition> {
+  included = compiler.preprocess(compiler.target().preamble)
   var words = Set<Text>.of(keywords.words().map(word => copy word))
   for word in included.split_in(name_gaps) {
     if is_ordinary(word) { words.add(word) }
@@ -110,41 +100,20 @@ fn borrowed_names(language: Language) -> List<Definition> {
 
 fn is_ordinary(word: Str) -> Bool { word.get(0) is some(first) and first.is_letter() }
 
-fn Language.target(self, types: Casing, members: Casing) -> Target {
-  var target = if self == :c { languages.c() } else { languages.cpp() }
+fn in_casings(take target: Target, types: Casing, members: Casing) -> Target {
   target.type_naming.casing = types
   target.records.member_naming.casing = members
   target.variants.member_naming.casing = members
   target
 }
 
-fn Language.compile(self, text: Str) {
-  io.save(unit, text, durable: false)
-  match self {
-    :c => check_compiles(
-      "gcc -x c -std=gnu2x -pedantic-errors -fsyntax-only tmp/casings/unit",
-      unit,
-    )
-    :cpp => {
-      check_compiles(
-        "g++ -x c++ -std=gnu++2b -pedantic-errors -fsyntax-only tmp/casings/unit",
-        unit,
-      )
-    }
-  }
-}
-
-fn Language.program(self, rendering: Rendering) -> Text {
-  rendering.text
-    + @mentions(rendering)
-      .map(each => {
-        "{if self == :c { "_Static_assert" } else { "static_assert" }}(sizeof({each}) > 0, \"\");\n"
-      })
-      .join("")
+fn program(rendering: Rendering, compiler: Compiler) -> Text {
+  uses = mentions(rendering, compiler.language()).map(each => compiler.size_assertion(each, "> 0"))
+  rendering.text + uses.join("")
 }
 
 // An expression for each member in the table, apart from those of templates.
-fn Language.mentions(self, rendering: Rendering) -> List<Text> {
+fn mentions(rendering: Rendering, language: Language) -> List<Text> {
   structs = rendering.text.split_text("\n\n").filter(block => block.has('{'))
   has_enum = Map.of(
     structs,
@@ -152,7 +121,7 @@ fn Language.mentions(self, rendering: Rendering) -> List<Text> {
   )
   rendering.table.flat_map(row => {
     is_variant = has_enum.get("struct {row.name} ") else return List<Text>()
-    row.members.values().map(member => match self {
+    row.members.values().map(member => match language {
       :c if is_variant => "{row.name}_{member}"
       :cpp if is_variant => "{row.name}::kind::{member}"
       else => "(({row.name}*)0)->{member}"

@@ -1,21 +1,19 @@
 // Has real compilers judge the files for the shop, for many random models, and for modules whose
 // names could stop a build.
 
-import exec
-import io
 import random
-import ../languages
 import ../model {
   Definition, boolean, field, float64, in_module, int32, int64, map, parameter, record,
 }
-import ../target { Target }
 import ../tests/many_models { many_models }
 import ../tests/marked_models { optional_arguments }
 import ../tests/orders { every_order }
 import ../tests/random_modules { in_any_modules }
 import ../tests/shop { cyclic_shop, modules_named, shop, stamps }
 import ../typedecl { File, render_files }
-import ./compilers { check_compiles, has_compiler }
+import ./support/compiler { Compiler, Dialect }
+
+const folder: Path = "tmp/files"
 
 // These are from the languages' own documents, and include many that turn out to be harmless.
 const risky_names = """
@@ -40,25 +38,17 @@ const standard_headers = """
   threads time uchar wchar wctype
   """
 
-data HidesHeader { included: Text }
+data HidesHeader { declared: Text }
 
 fn main() {
-  io.remove_tree("tmp/files")
-  compile_headers(
-    languages.c(),
-    "tmp/files/c",
-    "gcc --version",
-    "gcc -x c -std=c99 -pedantic-errors -fsyntax-only -I tmp/files/c tmp/files/c/unit",
-  )
-  compile_headers(
-    languages.cpp(),
-    "tmp/files/cpp",
-    "g++ --version",
-    "g++ -x c++ -std=c++17 -pedantic-errors -fsyntax-only -I tmp/files/cpp tmp/files/cpp/unit",
-  )
-  include_standard_headers()
-  compile_rust()
-  compile_go()
+  for dialect in [Dialect.c99, :cpp17] {
+    if Compiler.find(dialect, folder) is some(found) { check_headers(found) }
+  }
+
+  if Compiler.find(:gnu_c23, folder) is some(found) { check_standard_headers(found) }
+  if Compiler.find(:c99, folder) is some(found) { check_time_header(found) }
+  if Compiler.find(:rust2024, folder) is some(found) { check_rust(found) }
+  if Compiler.find(:go, folder) is some(found) { check_go(found) }
 }
 
 // The last module writes every builtin and a parameter, which an import could hide.
@@ -68,98 +58,66 @@ fn risky_modules() -> List<Definition> {
   modules_named(risky_names.words().map(name => copy name)) + in_module("last", [uses_all])
 }
 
-fn save_files(folder: Path, definitions: [Definition], language: Target) -> List<File> {
-  io.remove_tree(folder, durable: false)
-  destination = io.Folder.open_or_create(folder)
-  files = render_files(definitions, language).files
-  for file in files {
-    if file.path.cut_last('/') is (parent, some(_)) {
-      destination.make_folders(parent, durable: false)
-    }
-
-    destination.save(file.path, file.text, durable: false)
-  }
-
+fn save_files(definitions: [Definition], compiler: Compiler) -> List<File> {
+  files = render_files(definitions, compiler.target()).files
+  compiler.replace_files(files)
   files
 }
 
-fn compile_headers(language: Target, folder: Path, probe: exec.Command, compiler: exec.Command) {
-  if not has_compiler(probe, folder) { return }
+fn check_headers(compiler: Compiler) {
   var rng = random.new(0)
 
   // These are compiled many times over, so there are fewer models than for the other languages.
-  for definitions in [shop(), many_models(language, count: 100)] {
-    var files = save_files(folder, definitions, language)
-    for file in files { include([file], folder, compiler) }
-    include(files.reversed(), folder, compiler)
+  for definitions in [shop(), many_models(compiler.target(), count: 100)] {
+    var files = save_files(definitions, compiler)
+    for file in files { compiler.check(including([file])) }
+    compiler.check(including(files.reversed()))
     for _ in 0..2 {
       rng.shuffle(edit files)
-      include(files, folder, compiler)
+      compiler.check(including(files))
     }
   }
 
   for definitions in optional_arguments().flat_map(every_order) + [risky_modules()] {
-    include(save_files(folder, definitions, language), folder, compiler)
+    compiler.check(including(save_files(definitions, compiler)))
   }
 }
 
-fn include(headers: [File], folder: Path, compiler: exec.Command) {
-  io.save("{folder}/unit", headers.map(file => "#include \"{file.path}\"\n").join(""))
-  check_compiles(compiler, folder)
-}
+fn including(headers: [File]) -> Text { headers.map(file => "#include \"{file.path}\"\n").join("") }
 
 // A program that includes the standard headers mustn't be given any of the model's in their place.
-fn include_standard_headers() {
-  if not has_compiler("gcc --version", "tmp/files/c") { return }
+fn check_standard_headers(compiler: Compiler) {
   names = standard_headers.words().map(name => copy name)
-  _ = save_files("tmp/files/c", modules_named(names), languages.c())
+  rendering = render_files(modules_named(names), compiler.target())
+  compiler.replace_files(rendering.files)
   includes = names.map(name => "#if __has_include(<{name}.h>)\n#include <{name}.h>\n#endif\n")
-  io.save("tmp/files/program.c", includes.join(""))
-  included = exec.output("gcc -std=c2x -MM -I tmp/files/c tmp/files/program.c")
-  if included.contains("tmp/files/c/") { fail HidesHeader { included } }
-
-  _ = save_files("tmp/files/c", stamps(), languages.c())
-  io.save(
-    "tmp/files/program.c",
-    """
-      #include <time.h>
-      #include "users.h"
-      time_t last_seen(User user) \{ return (time_t)user.seen.at; }
-      """,
-  )
-  check_compiles("gcc -std=c99 -fsyntax-only -I tmp/files/c tmp/files/program.c", "tmp/files/c")
-}
-
-fn compile_rust() {
-  if not has_compiler("rustc --version", "tmp/files/rust") { return }
-  rust = languages.rust()
-  tangled = in_any_modules(many_models(rust), seed: 0)
-  for definitions in [shop(), cyclic_shop(), many_models(rust), tangled, risky_modules()] {
-    _ = save_files("tmp/files/rust/generated", definitions, rust)
-    io.save("tmp/files/rust/lib.rs", "#![deny(unused_imports)]\npub mod generated;\n")
-    check_compiles(
-      "rustc --edition=2024 --crate-type=lib --emit=metadata --out-dir=tmp tmp/files/rust/lib.rs",
-      "tmp/files/rust",
-    )
+  included = compiler.preprocess(includes.join(""))
+  for row in rendering.table {
+    if included.contains("struct {row.name} ") { fail HidesHeader { declared: row.name } }
   }
 }
 
-// A folder named vendor only does harm if there's a requirement.
-const go_mod = """
-  module example.com/shop
-  go 1.24
-  require example.com/other v1.0.0
-  replace example.com/other => ../other
-  """
+fn check_time_header(compiler: Compiler) {
+  _ = save_files(stamps(), compiler)
+  compiler.check("""
+    #include <time.h>
+    #include "users.h"
+    time_t last_seen(User user) \{ return (time_t)user.seen.at; }
+    """)
+}
 
-fn compile_go() {
-  if not has_compiler("go version", "tmp/files/go") { return }
-  io.make_folders("tmp/files/other")
-  io.save("tmp/files/other/go.mod", "module example.com/other\n")
-  go = languages.go("shop", root: "example.com/shop")
-  for definitions in [shop(), many_models(go), risky_modules()] {
-    _ = save_files("tmp/files/go", definitions, go)
-    io.save("tmp/files/go/go.mod", go_mod)
-    check_compiles("go build -C tmp/files/go ./...", "tmp/files/go")
+fn check_rust(compiler: Compiler) {
+  layered = many_models(compiler.target())
+  cyclic = in_any_modules(layered, seed: 0)
+  for definitions in [shop(), cyclic_shop(), layered, cyclic, risky_modules()] {
+    _ = save_files(definitions, compiler)
+    compiler.check("#![deny(unused_imports)]\npub mod generated;\n")
+  }
+}
+
+fn check_go(compiler: Compiler) {
+  for definitions in [shop(), many_models(compiler.target()), risky_modules()] {
+    _ = save_files(definitions, compiler)
+    compiler.check("package shop\n")  // Go also builds every package below the unit's.
   }
 }

@@ -1,58 +1,27 @@
 // Has real compilers measure the types of records that refer to each other.
 
-import exec
-import io
-import ../languages
 import ../model { Definition }
-import ../target { Target }
 import ../tests/rings { double_ring, ring_of_twos }
 import ../typedecl { render }
-import ./compilers { check_compiles, has_compiler }
+import ./support/compiler { Compiler, Dialect }
 
 const max_bytes = 2000
 
 fn main() {
-  io.make_folders("tmp/sizes")
-  measure(
-    languages.c(),
-    "tmp/sizes/rings.c",
-    "gcc --version",
-    "gcc -std=c11 -pedantic-errors -fsyntax-only tmp/sizes/rings.c",
-    name => "_Static_assert(sizeof({name}) <= {max_bytes}, \"{name}\");",
-  )
-  measure(
-    languages.cpp(),
-    "tmp/sizes/rings.cpp",
-    "g++ --version",
-    "g++ -std=c++17 -pedantic-errors -fsyntax-only tmp/sizes/rings.cpp",
-    name => "static_assert(sizeof({name}) <= {max_bytes});",
-  )
-  measure(
-    languages.rust(),
-    "tmp/sizes/rings.rs",
-    "rustc --version",
-    "rustc --edition=2021 --crate-type=lib --emit=metadata --out-dir=tmp tmp/sizes/rings.rs",
-    name => "const _: () = assert!(size_of::<{name}>() <= {max_bytes});",
-  )
+  for dialect in [Dialect.c11, :cpp17, :rust2021] {
+    if Compiler.find(dialect, "tmp/sizes") is some(found) { check_sizes(found) }
+  }
 }
 
 fn models() -> List<List<Definition>> {
   [double_ring(30), double_ring(90), double_ring(30, is_direct: true), ring_of_twos(30)]
 }
 
-// `assertion` writes a line that only compiles if the type of that name is small enough.
-fn measure(
-  language: Target,
-  file: Path,
-  probe: exec.Command,
-  compiler: exec.Command,
-  assertion: fn(Str) -> Text,
-) {
-  if not has_compiler(probe, file) { return }
+fn check_sizes(compiler: Compiler) {
   for definitions in models() + models().map(model => model.reversed()) {
-    rendering = render(definitions, language)
+    rendering = render(definitions, compiler.target())
     sized = rendering.table.filter(row => row.name != "Two")
-    io.save(file, rendering.text + sized.map(row => "{assertion(row.name)}\n").join(""))
-    check_compiles(compiler, file)
+    assertions = sized.map(row => compiler.size_assertion(row.name, "<= {max_bytes}"))
+    compiler.check(rendering.text + assertions.join(""))
   }
 }
