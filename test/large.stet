@@ -6,7 +6,7 @@ import ../model { Definition, Type, alias, field, int64, list, named, optional, 
 import ../target { Target }
 import ../tests/marked_models { calls }
 import ../tests/rings { double_ring }
-import ../typedecl { Module, render, render_files }
+import ../typedecl { Module, Refusal, render, render_files }
 
 const count = 50_000
 
@@ -121,12 +121,8 @@ fn check_files(modules: Int) {
 
   go = languages.go("large", root: "example.com/large")
   for language in [languages.c(), languages.cpp(), go, languages.rust(), languages.typescript()] {
-    started = Clock.monotonic()
-    rendering = render_files(definitions, language)
-    taken = Clock.monotonic() - started
-    what = "{modules} modules, from {rendering.files[0].path}"
-    Console.print("{what}: {rendering.table.size} declarations in {taken}")
-    if taken > time_limit { fail TooSlow { what } }
+    what = "{modules} modules, as {language.modules?.path else panic("it has modules")}"
+    rendering = timed(what, () => render_files(definitions, language))
     in_order = List.filled_by(modules, n => Module.named("m{n}"))
     if rendering.files.filter_map(file => file.module) != in_order { fail WrongFiles { what } }
   }
@@ -143,12 +139,8 @@ fn check_wrapping() {
     )
   })
 
-  started = Clock.monotonic()
-  rendering =
-    render(chain + [alias("Start", named("R0", [optional(int64)]))], languages.typescript())
-  taken = Clock.monotonic() - started
-  Console.print("a chain with a wrapper: {rendering.table.size} declarations in {taken}")
-  if taken > time_limit { fail TooSlow { what: "a chain with a wrapper" } }
+  definitions = chain + [alias("Start", named("R0", [optional(int64)]))]
+  rendering = timed("a chain with a wrapper", () => render(definitions, languages.typescript()))
   if not rendering.text.contains(`Start = R0<{ value: bigint | null }>;`) { fail NotWrapped {} }
 }
 
@@ -167,11 +159,17 @@ fn check(what: Str, definitions: [Definition], pointers: Int = 0) {
 
 fn check_in(take language: Target, what: Str, definitions: [Definition], pointers: Int) {
   if language.pointer is not none { language.pointer = marked_pointer }
-  started = Clock.monotonic()
-  rendering = render(definitions, language)
-  taken = Clock.monotonic() - started
-  Console.print("{what}: {rendering.table.size} declarations in {taken}")
-  if taken > time_limit { fail TooSlow { what } }
+  rendering = timed(what, () => render(definitions, language))
   added = rendering.text.count("@")
   if added != pointers { fail WrongCount { what, pointers: added } }
+}
+
+// Prints how long a rendering takes, and fails if that's over the limit.
+fn timed<T: Owned>(what: Str, make_rendering: fn() -> T fails Refusal) -> T {
+  started = Clock.monotonic()
+  rendering = make_rendering()
+  elapsed = Clock.monotonic() - started
+  Console.print("{what}: {elapsed}")
+  if elapsed > time_limit { fail TooSlow { what } }
+  rendering
 }
