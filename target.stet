@@ -126,7 +126,11 @@ pub type TagPattern = Text where pattern.arity(it) == 2
 
 // The reserved words are separated by whitespace.
 pub fn naming(casing: Casing, reserved: Str = "") -> Naming {
+  Naming { casing, reserved: word_set(reserved) }
+}
+
+internal fn word_set(text: Str) -> Set<Text> {
   var words = Set<Text>()
-  for word in reserved.words() { words.add(word) }
-  Naming { casing, reserved: words }
+  for word in text.words() { words.add(word) }
+  words
 }

@@ -2,19 +2,12 @@
 // indexes, since two cases may hold the same type.
 
 import ../target {
-  Form, Heading, Modules, Scoping, Target, WrittenCase, WrittenField, naming, scalar,
+  Builtin, Form, Heading, Modules, Scoping, Target, WrittenCase, WrittenField, naming, scalar,
 }
 import ./c
-import ./c_names
+import ./c_names { type_naming }
 import ./cpp_names
 import ./layout { angled, block }
-
-const added_keywords = """
-  and and_eq bitand bitor catch char8_t char16_t char32_t class co_await co_return co_yield compl
-  concept const_cast consteval constinit decltype delete dynamic_cast explicit export friend mutable
-  namespace new noexcept not not_eq operator or or_eq private protected public reinterpret_cast
-  requires static_cast template this throw try typeid typename using virtual wchar_t xor xor_eq
-  """
 
 const preamble = """
   #pragma once
@@ -28,31 +21,29 @@ const preamble = """
   #include <vector>
   """
 
+const builtins: Map<Text, Builtin> = Map.of_pairs([
+  ("boolean", scalar("bool")),
+  ("int32", scalar("std::int32_t")),
+  ("int64", scalar("std::int64_t")),
+  ("float64", scalar("double")),
+  ("string", scalar("std::string")),
+  ("list", :native("std::vector<$1>", :indirect)),
+  ("optional", :native("std::optional<$1>", :by_value)),
+  ("map", :native("std::map<std::string, $1>", :indirect)),
+])
+
 pub fn describe() -> Target {
-  member_naming =
-    naming(:snake, "{c.reserved_words} {added_keywords} {c_names.macros} {cpp_names.macros}")
+  member_naming = naming(:snake, cpp_names.reserved_for_members)
   Target {
     preamble,
-    builtins: Map.of_pairs([
-      ("boolean", scalar("bool")),
-      ("int32", scalar("std::int32_t")),
-      ("int64", scalar("std::int64_t")),
-      ("float64", scalar("double")),
-      ("string", scalar("std::string")),
-      ("list", :native("std::vector<$1>", :indirect)),
-      ("optional", :native("std::optional<$1>", :by_value)),
-      ("map", :native("std::map<std::string, $1>", :indirect)),
-    ]),
+    builtins,
     records: Form { declare: declare_record, forward, member_naming },
     variants: Form { declare: declare_variant, forward, member_naming },
     aliases: declare_alias,
     generics: angled,
     pointer,
     visibility: :from_its_start,
-    type_naming: c.type_naming(
-      builtins: "bool double std",
-      added: "{added_keywords} {cpp_names.macros} {cpp_names.globals}",
-    ),
+    type_naming: type_naming(cpp_names.reserved_for_types, builtins),
     scoping: Scoping {
       members_hide_types: true,
       variant_types: ["kind"],
