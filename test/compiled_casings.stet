@@ -1,13 +1,13 @@
 // Has gcc and g++ judge the declarations in every casing, with code that uses the table's names.
 
 import ../model { Case, Definition, alias, case, field, int32, named, parameter, record, variant }
-import ../target { Casing, Target }
+import ../target { Casing, Target, word_set }
 import ../tests/clashing_models {
   addresses, awkward_names, inline_literals, literals, orders, sizes,
 }
 import ../tests/random_model { Vocabulary, random_model }
 import ../typedecl { Rendering, render }
-import ./support/compiler { Compiler, Dialect, Language }
+import ./support/compiler { Compiler, Dialect, Language, is_ordinary }
 
 const model_count = 100
 
@@ -64,18 +64,10 @@ fn check_casings(compiler: Compiler) {
   }
 }
 
-const name_gaps = ascii_set_where(c => not c.is_letter() and not c.is_digit() and c != '_')
-
 // Uses each keyword, and each word in the text's includes, as the name of a type, a field, a case
-// and a C tag. That leaves out the compiler's and the library's own, which begin with an
-// underscore.
+// and a C tag.
 fn borrowed_names(compiler: Compiler) -> List<Definition> {
-  included = compiler.preprocess(compiler.target().preamble)
-  var words = Set<Text>.of(keywords.words().map(word => copy word))
-  for word in included.split_in(name_gaps) {
-    if is_ordinary(word) { words.add(word) }
-  }
-
+  words = word_set(keywords).union(compiler.included_words())
   var definitions = words.map(word => record(word, []))
   var tags = Map<Text, List<Case>>()
   for word in words {
@@ -97,8 +89,6 @@ fn borrowed_names(compiler: Compiler) -> List<Definition> {
 
   definitions
 }
-
-fn is_ordinary(word: Str) -> Bool { word.get(0) is some(first) and first.is_letter() }
 
 fn in_casings(take target: Target, types: Casing, members: Casing) -> Target {
   target.type_naming.casing = types

@@ -31,17 +31,10 @@ fn check_models(compiler: Compiler) {
 
 // Uses each macro that the text's includes define as the name of a type, a field and a case.
 fn check_macro_names(compiler: Compiler) {
-  target = compiler.target()
-  var macros = Set<Text>()
-  for line in compiler.preprocess(target.preamble).lines() {
-    defined = line.strip_prefix("#define ") else continue
-    macros.add(defined.cut(' ').0.cut('(').0)
-  }
-
-  definitions = macros.keys().flat_map(name => [
+  definitions = compiler.included_macros().keys().flat_map(name => [
     record(name, [field(name, copy int32)]),
     variant("In_{name}", [case(name, named(name))]),
   ])
 
-  compiler.check(render(definitions, target).text)
+  compiler.check(render(definitions, compiler.target()).text)
 }

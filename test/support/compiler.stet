@@ -143,3 +143,31 @@ pub fn Compiler.preprocess(self, unit: Str) -> Text {
   @save(@language().unit, unit)
   exec.output(@dialect.preprocess_command(), exec.Start { folder: @folder })
 }
+
+// Each macro that the target's preamble defines, with what follows its name in the definition.
+pub fn Compiler.included_macros(self) -> Map<Text, Text> {
+  var macros = Map<Text, Text>()
+  for line in @preprocess(@target().preamble).lines() {
+    if line.strip_prefix("#undef ") is some(name) { _ = macros.swap_remove(name) }
+    definition = line.strip_prefix("#define ") else continue
+    end = definition.find_in(name_gaps) else definition.size
+    macros[definition[..end]] = definition[end..]
+  }
+
+  macros
+}
+
+// Each ordinary word in the headers that the target's preamble includes.
+pub fn Compiler.included_words(self) -> Set<Text> {
+  var words = Set<Text>()
+  for word in @preprocess(@target().preamble).split_in(name_gaps) {
+    if is_ordinary(word) { words.add(word) }
+  }
+
+  words
+}
+
+const name_gaps = ascii_set_where(c => not c.is_letter() and not c.is_digit() and c != '_')
+
+// The compiler's and the library's own words begin with an underscore.
+pub fn is_ordinary(word: Str) -> Bool { word.get(0) is some(first) and first.is_letter() }
