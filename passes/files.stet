@@ -3,8 +3,8 @@
 import ../links { File, Import, Module, Origin, Source, Spelling }
 import ../target { Modules }
 import ./graphs { positions_in }
-import ./naming/names { module_names }
 import ./modules { ModuleOrder }
+import ./naming/names { module_names }
 import ./ordering { Step }
 import ./pattern
 import ./printer { Printer, Site }

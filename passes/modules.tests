@@ -44,7 +44,7 @@ test "a mention counts in an inline shape, an unused generic type or a record's 
   expect order_of(model) == "builtins b a"
 }
 
-fn knot() -> List<Definition> {
+fn cyclic_modules() -> List<Definition> {
   holding("a", [named("B")])
     + holding("b", [named("E"), named("F")])
     + holding("c", [named("B")])
@@ -54,12 +54,16 @@ fn knot() -> List<Definition> {
 }
 
 test "a cycle's modules come together, by their earliest definitions" {
-  expect order_of(knot(), allows_cycles: true) == "builtins d f b c e a"
+  expect order_of(cyclic_modules(), allows_cycles: true) == "builtins d f b c e a"
 }
 
 test "a forbidden cycle is listed in order, with a definition that links its first two modules" {
   refusal = Refusal { definition: "B", reason: :module_cycle(["b", "e", "c"]) }
-  expect order_of(knot()) fails Refusal { definition: "B", reason: :module_cycle(["b", "e", "c"]) }
+  expect order_of(cyclic_modules()) fails Refusal {
+    definition: "B",
+    reason: :module_cycle(["b", "e", "c"]),
+  }
+
   expect "{refusal}" == "in B: the modules b, e, c depend on each other in a cycle"
 }
 

@@ -2,10 +2,10 @@
 
 import ../model { Case, Definition, alias, case, field, int32, named, parameter, record, variant }
 import ../target { Casing, Target, word_set }
-import ../tests/clashing_models {
+import ../tests/generators/random_model { Vocabulary, random_model }
+import ../tests/samples/clashing_models {
   addresses, awkward_names, inline_literals, literals, orders, sizes,
 }
-import ../tests/random_model { Vocabulary, random_model }
 import ../typedecl { Rendering, render }
 import ./support/compiler { Compiler, Dialect, Language, is_ordinary }
 

@@ -5,11 +5,11 @@ import random
 import ../model {
   Definition, boolean, field, float64, in_module, int32, int64, map, parameter, record,
 }
-import ../tests/many_models { many_models }
-import ../tests/marked_models { optional_arguments }
-import ../tests/orders { every_order }
-import ../tests/random_modules { in_any_modules }
-import ../tests/shop { cyclic_shop, modules_named, shop, stamps }
+import ../tests/generators/many_models { many_models }
+import ../tests/generators/orders { every_order }
+import ../tests/generators/random_modules { in_any_modules }
+import ../tests/samples/marked_models { optional_arguments }
+import ../tests/samples/shop { cyclic_shop, modules_named, shop, stamps }
 import ../typedecl { File, render_files }
 import ./support/compiler { Compiler, Dialect }
 

@@ -2,10 +2,10 @@
 // the names of macros.
 
 import ../model { case, field, int32, named, record, variant }
-import ../tests/many_models { many_models }
-import ../tests/marked_models { calls, negations, optional_arguments, sums }
-import ../tests/orders { every_order }
-import ../tests/random_web { random_web }
+import ../tests/generators/many_models { many_models }
+import ../tests/generators/orders { every_order }
+import ../tests/generators/random_large_group { random_large_group }
+import ../tests/samples/marked_models { calls, negations, optional_arguments, sums }
 import ../typedecl { render }
 import ./support/compiler { Compiler, Dialect }
 
@@ -23,7 +23,7 @@ fn main() {
 
 fn check_models(compiler: Compiler) {
   target = compiler.target()
-  large_groups = List.filled_by(100, seed => random_web(seed, prefix: "W{seed}_")).join([])
+  large_groups = List.filled_by(100, seed => random_large_group(seed, prefix: "W{seed}_")).join([])
   models = optional_arguments().flat_map(every_order)
     + [calls(), negations(), sums(), many_models(target), large_groups]
   for definitions in models { compiler.check(render(definitions, target).text) }

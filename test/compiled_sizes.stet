@@ -1,7 +1,7 @@
 // Has real compilers measure the types of records that refer to each other.
 
 import ../model { Definition }
-import ../tests/rings { double_ring, ring_of_twos }
+import ../tests/samples/rings { double_ring, ring_of_twos }
 import ../typedecl { render }
 import ./support/compiler { Compiler, Dialect }
 

@@ -4,8 +4,8 @@
 import ../languages
 import ../model { Definition, Type, alias, field, int64, list, named, optional, parameter, record }
 import ../target { Target }
-import ../tests/marked_models { calls }
-import ../tests/rings { double_ring }
+import ../tests/samples/marked_models { calls }
+import ../tests/samples/rings { double_ring }
 import ../typedecl { Module, Refusal, render, render_files }
 
 const count = 50_000

@@ -5,9 +5,9 @@ import random { Rng }
 import ../model { Definition, Type, alias, case, field, int64, list, named, parameter, record }
 import ../target { Target }
 import ../typedecl { Origin, Refusal, Rendering, render }
-import ./plain { plain }
-import ./random_model { random_model }
-import ./random_target { random_target, with_cycles_allowed }
+import ./generators/random_model { random_model }
+import ./generators/random_target { random_target, with_cycles_allowed }
+import ./support/plain { plain }
 
 test "the same aliases become records in every target" {
   set_time_limit(120s)

@@ -1,6 +1,6 @@
 import ../model { alias, field, int64, list, named, parameter, record }
 import ../typedecl { Refusal }
-import ./plain { emitted }
+import ./support/plain { emitted }
 
 test "an alias that mentions itself becomes a record" {
   expect emitted([alias("Forest", list(named("Forest")))]) == ["Forest = (value: list<Forest>)"]

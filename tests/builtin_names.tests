@@ -4,9 +4,9 @@ import ../languages
 import ../model { builtin, field, record }
 import ../target { scalar }
 import ../typedecl { render }
-import ./random_model { random_model }
-import ./random_target { random_target }
-import ./reader { read_text }
+import ./generators/random_model { random_model }
+import ./generators/random_target { random_target }
+import ./support/reader { read_text }
 
 test "a type doesn't take the name of a builtin" {
   var target = languages.typescript()

@@ -5,10 +5,12 @@ import ../model {
 }
 import ../target { Target }
 import ../typedecl { Refusal, render, render_files }
-import ./marked_models { calls, expr_with, negations, optional_arguments, sums, without_marks }
-import ./orders { every_order }
-import ./plain { Ability, emitted, plain }
+import ./generators/orders { every_order }
 import ./refusals { refusal_of }
+import ./samples/marked_models {
+  calls, expr_with, negations, optional_arguments, sums, without_marks,
+}
+import ./support/plain { Ability, emitted, plain }
 
 const expr: Type = named("Expr")
 const t: Type = parameter("T")

@@ -4,14 +4,14 @@ import random
 import ../model { Definition, named }
 import ../target { Import, Index, Modules, Target }
 import ../typedecl { FileRendering, Module, Refusal, Rendering, Source, render, render_files }
-import ./marked_models { with_random_marks, without_marks }
-import ./random_model { random_model }
-import ./random_modules { in_any_modules, in_layers }
-import ./random_tangle { random_tangle }
-import ./random_target { markers, random_naming, random_target }
-import ./reader { Line, Tree, read_text, read_type }
+import ./generators/random_generic_aliases { random_generic_aliases }
+import ./generators/random_model { random_model }
+import ./generators/random_modules { in_any_modules, in_layers }
+import ./generators/random_target { markers, random_naming, random_target }
 import ./rules { check_order }
-import ./slow_modules { Dependency, dependencies, has_cycle, module_for, module_order }
+import ./samples/marked_models { with_random_marks, without_marks }
+import ./slow_models/modules { Dependency, dependencies, has_cycle, module_for, module_order }
+import ./support/reader { Line, Tree, read_text, read_type }
 
 fn preamble(name: Str) -> Text { "module {name}" }
 fn write_import(needed: Import) -> Text { "import {needed.name} {needed.types.join(" ")}" }
@@ -34,7 +34,7 @@ test "the files follow the rules, for random models and targets" {
   set_time_limit(120s)
   var refused = 0, on_cycles = 0, with_three_files = 0, with_moved_specializations = 0
   for seed in 0..14_000 {
-    unmarked = if seed % 3 == 0 { random_tangle(seed) } else { random_model(seed) }
+    unmarked = if seed % 3 == 0 { random_generic_aliases(seed) } else { random_model(seed) }
     unsplit = if seed < 12_000 { unmarked } else { with_random_marks(unmarked, seed) }
     model = if seed % 2 == 0 { in_any_modules(unsplit, seed) } else { in_layers(unsplit, seed) }
     syntax = random_syntax(seed)

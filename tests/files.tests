@@ -5,8 +5,8 @@ import ../model {
 }
 import ../target { Target }
 import ../typedecl { File, Refusal, render, render_files }
-import ./plain { plain }
-import ./shop { cyclic_shop, shop }
+import ./samples/shop { cyclic_shop, shop }
+import ./support/plain { plain }
 
 // A line for each header, with the generated ones that it includes and the structs that it defines.
 fn outline(model: [Definition], target: Target = languages.c()) -> List<Text> {

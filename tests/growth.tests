@@ -1,9 +1,9 @@
 import ../model { Definition, Type, alias, field, int64, list, named, parameter, record }
 import ../typedecl { Refusal, render }
-import ./plain { Ability, emitted }
-import ./random_model { random_model }
-import ./random_target { random_target }
-import ./reader { Line, Tree, is_recursive_alias, read_model, read_text, unfold }
+import ./generators/random_model { random_model }
+import ./generators/random_target { random_target }
+import ./support/plain { Ability, emitted }
+import ./support/reader { Line, Tree, is_recursive_alias, read_model, read_text, unfold }
 
 const t: Type = parameter("T")
 const u: Type = parameter("U")

@@ -5,11 +5,11 @@ import ../model {
 }
 import ../target { Target }
 import ../typedecl { Refusal, render }
-import ./plain { emitted, plain }
-import ./random_tangle { random_tangle }
-import ./random_target { random_target }
-import ./reader { is_recursive_alias, read_model, read_text }
+import ./generators/random_generic_aliases { random_generic_aliases }
+import ./generators/random_target { random_target }
 import ./refusals { refusal_of }
+import ./support/plain { emitted, plain }
+import ./support/reader { is_recursive_alias, read_model, read_text }
 
 const t: Type = parameter("T")
 const id: Definition = alias("Id", int64, ["T"])
@@ -120,12 +120,12 @@ test "a random model gets what it would with int64 in place of each Id" {
   set_time_limit(120s)
   var compared = 0
   for seed in 0..4000 {
-    (written_out, target) = (random_tangle(seed, uses_id: false), random_target(seed))
+    (written_out, target) = (random_generic_aliases(seed, uses_id: false), random_target(seed))
 
     // Where there's a choice of which alias becomes a record, any mention can decide it.
     lines = read_model(written_out)
     if lines.count(line => is_recursive_alias(line.name, lines)) > 1 { continue }
-    expect outcome(random_tangle(seed), target) == outcome(written_out, target)
+    expect outcome(random_generic_aliases(seed), target) == outcome(written_out, target)
     compared += 1
   }
 
@@ -142,7 +142,7 @@ test "a random alias only becomes a record if it leads back to itself in the tex
   set_time_limit(120s)
   var records = 0
   for seed in 0..10_000 {
-    rendering = render(random_tangle(seed), plain()) catch _ { continue }
+    rendering = render(random_generic_aliases(seed), plain()) catch _ { continue }
     var mentions = Map<Text, List<Text>>()
     for at, line in read_text(rendering.text) {
       was_alias = rendering.table[at].source.origin is :definition(name) and name != "Pair"

@@ -3,7 +3,7 @@ import ../model {
   Definition, Type, alias, case, field, int64, list, named, optional, parameter, record, variant,
 }
 import ../typedecl { Refusal, render }
-import ./plain { emitted }
+import ./support/plain { emitted }
 
 const t: Type = parameter("T")
 

@@ -1,6 +1,6 @@
 import ../model { Type, alias, case, field, int64, list, named, parameter, record, string }
 import ../typedecl { render }
-import ./plain { emitted, plain }
+import ./support/plain { emitted, plain }
 
 const point: Type = :record([field("x", int64)])
 

@@ -3,15 +3,15 @@
 import ../model { Definition }
 import ../target { Target }
 import ../typedecl { Refusal, Rendering, Source, render }
-import ./marked_models { with_random_marks, without_marks }
-import ./random_knot { random_knot, random_ring }
-import ./random_model { random_model }
-import ./random_target { one_sided_target, random_target, with_cycles_allowed }
-import ./random_web { random_web }
-import ./reader { Line, read_text }
+import ./generators/random_large_group { random_large_group }
+import ./generators/random_model { random_model }
+import ./generators/random_target { one_sided_target, random_target, with_cycles_allowed }
+import ./generators/random_value_cycles { random_value_cycles, random_ring }
 import ./refusals { check_cycle_had_to_be_refused, refusal_of }
 import ./rules { check_rules }
-import ./slow_marks { direct_members_with_pointers, is_direct }
+import ./samples/marked_models { with_random_marks, without_marks }
+import ./slow_models/marks { direct_members_with_pointers, is_direct }
+import ./support/reader { Line, read_text }
 
 type Outcome = unchanged | named_a_shape | moved_a_pointer | refused_for_marks | refused_anyway
 
@@ -25,11 +25,11 @@ test "the rules hold for random models with marks" {
   expect Outcome.all.all(outcome => outcomes[outcome] > 50)
 }
 
-test "the rules hold for tightly knit models with marks" {
+test "the rules hold for models of value cycles with marks" {
   set_time_limit(120s)
   var outcomes = Map<Outcome, Int>()
   for seed in 0..10_000 {
-    model = if seed % 5 == 0 { random_knot(seed) } else { random_ring(seed) }
+    model = if seed % 5 == 0 { random_value_cycles(seed) } else { random_ring(seed) }
     target = if seed % 3 == 0 { one_sided_target(seed) } else { random_target(seed) }
     outcomes.increment(check(with_random_marks(model, seed), target))
   }
@@ -43,7 +43,7 @@ test "the rules hold for larger models with marks, whose arguments are often bui
   for seed in 0..600 {
     var target = with_cycles_allowed(random_target(seed))
     if seed % 4 > 0 { target.generics = none }
-    outcomes.increment(check(with_random_marks(random_web(seed), seed), target))
+    outcomes.increment(check(with_random_marks(random_large_group(seed), seed), target))
   }
 
   expect outcomes[:moved_a_pointer] > 100

@@ -4,10 +4,10 @@ import ../model {
   record, string,
 }
 import ../typedecl { Origin, render }
-import ./plain { Ability, plain }
-import ./random_model { random_model }
-import ./random_target { random_target }
-import ./reader { read_text }
+import ./generators/random_model { random_model }
+import ./generators/random_target { random_target }
+import ./support/plain { Ability, plain }
+import ./support/reader { read_text }
 
 const point: Type = :record([field("lat_deg", float64)])
 

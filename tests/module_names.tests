@@ -2,7 +2,7 @@ import ../languages
 import ../model { Definition, field, in_module, named, parameter, record }
 import ../target { Index, Target, scalar }
 import ../typedecl { render_files }
-import ./shop { modules_named, stamps }
+import ./samples/shop { modules_named, stamps }
 
 const awkward: List<Text> = ["type", "string", "main", "UserData", "user_data"]
 

@@ -4,7 +4,7 @@ import ../model {
 }
 import ../target { Casing, Target }
 import ../typedecl { render, render_files }
-import ./clashing_models { addresses, inline_literals, literals, orders, sizes }
+import ./samples/clashing_models { addresses, inline_literals, literals, orders, sizes }
 
 // Each row's name and its members', which have to be those that `members_of` gives.
 fn names(

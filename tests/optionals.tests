@@ -3,7 +3,7 @@ import ../model {
   Definition, Type, alias, builtin, field, list, named, optional, parameter, record, string,
 }
 import ../typedecl { render }
-import ./plain { Ability, plain }
+import ./support/plain { Ability, plain }
 
 const t: Type = parameter("T")
 const maybe: Type = optional(string)

@@ -2,7 +2,7 @@ import ../model {
   Definition, Type, alias, case, field, int64, list, named, optional, parameter, record, variant,
 }
 import ../typedecl { Refusal, render }
-import ./plain { emitted, plain }
+import ./support/plain { emitted, plain }
 
 fn holder(name: Str, held: Type) -> Definition { record(name, [field("x", held)]) }
 fn in_order(model: [Definition]) -> List<Text> { emitted(model, without: [:use_before_definition]) }

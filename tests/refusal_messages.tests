@@ -2,8 +2,8 @@ import ../languages
 import ../model { Definition, alias, builtin, field, list, named, optional, parameter, record }
 import ../target { Target }
 import ../typedecl { render_files }
-import ./plain { plain }
 import ./refusals { refusal_of }
+import ./support/plain { plain }
 
 fn message(definition: Definition, target: Target = plain()) -> Text? {
   refusal_of([definition], target).map(refusal => "{refusal}")

@@ -3,13 +3,13 @@
 import ../model { Definition }
 import ../target { Target }
 import ../typedecl { Origin, Reason, Refusal, render }
-import ./layout { bare, can_forward, contains, held_by, holds_parts }
-import ./marked_models { with_harmless_marks }
-import ./random_knot { random_knot }
-import ./random_model { random_model }
-import ./random_target { one_sided_target, random_target, with_cycles_allowed }
-import ./reader { Line, Tree, read_model }
-import ./slow_marks { is_direct, with_builtins_marked }
+import ./generators/random_model { random_model }
+import ./generators/random_target { one_sided_target, random_target, with_cycles_allowed }
+import ./generators/random_value_cycles { random_value_cycles }
+import ./samples/marked_models { with_harmless_marks }
+import ./slow_models/layout { bare, can_forward, contains, held_by, holds_parts }
+import ./slow_models/marks { is_direct, with_builtins_marked }
+import ./support/reader { Line, Tree, read_model }
 
 pub fn refusal_of(model: [Definition], target: Target) -> Refusal? {
   _ = render(model, target) catch refusal { return refusal }
@@ -58,11 +58,11 @@ test "a cycle is refused only if no choice of pointers and order would do" {
   expect refused[:needs_pointer] > 200 and refused[:needs_forward_declaration] > 200
 }
 
-test "the same goes for tightly knit models, where only one kind can be declared forward" {
+test "the same goes for models of value cycles, where only one kind can be declared forward" {
   set_time_limit(120s)
   var refused = 0
   for seed in 0..20_000 {
-    (model, target) = (random_knot(seed), one_sided_target(seed))
+    (model, target) = (random_value_cycles(seed), one_sided_target(seed))
     refusal = refusal_of(model, target) else continue
     if refusal.reason == :alias_of_itself { continue }
     check_cycle_had_to_be_refused(refusal, model, target)

@@ -4,14 +4,14 @@ import graph
 import ../model { Definition, named }
 import ../target { Naming, Target }
 import ../typedecl { Origin, Rendering, Source, render }
-import ./layout { bare, can_forward, held_by, without_pointers }
-import ./random_knot { random_knot }
-import ./random_model { random_model }
-import ./random_target { markers, one_sided_target, random_target }
-import ./reader {
+import ./generators/random_model { random_model }
+import ./generators/random_target { markers, one_sided_target, random_target }
+import ./generators/random_value_cycles { random_value_cycles }
+import ./slow_models/layout { bare, can_forward, held_by, without_pointers }
+import ./slow_models/marks { has_pointer, is_direct }
+import ./support/reader {
   Line, Tree, read_builtins, read_model, read_text, read_type, stem, tree_of, unfold,
 }
-import ./slow_marks { has_pointer, is_direct }
 
 test "the rules hold for random models and targets" {
   set_time_limit(120s)
@@ -53,12 +53,14 @@ test "the rules hold for random models and targets" {
     )
 }
 
-test "pointers and order are right for tightly knit models, where one kind is declared forward" {
+test "pointers and order are right for models of value cycles, where one kind is declared forward" {
   set_time_limit(120s)
   var accepted = 0
   for seed in 0..20_000 {
     target = one_sided_target(seed)
-    rendering = render(random_knot(seed), target) catch _ { continue }  // See refusals.tests.
+
+    // See refusals.tests.
+    rendering = render(random_value_cycles(seed), target) catch _ { continue }
     lines = read_text(rendering.text)
     check_sizes_are_finite(lines, target)
     check_pointers_are_on_cycles(lines, target)

@@ -4,12 +4,12 @@ import ../model { Definition }
 import ../passes/pipeline { plan, prepare }
 import ../target { Target }
 import ../typedecl { Link, render }
-import ./marked_models { with_random_marks }
-import ./random_target { random_target, with_cycles_allowed }
-import ./random_web { random_web }
+import ./generators/random_large_group { random_large_group }
+import ./generators/random_target { random_target, with_cycles_allowed }
 import ./rules { check_rules }
-import ./slow_marks { direct_members_with_pointers }
-import ./slow_sizes { Holding, holdings }
+import ./samples/marked_models { with_random_marks }
+import ./slow_models/marks { direct_members_with_pointers }
+import ./slow_models/sizes { Holding, holdings }
 
 // An alias's count includes the value that it stands for.
 fn is_over(holding: Holding) -> Bool {
@@ -19,7 +19,7 @@ fn is_over(holding: Holding) -> Bool {
 test "no type holds more than 32 values of its group" {
   set_time_limit(120s)
   for seed in 0..400 {
-    (model, target) = (random_web(seed), with_cycles_allowed(random_target(seed)))
+    (model, target) = (random_large_group(seed), with_cycles_allowed(random_target(seed)))
     rendering = render(model, target)
     expect holdings(rendering.text, rendering.table, target).filter(is_over) == []
     check_rules(model, target, rendering)
@@ -30,7 +30,7 @@ test "a record or a variant only holds more if its marks leave no way to hold fe
   set_time_limit(120s)
   var accepted = 0, forced = 0
   for seed in 0..600 {
-    model = with_random_marks(random_web(seed), seed)
+    model = with_random_marks(random_large_group(seed), seed)
     target = with_cycles_allowed(random_target(seed))
     rendering = render(model, target) catch refusal {
       expect refusal.reason == :direct_cycle  // mark_rules.tests judges these.
@@ -63,7 +63,12 @@ test "a model within the bound only has the pointers that break its cycles" {
   set_time_limit(120s)
   var within = 0, over = 0
   for seed in 0..600 {
-    model = if seed % 2 == 0 { random_web(seed) } else { with_random_marks(random_web(seed), seed) }
+    model = if seed % 2 == 0 {
+      random_large_group(seed)
+    } else {
+      with_random_marks(random_large_group(seed), seed)
+    }
+
     target = random_target(seed)
     (text, table) = with_limit(model, target, no_limit) catch _ { continue }
     bounded = render(model, target)  // So the bound causes no refusal.

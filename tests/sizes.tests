@@ -5,9 +5,9 @@ import ../model {
 import ../target { Target }
 import ../typedecl { render }
 import ./direct { check_lines }
-import ./plain { emitted }
-import ./rings { define_two, double_ring, ring_of_twos, two }
+import ./samples/rings { define_two, double_ring, ring_of_twos, two }
 import ./size_rules { no_limit, with_limit }
+import ./support/plain { emitted }
 
 const node: Type = named("Node")
 

@@ -1,6 +1,6 @@
 import ../model { Definition, Type, alias, field, int64, list, named, parameter, record, string }
 import ../typedecl { render }
-import ./plain { emitted, plain }
+import ./support/plain { emitted, plain }
 
 const page: Definition = record("Page", [field("items", list(parameter("T")))], ["T"])
 

@@ -1,7 +1,7 @@
 import ../languages
 import ../model { Type, alias, field, int64, list, named, optional, parameter, record, string }
 import ../typedecl { render }
-import ./plain { Ability, plain }
+import ./support/plain { Ability, plain }
 
 fn spelling(written: Type, without: [Ability] = []) -> Text? {
   model = [

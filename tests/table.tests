@@ -5,11 +5,11 @@ import ../links { Origin, Source }
 import ../model { Definition, Type, builtin, int64, named }
 import ../target { Target }
 import ../typedecl { Link, Rendering, render }
-import ./plain { plain }
-import ./random_model { random_model }
-import ./random_tangle { random_tangle }
-import ./random_target { markers, random_target }
-import ./reader {
+import ./generators/random_generic_aliases { random_generic_aliases }
+import ./generators/random_model { random_model }
+import ./generators/random_target { markers, random_target }
+import ./support/plain { plain }
+import ./support/reader {
   Line, Tree, is_recursive_alias, read_builtins, read_model, read_text, read_type, stem, tree_of,
   unfold,
 }
@@ -21,7 +21,7 @@ test "each row's declaration holds what its source does" {
   set_time_limit(120s)
   var specializations = 0, second_shapes = 0, builtins = 0, renamed_members = 0
   for seed in 0..13_000 {
-    definitions = if seed < 10_000 { random_model(seed) } else { random_tangle(seed) }
+    definitions = if seed < 10_000 { random_model(seed) } else { random_generic_aliases(seed) }
     target = random_target(seed)
     rendering = render(definitions, target) catch _ { continue }  // refusals.tests judges these.
     text = text_side(rendering)

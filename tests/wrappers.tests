@@ -4,10 +4,10 @@ import graph
 import ../model { Definition, Type, case, field, named, optional }
 import ../target { Target }
 import ../typedecl { Rendering, render }
-import ./layout { bare }
-import ./random_model { random_model }
-import ./random_target { markers, random_target, with_cycles_allowed }
-import ./reader { Line, Tree, read_text, read_type, tree_of, unfold }
+import ./generators/random_model { random_model }
+import ./generators/random_target { markers, random_target, with_cycles_allowed }
+import ./slow_models/layout { bare }
+import ./support/reader { Line, Tree, read_text, read_type, tree_of, unfold }
 
 test "no optional directly holds another, however far a type is unfolded" {
   set_time_limit(120s)

@@ -2,9 +2,9 @@
 
 import ../../links { Origin }
 import ../../target { Naming, Tags, Target }
-import ./identifiers
 import ../pattern
 import ../terms { Declaration, Shape, ShapeKind }
+import ./identifiers
 
 fn member_naming(kind: ShapeKind, target: Target) -> read Naming {
   match kind {

@@ -1,8 +1,8 @@
-// Makes small, tangled models from a seed. Their names all resolve, but they may be refused for
+// Makes small recursive models from a seed. Their names all resolve, but they may be refused for
 // growing, or for an alias of itself.
 
 import random { Rng }
-import ../model {
+import ../../model {
   Definition, Type, case, field, int64, list, map, named, optional, parameter, string,
 }
 

@@ -1,8 +1,8 @@
 // A target for tests. It writes each declaration on one short line, and can lack any ability.
 
-import ../model { Definition }
-import ../target { Form, Heading, Naming, Target, WrittenCase, WrittenField, scalar }
-import ../typedecl { render }
+import ../../model { Definition }
+import ../../target { Form, Heading, Naming, Target, WrittenCase, WrittenField, scalar }
+import ../../typedecl { render }
 
 pub type Ability =
   | generics

@@ -1,7 +1,7 @@
 // Deals a model's definitions out to modules, from a seed.
 
 import random
-import ../model { Definition, Type }
+import ../../model { Definition, Type }
 
 // Once they change case, these meet each other, types, parameters, builtins and reserved words.
 const module_names: List<Text> = [

@@ -1,10 +1,10 @@
 // Puts many models into one that a language accepts, so that one run of its compiler does for all.
 
-import ../model { Definition, in_module }
-import ../target { Target }
-import ../typedecl { Refusal, render }
-import ./clashing_models { awkward_names }
-import ./marked_models { with_random_marks }
+import ../../model { Definition, in_module }
+import ../../target { Target }
+import ../../typedecl { Refusal, render }
+import ../samples/clashing_models { awkward_names }
+import ../samples/marked_models { with_random_marks }
 import ./random_model { random_model }
 import ./random_modules { in_layers }
 

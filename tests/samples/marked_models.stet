@@ -1,7 +1,7 @@
 // Small recursive models that have direct members, and ways to change any model's marks.
 
 import random
-import ../model {
+import ../../model {
   Case, Definition, Type, case, field, int32, int64, list, named, optional, parameter, record,
   string, variant,
 }

@@ -1,11 +1,11 @@
 // Counts how many values of its own group each type in some text holds, by unfolding it. It uses
 // none of the package's passes.
 
-import ../target { Target }
-import ../typedecl { Link, Origin }
+import ../../target { Target }
+import ../../typedecl { Link, Origin }
+import ../support/reader { Line, Tree, read_text, unfold }
 import ./layout { bare, held_by, holds_parts, without_pointers }
-import ./reader { Line, Tree, read_text, unfold }
-import ./slow_marks { is_direct, is_model_member }
+import ./marks { is_direct, is_model_member }
 
 pub data Holding {
   name: Text,

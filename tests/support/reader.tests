@@ -2,8 +2,8 @@
 // none of the package's passes.
 
 import scan
-import ../model { Definition, Type }
-import ../target { Target }
+import ../../model { Definition, Type }
+import ../../target { Target }
 
 // A record's label is "(" and a variant's is "[". Their parts are members, labeled as in "name:".
 // A builtin's label begins with "@". In a model, a parameter's begins with "$".

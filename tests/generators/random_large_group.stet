@@ -2,12 +2,12 @@
 // through optionals, inline shapes, aliases and generic types, both on and off the cycles.
 
 import random { Rng }
-import ../model {
+import ../../model {
   Definition, Type, alias, case, field, int64, list, named, optional, parameter, record, variant,
 }
 
 // Each definition's name begins with the prefix, so that several models can be put together.
-pub fn random_web(seed: Int, prefix: Str = "") -> List<Definition> {
+pub fn random_large_group(seed: Int, prefix: Str = "") -> List<Definition> {
   var rng = random.new(seed)
   is_generic = List.filled_by(rng.between(3, 12), _ => rng.chance(0.15))
   var maker = Maker { rng, prefix, is_generic }

@@ -2,9 +2,9 @@
 // none of the package's passes.
 
 import graph
-import ../model { Definition }
-import ../typedecl { Link, Rendering, Source }
-import ./reader { Line, Tree, read_text, stem }
+import ../../model { Definition }
+import ../../typedecl { Link, Rendering, Source }
+import ../support/reader { Line, Tree, read_text, stem }
 
 pub fn is_direct(tree: Tree) -> Bool {
   tree.label.ends_with(":") and stem(tree.label).starts_with("direct")

@@ -1,4 +1,4 @@
-import ../model { Definition }
+import ../../model { Definition }
 
 // The model with its definitions in each of their orders.
 pub fn every_order(model: [Definition]) -> List<List<Definition>> {

@@ -1,6 +1,6 @@
 // Models whose names clash. Most only do once C's or C++'s types are in another casing.
 
-import ../model {
+import ../../model {
   Definition, Type, alias, boolean, case, field, float64, int32, int64, list, map, named, optional,
   parameter, record, string, variant,
 }

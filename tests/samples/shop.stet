@@ -1,6 +1,6 @@
 // A small model in three modules.
 
-import ../model {
+import ../../model {
   Definition, Type, alias, field, in_module, int64, list, named, optional, parameter, record,
   string,
 }

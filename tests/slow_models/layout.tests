@@ -1,8 +1,8 @@
 // Works out how a target would lay out the types in some text. It uses none of the package's
 // passes.
 
-import ../target { Target }
-import ./reader { Line, Tree, unfold }
+import ../../target { Target }
+import ../support/reader { Line, Tree, unfold }
 
 // Every type whose bytes are in a value of this one, found by unfolding each name that it meets.
 pub fn held_by(tree: Tree, lines: [Line], target: Target) -> Set<Tree> {

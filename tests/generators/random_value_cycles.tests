@@ -2,14 +2,14 @@
 // cycle matters to another. They never grow, but may have an alias of itself.
 
 import random { Rng }
-import ../model {
+import ../../model {
   Definition, Type, alias, case, field, list, named, optional, parameter, record, variant,
 }
 
 const plain_count = 3
 const generic_count = 2
 
-pub fn random_knot(seed: Int) -> List<Definition> {
+pub fn random_value_cycles(seed: Int) -> List<Definition> {
   var rng = random.new(seed), model = List<Definition>()
   for n in 0..plain_count {
     held = mention(edit rng)

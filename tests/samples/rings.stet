@@ -1,6 +1,6 @@
 // Rings of records that would be huge with only the pointers that break their cycles.
 
-import ../model { Definition, Type, field, int64, named, optional, parameter, record }
+import ../../model { Definition, Type, field, int64, named, optional, parameter, record }
 
 // Each record refers to the next two. `is_direct` marks the first record's field `a`.
 pub fn double_ring(count: Size, is_direct: Bool = false) -> List<Definition> {

@@ -1,11 +1,11 @@
 // Makes variations on the plain target from a seed.
 
 import random { Rng }
-import ../model {
+import ../../model {
   Definition, Type, alias, builtin, case, field, int64, list, parameter, record, string, variant,
 }
-import ../target { Builtin, Casing, Naming, Target, scalar }
-import ./plain { Ability, plain }
+import ../../target { Builtin, Casing, Naming, Target, scalar }
+import ../support/plain { Ability, plain }
 
 pub fn random_target(seed: Int) -> Target {
   var rng = random.stream(seed, 1)

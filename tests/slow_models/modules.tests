@@ -1,12 +1,12 @@
 // A slow model of the modules' order and of what goes in each, written from the rules in NOTES.md.
 
 import graph
-import ../model { Definition, named }
-import ../target { Target }
-import ../typedecl { Module, Origin, Source, render }
-import ./plain { plain }
-import ./random_target { markers, with_cycles_allowed }
-import ./reader { Tree, read_type, tree_of }
+import ../../model { Definition, named }
+import ../../target { Target }
+import ../../typedecl { Module, Origin, Source, render }
+import ../generators/random_target { markers, with_cycles_allowed }
+import ../support/plain { plain }
+import ../support/reader { Tree, read_type, tree_of }
 
 // A definition, its module, and another module that it depends on.
 pub data Dependency { definition: Text, from: Text, to: Text }

@@ -1,13 +1,13 @@
 // Makes models of generic aliases that are each other's arguments, and often ignore them.
 
 import random { Rng }
-import ../model { Definition, Type, alias, field, int64, list, named, parameter, record }
+import ../../model { Definition, Type, alias, field, int64, list, named, parameter, record }
 
 const alias_count = 4
 const parameter_names: List<Text> = ["T", "U"]
 
 // Each model has Id<T> = int64. Unless `uses_id` is true, int64 is written in place of each use.
-pub fn random_tangle(seed: Int, uses_id: Bool = true) -> List<Definition> {
+pub fn random_generic_aliases(seed: Int, uses_id: Bool = true) -> List<Definition> {
   var rng = random.new(seed)
   arities = List.filled_by(alias_count, _ => Int(rng.below(3)))
   var maker = Maker { rng, arities, uses_id }
