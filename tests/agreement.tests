@@ -4,7 +4,7 @@
 import random { Rng }
 import ../model { Definition, Type, alias, case, field, int64, list, named, parameter, record }
 import ../target { Target }
-import ../typedecl { Origin, Refusal, Rendering, render }
+import ../typedecl { Origin, Rendering, render }
 import ./generators/random_model { random_model }
 import ./generators/random_target { random_target, with_cycles_allowed }
 import ./support/plain { plain }

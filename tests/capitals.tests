@@ -2,9 +2,9 @@ import ../languages
 import ../model { Definition, case, field, int64, record, string, variant }
 import ../target { Casing }
 import ../typedecl { render }
-import ./direct { check_lines }
 import ./generators/random_model { Vocabulary, random_model }
 import ./generators/random_target { random_target }
+import ./support/outcomes { check_lines }
 
 test "a name in capitals keeps its words" {
   missing = case("NOT_FOUND", :record([field("path", string)]))

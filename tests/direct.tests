@@ -6,10 +6,9 @@ import ../model {
 import ../target { Target }
 import ../typedecl { Refusal, render, render_files }
 import ./generators/orders { every_order }
-import ./refusals { refusal_of }
-import ./samples/marked_models {
-  calls, expr_with, negations, optional_arguments, sums, without_marks,
-}
+import ./generators/random_marks { without_marks }
+import ./samples/marked_models { calls, expr_with, negations, optional_arguments, sums }
+import ./support/outcomes { check_lines, refusal_of }
 import ./support/plain { Ability, emitted, plain }
 
 const expr: Type = named("Expr")
@@ -18,11 +17,6 @@ const t: Type = parameter("T")
 // A record of one direct field.
 fn direct(name: Str, member: Str, held: Type) -> Definition {
   record(name, [field(member, held, is_direct: true)])
-}
-
-pub fn check_lines(model: [Definition], target: Target, wanted: [Text]) {
-  text = render(model, target).text
-  expect wanted.filter(line => text.lines().all(other => other.trim() != line)) == []
 }
 
 fn check_marks_change_nothing(model: [Definition], target: Target) {

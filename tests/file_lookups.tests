@@ -1,7 +1,7 @@
 import ../languages
 import ../model { Type, int64, list, named, optional, string }
 import ../target { Target }
-import ../typedecl { Import, Link, Module, Origin, Source, render, render_files }
+import ../typedecl { Import, Link, Module, Origin, render, render_files }
 import ./samples/shop { modules_named, shop }
 
 const go: Target = languages.go("shop", root: "example.com/shop")

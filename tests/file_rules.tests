@@ -5,11 +5,11 @@ import ../model { Definition, named }
 import ../target { Import, Index, Modules, Target }
 import ../typedecl { FileRendering, Module, Refusal, Rendering, Source, render, render_files }
 import ./generators/random_generic_aliases { random_generic_aliases }
+import ./generators/random_marks { with_random_marks, without_marks }
 import ./generators/random_model { random_model }
 import ./generators/random_modules { in_any_modules, in_layers }
 import ./generators/random_target { markers, random_naming, random_target }
 import ./rules { check_order }
-import ./samples/marked_models { with_random_marks, without_marks }
 import ./slow_models/modules { Dependency, dependencies, has_cycle, module_for, module_order }
 import ./support/reader { Line, Tree, read_text, read_type }
 

@@ -7,7 +7,7 @@ import ../target { Target }
 import ../typedecl { Refusal, render }
 import ./generators/random_generic_aliases { random_generic_aliases }
 import ./generators/random_target { random_target }
-import ./refusals { refusal_of }
+import ./support/outcomes { refusal_of }
 import ./support/plain { emitted, plain }
 import ./support/reader { is_recursive_alias, read_model, read_text }
 

@@ -1,15 +1,12 @@
 import ../languages
 import ../model {
-  Definition, Type, alias, case, field, int64, list, named, optional, parameter, record, variant,
+  Definition, Type, alias, case, field, int64, list, named, optional, parameter, variant,
 }
 import ../typedecl { Refusal, render }
+import ./samples/holders { holder }
 import ./support/plain { emitted }
 
 const t: Type = parameter("T")
-
-fn holder(name: Str, held: Type, parameters: [Text] = []) -> Definition {
-  record(name, [field("x", held)], parameters)
-}
 
 test "a type that would contain itself gets a pointer, and its users don't" {
   model = [holder("User", named("Node")), holder("Node", optional(named("Node")))]

@@ -2,15 +2,16 @@
 
 import ../model { Definition }
 import ../target { Target }
-import ../typedecl { Refusal, Rendering, Source, render }
+import ../typedecl { Rendering, render }
 import ./generators/random_large_group { random_large_group }
+import ./generators/random_marks { with_random_marks, without_marks }
 import ./generators/random_model { random_model }
 import ./generators/random_target { one_sided_target, random_target, with_cycles_allowed }
-import ./generators/random_value_cycles { random_value_cycles, random_ring }
-import ./refusals { check_cycle_had_to_be_refused, refusal_of }
+import ./generators/random_value_cycles { random_ring, random_value_cycles }
+import ./refusals { check_cycle_had_to_be_refused }
 import ./rules { check_rules }
-import ./samples/marked_models { with_random_marks, without_marks }
 import ./slow_models/marks { direct_members_with_pointers, is_direct }
+import ./support/outcomes { refusal_of }
 import ./support/reader { Line, read_text }
 
 type Outcome = unchanged | named_a_shape | moved_a_pointer | refused_for_marks | refused_anyway

@@ -1,10 +1,10 @@
 import ../model {
-  Definition, Type, alias, case, field, int64, list, named, optional, parameter, record, variant,
+  Definition, alias, case, field, int64, list, named, optional, parameter, record, variant,
 }
 import ../typedecl { Refusal, render }
+import ./samples/holders { holder }
 import ./support/plain { emitted, plain }
 
-fn holder(name: Str, held: Type) -> Definition { record(name, [field("x", held)]) }
 fn in_order(model: [Definition]) -> List<Text> { emitted(model, without: [:use_before_definition]) }
 
 fn either_way(model: [Definition]) -> List<Definition> {

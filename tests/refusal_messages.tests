@@ -2,7 +2,7 @@ import ../languages
 import ../model { Definition, alias, builtin, field, list, named, optional, parameter, record }
 import ../target { Target }
 import ../typedecl { render_files }
-import ./refusals { refusal_of }
+import ./support/outcomes { refusal_of }
 import ./support/plain { plain }
 
 fn message(definition: Definition, target: Target = plain()) -> Text? {

@@ -3,18 +3,14 @@
 import ../model { Definition }
 import ../target { Target }
 import ../typedecl { Origin, Reason, Refusal, render }
+import ./generators/random_marks { with_harmless_marks }
 import ./generators/random_model { random_model }
 import ./generators/random_target { one_sided_target, random_target, with_cycles_allowed }
 import ./generators/random_value_cycles { random_value_cycles }
-import ./samples/marked_models { with_harmless_marks }
 import ./slow_models/layout { bare, can_forward, contains, held_by, holds_parts }
 import ./slow_models/marks { is_direct, with_builtins_marked }
+import ./support/outcomes { refusal_of }
 import ./support/reader { Line, Tree, read_model }
-
-pub fn refusal_of(model: [Definition], target: Target) -> Refusal? {
-  _ = render(model, target) catch refusal { return refusal }
-  none
-}
 
 test "an alias is refused exactly when following it only ever leads to more aliases" {
   set_time_limit(120s)

@@ -1,15 +1,13 @@
 // Checks the bound on types that contain each other, on random models and targets.
 
-import ../model { Definition }
-import ../passes/pipeline { plan, prepare }
-import ../target { Target }
-import ../typedecl { Link, render }
+import ../typedecl { render }
 import ./generators/random_large_group { random_large_group }
+import ./generators/random_marks { with_random_marks }
 import ./generators/random_target { random_target, with_cycles_allowed }
 import ./rules { check_rules }
-import ./samples/marked_models { with_random_marks }
 import ./slow_models/marks { direct_members_with_pointers }
 import ./slow_models/sizes { Holding, holdings }
+import ./support/outcomes { with_no_bound }
 
 // An alias's count includes the value that it stands for.
 fn is_over(holding: Holding) -> Bool {
@@ -50,15 +48,6 @@ test "a record or a variant only holds more if its marks leave no way to hold fe
   expect accepted > 300 and forced > 0
 }
 
-pub const no_limit = 1 << 40
-
-// The text and the table, if a type could hold this many values of its group.
-pub fn with_limit(model: [Definition], target: Target, limit: Size) -> (Text, List<Link>) {
-  (scope, generic) = prepare(model, target)
-  (emitted, steps, lookups) = plan(scope, generic, target, limit)
-  (lookups.printer.text(steps, emitted), lookups.printer.table(steps, emitted))
-}
-
 test "a model within the bound only has the pointers that break its cycles" {
   set_time_limit(120s)
   var within = 0, over = 0
@@ -70,7 +59,7 @@ test "a model within the bound only has the pointers that break its cycles" {
     }
 
     target = random_target(seed)
-    (text, table) = with_limit(model, target, no_limit) catch _ { continue }
+    (text, table) = with_no_bound(model, target) catch _ { continue }
     bounded = render(model, target)  // So the bound causes no refusal.
     if holdings(text, table, target).any(is_over) {
       over += 1

@@ -4,15 +4,14 @@ import ../model {
 }
 import ../target { Target }
 import ../typedecl { render }
-import ./direct { check_lines }
 import ./samples/rings { define_two, double_ring, ring_of_twos, two }
-import ./size_rules { no_limit, with_limit }
+import ./support/outcomes { check_lines, with_no_bound }
 import ./support/plain { emitted }
 
 const node: Type = named("Node")
 
 fn is_unchanged(model: [Definition], target: Target) -> Bool {
-  render(model, target).text == with_limit(model, target, no_limit).0
+  render(model, target).text == with_no_bound(model, target).0
 }
 
 fn pointers(model: [Definition]) -> List<Text> {

@@ -4,7 +4,7 @@ import ../../model { Definition, in_module }
 import ../../target { Target }
 import ../../typedecl { Refusal, render }
 import ../samples/clashing_models { awkward_names }
-import ../samples/marked_models { with_random_marks }
+import ./random_marks { with_random_marks }
 import ./random_model { random_model }
 import ./random_modules { in_layers }
 
