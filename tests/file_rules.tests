@@ -9,8 +9,8 @@ import ./generators/random_marks { with_random_marks, without_marks }
 import ./generators/random_model { random_model }
 import ./generators/random_modules { in_any_modules, in_layers }
 import ./generators/random_target { markers, random_naming, random_target }
-import ./rules { check_order }
 import ./slow_models/modules { Dependency, dependencies, has_cycle, module_for, module_order }
+import ./slow_models/rule_checks { check_order }
 import ./support/reader { Line, Tree, read_text, read_type }
 
 fn preamble(name: Str) -> Text { "module {name}" }

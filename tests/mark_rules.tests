@@ -8,9 +8,9 @@ import ./generators/random_marks { with_random_marks, without_marks }
 import ./generators/random_model { random_model }
 import ./generators/random_target { one_sided_target, random_target, with_cycles_allowed }
 import ./generators/random_value_cycles { random_ring, random_value_cycles }
-import ./refusals { check_cycle_had_to_be_refused }
-import ./rules { check_rules }
+import ./slow_models/forced_refusals { check_cycle_had_to_be_refused }
 import ./slow_models/marks { direct_members_with_pointers, is_direct }
+import ./slow_models/rule_checks { check_rules }
 import ./support/outcomes { refusal_of }
 import ./support/reader { Line, read_text }
 

@@ -4,8 +4,8 @@ import ../typedecl { render }
 import ./generators/random_large_group { random_large_group }
 import ./generators/random_marks { with_random_marks }
 import ./generators/random_target { random_target, with_cycles_allowed }
-import ./rules { check_rules }
 import ./slow_models/marks { direct_members_with_pointers }
+import ./slow_models/rule_checks { check_rules }
 import ./slow_models/sizes { Holding, holdings }
 import ./support/outcomes { with_no_bound }
 
