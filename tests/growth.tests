@@ -2,8 +2,9 @@ import ../model { Definition, Type, alias, field, int64, list, named, parameter,
 import ../typedecl { Refusal, render }
 import ./generators/random_model { random_model }
 import ./generators/random_target { random_target }
+import ./slow_models/growth_search { keeps_growing, with_aliases_written_out }
 import ./support/plain { Ability, emitted }
-import ./support/reader { Line, Tree, is_recursive_alias, read_model, read_text, unfold }
+import ./support/reader { read_model, read_text }
 
 const t: Type = parameter("T")
 const u: Type = parameter("U")
@@ -78,33 +79,4 @@ test "with aliases and any target, what's refused grows and what's emitted doesn
   }
 
   expect refused > 100
-}
-
-fn with_aliases_written_out(lines: [Line]) -> List<Line> {
-  lines.map(line => Line { ..line, body: line.body.map(body => written_out(body, lines)) })
-}
-
-// Leaves an alias that may need a declaration, which is one that has a shape or is recursive.
-fn written_out(tree: Tree, lines: [Line]) -> Tree {
-  if lines.first_where(line => line.name == tree.label)?.body is some(body)
-      and not body.subtrees().any(part => part.is_shape())
-      and not is_recursive_alias(tree.label, lines) {
-    return written_out(unfold(tree, lines) else panic("it's defined"), lines)
-  }
-
-  Tree { label: tree.label, parts: tree.parts.map(part => written_out(part, lines)) }
-}
-
-// Follows every type that's mentioned, until there are no more or one is implausibly large.
-fn keeps_growing(lines: [Line]) -> Bool {
-  var waiting = lines.filter_map(line => line.body), seen = Set<Tree>()
-  while waiting.pop() is some(body) {
-    mentioned = body.subtrees()
-    if mentioned.size > 150 { return true }
-    for tree in mentioned {
-      if seen.add(tree) and unfold(tree, lines) is some(next) { waiting.push(next) }
-    }
-  }
-
-  false
 }

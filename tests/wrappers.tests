@@ -1,13 +1,13 @@
 // Checks where optionals are wrapped, for random models and random targets that ask for it.
 
-import graph
 import ../model { Definition, Type, case, field, named, optional }
 import ../target { Target }
 import ../typedecl { Rendering, render }
 import ./generators/random_model { random_model }
 import ./generators/random_target { markers, random_target, with_cycles_allowed }
 import ./slow_models/layout { bare }
-import ./support/reader { Line, Tree, read_text, read_type, tree_of, unfold }
+import ./slow_models/wrapping { is_optional, unfolded, with_wrappers }
+import ./support/reader { Line, Tree, read_text, read_type }
 
 test "no optional directly holds another, however far a type is unfolded" {
   set_time_limit(120s)
@@ -79,34 +79,4 @@ fn spellings(model: [Definition], rendering: Rendering) -> List<Tree> {
   }
 
   trees
-}
-
-fn with_wrappers(tree: Tree, lines: [Line]) -> Tree {
-  var parts = tree.parts.map(part => with_wrappers(part, lines))
-  for at, part in tree.parts {
-    if is_optional(part, lines) and puts_in_optional(tree, at, lines) {
-      parts[at] = Tree { label: "@wrapper", parts: [parts[at]] }
-    }
-  }
-
-  Tree { label: tree.label, parts }
-}
-
-fn is_optional(tree: Tree, lines: [Line]) -> Bool {
-  if tree.label == "*" { return is_optional(tree.parts[0], lines) }
-  tree.label == "@optional" or (unfold(tree, lines) is some(body) and is_optional(body, lines))
-}
-
-// Puts a marker in place of one of a tree's parts, and sees whether it ends up in an optional.
-fn puts_in_optional(tree: Tree, at: Int, lines: [Line]) -> Bool {
-  var parts = List.filled(tree.parts.size, tree_of(markers[1]))
-  parts[at] = tree_of(markers[0])
-  unfolded([Tree { label: tree.label, parts }], lines).has(tree_of(optional(markers[0])))
-}
-
-// Every type that's found by going into parts and unfolding names.
-fn unfolded(starts: [Tree], lines: [Line]) -> Set<Tree> {
-  graph.reachable(starts, tree => {
-    if unfold(tree, lines) is some(body) { tree.parts + [body] } else { copy tree.parts }
-  })
 }
