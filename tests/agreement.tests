@@ -1,43 +1,24 @@
 // Checks that what a model means doesn't depend on the target, since teams share it across
 // languages.
 
-import random { Rng }
-import ../model { Definition, Type, alias, case, field, int64, list, named, parameter, record }
+import ../model { Definition, int64 }
 import ../target { Target }
 import ../typedecl { Origin, Rendering, render }
 import ./generators/random_model { random_model }
+import ./generators/random_recursive_aliases { random_recursive_aliases }
 import ./generators/random_target { random_target, with_cycles_allowed }
 import ./support/plain { plain }
 
 test "the same aliases become records in every target" {
   set_time_limit(120s)
   for seed in 0..2000 {
-    (model, target) = (random_aliases(seed), with_cycles_allowed(random_target(seed)))
+    (model, target) = (random_recursive_aliases(seed), with_cycles_allowed(random_target(seed)))
     expect wrapped(render(model, target)) == wrapped(render(model, plain()))
   }
 }
 
 fn wrapped(rendering: Rendering) -> Set<Origin> {
   Set.of(rendering.table.filter(link => link.members.has("value")).map(link => link.source.origin))
-}
-
-const alias_count = 5
-
-// Each of these mentions another, so some are on a cycle, and the rest lead into one.
-fn random_aliases(seed: Int) -> List<Definition> {
-  var rng = random.new(seed)
-  pair = record("Pair", [field("a", parameter("T")), field("b", parameter("U"))], ["T", "U"])
-  List.filled_by(alias_count, n => alias("A{n}", list(random_item(edit rng)))) + [pair]
-}
-
-fn random_item(edit rng: Rng) -> Type {
-  other = named("A{rng.below(alias_count)}")
-  match rng.below(6) {
-    0 => :record([field("x", other)])
-    1 => :variant([case("x", other)])
-    2 => named("Pair", [other, random_item(edit rng)])
-    else => other
-  }
 }
 
 test "a model is refused for growth by every target, or by none" {

@@ -1,34 +1,17 @@
 // Checks the rules for modules on the files of random models and random targets.
 
-import random
 import ../model { Definition, named }
-import ../target { Import, Index, Modules, Target }
+import ../target { Modules, Target }
 import ../typedecl { FileRendering, Module, Refusal, Rendering, Source, render, render_files }
 import ./generators/random_generic_aliases { random_generic_aliases }
 import ./generators/random_marks { with_random_marks, without_marks }
 import ./generators/random_model { random_model }
 import ./generators/random_modules { in_any_modules, in_layers }
-import ./generators/random_target { markers, random_naming, random_target }
+import ./generators/random_syntax { random_syntax, write_import }
+import ./generators/random_target { markers, random_target }
 import ./slow_models/modules { Dependency, dependencies, has_cycle, module_for, module_order }
 import ./slow_models/rule_checks { check_order }
 import ./support/reader { Line, Tree, read_text, read_type }
-
-fn preamble(name: Str) -> Text { "module {name}" }
-fn write_import(needed: Import) -> Text { "import {needed.name} {needed.types.join(" ")}" }
-fn qualify(module: Str, name: Str) -> Text { "{module}.{name}" }
-fn list_modules(names: [Text]) -> Text { names.join(" ") }
-
-fn random_syntax(seed: Int) -> Modules {
-  var rng = random.stream(seed, 3)
-  var syntax = Modules { path: "$1.txt", preamble, write_import, naming: random_naming(edit rng) }
-  syntax.allows_cycles = rng.chance(0.4)
-  if rng.chance(0.5) { syntax.qualify = qualify }
-  if rng.chance(0.5) {
-    syntax.index = Index { path: "index.txt", write: list_modules }
-  }
-
-  syntax
-}
 
 test "the files follow the rules, for random models and targets" {
   set_time_limit(120s)

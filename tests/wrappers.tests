@@ -1,10 +1,10 @@
 // Checks where optionals are wrapped, for random models and random targets that ask for it.
 
-import ../model { Definition, Type, case, field, named, optional }
+import ../model { Definition, named, optional }
 import ../target { Target }
 import ../typedecl { Rendering, render }
-import ./generators/random_model { random_model }
-import ./generators/random_target { markers, random_target, with_cycles_allowed }
+import ./generators/random_optionals { model_with_optionals }
+import ./generators/random_target { markers, random_target, wrapping_target }
 import ./slow_models/layout { bare }
 import ./slow_models/wrapping { is_optional, unfolded, with_wrappers }
 import ./support/reader { Line, Tree, read_text, read_type }
@@ -14,7 +14,9 @@ test "no optional directly holds another, however far a type is unfolded" {
   var wrapped = 0
   for seed in 0..3000 {
     model = model_with_optionals(seed)
-    rendering = render(model, wrapping_target(seed)) catch _ { continue }  // See refusals.tests.
+
+    // See refusals.tests.
+    rendering = render(model, wrapping_target(seed)) catch _ { continue }
     lines = bare(read_text(rendering.text))
     for tree in unfolded(lines.filter_map(line => line.body) + spellings(model, rendering), lines) {
       expect not (tree.label == "@optional" and is_optional(tree.parts[0], lines))
@@ -32,7 +34,7 @@ test "asking for wrappers adds those that are called for, and changes nothing el
     model = model_with_optionals(seed)
 
     // A bypassed alias has its arguments wrapped too, but the text doesn't show where it was.
-    target = Target { ..wrapping_target(seed), recurses_through_aliases: true }
+    target = Target { ..random_target.wrapping_target(seed), recurses_through_aliases: true }
     before = render(model, Target { ..target, optional_wrapper: none }) catch _ { continue }
     after = render(model, target)
     lines = read_text(before.text)
@@ -42,31 +44,6 @@ test "asking for wrappers adds those that are called for, and changes nothing el
 
     expect spellings(model, after)
       == spellings(model, before).map(tree => with_wrappers(tree, lines))
-  }
-}
-
-fn wrapping_target(seed: Int) -> Target {
-  var target = with_cycles_allowed(random_target(seed))
-  target.builtins["optional"] = :native("@optional<$1>", :by_value)
-  target.optional_wrapper = "@wrapper<$1>"
-  target
-}
-
-fn model_with_optionals(seed: Int) -> List<Definition> {
-  random_model(seed).map(each => Definition { ..each, body: with_more_optionals(each.body) })
-}
-
-fn with_more_optionals(written: Type) -> Type {
-  match written {
-    :builtin("string", _) => optional(written)
-    :builtin("list", arguments) => optional(with_more_optionals(arguments[0]))
-    :builtin(name, arguments) => :builtin(name, arguments.map(with_more_optionals))
-    :named(name, arguments) => :named(name, arguments.map(with_more_optionals))
-    :parameter(_) => written
-    :record(fields) =>
-      :record(fields.map(each => field(each.name, with_more_optionals(each.holds))))
-    :variant(cases) =>
-      :variant(cases.map(each => case(each.name, each.holds.map(with_more_optionals))))
   }
 }
 

@@ -89,3 +89,10 @@ fn random_builtins(edit rng: Rng) -> Map<Text, Builtin> {
 
   builtins
 }
+
+pub fn wrapping_target(seed: Int) -> Target {
+  var target = with_cycles_allowed(random_target(seed))
+  target.builtins["optional"] = :native("@optional<$1>", :by_value)
+  target.optional_wrapper = "@wrapper<$1>"
+  target
+}
