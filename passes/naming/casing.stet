@@ -7,6 +7,7 @@ pub fn cased(name: Str, casing: Casing) -> Text { in_casing(keep_words(name, cas
 
 // Makes one name of several. Each keeps its words as it would alone, so API and URL give APIURL.
 pub fn joined(names: [Str], casing: Casing) -> Text {
+  if names is [only] { return cased(only, casing) }
   in_casing(names.map(name => keep_words(name, casing)).join("_"), casing)
 }
 

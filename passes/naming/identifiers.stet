@@ -34,7 +34,7 @@ pub fn make_distinct(
     if naming.reserved.has(name) or also_reserved.has(name) { name.push('_') }
   }
 
-  is_wanted = Set.of(wanted)
+  var is_wanted = Set<Text>()  // Most names need no number, so this is filled when one first does.
   var given = Set<Text>(), last_numbers = Map<Text, Int>(), names = List<Text>()
   for choice in wanted {
     invariant every earlier in names { given.has(earlier) }
@@ -47,6 +47,7 @@ pub fn make_distinct(
         or also_reserved.has(name)
         or taken.has(name)
         or (name != choice and is_wanted.has(name)) {
+      if is_wanted.is_empty() { is_wanted = Set.of(wanted) }
       edit number = last_numbers.get_or_insert(choice, 1)
       number += 1
       name = numbered(choice, number)

@@ -84,7 +84,7 @@ pub fn module_order(definitions: [Definition], links: [Dependency]) -> List<Modu
   order
 }
 
-// A row's arguments have their aliases written out, which rules.tests checks.
+// A row's arguments have their aliases written out, which `check_rules` checks.
 pub fn module_for(source: Source, definitions: [Definition], order: [Module]) -> Module {
   parts = source.arguments.map(argument => module_for(argument, definitions, order))
     + [owner_of(source.origin, definitions)]
