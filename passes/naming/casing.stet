@@ -6,7 +6,7 @@ import ../../target { Casing }
 pub fn cased(name: Str, casing: Casing) -> Text { in_casing(keep_words(name, casing), casing) }
 
 // Makes one name of several. Each keeps its words as it would alone, so API and URL give APIURL.
-pub fn joined(names: [Str], casing: Casing) -> Text {
+pub fn joined(names: [Text], casing: Casing) -> Text {
   if names is [only] { return cased(only, casing) }
   in_casing(names.map(name => keep_words(name, casing)).join("_"), casing)
 }

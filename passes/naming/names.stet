@@ -1,7 +1,7 @@
 // Chooses the names of the emitted types, and of their parameters, members and modules.
 
 import ../../links { Origin, Source }
-import ../../target { Builtin, Modules, Target }
+import ../../target { Builtin, Casing, Modules, Target }
 import ../pattern
 import ../terms { Declaration, Shape }
 import ./casing { joined }
@@ -45,28 +45,35 @@ fn type_names(declarations: [Declaration], target: Target, taken: Set<Text>) -> 
   }
 
   naming = target.type_naming
-  wanted = declarations.map(each => joined(name_parts(each.origin, each.arguments), naming.casing))
+  wanted = declarations.map(each => wanted_name(each, naming.casing))
   names = identifiers.make_distinct(wanted, naming, taken)
   hidden = hidden_by_variants(declarations, names, target)
   if hidden.is_empty() { return names }
   identifiers.make_distinct(wanted, naming, taken, also_reserved: hidden)
 }
 
-// The names that a type's name is made of, such as Page, of and User.
-fn name_parts(origin: Origin, arguments: [Source]) -> List<Str> {
-  var parts = path_to(origin)
-  for at, argument in arguments {
-    parts.push(if at == 0 { "of" } else { "and" })
-    parts.append(name_parts(argument.origin, argument.arguments))
-  }
-
-  parts
+fn wanted_name(declaration: Declaration, casing: Casing) -> Text {
+  var parts = List<Text>()
+  add_name_parts(edit parts, declaration.origin, declaration.arguments)
+  joined(parts, casing)
 }
 
-fn path_to(origin: Origin) -> List<Str> {
+// Adds the names that a type's name is made of, such as Page, of and User.
+fn add_name_parts(edit parts: List<Text>, origin: Origin, arguments: [Source]) {
+  add_path(edit parts, origin)
+  for at, argument in arguments {
+    parts.push(if at == 0 { "of" } else { "and" })
+    add_name_parts(edit parts, argument.origin, argument.arguments)
+  }
+}
+
+fn add_path(edit parts: List<Text>, origin: Origin) {
   match origin {
-    :definition(name) | :builtin(name) => [name]
-    :inline(owner, member, _) => path_to(owner) + [member]
+    :definition(name) | :builtin(name) => parts.push(name)
+    :inline(owner, member, _) => {
+      add_path(edit parts, owner)
+      parts.push(member)
+    }
   }
 }
 
