@@ -3,26 +3,35 @@
 import ../../target { Casing }
 
 // This is for one of the model's names.
-pub fn cased(name: Str, casing: Casing) -> Text { in_casing(keep_words(name, casing), casing) }
+pub fn cased(name: Str, casing: Casing) -> Text {
+  require has_words(name)
 
-// Makes one name of several. Each keeps its words as it would alone, so API and URL give APIURL.
-pub fn joined(names: [Text], casing: Casing) -> Text {
-  if names is [only] { return cased(only, casing) }
-  in_casing(names.map(name => keep_words(name, casing)).join("_"), casing)
+  if would_lose_words(name, casing) { return in_casing(name.lower_ascii(), casing) }
+  in_casing(name, casing)
 }
 
+// Makes one name of several. Each keeps its words as it would alone, so API and URL give APIURL.
+pub fn joined(take names: List<Text>, casing: Casing) -> Text {
+  require not names.is_empty(), names.all(name => has_words(name))
+
+  for edit name in names {
+    if would_lose_words(name, casing) { name = name.lower_ascii() }
+  }
+
+  in_casing(names.join("_"), casing)
+}
+
+// A model with any other name is refused.
+fn has_words(name: Str) -> Bool { name.is_ascii() and name.bytes.any(c => c.is_letter()) }
+
 // Pascal and camel case drop underscores, so they'd run the words of NOT_FOUND together.
-fn keep_words(name: Str, casing: Casing) -> Text {
-  would_lose_them = casing is :pascal | :camel
+fn would_lose_words(name: Str, casing: Casing) -> Bool {
+  casing is :pascal | :camel
     and name.bytes.all(c => c is not 'a'..='z')
     and name.trim_chars("_").has('_')
-  if would_lose_them { name.lower_ascii() } else { name }
 }
 
 fn in_casing(name: Str, casing: Casing) -> Text {
-  // A model with any other name is refused.
-  require name.is_ascii(), name.bytes.any(c => c.is_letter())
-
   words = split_words(name)
   match casing {
     :as_written => name

@@ -1,4 +1,4 @@
-fn in_each_casing(name: Str) -> Text { Casing.all.map(casing => in_casing(name, casing)).join(" ") }
+fn in_each_casing(name: Str) -> Text { Casing.all.map(casing => cased(name, casing)).join(" ") }
 
 expect in_each_casing("user_id") == "user_id UserId userId user_id"
 expect in_each_casing("HTTPServer") == "HTTPServer HTTPServer httpServer http_server"
